@@ -1,0 +1,3 @@
+# odds
+
+Exact odds for pools of hundreds of dice, as a Stet package.
