@@ -1,4 +1,5 @@
 // Whole numbers of any size, which are never negative.
+import ./long/karatsuba
 import ./long/limbs as long
 
 // The limbs are the number's digits in base 2^64, with the lowest first. The last is never 0, so
@@ -32,9 +33,7 @@ pub fn Natural.sum(terms: [Natural]) -> Natural {
 }
 
 pub fn Natural.times(self, other: Natural) -> Natural {
-  var product = List.filled(@limbs.size + other.limbs.size, u64(0))
-  long.schoolbook(edit product, @limbs, other.limbs)
-  Natural.from_limbs(product)
+  Natural.from_limbs(karatsuba.multiply(@limbs, other.limbs))
 }
 
 pub fn Natural.squared(self) -> Natural { @times(self) }

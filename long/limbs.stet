@@ -21,6 +21,26 @@ pub fn add(edit sum: [u64], other: [u64]) -> u64 {
   carry
 }
 
+// Subtracts `other` from `difference`, and returns the borrow out of its top limb.
+pub fn subtract(edit difference: [u64], other: [u64]) -> u64 {
+  require other.size <= difference.size
+
+  var borrow = u64(0)
+  for i, limb in other {
+    wide = i128(difference[i]) - limb - borrow
+    difference[i] = u64.wrap(wide)
+    borrow = if wide < 0 { 1 } else { 0 }
+  }
+
+  for edit limb in difference[other.size..] {
+    if borrow == 0 { break }
+    borrow = if limb == 0 { 1 } else { 0 }
+    limb = limb -% 1
+  }
+
+  borrow
+}
+
 // Sets `product` to a * b, in time proportional to a.size * b.size. It's quickest if a is the
 // longer.
 pub fn schoolbook(edit product: [u64], a: [u64], b: [u64]) {

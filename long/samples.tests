@@ -1,0 +1,19 @@
+// Factors for testing multiplication, and the reference that products are compared with.
+import big { Nat }
+import random
+
+// Random limbs almost never carry or borrow far, and the other patterns do.
+pub type Pattern = noise | all_ones | extremes
+
+pub fn sample(size: Size, pattern: Pattern, seed: Int) -> List<u64> {
+  var rng = random.new(seed)
+  List.filled_by(size, _ => match pattern {
+    :noise => u64(rng.below(1 << 32)) << 32 | u64(rng.below(1 << 32))
+    :all_ones => u64.max_value()
+    :extremes => [0, 0, 1, u64.max_value(), u64.max_value()][rng.below(5)]
+  })
+}
+
+pub fn reference_product(a: [u64], b: [u64]) -> List<u64> {
+  Nat.from_limbs(a).mul(Nat.from_limbs(b)).low_limbs(a.size + b.size)
+}
