@@ -3,5 +3,7 @@
 pub module
 
 import ./natural
+import ./polynomial
 
 pub type Natural = natural.Natural
+pub type Polynomial = polynomial.Polynomial

@@ -1,0 +1,47 @@
+// Polynomials whose coefficients are never negative, multiplied as long integers.
+import ./natural { Natural }
+import ./slots
+
+// coefficients[k] belongs to x^k. The last is never 0, so the zero polynomial has none, and `==`
+// compares values.
+pub data Polynomial { coefficients: List<Natural> }
+  where coefficients.is_empty() or not coefficients[coefficients.size - 1].is_zero()
+
+// Takes the constant term first. There may be zeros at the end.
+pub fn Polynomial.new(take coefficients: List<Natural>) -> Polynomial {
+  while coefficients.last() is some(top) and top.is_zero() { _ = coefficients.pop() }
+  Polynomial { coefficients }
+}
+
+// The same as `new`, for coefficients that each fit in 64 bits.
+pub fn Polynomial.from_counts(counts: [u64]) -> Polynomial {
+  Polynomial(counts.map(count => Natural(count)))
+}
+
+pub fn Polynomial.is_zero(self) -> Bool { @coefficients.is_empty() }
+
+pub fn Polynomial.times(self, other: Polynomial) -> Polynomial {
+  if @is_zero() or other.is_zero() { return Polynomial([]) }
+
+  width = slots.width_for(@coefficients, other.coefficients)
+  product = slots.pack(@coefficients, width).times(slots.pack(other.coefficients, width))
+  Polynomial(slots.unpack(product, width))
+}
+
+pub fn Polynomial.squared(self) -> Polynomial {
+  if @is_zero() { return self }
+
+  width = slots.width_for(@coefficients, @coefficients)
+  Polynomial(slots.unpack(slots.pack(@coefficients, width).squared(), width))
+}
+
+// Works by repeated squaring. Each step packs afresh, so the early ones have narrow slots. Anything
+// to the power 0 is 1.
+pub fn Polynomial.power(self, exponent: Size) -> Polynomial {
+  if exponent == 0 { return Polynomial.from_counts([1]) }
+  if exponent == 1 { return self }
+
+  // An odd factor goes in before the last product, where the numbers are a quarter of the size.
+  half = @power(exponent / 2)
+  if exponent % 2 == 0 { half.squared() } else { half.times(half.times(self)) }
+}
