@@ -22,14 +22,20 @@ pub fn Natural.bit_width(self) -> Size {
   64 * (@limbs.size - 1) + top.bit_width()
 }
 
-pub fn Natural.sum(terms: [Natural]) -> Natural {
-  // One spare limb holds every carry, since a list has fewer than 2^64 terms.
-  var size: Size = 1
-  for term in terms { size = max(size, term.limbs.size + 1) }
+pub fn Natural.plus(self, other: Natural) -> Natural {
+  var sum = List.filled(max(@limbs.size, other.limbs.size) + 1, u64(0))
+  sum[..@limbs.size].copy_from(@limbs)
+  _ = long.add(edit sum, other.limbs)  // The spare limb takes the carry.
+  Natural.from_limbs(sum)
+}
 
-  var total = List.filled(size, u64(0))
-  for term in terms { _ = long.add(edit total, term.limbs) }
-  Natural.from_limbs(total)
+// Returns none if `other` is the larger.
+pub fn Natural.minus(self, other: Natural) -> Natural? {
+  if other.limbs.size > @limbs.size { return none }
+
+  var difference = copy @limbs
+  if long.subtract(edit difference, other.limbs) > 0 { return none }
+  Natural.from_limbs(difference)
 }
 
 pub fn Natural.times(self, other: Natural) -> Natural {
@@ -47,6 +53,20 @@ pub fn Natural.power(self, exponent: Size) -> Natural {
   }
 
   power
+}
+
+// Returns this number over `divisor`, to about 15 digits, even if neither would fit in a float.
+pub fn Natural.ratio_to(self, divisor: Natural) -> F64 {
+  require not divisor.is_zero()
+
+  (@leading_limbs() / divisor.leading_limbs()).ldexp(64 * (@limbs.size - divisor.limbs.size))
+}
+
+// Returns the number with its point moved to just after the top limb.
+fn Natural.leading_limbs(self) -> F64 {
+  var value = 0.0
+  for limb in @limbs.last_items(2) { value = value.ldexp(-64) + F64(limb) }
+  value
 }
 
 // The largest power of ten that fits in a limb has this many zeros.

@@ -8,9 +8,18 @@ test "zeros at the top are dropped" {
   expect Natural.from_limbs([0, 7, 0, 0]).limbs == [0, 7]
 }
 
-test "a carry runs through every limb, and into a new one" {
-  expect Natural.sum([Natural.from_limbs([full, full, full]), Natural(1)]).limbs == [0, 0, 0, 1]
-  expect Natural.sum([]) == Natural(0)
+test "a carry or a borrow runs through every limb" {
+  below = Natural.from_limbs([full, full, full])
+  above = Natural.from_limbs([0, 0, 0, 1])
+  expect below.plus(Natural(1)) == above and Natural(1).plus(below) == above
+  expect above.minus(Natural(1)) == below and below.minus(above) is none
+}
+
+test "a ratio of numbers that are too large for floats" {
+  huge = Natural(7).power(1000)
+  expect huge.ratio_to(huge) == 1.0 and Natural(0).ratio_to(huge) == 0.0
+  expect huge.ratio_to(huge.plus(huge)) == 0.5
+  expect Natural(1).ratio_to(huge) == 0.0
 }
 
 test "decimal text keeps the zeros inside a number" {
@@ -19,10 +28,17 @@ test "decimal text keeps the zeros inside a number" {
   expect "{Natural(10).power(57)}" == "1" + "0".repeat(57)
 }
 
-test "sums match the reference" (terms: List<Natural>) {
-  var expected = Nat.zero()
-  for term in terms { expected = expected.add(Nat.from_limbs(term.limbs)) }
-  expect Natural.sum(terms).limbs == expected.limbs
+test "sums and differences match the reference" (a: Natural, b: Natural) {
+  (x, y) = (Nat.from_limbs(a.limbs), Nat.from_limbs(b.limbs))
+  expect a.plus(b).limbs == x.add(y).limbs
+  expect a.minus(b).map(difference => Nat { limbs: difference.limbs }) == x.checked_sub(y)
+}
+
+test "ratios match the reference" (a: [u64; 3], b: [u64; 3]) {
+  divisor = Nat.from_limbs(b).to_integer()
+  expected = Nat.from_limbs(a).to_integer().divide_to_float(divisor) else return
+  ratio = Natural.from_limbs(a.list()).ratio_to(Natural.from_limbs(b.list()))
+  expect (ratio - expected).abs() <= 1e-15 * expected
 }
 
 test "products match the reference" (a: Natural, b: Natural) {

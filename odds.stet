@@ -2,8 +2,11 @@
 
 pub module
 
+import ./distribution
 import ./natural
 import ./polynomial
 
 pub type Natural = natural.Natural
 pub type Polynomial = polynomial.Polynomial
+pub type Distribution = distribution.Distribution
+pub type Chance = distribution.Chance

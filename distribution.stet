@@ -1,0 +1,76 @@
+// How many rolls give each total, and the chances that follow from that.
+import ./natural { Natural }
+
+// Of `rolls` equally likely rolls, `ways` succeed. The fraction isn't reduced.
+pub type Chance { pub readonly ways: Natural, pub readonly rolls: Natural }
+  where not rolls.is_zero()
+
+pub Chance is Equal
+
+pub Chance is Shown {
+  fn text(self) -> Text { "{@ways}/{@rolls}" }
+}
+
+// Returns the chance from 0 to 1, to about 15 digits. One that's under 10^-308 has fewer digits,
+// or comes out as 0, so ask `ways` whether something can happen at all.
+pub fn Chance.to_float(self) -> F64 { @ways.ratio_to(@rolls) }
+
+pub type Distribution {
+  pub readonly lowest: Int,
+
+  // counts[k] is the number of rolls whose total is lowest + k.
+  pub readonly counts: List<Natural>,
+
+  // below[k] is the sum of counts[..k], so no question has to add them up again.
+  below: List<Natural>,
+} where below.size == counts.size + 1
+
+// Takes the counts of `lowest` and of each total after it. At least one mustn't be zero.
+pub fn Distribution.new(lowest: Int, take counts: List<Natural>) -> Distribution {
+  require counts.any(count => not count.is_zero())
+  require i128(lowest) + counts.size - 1 <= Int.max_value()
+
+  var below: List<Natural> = [Natural(0)]
+  for k, count in counts { below.push(below[k].plus(count)) }
+  Distribution { lowest, counts, below }
+}
+
+pub fn Distribution.highest(self) -> Int { @lowest + (@counts.size - 1) }
+
+// Returns the number of possible rolls.
+pub fn Distribution.rolls(self) -> Natural { @below[@counts.size] }
+
+// Returns the chance of beating `total`. A tie doesn't beat it.
+pub fn Distribution.above(self, total: Int) -> Chance {
+  @chance_of(@totals_up_to(total), @counts.size)
+}
+
+pub fn Distribution.at_least(self, total: Int) -> Chance {
+  @chance_of(@totals_under(total), @counts.size)
+}
+
+pub fn Distribution.exactly(self, total: Int) -> Chance {
+  @chance_of(@totals_under(total), @totals_up_to(total))
+}
+
+pub fn Distribution.at_most(self, total: Int) -> Chance { @chance_of(0, @totals_up_to(total)) }
+
+pub fn Distribution.under(self, total: Int) -> Chance { @chance_of(0, @totals_under(total)) }
+
+// Returns how many of the counts are for totals under this one.
+fn Distribution.totals_under(self, total: Int) -> Size {
+  Int((i128(total) - @lowest).clamp(0, @counts.size))
+}
+
+// Returns how many of the counts are for this total or a lower one.
+fn Distribution.totals_up_to(self, total: Int) -> Size {
+  Int((i128(total) - @lowest + 1).clamp(0, @counts.size))
+}
+
+// Returns the chance of a roll that's counted in counts[from..to].
+fn Distribution.chance_of(self, from: Size, to: Size) -> Chance {
+  require from <= to <= @counts.size
+
+  ways = @below[to].minus(@below[from]) else panic("a running sum never falls")
+  Chance { ways, rolls: @rolls() }
+}

@@ -1,0 +1,48 @@
+fn from_counts(lowest: Int, counts: [u8]) -> Distribution {
+  Distribution(lowest, counts.map(count => Natural(count)))
+}
+
+test "the chances for two three-sided dice" {
+  totals = from_counts(2, [1, 2, 3, 2, 1])
+  expect totals.highest() == 6 and totals.rolls() == Natural(9)
+  expect "{totals.above(4)} {totals.at_least(4)} {totals.exactly(4)}" == "3/9 6/9 3/9"
+  expect "{totals.under(3)} {totals.at_most(3)}" == "1/9 3/9"
+  expect totals.above(4).to_float() == 1.0 / 3.0
+}
+
+test "totals at the ends of Int" {
+  (least, most) = (Int.min_value(), Int.max_value())
+  low = from_counts(least, [1, 2])
+  expect "{low.above(least)} {low.at_least(least)} {low.under(least)}" == "2/3 3/3 0/3"
+  expect "{low.above(most)} {low.exactly(most)} {low.at_most(most)}" == "0/3 0/3 3/3"
+
+  high = from_counts(most - 1, [1, 2])
+  expect high.highest() == most
+  expect "{high.above(most)} {high.exactly(most)} {high.at_most(most)}" == "0/3 2/3 3/3"
+  expect "{high.above(least)} {high.exactly(least)} {high.under(least)}" == "3/3 0/3 0/3"
+}
+
+test "each chance counts just the rolls that it names" (lowest: i8, first_counts: List<u8>) {
+  counts = first_counts + [1]
+  totals = from_counts(lowest, counts)
+  for asked in Int(lowest) - 2..Int(lowest) + counts.size + 2 {
+    var under = u64(0), equal = u64(0), above = u64(0)
+    for k, count in counts {
+      total = k + lowest
+      if total < asked {
+        under += count
+      } else if total == asked {
+        equal += count
+      } else {
+        above += count
+      }
+    }
+
+    rolls = under + equal + above
+    expect "{totals.under(asked)}" == "{under}/{rolls}"
+    expect "{totals.at_most(asked)}" == "{under + equal}/{rolls}"
+    expect "{totals.exactly(asked)}" == "{equal}/{rolls}"
+    expect "{totals.at_least(asked)}" == "{equal + above}/{rolls}"
+    expect "{totals.above(asked)}" == "{above}/{rolls}"
+  }
+}
