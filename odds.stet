@@ -2,11 +2,15 @@
 
 pub module
 
+import ./die
 import ./distribution
 import ./natural
 import ./polynomial
+
+pub type Sides = die.Sides
 
 pub type Natural = natural.Natural
 pub type Polynomial = polynomial.Polynomial
 pub type Distribution = distribution.Distribution
 pub type Chance = distribution.Chance
+pub type Die = die.Die

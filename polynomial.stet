@@ -45,3 +45,16 @@ pub fn Polynomial.power(self, exponent: Size) -> Polynomial {
   half = @power(exponent / 2)
   if exponent % 2 == 0 { half.squared() } else { half.times(half.times(self)) }
 }
+
+// Multiplies the two shortest factors until one is left, so that the costly products are few and
+// their factors are of like size. The product of no factors is 1.
+pub fn Polynomial.product(take factors: List<Polynomial>) -> Polynomial {
+  var waiting = Heap.of(factors, is_shorter)
+  loop {
+    shortest = waiting.pop(is_shorter) else return Polynomial.from_counts([1])
+    next = waiting.pop(is_shorter) else return shortest
+    waiting.push(shortest.times(next), is_shorter)
+  }
+}
+
+fn is_shorter(a: Polynomial, b: Polynomial) -> Bool { a.coefficients.size < b.coefficients.size }

@@ -50,3 +50,13 @@ test "a power matches repeated convolution" (counts: [u64; 4], exponent: Exponen
 
   expect as_reference(base.power(exponent).coefficients) == expected
 }
+
+test "a product of many matches convolution in order" (rows: List<[u8; 3]>) {
+  factors = rows.map(row => Polynomial(row.map(count => Natural(count))))
+  var expected: List<Nat> = [Nat.from_u64(1)]
+  for factor in factors {
+    expected = convolution(expected, as_reference(factor.coefficients))
+  }
+
+  expect as_reference(Polynomial.product(factors).coefficients) == expected
+}
