@@ -6,6 +6,7 @@ import ./die
 import ./distribution
 import ./natural
 import ./polynomial
+import ./pool
 
 pub type Sides = die.Sides
 
@@ -14,3 +15,5 @@ pub type Polynomial = polynomial.Polynomial
 pub type Distribution = distribution.Distribution
 pub type Chance = distribution.Chance
 pub type Die = die.Die
+pub type Pool = pool.Pool
+pub type TooLarge = pool.TooLarge

@@ -18,3 +18,20 @@ pub fn convolution(a: [Nat], b: [Nat]) -> List<Nat> {
 
   product
 }
+
+// Returns how many rolls of these dice give each total, by adding one die at a time.
+pub fn roll_counts(dice: [List<Int>]) -> Map<Int, Nat> {
+  var counts = Map.of_pairs([(0, Nat.from_u64(1))])
+  for faces in dice {
+    var next = Map<Int, Nat>()
+    for total, count in counts {
+      for face in faces {
+        next[total + face] = (next.get(total + face) else Nat.zero()).add(count)
+      }
+    }
+
+    counts = next
+  }
+
+  counts
+}

@@ -1,0 +1,75 @@
+// A pool of dice that are rolled together and added up.
+import ./die { Die }
+import ./distribution { Distribution }
+import ./natural { Natural }
+import ./polynomial { Polynomial }
+
+// `counts` holds the limit in bytes that they would pass.
+pub type TooLarge = total | dice | counts(Size)
+
+TooLarge is Shown {
+  fn text(self) -> Text {
+    match self {
+      :total => "the pool could roll a total that doesn't fit in 64 bits"
+      :dice => "the pool has over 2^56 dice of one kind"
+      :counts(max_bytes) => "the pool's counts could take more than max_bytes, which is {max_bytes}"
+    }
+  }
+}
+
+// `lowest` and `highest` are the least and the most that the pool can roll.
+pub type Pool { dice: Map<Die, Size>, pub readonly lowest: Int, pub readonly highest: Int }
+  where lowest <= highest
+
+// An empty pool has one roll, whose total is 0.
+pub fn Pool.new() -> Pool { Pool { dice: Map(), lowest: 0, highest: 0 } }
+
+// Adds `count` dice of one kind. To add a fixed bonus, add a die with one face.
+pub fn Pool.add(edit self, count: Size, die: Die) fails TooLarge {
+  if count == 0 { return }
+
+  lowest = Int.of(i128(count) * die.lowest + @lowest) else fail :total
+  highest = Int.of(i128(count) * die.highest + @highest) else fail :total
+  @dice[die] = Size.of((@dice.get(die) else 0) + count) else fail :dice
+  (@lowest, @highest) = (lowest, highest)
+}
+
+// Returns the product of the dice's side counts.
+pub fn Pool.rolls(self) -> Natural {
+  var rolls = Natural(1)
+  for die, count in @dice {
+    sides = Natural.from_limbs([u64.wrap(die.sides()), u64(die.sides() >> 64)])
+    rolls = rolls.times(sides.power(count))
+  }
+
+  rolls
+}
+
+// Counts the rolls that give each total. It fails, before doing any work, if those counts could
+// take more than `max_bytes`. Working them out takes about ten times what they do. The default only
+// refuses what no machine could hold, so pass a limit if the pool comes from someone else.
+pub fn Pool.distribution(self, max_bytes: Size = Size.max_items()) -> Distribution fails TooLarge {
+  limit = min(max_bytes, Size.max_items())
+  if not @counts_fit_in(limit) { fail :counts(limit) }
+
+  Polynomial { coefficients } =
+    Polynomial.product(@dice.map((die, count) => die.polynomial().power(count)))
+
+  // Any carry between slots would change the sum, so this is a cheap check on the whole product.
+  totals = Distribution(@lowest, coefficients)
+  if totals.rolls() != @rolls() { panic("the counts don't add up to the number of rolls") }
+  totals
+}
+
+// Every total from the lowest to the highest has a count, even one that can't be rolled.
+fn Pool.counts_fit_in(self, max_bytes: Size) -> Bool {
+  // No count is more than the number of rolls, and that's at most 2^bits.
+  var bits = i128(0)
+  for die, count in @dice { bits += i128(count) * u64(die.sides() - 1).bit_width() }
+
+  bytes_per_count = list_header_bytes + 8 * (bits / 64 + 1)
+  bytes_per_count <= max_bytes / (i128(@highest) - @lowest + 1)
+}
+
+// A List takes this much besides its items: a pointer, a size and a capacity.
+const list_header_bytes = 24

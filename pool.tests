@@ -1,0 +1,89 @@
+import big { Nat }
+import ./plain { roll_counts }
+
+fn pool_of(groups: [(Size, Die)]) -> Pool {
+  var pool = Pool()
+  for (count, die) in groups { pool.add(count, die) }
+  pool
+}
+
+test "two six-sided dice" {
+  totals = pool_of([(2, Die.numbered(6))]).distribution()
+  expect (totals.lowest, totals.highest()) == (2, 12)
+  expect totals.counts.map(count => "{count}").join(" ") == "1 2 3 4 5 6 5 4 3 2 1"
+  expect "{totals.above(7)}" == "15/36"
+}
+
+test "an empty pool rolls 0, and adding no dice leaves it empty" {
+  totals = pool_of([(0, Die.from_range(Int.min_value(), Int.max_value()))]).distribution()
+  expect "{totals.exactly(0)} {totals.above(0)}" == "1/1 0/1"
+}
+
+test "identical dice are counted together, however they were added" {
+  pool = pool_of([(2, Die.custom([0, 1])), (1, Die.numbered(7)), (3, Die.custom([1, 0]))])
+  expect pool.dice.values() == [5, 1]
+}
+
+type Face = Int where -6 <= it <= 6
+type Faces = List<Face> where 1 <= it.size <= 7
+type Count = Int where 0 <= it <= 14
+type Kind = numbered(Count) | custom(Faces)
+type Groups = List<(Count, Kind)> where it.size <= 4
+
+test "counts match adding one die at a time, and add up to the product of the sides" (
+  groups: Groups,
+) {
+  var pool = Pool(), dice = List<List<Int>>(), rolls = Nat.from_u64(1)
+  for (count, kind) in groups {
+    (die, faces) = match kind {
+      :numbered(extra) => (Die.numbered(extra + 1), List.filled_by(extra + 1, i => i + 1))
+      :custom(listed) => (Die.custom(listed.map(face => Int(face))), listed.map(face => Int(face)))
+    }
+
+    pool.add(count, die)
+    dice.grow_by(count, faces)
+    rolls = rolls.mul(Nat.from_u64(u64(faces.size)).pow(count))
+  }
+
+  totals = pool.distribution()
+  var found = Map<Int, Nat>(), sum = Nat.zero()
+  for k, count in totals.counts {
+    if not count.is_zero() { found[totals.lowest + k] = Nat { limbs: count.limbs } }
+    sum = sum.add(Nat { limbs: count.limbs })
+  }
+
+  expect found == roll_counts(dice)
+  expect sum == rolls and totals.rolls().limbs == rolls.limbs
+  expect found.keys().min() == pool.lowest and found.keys().max() == pool.highest
+  expect totals.highest() == pool.highest
+}
+
+test "a die that would take the pool past an Int is refused, and changes nothing" {
+  var pool = pool_of([(1, Die.custom([Int.max_value() - 1, Int.max_value()]))])
+  expect pool.add(1, Die.custom([0, 1])) fails :total
+  expect pool.add(3, Die.custom([Int.min_value()])) fails :total
+  expect "{pool.distribution().exactly(Int.max_value())}" == "1/2"
+}
+
+test "any number of one-sided dice, up to what can be counted" {
+  var pool = pool_of([(1 << 56, Die.numbered(1))])
+  expect pool.add(1, Die.numbered(1)) fails :dice
+  expect "{pool.distribution().exactly(1 << 56)}" == "1/1"
+}
+
+test "a pool that no machine could hold is refused" {
+  (count, die) = each(
+    (1, Die.from_range(Int.min_value(), Int.max_value())),
+    (1, Die.custom([0, 1 << 60])),
+    (1 << 40, Die.numbered(2)),
+    (1 << 56, Die.custom([0, 0])),
+  )
+
+  expect pool_of([(count, die)]).distribution() fails :counts(_)
+}
+
+test "the caller can set a lower limit" {
+  pool = pool_of([(2, Die.numbered(6))])
+  expect pool.distribution(max_bytes: 11 * 32).counts.size == 11
+  expect pool.distribution(max_bytes: 11 * 32 - 1) fails :counts(351)
+}
