@@ -1,0 +1,49 @@
+import sim
+
+test "each kind of term" {
+  var expected = Pool()
+  expected.add(20, Die.numbered(7))
+  expected.add(1, Die.numbered(13))
+  expected.add(2, Die.from_range(-4, -1))
+  expected.add(3, Die.custom([1, 0, -2]))
+  expected.add(1, Die.custom([-5]))
+  expect parse("20d7 + D13-2d4 - 3d\{-1, 0, +2} - 5").distribution() == expected.distribution()
+}
+
+test "a sign may come first, and spaces anywhere but in a number" {
+  pool = parse(" - 2 d 6\t+ 0d9 ")
+  expect (pool.lowest, pool.highest) == (-12, -2)
+}
+
+test "a mistake is named, with its place" {
+  (text, offset, expected) = each(
+    ("", 0, Expected.term),
+    ("2d6 +", 5, Expected.term),
+    ("2d6 + -1", 6, Expected.term),
+    ("2d", 2, Expected.sides),
+    ("2d0", 2, Expected.sides),
+    ("2d-6", 2, Expected.sides),
+    ("d\{}", 2, Expected.face),
+    ("d\{1,}", 4, Expected.face),
+    ("d\{1 2}", 4, Expected.separator),
+    ("d\{1", 3, Expected.separator),
+    ("2d6 3", 4, Expected.operator),
+    ("1.5d6", 1, Expected.operator),
+    ("2d6×2", 3, Expected.operator),
+    ("d9223372036854775808", 1, Expected.smaller),
+    ("1+9223372036854775807d1", 2, Expected.smaller),
+  )
+
+  expect parse(text) fails BadNotation(problem) and problem == BadNotation { offset, expected }
+}
+
+test "totals past an Int are refused" { expect parse("2d9223372036854775807") fails TooLarge.total }
+
+test "any run of symbols is either refused or counted" (length: u8) {
+  symbols = ["d", "d", "+", "-", "\{", "}", ",", " ", "0", "1", "3", "9223372036854775807"]
+  var text = sim.one_of(["", "d", "2d\{", "d3+"]) + ""
+  for _ in 0..length % 8 { text.add(sim.one_of(symbols)) }
+
+  totals = parse(text).distribution(max_bytes: 10_000) catch _ { return }
+  expect totals.at_least(totals.lowest).ways == totals.rolls()
+}
