@@ -1,0 +1,24 @@
+import big { Nat }
+import ./plain { as_reference, convolution }
+
+test "the designer's pool matches convolution, and adds up to 7^200 * 13^50" {
+  set_time_limit(120s)
+
+  var expected: List<Nat> = [Nat.from_u64(1)]
+  for _ in 0..200 {
+    expected = convolution(expected, List.filled(7, Nat.from_u64(1)))
+  }
+
+  for _ in 0..50 {
+    expected = convolution(expected, List.filled(13, Nat.from_u64(1)))
+  }
+
+  totals = parse("200d7 + 50d13").distribution()
+  expect (totals.lowest, totals.highest()) == (250, 2050)
+  expect as_reference(totals.counts) == expected
+  expect totals.rolls().limbs == Nat.from_u64(7).pow(200).mul(Nat.from_u64(13).pow(50)).limbs
+
+  // The pool is symmetric about 1150, and only one roll makes the highest total.
+  expect totals.above(1150) == totals.under(1150)
+  expect totals.above(2049).ways == Natural(1) and totals.above(2050).ways.is_zero()
+}
