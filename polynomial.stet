@@ -39,11 +39,18 @@ pub fn Polynomial.squared(self) -> Polynomial {
 // to the power 0 is 1.
 pub fn Polynomial.power(self, exponent: Size) -> Polynomial {
   if exponent == 0 { return Polynomial.from_counts([1]) }
-  if exponent == 1 { return self }
 
-  // An odd factor goes in before the last product, where the numbers are a quarter of the size.
-  half = @power(exponent / 2)
-  if exponent % 2 == 0 { half.squared() } else { half.times(half.times(self)) }
+  var power = copy self
+  for bit in reverse 0..u64(exponent).bit_width() - 1 {
+    // An odd factor goes in before the larger product, while the numbers are a quarter of the size.
+    power = if (exponent >> bit) & 1 == 0 {
+      power.squared()
+    } else {
+      power.times(power.times(self))
+    }
+  }
+
+  power
 }
 
 // Multiplies the two shortest factors until one is left, so that the costly products are few and
