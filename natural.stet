@@ -1,6 +1,7 @@
 // Whole numbers of any size, which are never negative.
 import ./long/karatsuba
 import ./long/limbs as long
+import ./long/three_primes
 
 // The limbs are the number's digits in base 2^64, with the lowest first. The last is never 0, so
 // zero has none, and `==` compares values.
@@ -38,11 +39,21 @@ pub fn Natural.minus(self, other: Natural) -> Natural? {
   Natural.from_limbs(difference)
 }
 
+// Transforms are quicker than Karatsuba's method once both factors have this many limbs.
+const min_transform_limbs = 400
+
 pub fn Natural.times(self, other: Natural) -> Natural {
-  Natural.from_limbs(karatsuba.multiply(@limbs, other.limbs))
+  if min(@limbs.size, other.limbs.size) < min_transform_limbs {
+    Natural.from_limbs(karatsuba.multiply(@limbs, other.limbs))
+  } else {
+    Natural.from_limbs(three_primes.multiply(@limbs, other.limbs))
+  }
 }
 
-pub fn Natural.squared(self) -> Natural { @times(self) }
+pub fn Natural.squared(self) -> Natural {
+  if @limbs.size < min_transform_limbs { return @times(self) }
+  Natural.from_limbs(three_primes.square(@limbs))
+}
 
 // Anything to the power 0 is 1.
 pub fn Natural.power(self, exponent: Size) -> Natural {

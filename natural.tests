@@ -1,5 +1,6 @@
 // Stet's own big integers are the reference here. The package itself never uses them.
 import big { Nat }
+import ./long/samples { Pattern, sample }
 
 const full: u64 = 0xffff_ffff_ffff_ffff
 
@@ -44,6 +45,16 @@ test "ratios match the reference" (a: [u64; 3], b: [u64; 3]) {
 test "products match the reference" (a: Natural, b: Natural) {
   expect a.times(b).limbs == Nat.from_limbs(a.limbs).mul(Nat.from_limbs(b.limbs)).limbs
   expect a.squared().limbs == Nat.from_limbs(a.limbs).pow(2).limbs
+}
+
+test "products match the reference on each side of the change of method" {
+  pattern = each(Pattern.all)
+  for size in [min_transform_limbs - 1, min_transform_limbs] {
+    a = Natural.from_limbs(sample(size - 1, pattern, 1) + [full])
+    b = Natural.from_limbs(sample(5 * size, pattern, 2) + [1])
+    expect a.times(b).limbs == Nat.from_limbs(a.limbs).mul(Nat.from_limbs(b.limbs)).limbs
+    expect a.squared().limbs == Nat.from_limbs(a.limbs).pow(2).limbs
+  }
 }
 
 test "powers match the reference" (base: u64, exponent: u8) {
