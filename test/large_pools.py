@@ -1,0 +1,55 @@
+#!/usr/bin/env python3
+"""Runs large pools through the built demo, and compares its odds with a closed formula."""
+import subprocess
+import sys
+import tempfile
+import time
+from collections import Counter
+from math import comb, prod
+
+# Each takes under two seconds on four cores, which leaves room for a slow and busy machine.
+MAX_SECONDS = 30
+
+POOLS = [
+    [(200, 7), (50, 13)],
+    [(511, 101)],  # Every step of the squaring has an odd factor to put in.
+    [(300, 101), (200, 99), (100, 97)],
+    [(1, sides) for sides in range(3, 202, 2)],
+    [(2000, 7)],
+    [(3, 300_001)],
+]
+
+
+def ways_at_most(groups, total):
+    """Counts rolls by inclusion and exclusion over the dice that would pass their top face."""
+    dice = sum(count for count, _ in groups)
+    weights = Counter({0: 1})
+    for count, sides in groups:
+        terms = [(k * sides, (-1) ** k * comb(count, k)) for k in range(count + 1)]
+        before, weights = weights, Counter()
+        for used, weight in before.items():
+            for more, factor in terms:
+                if used + more <= total - dice:
+                    weights[used + more] += weight * factor
+    return sum(weight * comb(total - used, dice) for used, weight in weights.items())
+
+
+def check(demo, groups):
+    notation = " + ".join(f"{count}d{sides}" for count, sides in groups)
+    rolls = prod(sides**count for count, sides in groups)
+    total = sum(count * (sides + 1) for count, sides in groups) // 2 + 50
+
+    start = time.monotonic()
+    output = subprocess.check_output([demo, notation, str(total)], text=True, timeout=MAX_SECONDS)
+    print(f"{notation[:40]}: {time.monotonic() - start:.2f} s")
+
+    expected = [str(rolls - ways_at_most(groups, total)), "out of", str(rolls)]
+    if output.splitlines()[2:] != expected:
+        sys.exit(f"wrong odds of beating {total} with {notation}:\n{output}")
+
+
+with tempfile.TemporaryDirectory() as folder:
+    demo = f"{folder}/demo"
+    subprocess.check_call(["stet", "build", "demo/main.stet", "-o", demo])
+    for groups in POOLS:
+        check(demo, groups)
