@@ -15,11 +15,18 @@ pub fn Natural.from_limbs(take limbs: List<u64>) -> Natural {
   Natural { limbs }
 }
 
+// The number itself, for use in claims.
+pub spec fn Natural.value(self) -> Int { long.value(@limbs) }
+
 pub fn Natural.is_zero(self) -> Bool { @limbs.is_empty() }
 
 // Returns how many binary digits the number has, which is 0 for zero.
 pub fn Natural.bit_width(self) -> Size {
+  claim @value() < pow2(result)
+
   top = @limbs.last() else return 0
+  proof pow2_is_shift(top.bit_width())
+  proof long.top_limb_bounds(@limbs, top.bit_width())
   64 * (@limbs.size - 1) + top.bit_width()
 }
 

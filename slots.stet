@@ -3,19 +3,38 @@
 // the polynomials' product, so its slots are that product's coefficients, if each of them fits.
 import ./natural { Natural }
 
+// The coefficient of x^k in the product, term by term. It's 0 for a power that the product lacks.
+pub spec fn convolution_at(a: [Natural], b: [Natural], k: Int) -> Int {
+  range_list(max(0, k - b.size + 1), min(k + 1, a.size)).sum(i => a[i].value() * b[k - i].value())
+}
+
 // Returns a width in bits that holds every coefficient of a, of b and of their product.
 pub fn width_for(a: [Natural], b: [Natural]) -> Size {
   require not a.is_empty(), not b.is_empty()
 
+  // Nothing carries into its neighbour, either in the factors or in their product.
+  claim every coefficient in a + b { coefficient.bit_width() <= result }
+  claim every k: Int { convolution_at(a, b, k) < pow2(result) } by {
+    convolution_fits(a, b, k, widest(a), widest(b), u64(min(a.size, b.size) - 1).bit_width())
+  }
+
   // A coefficient of the product is a sum of at most this many terms, each of them a coefficient
   // of a times one of b.
   terms = min(a.size, b.size)
+  proof pow2_is_shift(u64(terms - 1).bit_width())
   widest(a) + widest(b) + u64(terms - 1).bit_width()
 }
 
 fn widest(coefficients: [Natural]) -> Size {
+  claim every coefficient in coefficients { coefficient.bit_width() <= result }
+  claim every coefficient in coefficients { coefficient.value() < pow2(result) }
+
   var width: Size = 0
   for coefficient in coefficients { width = max(width, coefficient.bit_width()) }
+  prove every coefficient in coefficients { coefficient.value() < pow2(width) } by {
+    pow2_grows(coefficient.bit_width(), width)
+  }
+
   width
 }
 
@@ -59,3 +78,34 @@ fn read_slot(packed: Natural, first_bit: Size, width: Size) -> Natural {
 
 // A number doesn't store the zeros above its top limb.
 fn limb_at(number: Natural, index: Size) -> u64 { number.limbs.get(index) else 0 }
+
+proof fn convolution_fits(
+  a: [Natural],
+  b: [Natural],
+  k: Int,
+  a_bits: Int,
+  b_bits: Int,
+  term_bits: Int,
+) {
+  require a_bits >= 0, b_bits >= 0, term_bits >= 0, min(a.size, b.size) <= pow2(term_bits)
+  require every x in a { x.value() < pow2(a_bits) }
+  require every y in b { y.value() < pow2(b_bits) }
+  claim convolution_at(a, b, k) < pow2(a_bits + b_bits + term_bits)
+
+  indexes = range_list(max(0, k - b.size + 1), min(k + 1, a.size))
+  largest = pow2(a_bits + b_bits) - 1
+  prove every i in indexes { 0 <= a[i].value() * b[k - i].value() <= largest } by {
+    product_fits(a[i].value(), b[k - i].value(), a_bits, b_bits)
+  }
+
+  sum_bounds(indexes, i => a[i].value() * b[k - i].value(), 0, largest)
+  mul_monotonic(indexes.size, pow2(term_bits), largest)
+  pow2_of_sum(a_bits + b_bits, term_bits)
+}
+
+proof fn product_fits(x: Int, y: Int, x_bits: Int, y_bits: Int) {
+  require x_bits >= 0, y_bits >= 0, 0 <= x < pow2(x_bits), 0 <= y < pow2(y_bits)
+  claim 0 <= x * y < pow2(x_bits + y_bits)
+
+  pow2_of_sum(x_bits, y_bits)
+}

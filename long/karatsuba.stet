@@ -24,6 +24,7 @@ fn scratch_size(longer: Size) -> Size {
   total
 }
 
+// allow(may-not-terminate): each level about halves the longer factor, until one is under min_limbs.
 fn multiply_into(edit product: [u64], a: [u64], b: [u64], edit scratch: [u64]) {
   require product.size == a.size + b.size
 

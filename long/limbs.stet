@@ -1,6 +1,14 @@
 // Arithmetic in place on limbs, which are a number's digits in base 2^64, with the lowest first.
 import u128 { U128, mul_wide }
 
+// The number that the limbs stand for, for use in claims.
+pub spec fn value(limbs: [u64]) -> Int {
+  claim result >= 0
+
+  top = limbs.last() else return 0
+  value(limbs[..limbs.size - 1]) + top * pow2(64 * (limbs.size - 1))
+}
+
 // Adds `other` to `sum`, and returns the carry out of its top limb.
 pub fn add(edit sum: [u64], other: [u64]) -> u64 {
   require other.size <= sum.size
@@ -85,4 +93,17 @@ pub fn trim(edit number: List<u64>) {
   claim number.is_empty() or number[number.size - 1] != 0
 
   while number.last() == 0 { _ = number.pop() }
+}
+
+// A number has no more bits than its lower limbs and its top limb have between them.
+pub proof fn top_limb_bounds(limbs: [u64], top_bits: Int) {
+  require limbs.size > 0, top_bits >= 0, limbs[limbs.size - 1] < pow2(top_bits)
+  claim value(limbs) < pow2(64 * (limbs.size - 1) + top_bits)
+  decreases limbs.size
+
+  lower = limbs.size - 1
+  pow2_is_shift(64)
+  if lower > 0 { top_limb_bounds(limbs[..lower], 64) }
+  pow2_of_sum(64 * lower, top_bits)
+  mul_monotonic(limbs[lower] + 1, pow2(top_bits), pow2(64 * lower))
 }

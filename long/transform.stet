@@ -75,6 +75,7 @@ fn residues(limbs: [u64], shape: Shape, prime: Prime) -> List<u64> {
 
 // Multiplies a by b, or by itself if b is empty, and leaves scraps in b. Residues come in under
 // four times the modulus, and go out under twice it.
+// allow(deep-input): a shape has at most 48 levels.
 fn Plan.multiply_block(self, edit a: [u64], edit b: [u64], block: Size, levels: Size) {
   require levels > 0
   decreases levels
