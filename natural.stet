@@ -7,10 +7,16 @@ import ./long/three_primes
 // zero has none, and `==` compares values.
 pub data Natural { limbs: List<u64> } where limbs.is_empty() or limbs[limbs.size - 1] != 0
 
-pub fn Natural.new(number: u64) -> Natural { Natural.from_limbs([number]) }
+pub fn Natural.new(number: u64) -> Natural {
+  claim result.value() == number
+
+  Natural.from_limbs([number])
+}
 
 // Returns the number with these digits in base 2^64, lowest first. There may be zeros at the top.
 pub fn Natural.from_limbs(take limbs: List<u64>) -> Natural {
+  claim result.value() == long.value(old limbs)
+
   long.trim(edit limbs)
   Natural { limbs }
 }
@@ -31,19 +37,36 @@ pub fn Natural.bit_width(self) -> Size {
 }
 
 pub fn Natural.plus(self, other: Natural) -> Natural {
-  var sum = List.filled(max(@limbs.size, other.limbs.size) + 1, u64(0))
-  sum[..@limbs.size].copy_from(@limbs)
-  _ = long.add(edit sum, other.limbs)  // The spare limb takes the carry.
+  claim result.value() == @value() + other.value()
+
+  var sum = @padded(max(@limbs.size, other.limbs.size))
+  carry = long.add(edit sum, other.limbs)
+  sum.push(carry)
   Natural.from_limbs(sum)
 }
 
 // Returns none if `other` is the larger.
 pub fn Natural.minus(self, other: Natural) -> Natural? {
-  if other.limbs.size > @limbs.size { return none }
+  claim (result is none) == (other.value() > @value())
+  claim if result is some(difference) { difference.value() == @value() - other.value() }
 
-  var difference = copy @limbs
-  if long.subtract(edit difference, other.limbs) > 0 { return none }
-  Natural.from_limbs(difference)
+  var difference = @padded(max(@limbs.size, other.limbs.size))
+  borrow = long.subtract(edit difference, other.limbs)
+  proof long.under_next_place(difference)
+  if borrow > 0 { none } else { Natural.from_limbs(difference) }
+}
+
+// Returns the limbs with zeros on top, and room for one more.
+fn Natural.padded(self, size: Size) -> List<u64> {
+  require size >= @limbs.size
+  claim result.size == size and long.value(result) == @value()
+
+  var limbs = List<u64>()
+  limbs.reserve(size + 1)
+  limbs.extend(@limbs)
+  limbs.grow_to(size, 0)
+  proof long.zeros_on_top(limbs, @limbs.size)
+  limbs
 }
 
 // Transforms are quicker than Karatsuba's method once both factors have this many limbs.

@@ -6,47 +6,66 @@ pub spec fn value(limbs: [u64]) -> Int {
   claim result >= 0
 
   top = limbs.last() else return 0
-  value(limbs[..limbs.size - 1]) + top * pow2(64 * (limbs.size - 1))
+  value(limbs[..limbs.size - 1]) + top * place(limbs.size - 1)
 }
+
+// What a 1 is worth in the limb at this index.
+pub spec fn place(index: Int) -> Int { pow2(64 * index) }
 
 // Adds `other` to `sum`, and returns the carry out of its top limb.
 pub fn add(edit sum: [u64], other: [u64]) -> u64 {
   require other.size <= sum.size
+  claim value(sum) + result * place(sum.size) == value(old sum) + value(other)
 
   var carry = u64(0)
   for i, limb in other {
+    invariant carry <= 1
+    invariant value(sum) + carry * place(i) == value(old sum) + value(other[..i])
+
     wide = i128(sum[i]) + limb + carry
+    proof setting_a_limb(sum, i, u64.wrap(wide))
     sum[i] = u64.wrap(wide)
     carry = u64(wide >> 64)
   }
 
-  for edit limb in sum[other.size..] {
-    if carry == 0 { break }
-    limb = limb +% 1
-    carry = if limb == 0 { 1 } else { 0 }
+  if carry == 0 { return 0 }
+  for i in other.size..sum.size {
+    invariant value(sum) + place(i) == value(old sum) + value(other)
+
+    proof setting_a_limb(sum, i, sum[i] +% 1)
+    sum[i] = sum[i] +% 1
+    if sum[i] != 0 { return 0 }
   }
 
-  carry
+  1
 }
 
 // Subtracts `other` from `difference`, and returns the borrow out of its top limb.
 pub fn subtract(edit difference: [u64], other: [u64]) -> u64 {
   require other.size <= difference.size
+  claim value(difference) - result * place(difference.size) == value(old difference) - value(other)
 
   var borrow = u64(0)
   for i, limb in other {
+    invariant borrow <= 1
+    invariant value(difference) - borrow * place(i) == value(old difference) - value(other[..i])
+
     wide = i128(difference[i]) - limb - borrow
+    proof setting_a_limb(difference, i, u64.wrap(wide))
     difference[i] = u64.wrap(wide)
     borrow = if wide < 0 { 1 } else { 0 }
   }
 
-  for edit limb in difference[other.size..] {
-    if borrow == 0 { break }
-    borrow = if limb == 0 { 1 } else { 0 }
-    limb = limb -% 1
+  if borrow == 0 { return 0 }
+  for i in other.size..difference.size {
+    invariant value(difference) - place(i) == value(old difference) - value(other)
+
+    proof setting_a_limb(difference, i, difference[i] -% 1)
+    difference[i] = difference[i] -% 1
+    if difference[i] != u64.max_value() { return 0 }
   }
 
-  borrow
+  1
 }
 
 // Sets `product` to a * b, in time proportional to a.size * b.size. It's quickest if a is the
@@ -91,8 +110,13 @@ pub fn divide(edit number: [u64], divisor: u64) -> u64 {
 // Removes the zero limbs at the top, which doesn't change the number.
 pub fn trim(edit number: List<u64>) {
   claim number.is_empty() or number[number.size - 1] != 0
+  claim value(number) == value(old number)
 
-  while number.last() == 0 { _ = number.pop() }
+  while number.last() == 0 {
+    invariant value(number) == value(old number)
+
+    _ = number.pop()
+  }
 }
 
 // A number has no more bits than its lower limbs and its top limb have between them.
@@ -106,4 +130,37 @@ pub proof fn top_limb_bounds(limbs: [u64], top_bits: Int) {
   if lower > 0 { top_limb_bounds(limbs[..lower], 64) }
   pow2_of_sum(64 * lower, top_bits)
   mul_monotonic(limbs[lower] + 1, pow2(top_bits), pow2(64 * lower))
+}
+
+proof fn setting_a_limb(limbs: [u64], index: Int, limb: u64) {
+  require 0 <= index < limbs.size
+  claim value(limbs.with_item_at(index, limb))
+    == value(limbs) + (limb - limbs[index]) * place(index)
+  claim place(index + 1) == (1 << 64) * place(index)
+  decreases limbs.size
+
+  pow2_is_shift(64)
+  pow2_of_sum(64 * index, 64)
+  lower = limbs[..limbs.size - 1]
+  if index < lower.size {
+    setting_a_limb(lower, index, limb)
+    prove limbs.with_item_at(index, limb)[..lower.size] == lower.with_item_at(index, limb)
+  } else {
+    prove limbs.with_item_at(index, limb)[..lower.size] == lower
+  }
+}
+
+pub proof fn under_next_place(limbs: [u64]) {
+  claim value(limbs) < place(limbs.size)
+
+  pow2_is_shift(64)
+  if limbs.size > 0 { top_limb_bounds(limbs, 64) }
+}
+
+pub proof fn zeros_on_top(limbs: [u64], size: Int) {
+  require 0 <= size <= limbs.size, every i in size..limbs.size { limbs[i] == 0 }
+  claim value(limbs) == value(limbs[..size])
+  decreases limbs.size
+
+  if size < limbs.size { zeros_on_top(limbs[..limbs.size - 1], size) }
 }
