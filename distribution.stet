@@ -4,6 +4,8 @@ import ./natural { Natural }
 // Of `rolls` equally likely rolls, `ways` succeed. The fraction isn't reduced.
 pub type Chance { pub readonly ways: Natural, pub readonly rolls: Natural }
   where not rolls.is_zero()
+  // Nothing is more than certain.
+  claim @ways.value() <= @rolls.value()
 
 pub Chance is Equal
 
@@ -24,14 +26,35 @@ pub type Distribution {
   // below[k] is the sum of counts[..k], so no question has to add them up again.
   below: List<Natural>,
 } where below.size == counts.size + 1
+  claim every k in 0..@below.size { @below[k].value() == sum_of_first(@counts, k) }
+
+spec fn sum_of_first(counts: [Natural], size: Int) -> Int {
+  range_list(0, min(size, counts.size)).sum(k => counts[k].value())
+}
+
+// Whether a chance is out of all the rolls, and its ways are just those whose total passes the
+// test.
+pub spec fn Distribution.is_chance_of(self, chance: Chance, passes: fn(Int) -> Bool) -> Bool {
+  indexes = range_list(0, @counts.size)
+  chance.rolls.value() == indexes.sum(k => @counts[k].value())
+    and chance.ways.value()
+      == indexes.sum(k => if passes(@lowest + k) { @counts[k].value() } else { 0 })
+}
 
 // Takes the counts of `lowest` and of each total after it. At least one mustn't be zero.
 pub fn Distribution.new(lowest: Int, take counts: List<Natural>) -> Distribution {
   require counts.any(count => not count.is_zero())
   require i128(lowest) + counts.size - 1 <= Int.max_value()
+  claim result.lowest == lowest and result.counts == old counts
 
   var below: List<Natural> = [Natural(0)]
-  for k, count in counts { below.push(below[k].plus(count)) }
+  for k, count in counts {
+    invariant below.size == k + 1
+    invariant every j in 0..below.size { below[j].value() == sum_of_first(counts, j) }
+
+    below.push(below[k].plus(count))
+  }
+
   Distribution { lowest, counts, below }
 }
 
@@ -42,20 +65,34 @@ pub fn Distribution.rolls(self) -> Natural { @below[@counts.size] }
 
 // Returns the chance of beating `total`. A tie doesn't beat it.
 pub fn Distribution.above(self, total: Int) -> Chance {
+  claim @is_chance_of(result, rolled => rolled > total)
+
   @chance_of(@totals_up_to(total), @counts.size)
 }
 
 pub fn Distribution.at_least(self, total: Int) -> Chance {
+  claim @is_chance_of(result, rolled => rolled >= total)
+
   @chance_of(@totals_under(total), @counts.size)
 }
 
 pub fn Distribution.exactly(self, total: Int) -> Chance {
+  claim @is_chance_of(result, rolled => rolled == total)
+
   @chance_of(@totals_under(total), @totals_up_to(total))
 }
 
-pub fn Distribution.at_most(self, total: Int) -> Chance { @chance_of(0, @totals_up_to(total)) }
+pub fn Distribution.at_most(self, total: Int) -> Chance {
+  claim @is_chance_of(result, rolled => rolled <= total)
 
-pub fn Distribution.under(self, total: Int) -> Chance { @chance_of(0, @totals_under(total)) }
+  @chance_of(0, @totals_up_to(total))
+}
+
+pub fn Distribution.under(self, total: Int) -> Chance {
+  claim @is_chance_of(result, rolled => rolled < total)
+
+  @chance_of(0, @totals_under(total))
+}
 
 // Returns how many of the counts are for totals under this one.
 fn Distribution.totals_under(self, total: Int) -> Size {
@@ -70,7 +107,19 @@ fn Distribution.totals_up_to(self, total: Int) -> Size {
 // Returns the chance of a roll that's counted in counts[from..to].
 fn Distribution.chance_of(self, from: Size, to: Size) -> Chance {
   require from <= to <= @counts.size
+  claim @is_chance_of(result, rolled => from <= rolled - @lowest < to)
 
+  proof sum_between(@counts, from, to, @counts.size)
   ways = @below[to].minus(@below[from]) else panic("a running sum never falls")
   Chance { ways, rolls: @rolls() }
+}
+
+// The counts from `from` to `to` add up to the difference of two running sums.
+proof fn sum_between(counts: [Natural], from: Int, to: Int, end: Int) {
+  require 0 <= from <= to, 0 <= end <= counts.size
+  claim range_list(0, end).sum(k => if from <= k < to { counts[k].value() } else { 0 })
+    == sum_of_first(counts, min(to, end)) - sum_of_first(counts, min(from, end))
+  decreases end
+
+  if end > 0 { sum_between(counts, from, to, end - 1) }
 }
