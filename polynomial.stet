@@ -20,7 +20,16 @@ pub fn Polynomial.from_counts(counts: [u64]) -> Polynomial {
 
 pub fn Polynomial.is_zero(self) -> Bool { @coefficients.is_empty() }
 
+pub spec fn Polynomial.is_convolution(self, a: Polynomial, b: Polynomial) -> Bool {
+  size = if a.is_zero() or b.is_zero() { 0 } else { a.coefficients.size + b.coefficients.size - 1 }
+  @coefficients.size == size and every k, coefficient in @coefficients {
+    coefficient.value() == slots.convolution_at(a.coefficients, b.coefficients, k)
+  }
+}
+
 pub fn Polynomial.times(self, other: Polynomial) -> Polynomial {
+  tested claim result.is_convolution(self, other)
+
   if @is_zero() or other.is_zero() { return Polynomial([]) }
 
   width = slots.width_for(@coefficients, other.coefficients)
@@ -29,6 +38,8 @@ pub fn Polynomial.times(self, other: Polynomial) -> Polynomial {
 }
 
 pub fn Polynomial.squared(self) -> Polynomial {
+  tested claim result.is_convolution(self, self)
+
   if @is_zero() { return self }
 
   width = slots.width_for(@coefficients, @coefficients)

@@ -26,6 +26,8 @@ pub fn Pool.new() -> Pool { Pool { dice: Map(), lowest: 0, highest: 0 } }
 
 // Adds `count` dice of one kind. To add a fixed bonus, add a die with one face.
 pub fn Pool.add(edit self, count: Size, die: Die) fails TooLarge {
+  claim if fails { identical(self, old self) }
+
   if count == 0 { return }
 
   lowest = Int.of(i128(count) * die.lowest + @lowest) else fail :total
