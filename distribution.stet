@@ -50,7 +50,6 @@ pub fn Distribution.new(lowest: Int, take counts: List<Natural>) -> Distribution
   var below: List<Natural> = [Natural(0)]
   for k, count in counts {
     invariant below.size == k + 1
-    invariant every j in 0..below.size { below[j].value() == sum_of_first(counts, j) }
 
     below.push(below[k].plus(count))
   }

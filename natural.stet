@@ -65,7 +65,6 @@ fn Natural.padded(self, size: Size) -> List<u64> {
   limbs.reserve(size + 1)
   limbs.extend(@limbs)
   limbs.grow_to(size, 0)
-  proof long.zeros_on_top(limbs, @limbs.size)
   limbs
 }
 

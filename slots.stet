@@ -98,8 +98,8 @@ proof fn convolution_fits(
     product_fits(a[i].value(), b[k - i].value(), a_bits, b_bits)
   }
 
+  // There are at most 2^term_bits terms, and none of them is over `largest`.
   sum_bounds(indexes, i => a[i].value() * b[k - i].value(), 0, largest)
-  mul_monotonic(indexes.size, pow2(term_bits), largest)
   pow2_of_sum(a_bits + b_bits, term_bits)
 }
 

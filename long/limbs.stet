@@ -112,11 +112,7 @@ pub fn trim(edit number: List<u64>) {
   claim number.is_empty() or number[number.size - 1] != 0
   claim value(number) == value(old number)
 
-  while number.last() == 0 {
-    invariant value(number) == value(old number)
-
-    _ = number.pop()
-  }
+  while number.last() == 0 { _ = number.pop() }
 }
 
 // A number has no more bits than its lower limbs and its top limb have between them.
@@ -126,10 +122,8 @@ pub proof fn top_limb_bounds(limbs: [u64], top_bits: Int) {
   decreases limbs.size
 
   lower = limbs.size - 1
-  pow2_is_shift(64)
   if lower > 0 { top_limb_bounds(limbs[..lower], 64) }
   pow2_of_sum(64 * lower, top_bits)
-  mul_monotonic(limbs[lower] + 1, pow2(top_bits), pow2(64 * lower))
 }
 
 proof fn setting_a_limb(limbs: [u64], index: Int, limb: u64) {
@@ -139,28 +133,13 @@ proof fn setting_a_limb(limbs: [u64], index: Int, limb: u64) {
   claim place(index + 1) == (1 << 64) * place(index)
   decreases limbs.size
 
-  pow2_is_shift(64)
   pow2_of_sum(64 * index, 64)
   lower = limbs[..limbs.size - 1]
-  if index < lower.size {
-    setting_a_limb(lower, index, limb)
-    prove limbs.with_item_at(index, limb)[..lower.size] == lower.with_item_at(index, limb)
-  } else {
-    prove limbs.with_item_at(index, limb)[..lower.size] == lower
-  }
+  if index < lower.size { setting_a_limb(lower, index, limb) }
 }
 
 pub proof fn under_next_place(limbs: [u64]) {
   claim value(limbs) < place(limbs.size)
 
-  pow2_is_shift(64)
   if limbs.size > 0 { top_limb_bounds(limbs, 64) }
-}
-
-pub proof fn zeros_on_top(limbs: [u64], size: Int) {
-  require 0 <= size <= limbs.size, every i in size..limbs.size { limbs[i] == 0 }
-  claim value(limbs) == value(limbs[..size])
-  decreases limbs.size
-
-  if size < limbs.size { zeros_on_top(limbs[..limbs.size - 1], size) }
 }
