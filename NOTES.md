@@ -11,3 +11,14 @@
 4. The chance of beating a total counts just the rolls that beat it. It's never rounded, and never negative or more than certain.
 5. Long arithmetic is exact at every size, whichever method does it.
 6. A pool of a few hundred dice takes seconds at most.
+
+## Other rules
+- A pool with no dice has one roll, whose total is 0. Adding 0 dice changes nothing.
+- Any Int can be asked about. A total that can't be rolled has 0 ways, out of all the rolls.
+- A pool holds at most 2^56 dice of one kind, and `add` fails with `TooLarge` past that.
+- With no `max_bytes`, `distribution` still fails with `TooLarge` if the counts could pass 2^48 bytes.
+- A die with no faces is the caller's mistake, and panics. In notation, it's a `BadNotation`.
+- Notation takes `D` for `d`, a sign before the first term, and spaces anywhere but inside a number. Empty text is refused.
+- A polynomial drops zero coefficients at its top, and anything to the power 0 is 1, even zero.
+- `to_float` is the only answer that's rounded. It can give 0 or 1 for what isn't quite impossible or certain.
+- The demo refuses a pool whose counts could take over 256 MiB.

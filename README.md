@@ -1,3 +1,64 @@
 # odds
 
-Exact odds for pools of hundreds of dice, as a Stet package.
+Exact odds for pools of hundreds of dice, as a Stet package. Add it with `stet add DIR games/odds`, where DIR is this folder.
+
+```stet
+import games/odds { Die, Pool }
+
+fn main() {
+  var pool = Pool()
+  pool.add(200, Die.numbered(7))
+  pool.add(50, Die.numbered(13))
+
+  chance = pool.distribution().above(1200)
+  Console.print("{chance.ways} of {chance.rolls} rolls")  // Each has over 220 digits.
+  Console.print(chance.to_float().to_fixed(4))  // 0.0962
+
+  // A pool can also be read from dice notation.
+  totals = odds.parse("2d6 + d\{0,0,1} - 1").distribution()
+  Console.print("{totals.at_least(10)}")  // 12/108
+}
+```
+
+demo/main.stet is a whole program that uses it:
+
+    stet build demo/main.stet -o tmp/demo
+    tmp/demo '200d7 + 50d13' 1200
+
+## Calls
+
+| Call | What it gives |
+|-|-|
+| `Die.numbered(7)`, `Die.from_range(0, 9)` | A die with each of those numbers once |
+| `Die.custom([-1, 0, 0, 2])` | A die with any faces, at least one. With only one, it's a fixed bonus |
+| `pool.add(count, die)` | Adds dice. It fails with `TooLarge` if a total wouldn't fit in an Int |
+| `odds.parse(text)` | A pool, from terms such as `3d6`, `d20`, `4d{-1,0,1}` and `5`, joined by `+` and `-`. It fails with `BadNotation`, which says where, or with `TooLarge` |
+| `pool.distribution()` | The `counts` of rolls for each total from `lowest` to `highest()`. Keep it to ask many questions |
+| `above(t)`, `at_least(t)`, `exactly(t)`, `at_most(t)`, `under(t)` | A `Chance`, which is `ways` out of `rolls`, not reduced. `above` is the chance of beating t, so it leaves out a tie |
+| `Polynomial.from_counts([1, 2, 3])` | A polynomial, constant term first, with `times`, `squared`, `power` and `coefficients` |
+| `Natural(7)` | A long integer, with `plus`, `minus`, `times`, `power` and `limbs`. It prints in decimal |
+
+Time and memory grow with the range of totals times the digits in a count, so faces that are far apart cost as much as a die with every face between them. If a pool comes from someone else, write `pool.distribution(max_bytes: 100_000_000)`. That fails with `TooLarge`, before doing any work, if the counts could take more. The work takes up to about ten times their memory. Without it, a pool that's too large for the machine can end the program.
+
+## How it works
+
+A die is a polynomial that counts its faces, and a pool is their product. To multiply two polynomials, each is packed into a long integer with one slot for each coefficient, and the one product is sliced apart again (slots.stet). Identical dice are squared repeatedly. The long arithmetic, in long/, has 64-bit limbs. It uses schoolbook multiplication under 24 limbs, Karatsuba's under 400, and then number-theoretic transforms modulo three primes, which run side by side. bench/main.stet times the three.
+
+| Pool | Time on four cores | Memory |
+|-|-:|-:|
+| 200d7 + 50d13 | 0.005 s | under 15 MB |
+| 301d101 | 0.15 s | 75 MB |
+| 300d101 + 300d99 + 300d97 | 1.4 s | 550 MB |
+
+## What's proved
+
+- The slot width that's chosen for two polynomials holds every coefficient of both, and every coefficient of their term-by-term convolution.
+- Each of the five chances adds up the counts of just the totals that it names, out of the sum of all the counts, and is never more than certain. That the counts themselves are right is only tested.
+- `plus` and `minus` are exact, and `minus` returns none just when the answer would be negative.
+- A `pool.add` that fails leaves the pool as it was.
+
+These are about the calls that return. It isn't proved that nothing panics.
+
+**Checked on every call:** a pool's counts add up to the product of its dice's side counts. If they didn't, `distribution` would panic.
+
+**Only tested:** packing and slicing, long multiplication, powers, notation, decimal text and floats. Products of polynomials are compared with term-by-term convolution, pools with adding one die at a time, and long arithmetic with Stet's own big integers. test/large_pools.py, which needs Python, compares pools of up to 2,000 dice with a closed formula, and holds each to a time limit.

@@ -22,3 +22,13 @@ test "the designer's pool matches convolution, and adds up to 7^200 * 13^50" {
   expect totals.above(1150) == totals.under(1150)
   expect totals.above(2049).ways == Natural(1) and totals.above(2050).ways.is_zero()
 }
+
+test "the examples in the README" {
+  var designers_pool = Pool()
+  designers_pool.add(200, Die.numbered(7))
+  designers_pool.add(50, Die.numbered(13))
+  expect designers_pool.distribution().above(1200).to_float().to_fixed(4) == "0.0962"
+
+  totals = parse("2d6 + d\{0,0,1} - 1").distribution()
+  expect "{totals.at_least(10)}" == "12/108"
+}
