@@ -25,7 +25,7 @@ pub type Distribution {
 
   // below[k] is the sum of counts[..k], so no question has to add them up again.
   below: List<Natural>,
-} where below.size == counts.size + 1
+} where below.size == counts.size + 1, not below[counts.size].is_zero()
   claim every k in 0..@below.size { @below[k].value() == sum_of_first(@counts, k) }
 
 spec fn sum_of_first(counts: [Natural], size: Int) -> Int {
