@@ -32,3 +32,16 @@ test "the examples in the README" {
   totals = parse("2d6 + d\{0,0,1} - 1").distribution()
   expect "{totals.at_least(10)}" == "12/108"
 }
+
+fn refusal(text: Str) -> Text {
+  _ = parse(text).distribution(max_bytes: 1000) catch e { return "{e}" }
+  "accepted"
+}
+
+test refusal {
+  "2d6"                      => "accepted"
+  "2d6 + 3d"                 => "expected one or more sides, or faces in braces at byte 8"
+  "9223372036854775807 + 1"  => "the pool could roll a total that doesn't fit in 64 bits"
+  "72057594037927936d1 + d1" => "the pool has over 2^56 dice of one kind"
+  "200d7"                    => "the pool's counts could take more than max_bytes, which is 1000"
+}
