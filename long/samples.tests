@@ -1,6 +1,7 @@
 // Factors for testing multiplication, and the reference that products are compared with.
 import big { Nat }
 import random
+import ./complex { Complex, lanes }
 
 // Random limbs almost never carry or borrow far, and the other patterns do.
 pub type Pattern = noise | all_ones | extremes
@@ -16,4 +17,19 @@ pub fn sample(size: Size, pattern: Pattern, seed: Int) -> List<u64> {
 
 pub fn reference_product(a: [u64], b: [u64]) -> List<u64> {
   Nat.from_limbs(a).mul(Nat.from_limbs(b)).low_limbs(a.size + b.size)
+}
+
+// Returns terms whose parts are whole numbers from -100 to 100.
+pub fn sample_terms(size: Size, seed: Int) -> List<Complex> {
+  var rng = random.new(seed)
+  List.filled_by(size, _ => Complex {
+    re: lanes(_ => F64(rng.below(201) - 100)),
+    im: lanes(_ => F64(rng.below(201) - 100)),
+  })
+}
+
+pub fn are_near(a: [Complex], b: [Complex]) -> Bool {
+  a.size == b.size and List.filled_by(a.size, i => a[i].minus(b[i])).all(gap => {
+    gap.re.all(part => part.abs() < 1e-6) and gap.im.all(part => part.abs() < 1e-6)
+  })
 }
