@@ -31,6 +31,8 @@ pub inline fn Complex.minus_i_times(self, other: Complex) -> Complex {
   Complex { re: lanes(k => @re[k] + other.im[k]), im: lanes(k => @im[k] - other.re[k]) }
 }
 
+pub inline fn Complex.times_i(self) -> Complex { Complex { re: lanes(k => -@im[k]), im: @re } }
+
 // With a fused multiply-add, a product is out by at most 2 units (Jeannerod, Kornerup, Louvet and
 // Muller, 2017).
 pub inline fn Complex.times(self, other: Complex) -> Complex {

@@ -8,6 +8,7 @@ test "arithmetic, worked by hand" {
   expect a.plus_i_times(b) == all(6.0, 5.0) and a.minus_i_times(b) == all(-4.0, -1.0)
   expect a.times(b) == all(13.0, 1.0) and a.times_conjugate(b) == all(-7.0, 11.0)
   expect b.plus_product(a, b) == all(16.0, -4.0) and a.scaled(0.5) == all(0.5, 1.0)
+  expect a.times_i() == all(-2.0, 1.0)
 }
 
 test "a transpose swaps items with lanes" {

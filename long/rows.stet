@@ -1,0 +1,156 @@
+// Multiplies eight pairs of polynomials at once, each modulo x^n - r for its own root of unity r.
+//
+// Both factors are split until their blocks are small, those leaves are multiplied term by term,
+// and the quarters are joined again. A leaf may have from 4 to 15 terms, so n needn't be a power of
+// two. Every product comes out multiplied by half the number of leaves.
+import arrays
+import cpu/simd512
+import ./complex { Complex, Lanes, lanes, roots_of_unity }
+import ./fourier { Powers, Root, join, split }
+
+pub const min_leaf_size = 4
+pub const max_leaf_size = 15
+
+// A block's w is what it would be if r were 1, times a factor that depends only on r and the level.
+// Returns those factors, given how far around the circle each r is.
+pub simd fn level_factors(turns: Lanes<F64>, levels: Size) -> List<Powers> {
+  simd512.enable()
+  var factors = List<Powers>(), step = 1.0
+  for _ in 0..levels {
+    step /= 4.0
+    factors.push(arrays.filled_by(p => roots_of_unity(lanes(k => F64(p + 1) * step * turns[k]))))
+  }
+
+  factors
+}
+
+// Each power is out by at most 6 units: 2 from each factor, and 2 from their product.
+pub inline fn block_powers(root: Root, factors: Powers) -> Powers {
+  powers = root.powers()
+  arrays.filled_by(p => powers[p].times(factors[p]))
+}
+
+// Multiplies a by b, and leaves scraps in b. `roots` is the table for r = 1.
+// allow(deep-input): each level has a quarter of the terms.
+pub simd fn multiply(
+  edit a: [Complex],
+  edit b: [Complex],
+  roots: [Root],
+  factors: [Powers],
+  block: Size = 0,
+) {
+  require a.size == b.size, not factors.is_empty()
+  decreases factors.size
+
+  simd512.enable()
+  (w, size) = (block_powers(roots[block], factors[0]), a.size / 4)
+  split(edit a, w)
+  split(edit b, w)
+  var leaf_root = w[0]
+  for j in 0..4 {
+    if factors.size == 1 {
+      multiply_leaf(edit a.chunk(j, size), b.chunk(j, size), leaf_root)
+      leaf_root = leaf_root.times_i()
+    } else {
+      multiply(edit a.chunk(j, size), edit b.chunk(j, size), roots, factors[1..], 4 * block + 1 + j)
+    }
+  }
+
+  join(edit a, w)
+}
+
+// Sets a to a * b / 2, modulo x^size - root.
+inline fn multiply_leaf(edit a: [Complex], b: [Complex], root: Complex) {
+  require a.size == b.size <= max_leaf_size
+
+  var product = [complex.zero; max_leaf_size]
+  for k in 0..a.size {
+    // A term that passes x^size comes around multiplied by the root.
+    var sum = complex.zero
+    for i in k + 1..a.size { sum = sum.plus_product(a[i], b[a.size + k - i]) }
+    sum = sum.times(root)
+    for i in 0..=k { sum = sum.plus_product(a[i], b[k - i]) }
+    product[k] = sum.scaled(0.5)
+  }
+
+  a.copy_from(product[..a.size])
+}
+
+// The same as multiplying by a copy, in about half the time.
+// allow(deep-input): each level has a quarter of the terms.
+pub simd fn square(edit terms: [Complex], roots: [Root], factors: [Powers], block: Size = 0) {
+  require not factors.is_empty()
+  decreases factors.size
+
+  simd512.enable()
+  w = block_powers(roots[block], factors[0])
+  if factors.size == 1 { return square_leaves(edit terms, w) }
+
+  split(edit terms, w)
+  for j in 0..4 {
+    square(edit terms.chunk(j, terms.size / 4), roots, factors[1..], 4 * block + 1 + j)
+  }
+
+  join(edit terms, w)
+}
+
+// With its size known, a leaf is unrolled and stays in registers.
+inline fn square_leaves(edit terms: [Complex], w: Powers) {
+  match terms.size / 4 {
+    4 => square_four<4>(edit terms, w)
+    5 => square_four<5>(edit terms, w)
+    6 => square_four<6>(edit terms, w)
+    7 => square_four<7>(edit terms, w)
+    8 => square_four<8>(edit terms, w)
+    9 => square_four<9>(edit terms, w)
+    10 => square_four<10>(edit terms, w)
+    11 => square_four<11>(edit terms, w)
+    12 => square_four<12>(edit terms, w)
+    13 => square_four<13>(edit terms, w)
+    14 => square_four<14>(edit terms, w)
+    15 => square_four<15>(edit terms, w)
+    else => panic("a leaf has from 4 to 15 terms")
+  }
+}
+
+simd fn square_four<size>(edit terms: [Complex], w: Powers) {
+  require terms.size == 4 * size
+
+  simd512.enable()
+  split(edit terms, w)
+  var root = w[0]
+  for j in 0..4 {
+    square_leaf<size>(edit terms.chunk(j, size), root)
+    root = root.times_i()
+  }
+
+  join(edit terms, w)
+}
+
+// Sets the leaf to half its square, modulo x^size - root. That takes each pair of terms just once.
+inline fn square_leaf<size>(edit leaf: [Complex], root: Complex) {
+  require leaf.size == size
+
+  terms: [Complex; size] = arrays.filled_by(i => leaf[i])
+  for k in 0..size {
+    wrapped = if k == size - 1 {
+      complex.zero
+    } else {
+      plus_pairs(complex.zero, terms, size + k).times(root)
+    }
+
+    leaf[k] = plus_pairs(wrapped, terms, k)
+  }
+}
+
+// Adds half the coefficient of x^power in the square of `terms`.
+inline fn plus_pairs<size>(start: Complex, terms: [Complex; size], power: Int) -> Complex {
+  var sum = start
+  for i in 0..size {
+    j = power - i
+    if i < j < size { sum = sum.plus_product(terms[i], terms[j]) }
+    if i == j { sum = sum.plus_product(terms[i], terms[i].scaled(0.5)) }
+  }
+
+  sum
+}
