@@ -1,5 +1,5 @@
 // Factors for testing multiplication, and the reference that products are compared with.
-import big { Nat }
+import big { Integer, Nat }
 import random
 import ./complex { Complex, lanes }
 
@@ -32,4 +32,10 @@ pub fn are_near(a: [Complex], b: [Complex]) -> Bool {
   a.size == b.size and List.filled_by(a.size, i => a[i].minus(b[i])).all(gap => {
     gap.re.all(part => part.abs() < 1e-6) and gap.im.all(part => part.abs() < 1e-6)
   })
+}
+
+pub fn value_of_words(words: [Int], width: Size) -> Integer {
+  var value = Integer.from_int(0)
+  for word in reverse words { value = value.shl(width).add_int(word) }
+  value
 }

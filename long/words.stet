@@ -1,0 +1,59 @@
+// Long integers in the form that the Fourier transform takes and gives.
+//
+// A word is a digit in base 2^width, with the lowest first. It has a sign and some spare bits, so
+// words can be added side by side in vectors, and carried later. A word is balanced if it's within
+// about half the base of zero.
+
+// The transform cuts each word into this many digits.
+pub const digits_per_word = 4
+
+pub type DigitBits = Int where 4 <= it <= 15
+pub type Width = Int where 16 <= it <= 60
+
+pub inline fn width_of(bits: DigitBits) -> Width { digits_per_word * bits }
+
+// Returns the nearest whole number of bases, and what's left over, which is balanced.
+pub inline fn carry_of(word: Int, width: Width) -> Int { ((word >> (width - 1)) + 1) >> 1 }
+
+pub inline fn rest_of(word: Int, width: Width) -> Int { (word <<% (64 - width)) >> (64 - width) }
+
+// Returns the number in balanced words.
+pub fn from_limbs(limbs: [u64], width: Width) -> List<Int> {
+  var carry = 0
+  List.filled_by((64 * limbs.size).ceil_div(width) + 1, i => {
+    word = bits_at(limbs, i * width, width) + carry
+    carry = carry_of(word, width)
+    rest_of(word, width)
+  })
+}
+
+// A number doesn't store the zeros above its top limb.
+inline fn bits_at(limbs: [u64], first_bit: Size, width: Width) -> Int {
+  (index, shift) = (first_bit / 64, first_bit % 64)
+  (low, high) = (limbs.get(index) else 0, limbs.get(index + 1) else 0)
+  Int((low >> shift | high <<% 1 <<% (63 - shift)) & ((u64(1) << width) - 1))
+}
+
+// Returns the number that the words add up to, which has to be from 0 to under base^words.size.
+// There may be zeros at the top.
+pub fn to_limbs(words: [Int], width: Width) -> List<u64> {
+  var limbs = List<u64>(), carry = 0, limb = u64(0), filled = 0
+  limbs.reserve_exact(words.size * width / 64 + 1)
+  for word in words {
+    sum = word + carry
+    bits = u64(sum & ((1 << width) - 1))
+    carry = sum >> width
+
+    limb |= bits <<% filled
+    filled += width
+    if filled >= 64 {
+      limbs.push(limb)
+      filled -= 64
+      limb = bits >> (width - filled)
+    }
+  }
+
+  if carry != 0 { panic("a number doesn't fit in its words") }
+  limbs.push(limb)
+  limbs
+}
