@@ -1,7 +1,7 @@
 // Whole numbers of any size, which are never negative.
 import ./long/karatsuba
 import ./long/limbs as long
-import ./long/three_primes
+import ./long/transform
 
 // The limbs are the number's digits in base 2^64, with the lowest first. The last is never 0, so
 // zero has none, and `==` compares values.
@@ -75,13 +75,13 @@ pub fn Natural.times(self, other: Natural) -> Natural {
   if min(@limbs.size, other.limbs.size) < min_transform_limbs {
     Natural.from_limbs(karatsuba.multiply(@limbs, other.limbs))
   } else {
-    Natural.from_limbs(three_primes.multiply(@limbs, other.limbs))
+    Natural.from_limbs(transform.multiply(@limbs, other.limbs))
   }
 }
 
 pub fn Natural.squared(self) -> Natural {
   if @limbs.size < min_transform_limbs { return @times(self) }
-  Natural.from_limbs(three_primes.square(@limbs))
+  Natural.from_limbs(transform.multiply(@limbs, none))
 }
 
 // Anything to the power 0 is 1.

@@ -1,7 +1,7 @@
 // Times each method of long multiplication, to show where the next should take over.
 import ../long/karatsuba
 import ../long/limbs
-import ../long/three_primes
+import ../long/transform
 
 // Returns the mean time of a call, over a tenth of a second or more.
 fn time(multiply: fn() -> List<u64>) -> Text {
@@ -24,13 +24,13 @@ fn schoolbook(a: [u64], b: [u64]) -> List<u64> {
 }
 
 fn main() {
-  for size in [16, 32, 64, 128, 256, 512, 1024, 4096, 32_768] {
+  for size in [16, 32, 64, 96, 128, 256, 512, 1024, 4096, 32_768] {
     a = List.filled_by(size, i => u64(i + 1) *% 0x9e37_79b9_7f4a_7c15)
     b = a.reversed()
     times = [
       "schoolbook {time(() => schoolbook(a, b))}",
       "Karatsuba {time(() => karatsuba.multiply(a, b))}",
-      "three primes {time(() => three_primes.multiply(a, b))}",
+      "transform {time(() => transform.multiply(a, b))}",
     ]
 
     Console.print("{size} limbs: {times.join(", ")}")

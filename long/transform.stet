@@ -1,144 +1,204 @@
-// Convolution modulo a prime, by the number-theoretic transform.
+// Multiplication in n log n time, for the longest numbers, by a Fourier transform in floats.
 //
-// A block of n residues is a polynomial modulo x^n - r^2. Splitting it gives its remainders modulo
-// x^(n/2) - r and x^(n/2) + r, in its two halves. Both factors are split again and again until
-// their blocks are small, those leaves are multiplied term by term, and the halves are joined
-// again. Going depth first keeps most of that work in the cache.
-//
-// Blocks are numbered along each level. Block k splits by roots[k], into blocks 2k and 2k + 1.
-import u128 { U128, mul_wide }
-import ./modular { Factor, Modulus, Prime, divide_by_limb_base, max_order_bits, reduce_once }
+// Before any carrying, a product is the convolution of its factors' digits. The transform finds
+// each term of that to within a half, so rounding makes it exact. That isn't left to chance: each
+// product works out the most that its terms could be out by, and is done again with smaller digits
+// if that's too much.
+import parallel
+import ./columns { Block, Piece, Tile, place_in_tile, strip_width }
+import ./complex { Complex, lane_count, lanes }
+import ./fourier { Root }
+import ./rows { max_leaf_size, min_leaf_size }
+import ./words { DigitBits, width_of }
 
-// A leaf's sums of products have to stay under 2^64 * 2 * modulus, so this can't be raised.
-const max_leaf_size = 8
+type Levels = Int where 2 <= it <= 14
 
-// A transform has leaf_size * 2^levels residues. Since leaves come in several sizes, a long product
-// is never padded by more than a quarter.
-pub data Shape { leaf_size: Size, levels: Size }
-  where 1 <= leaf_size <= max_leaf_size, 1 <= levels <= max_order_bits
+// A transform is a table of terms. Its columns are split down to single terms, and its rows down to
+// leaves. Since leaves come in many sizes, a long product is never padded by more than a quarter.
+data Shape { column_levels: Levels, row_levels: Levels, leaf_size: Size }
+  where min_leaf_size <= leaf_size <= max_leaf_size
 
-// Returns the smallest shape with room for this many terms.
-pub fn Shape.new(terms: Size) -> Shape {
-  require 0 < terms <= Size.max_items()
-
-  var levels = 1
-  while terms > max_leaf_size << levels { levels += 1 }
-  Shape { leaf_size: terms.ceil_div(1 << levels), levels }
-}
-
-pub fn Shape.size(self) -> Size { @leaf_size << @levels }
-
-type Plan { modulus: Modulus, roots: List<Factor>, inverse_roots: List<Factor> }
-
-// Returns the convolution of a and b modulo the prime, with each term under twice the modulus. If
-// b is none, it's that of a with itself, which takes a third less work.
-pub fn convolve(a: [u64], b: [u64]?, shape: Shape, prime: Prime) -> List<u64> {
-  root = prime.root_of_unity(shape.levels)
-  plan = Plan {
-    modulus: prime.modulus,
-    roots: root_table(root, shape.levels, prime),
-    inverse_roots: root_table(prime.inverse(root), shape.levels, prime),
-  }
-
-  var terms = residues(a, shape, prime)
-  var other = if b is some(limbs) { residues(limbs, shape, prime) } else { List<u64>() }
-  plan.multiply_block(edit terms, edit other, 0, shape.levels)
-
-  // Each level's join doubled the terms, and the leaves divided them by 2^64.
-  correction = prime.factor(prime.power(2, u64(64 - shape.levels)))
-  for edit term in terms { term = correction.times(term, prime.modulus) }
-  terms
-}
-
-// Lists the first half of the powers of `root`, whose order is 2^levels, with the bits of their
-// exponents reversed. So the entries 2k and 2k + 1 are square roots of entry k and of its negative.
-fn root_table(root: u64, levels: Size, prime: Prime) -> List<Factor> {
-  var table: List<Factor> = [prime.factor(1)]
-  for bit in reverse 0..levels - 1 {
-    step = prime.factor(prime.power(root, u64(1) << bit))
-    for k in 0..table.size {
-      table.push(
-        prime.factor(reduce_once(step.times(table[k].value, prime.modulus), prime.modulus))
-      )
+// Returns the smallest shape with room for this many words. Each of its terms holds half a word.
+fn Shape.new(size: Size) -> Shape {
+  var levels = 4
+  loop {
+    // A row has to be a whole number of strips.
+    step = if levels == 4 { 2 } else { 1 }
+    leaf_size = max((2 * size).ceil_div(1 << (2 * levels)).round_up(step), min_leaf_size)
+    if leaf_size <= max_leaf_size {
+      return Shape { column_levels: levels / 2, row_levels: levels - levels / 2, leaf_size }
     }
+
+    levels += 1
   }
-
-  table
 }
 
-fn residues(limbs: [u64], shape: Shape, prime: Prime) -> List<u64> {
-  one = prime.factor(1)
-  var terms = List.filled(shape.size(), u64(0))
-  for i, limb in limbs { terms[i] = one.times(limb, prime.modulus) }
-  terms
+fn Shape.height(self) -> Size { 1 << (2 * @column_levels) }
+fn Shape.width(self) -> Size { @leaf_size << (2 * @row_levels) }
+
+// Whether every term of a product is sure to be out by under a half, if its factors have these
+// energies.
+//
+// This follows Percival (2003). A level adds 4 units of error to a term, and its roots add 2 more
+// in a column or 6 in a row. Both factors and the product go through every level, and a leaf adds 2
+// units for each of its terms and 8 for its root. By the Cauchy-Schwarz inequality, no term is out
+// by more than all those units of sqrt(a_energy * b_energy). The last hundredth of the half covers
+// errors in errors, and in this sum itself.
+fn Shape.is_exact(self, a_energy: F64, b_energy: F64) -> Bool {
+  units = 3 * (6 * @column_levels + 10 * @row_levels) + 2 * @leaf_size + 8
+  (F64(units) * (a_energy * b_energy).sqrt()).ldexp(-53) < 0.49
 }
 
-// Multiplies a by b, or by itself if b is empty, and leaves scraps in b. Residues come in under
-// four times the modulus, and go out under twice it.
-// allow(deep-input): a shape has at most 48 levels.
-fn Plan.multiply_block(self, edit a: [u64], edit b: [u64], block: Size, levels: Size) {
-  require levels > 0
-  decreases levels
+// Returns the largest digits that are likely to give an exact product, if it has `product_bits`,
+// and its factors each have about `busy_bits` that aren't in runs of zeros.
+pub fn likely_digit_bits(product_bits: Size, busy_bits: Size) -> DigitBits {
+  var bits: DigitBits = 15
+  loop {
+    // The square of a random digit is a twelfth of the base's on average.
+    energy = F64(busy_bits / bits) * F64(1 << (2 * bits)) / 11.5
+    if Shape(product_bits / width_of(bits)).is_exact(energy, energy) { return bits }
+    bits = smaller(bits)
+  }
+}
 
-  root = @roots[block]
-  (half, b_half) = (a.size / 2, b.size / 2)
-  split(edit a[..half], edit a[half..], root, @modulus)
-  split(edit b[..b_half], edit b[b_half..], root, @modulus)
+fn smaller(bits: DigitBits) -> DigitBits {
+  DigitBits.of(bits - 1) else panic("a product this long would need terabytes")
+}
 
-  if levels == 1 {
-    negative = Factor { value: @modulus - root.value, quotient: ~root.quotient }
-    multiply_leaf(edit a[..half], b[..b_half], root, @modulus)
-    multiply_leaf(edit a[half..], b[b_half..], negative, @modulus)
+// Returns a * b, in a.size + b.size limbs. If b is none, it's a * a, which takes a third less work.
+pub fn multiply(a: [u64], b: [u64]?) -> List<u64> {
+  b_size = (b else a).size
+  busy_limbs = Int((F64(a.size) * F64(b_size)).sqrt().to_int() else panic("a size is finite"))
+  var bits = likely_digit_bits(64 * (a.size + b_size), 64 * busy_limbs)
+  loop {
+    width = width_of(bits)
+    a_words = words.from_limbs(a, width)
+    b_words = if b is some(limbs) { words.from_limbs(limbs, width) } else { List<Int>() }
+    if multiply_words(a_words, b_words, bits) is some(product) {
+      var limbs = words.to_limbs(product.words(0, product.size), width)
+      limbs.truncate(a.size + b_size)
+      return limbs
+    }
+
+    bits = smaller(bits)
+  }
+}
+
+// A product of `size` words, which is left in its strips for several threads to read.
+pub type Product { pub readonly size: Size, pieces: List<Piece> }
+
+// Returns a * b, or a * a if b is empty. Returns none if the digits are too large to be sure of it.
+pub fn multiply_words(a: [Int], b: [Int], bits: DigitBits) -> Product? {
+  size = a.size + if b.is_empty() { a.size } else { b.size }
+  shape = Shape(size)
+  roots = fourier.root_table(0.25, shape.column_levels)
+
+  var (bands, a_energy) = transform_columns(a, shape, roots, bits)
+  var (others, b_energy) = if b.is_empty() {
+    (List.filled(bands.size, List<Tile>()), a_energy)
   } else {
-    @multiply_block(edit a[..half], edit b[..b_half], 2 * block, levels - 1)
-    @multiply_block(edit a[half..], edit b[b_half..], 2 * block + 1, levels - 1)
+    transform_columns(b, shape, roots, bits)
   }
 
-  join(edit a[..half], edit a[half..], @inverse_roots[block], @modulus)
+  if not shape.is_exact(a_energy, b_energy) { return none }
+
+  row_roots = fourier.root_table(0.0, shape.row_levels)
+  all_turns = fourier.block_turns(0.25, fourier.blocks_in(shape.column_levels + 1))
+  turns = all_turns.last_items(shape.height())
+  parallel.each_index(bands.size, band => {
+    factors = rows.level_factors(lanes(k => turns[band * lane_count + k]), shape.row_levels)
+    multiply_band(edit bands[band], others[band].take(), row_roots, factors)
+  })
+
+  scale = F64(2).ldexp(-2 * (shape.column_levels + shape.row_levels))
+  var strips = regrouped(bands)
+  var pieces = List.filled(strips.size, Piece { blocks: [], carries: [] })
+  parallel.each_index(strips.size, strip => {
+    pieces[strip] = columns.restore(strips[strip].take(), roots, scale, bits)
+  })
+
+  Product { size, pieces }
 }
 
-inline fn split(edit low: [u64], edit high: [u64], root: Factor, modulus: Modulus) {
-  require low.size == high.size
+// Returns the tiles of each band of eight rows, and the number's energy.
+fn transform_columns(
+  number: [Int],
+  shape: Shape,
+  roots: [Root],
+  bits: DigitBits,
+) -> (List<List<Tile>>, F64) {
+  count = shape.width() / strip_width
+  var strips =
+    parallel.filled_by(count, k => columns.transform(number, k, count, shape.height(), roots, bits))
+  energy = strips.sum(strip => strip.energy)
+  var tiles = List<List<Tile>>()
+  for edit strip in strips { tiles.push(strip.tiles.take()) }
+  (regrouped(tiles), energy)
+}
 
-  for i in 0..low.size {
-    x = reduce_once(low[i], 2 * modulus)
-    y = root.times(high[i], modulus)
-    low[i] = x + y
-    high[i] = x + 2 * modulus - y
+// Turns strips into bands, or bands into strips. The tiles are moved and not copied, so that each
+// thread can own the ones that it changes.
+fn regrouped(take groups: List<List<Tile>>) -> List<List<Tile>> {
+  List.filled_by(groups[0].size, k => List.filled_by(groups.size, group => groups[group][k].take()))
+}
+
+// Multiplies a band by another, or by itself if that's empty.
+fn multiply_band(
+  edit tiles: [Tile],
+  take other: List<Tile>,
+  roots: [Root],
+  factors: [fourier.Powers],
+) {
+  var terms = in_order(tiles)
+  if other.is_empty() {
+    rows.square(edit terms, roots, factors)
+  } else {
+    var other_terms = in_order(other)
+    rows.multiply(edit terms, edit other_terms, roots, factors)
+  }
+
+  put_back(edit tiles, terms)
+}
+
+simd fn in_order(tiles: [Tile]) -> List<Complex> {
+  var terms = List<Complex>()
+  terms.reserve_exact(tiles.size * strip_width)
+  for tile in tiles {
+    for column in 0..strip_width { terms.push(tile[place_in_tile(column)]) }
+  }
+
+  terms
+}
+
+simd fn put_back(edit tiles: [Tile], terms: [Complex]) {
+  for strip, edit tile in tiles {
+    for column, term in terms.chunk(strip, strip_width) { tile[place_in_tile(column)] = term }
   }
 }
 
-// Undoes a split, except that it doubles each term.
-inline fn join(edit low: [u64], edit high: [u64], inverse_root: Factor, modulus: Modulus) {
-  require low.size == high.size
+// Returns the words from `start` up to `end`. Each is under 2^width + 2^46 in size.
+pub simd fn Product.words(self, start: Size, end: Size) -> List<Int> {
+  require start <= end <= @size
 
-  for i in 0..low.size {
-    (x, y) = (low[i], high[i])
-    low[i] = reduce_once(x + y, 2 * modulus)
-    high[i] = inverse_root.times(x + 2 * modulus - y, modulus)
-  }
-}
-
-// Sets a to a * b / 2^64 modulo x^size - root. If b is empty, a stands in for it.
-inline fn multiply_leaf(edit a: [u64], b: [u64], root: Factor, modulus: Modulus) {
-  require a.size <= max_leaf_size, b.is_empty() or b.size == a.size
-
-  // A term that passes x^size comes around multiplied by the root, so `right` has b times the root
-  // and then b itself.
-  size = a.size
-  var left = [u64(0); max_leaf_size], right = [u64(0); 2 * max_leaf_size]
-  for i in 0..size {
-    left[i] = reduce_once(a[i], 2 * modulus)
-    right[size + i] = if b.is_empty() { left[i] } else { reduce_once(b[i], 2 * modulus) }
-    right[i] = root.times(right[size + i], modulus)
+  (first, last) = (start / lane_count, end.ceil_div(lane_count))
+  var found = List<Int>()
+  found.reserve_exact((last - first) * lane_count)
+  var row = first / @pieces.size, strip = first % @pieces.size
+  var carry = if first == 0 {
+    0
+  } else {
+    @pieces[(first - 1) % @pieces.size].carries[(first - 1) / @pieces.size]
   }
 
-  for k in 0..size {
-    var sum = U128 {}
-    for i in 0..size {
-      sum = sum.wrapping_add(mul_wide(left[i], right[size + k - i]))
-    }
-
-    a[k] = reduce_once(divide_by_limb_base(sum, modulus), 2 * modulus)
+  for _ in first..last {
+    block: Block = @pieces[strip].blocks[row]
+    found.extend(lanes(k => block[k] + if k == 0 { carry } else { 0 }))
+    carry = @pieces[strip].carries[row]
+    strip += 1
+    if strip == @pieces.size { (row, strip) = (row + 1, 0) }
   }
+
+  found.truncate(end - first * lane_count)
+  found.remove_range(0, start % lane_count)
+  found
 }

@@ -1,52 +1,56 @@
-import ./modular { primes }
-import ./samples { Pattern, sample }
+import ./karatsuba
+import ./samples { Pattern, reference_product, sample, value_of_words }
 
-fn matches_plain(terms: [u64], a: [u64], b: [u64], prime: Prime) -> Bool {
-  var expected = List.filled(terms.size, u64(0))
-  for i, x in a {
-    for j, y in b {
-      expected[i + j] = (expected[i + j] + prime.times(x, y)) % prime.modulus
-    }
-  }
-
-  terms.map(term => reduce_once(term, prime.modulus)) == expected
-}
-
-test "a shape has room for its terms, and little more" {
-  for terms in List.filled_by(3000, i => i + 1) + [(1 << 47) + 1, Size.max_items()] {
-    size = Shape(terms).size()
-    expect terms <= size <= terms + terms / 4 + 1
+test "a shape has room for its words, and little more" {
+  for size in List.filled_by(3000, i => 7 * i) + [(1 << 47) + 1, Size.max_items()] {
+    shape = Shape(size)
+    room = shape.height() * shape.width() / 2
+    expect size <= room <= max(size + size / 4, 768) + 128 and shape.width() % strip_width == 0
   }
 }
 
-test "every size of leaf, filled to its last term" {
-  prime = each(primes)
-  for levels in 1..=4 {
-    for leaf_size in 1..=max_leaf_size {
-      shape = Shape { leaf_size, levels }
-      a = sample(shape.size() / 2, :noise, levels)
-      b = sample(shape.size() / 2 + 1, :noise, leaf_size)
-      expect matches_plain(convolve(a, b, shape, prime), a, b, prime)
-      expect matches_plain(convolve(a, none, shape, prime), a, a, prime)
+test "it matches the reference, for factors of like and unlike sizes" {
+  pattern = each(Pattern.all)
+  for a_size in [1, 2, 8, 9, 64, 65, 1024, 1025] {
+    a = sample(a_size, pattern, 1)
+    expect multiply(a, none) == reference_product(a, a)
+    for b_size in [1, 9, 65, 700] {
+      b = sample(b_size, pattern, 2)
+      expect multiply(a, b) == reference_product(a, b)
     }
   }
 }
 
-test "it matches term-by-term convolution" (a_extra: u8, b_extra: u8, kind: Pattern, seed: u16) {
-  a = sample(Int(a_extra) + 1, kind, seed)
-  b = sample(Int(b_extra) + 1, kind, Int(seed) + 1)
-  prime = primes[seed % 3]
-  expect matches_plain(convolve(a, b, Shape(a.size + b.size - 1), prime), a, b, prime)
+test "it matches the reference" (a_extra: u8, b_extra: u8, kinds: [Pattern; 2], seed: u16) {
+  a = sample(Int(a_extra) + 1, kinds[0], seed)
+  b = sample(Int(b_extra) + 1, kinds[1], Int(seed) + 1)
+  expect multiply(a, b) == reference_product(a, b)
+  expect multiply(a, none) == reference_product(a, a)
 }
 
-// Random residues are never all this large at once.
-test "a leaf of the largest residues doesn't overflow" {
-  prime = each(primes)
-  largest = [4 * prime.modulus - 1; max_leaf_size]
-  var leaf = copy largest
-  multiply_leaf(edit leaf, largest, prime.factor(1), prime.modulus)
-  for term in leaf {
-    expect term < 2 * prime.modulus
-    expect prime.times(term, prime.power(2, 64)) == max_leaf_size
+test "every size of leaf and of digit, filled to its last word" {
+  (levels, leaf_size) = (each(4, 5), each(min_leaf_size..=max_leaf_size))
+  (bits, size) = (DigitBits(leaf_size), (leaf_size << (2 * levels)) / 4)
+  a = words.from_limbs(sample(size, :noise, levels), width_of(bits))[..size - 2].list() + [1, 1]
+  b = a[..size - 1].reversed() + [-1]
+  for other in [b, []] {
+    product = multiply_words(a, other, bits) else panic("these digits are small enough")
+    (x, y) =
+      (value_of_words(a, 4 * bits), value_of_words(if other.is_empty() { a } else { b }, 4 * bits))
+    expect value_of_words(product.words(0, 2 * size), 4 * bits) == x.mul(y)
+    expect product.words(13, 99) == product.words(0, 2 * size)[13..99]
   }
+}
+
+// Every digit of this number is as large as a digit of 15 bits can be, and they all have one sign.
+test "a product that can't be vouched for is done again with smaller digits" {
+  set_time_limit(120s)
+
+  digit = (1 << 14) - 1
+  number = List.filled(26_000, digit | digit << 15 | digit << 30 | digit << 45)
+  expect multiply_words(number, [], 15) is none
+
+  limbs = words.to_limbs(number, 60)
+  expect likely_digit_bits(128 * limbs.size, 64 * limbs.size) == 15
+  expect multiply(limbs, none) == karatsuba.multiply(limbs, limbs)
 }
