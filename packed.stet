@@ -1,0 +1,127 @@
+// A pool's polynomial as a long integer in balanced words, with `stride` words to a slot.
+//
+// A die packed in the same way is nearly all zeros, so multiplying by one takes only shifts and
+// sums. Nothing here carries from one slot into the next, as long as each count fits in its slot.
+import cpu/simd512
+import ./long/complex { Lanes, lane_count, lanes }
+import ./long/words { Width, carry_of, rest_of }
+import ./natural { Natural }
+
+// A die's faces, counted from its lowest: 0 to sides - 1, or a sorted list.
+pub type Factor = run(Size) | listed(List<Size>)
+
+// How far the highest face is from the lowest.
+pub fn Factor.span(self) -> Size {
+  match self {
+    :run(sides) => sides - 1
+    :listed(faces) => faces[faces.size - 1]
+  }
+}
+
+pub fn Factor.sides(self) -> Size {
+  match self {
+    :run(sides) => sides
+    :listed(faces) => faces.size
+  }
+}
+
+// Whether the die's polynomial reads the same backward.
+pub fn Factor.is_symmetric(self) -> Bool {
+  :listed(faces) = self else return true
+  faces.reversed().map(face => @span() - face) == faces
+}
+
+// Whether the sum of a balanced word for each listed face fits in a word.
+pub fn Factor.allows(self, width: Width) -> Bool {
+  self is not :listed(faces) or faces.size < 1 << (64 - width)
+}
+
+// A slot's top word has to stay well under half the base, or balancing it would carry.
+const spare_bits = 4
+
+// Returns a stride that holds any count up to `rolls`.
+pub fn stride_for(rolls: Natural, width: Width) -> Size {
+  (rolls.bit_width() + spare_bits).ceil_div(width)
+}
+
+// Some slots in a row. With a spare vector of words after them, the last needs no special case.
+pub data Slots { words: List<Int>, count: Size, stride: Size, width: Width }
+
+pub fn Slots.zeros(count: Size, stride: Size, width: Width) -> Slots {
+  Slots { words: List.filled(count * stride + lane_count, 0), count, stride, width }
+}
+
+pub fn Slots.at(self, slot: Size) -> [Int] { @words.chunk(slot, @stride) }
+
+// Multiplies by a die. The result leaves out the first `span` slots, since they also depend on
+// those that come before these.
+pub fn Slots.times(self, die: Factor) -> Slots {
+  require die.span() <= @count, die.allows(@width)
+
+  var product = Slots.zeros(@count - die.span(), @stride, @width)
+  match die {
+    :run(sides) => sum_runs(edit product.words, @words, sides, @stride, @width)
+    :listed(faces) => {
+      shifts: List<Size> = faces.map(face => (die.span() - face) * @stride)
+      sum_shifted(edit product.words, @words, shifts, @width)
+    }
+  }
+
+  product
+}
+
+// Each slot of `sums` is the sum of `sides` slots in a row, which is kept in a sliding window.
+simd fn sum_runs(edit sums: [Int], terms: [Int], sides: Size, stride: Size, width: Width) {
+  simd512.enable()
+
+  // The window's last vector may run on into the next slot, which then writes over it.
+  var window = List.filled(stride.ceil_div(lane_count), [0; lane_count])
+  for slot in 0..(terms.size - lane_count) / stride {
+    var carries = [0; lane_count]
+    for i, edit kept in window {
+      at = slot * stride + i * lane_count
+      coming = load(terms, at)
+      sum = balanced(lanes(k => kept[k] + coming[k]), edit carries, width)
+      if slot + 1 < sides {
+        kept = sum
+      } else {
+        first = at - (sides - 1) * stride
+        store(edit sums, first, sum)
+        going = load(terms, first)
+        kept = lanes(k => sum[k] - going[k])
+      }
+    }
+  }
+}
+
+simd fn sum_shifted(edit sums: [Int], terms: [Int], shifts: [Size], width: Width) {
+  simd512.enable()
+  var carries = [0; lane_count]
+  for at in 0..sums.size - lane_count by lane_count {
+    var sum = [0; lane_count]
+    for shift in shifts {
+      term = load(terms, at + shift)
+      sum = lanes(k => sum[k] + term[k])
+    }
+
+    store(edit sums, at, balanced(sum, edit carries, width))
+  }
+}
+
+// Carries from each word to the next. `carries` holds those of the vector before, and then its own.
+inline fn balanced(sum: Lanes<Int>, edit carries: Lanes<Int>, width: Width) -> Lanes<Int> {
+  own = lanes(k => carry_of(sum[k], width))
+  carried = lanes(k => if k == 0 { carries[lane_count - 1] } else { own[k - 1] })
+  carries = own
+  lanes(k => rest_of(sum[k], width) + carried[k])
+}
+
+inline fn load(words: [Int], at: Size) -> Lanes<Int> {
+  vector = words[at..at + lane_count]
+  lanes(k => vector[k])
+}
+
+inline fn store(edit words: [Int], at: Size, vector: Lanes<Int>) {
+  edit place = words[at..at + lane_count]
+  for k in 0..lane_count { place[k] = vector[k] }
+}

@@ -1,0 +1,55 @@
+import big { Nat }
+import ./long/samples { Pattern, sample }
+import ./long/words as long
+import ./plain { convolution }
+
+type Small = Int where 0 <= it <= 14
+type Faces = List<Small> where it.size <= 14
+type Kind = run(Small) | listed(Faces)
+type WideEnough = Int where 40 <= it <= 60
+
+test "multiplying by a die matches convolution, and leaves the words balanced" (
+  kind: Kind,
+  limbs: Small,
+  pattern: Pattern,
+  width: WideEnough,
+) {
+  (die, faces) = match kind {
+    :run(span) => (Factor.run(span + 1), List.filled_by(span + 1, face => Size(face)))
+    :listed(others) => {
+      all = (others.map(face => Size(face)) + [0]).sorted()
+      (Factor.listed(all), all)
+    }
+  }
+
+  counts = List.filled_by(20, slot => Nat.from_limbs(sample(limbs, pattern, slot)))
+  most = Natural.from_limbs(List.filled(limbs, u64.max_value())).times(Natural(u64(faces.size)))
+  var slots = Slots.zeros(counts.size, stride_for(most, width), width)
+  for slot, count in counts {
+    for i, word in long.from_limbs(count.limbs, width) {
+      if word != 0 { slots.words[slot * slots.stride + i] = word }
+    }
+  }
+
+  product = slots.times(die)
+  polynomial =
+    List.filled_by(die.span() + 1, k => Nat.from_u64(u64(faces.count(face => face == k))))
+  expect List.filled_by(
+    product.count,
+    slot => Nat.from_limbs(long.to_limbs(product.at(slot), width)),
+  ) == convolution(counts, polynomial)[die.span()..counts.size]
+  expect product.words.all(word => word.abs() <= (1 << (width - 1)) + 8)
+}
+
+test Factor.is_symmetric {
+  Factor.run(4)               => true
+  Factor.listed([0])          => true
+  Factor.listed([0, 2, 2, 4]) => true
+  Factor.listed([0, 0, 2, 4]) => false
+  Factor.listed([0, 1, 4])    => false
+}
+
+test "the widest words have room for fifteen faces" {
+  expect Factor.listed(List.filled(15, 0)).allows(60) and Factor.run(1 << 40).allows(60)
+  expect not Factor.listed(List.filled(16, 0)).allows(60)
+}
