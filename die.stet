@@ -1,4 +1,5 @@
 // A die, whose faces are equally likely, and the polynomial that counts them.
+import ./packed { Factor }
 import ./polynomial { Polynomial }
 
 pub type Sides = Int where it >= 1
@@ -50,4 +51,13 @@ pub fn Die.polynomial(self) -> Polynomial {
   }
 
   Polynomial.from_counts(counts)
+}
+
+internal fn Die.factor(self) -> Factor {
+  require i128(@highest) - @lowest < Size.max_items()
+
+  match @faces {
+    :each_once => :run(@highest - @lowest + 1)
+    :listed(faces) => :listed(faces.map(face => Size(face - @lowest)))
+  }
 }

@@ -1,4 +1,5 @@
 // A pool of dice that are rolled together and added up.
+import ./counting { Kind }
 import ./die { Die }
 import ./distribution { Distribution }
 import ./natural { Natural }
@@ -54,13 +55,48 @@ pub fn Pool.distribution(self, max_bytes: Size = Size.max_items()) -> Distributi
   limit = min(max_bytes, Size.max_items())
   if not @counts_fit_in(limit) { fail :counts(limit) }
 
-  Polynomial { coefficients } =
-    Polynomial.product(@dice.map((die, count) => die.polynomial().power(count)))
+  Polynomial { coefficients } = Polynomial.product(@groups().map(group => polynomial_of(group)))
 
   // Any carry between slots would change the sum, so this is a cheap check on the whole product.
   totals = Distribution(@lowest, coefficients)
   if totals.rolls() != @rolls() { panic("the counts don't add up to the number of rolls") }
   totals
+}
+
+// Adding an odd die to a square takes a pass over it for each listed face, or about two for a run
+// of faces. With more passes than this, it's quicker to count the dice in groups and multiply
+// those.
+const max_passes = 200
+
+type Group = List<(Die, Size)>
+
+fn Pool.groups(self) -> List<Group> {
+  var groups = List<Group>(), room = 0
+  for die, count in @dice {
+    if passes_for(die) > room {
+      groups.push([])
+      room = max_passes
+    }
+
+    groups[groups.size - 1].push((die, count))
+    room -= passes_for(die)
+  }
+
+  groups
+}
+
+fn passes_for(die: Die) -> Size {
+  if die.factor() is :listed(faces) { faces.size } else { 2 }
+}
+
+fn polynomial_of(group: Group) -> Polynomial {
+  if group.all(((die, _)) => passes_for(die) <= max_passes) {
+    kinds = group.map(((die, count)) => Kind { die: die.factor(), count })
+    if counting.counts_of(kinds) is some(counts) { return Polynomial(counts) }
+  }
+
+  // This is slower for most pools, but it suits any die, and any size.
+  Polynomial.product(group.map(((die, count)) => die.polynomial().power(count)))
 }
 
 // Every total from the lowest to the highest has a count, even one that can't be rolled.

@@ -27,8 +27,8 @@ test "identical dice are counted together, however they were added" {
 type Face = Int where -6 <= it <= 6
 type Faces = List<Face> where 1 <= it.size <= 7
 type Count = Int where 0 <= it <= 14
-type Kind = numbered(Count) | custom(Faces)
-type Groups = List<(Count, Kind)> where it.size <= 4
+type AnyDie = numbered(Count) | custom(Faces)
+type Groups = List<(Count, AnyDie)> where it.size <= 4
 
 test "counts match adding one die at a time, and add up to the product of the sides" (
   groups: Groups,

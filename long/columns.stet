@@ -74,7 +74,7 @@ fn empty_tile() -> Tile {
 }
 
 // A number doesn't store the zeros above its top word.
-inline fn block_at(number: [Int], at: Size) -> Block {
+pub inline fn block_at(number: [Int], at: Size) -> Block {
   if at + lane_count <= number.size { return lanes(k => number[at + k]) }
   if at >= number.size { return [0; lane_count] }
   lanes(k => number.get(at + k) else 0)

@@ -5,6 +5,7 @@
 // product works out the most that its terms could be out by, and is done again with smaller digits
 // if that's too much.
 import parallel
+import cpu/simd512
 import ./columns { Block, Piece, Tile, place_in_tile, strip_width }
 import ./complex { Complex, lane_count, lanes }
 import ./fourier { Root }
@@ -75,7 +76,7 @@ pub fn multiply(a: [u64], b: [u64]?) -> List<u64> {
     a_words = words.from_limbs(a, width)
     b_words = if b is some(limbs) { words.from_limbs(limbs, width) } else { List<Int>() }
     if multiply_words(a_words, b_words, bits) is some(product) {
-      var limbs = words.to_limbs(product.words(0, product.size), width)
+      var limbs = words.to_limbs(product.words(), width)
       limbs.truncate(a.size + b_size)
       return limbs
     }
@@ -87,8 +88,17 @@ pub fn multiply(a: [u64], b: [u64]?) -> List<u64> {
 // A product of `size` words, which is left in its strips for several threads to read.
 pub type Product { pub readonly size: Size, pieces: List<Piece> }
 
+// Schoolbook squaring is quicker up to this many words.
+const max_schoolbook_words = 128
+
+// Returns none if the digits are too large to be sure of the answer.
+pub fn square_words(number: [Int], bits: DigitBits) -> Product? {
+  if number.size > max_schoolbook_words { return multiply_words(number, [], bits) }
+  Product.of_words(words.schoolbook_square(number, width_of(bits)))
+}
+
 // Returns a * b, or a * a if b is empty. Returns none if the digits are too large to be sure of it.
-pub fn multiply_words(a: [Int], b: [Int], bits: DigitBits) -> Product? {
+fn multiply_words(a: [Int], b: [Int], bits: DigitBits) -> Product? {
   size = a.size + if b.is_empty() { a.size } else { b.size }
   shape = Shape(size)
   roots = fourier.root_table(0.25, shape.column_levels)
@@ -176,13 +186,12 @@ simd fn put_back(edit tiles: [Tile], terms: [Complex]) {
   }
 }
 
-// Returns the words from `start` up to `end`. Each is under 2^width + 2^46 in size.
-pub simd fn Product.words(self, start: Size, end: Size) -> List<Int> {
-  require start <= end <= @size
+// Fills `found` with the words from `start` on. With digits of 10 bits or more, they're balanced.
+pub simd fn Product.read(self, start: Size, edit found: [Int]) {
+  require start + found.size <= @size
 
-  (first, last) = (start / lane_count, end.ceil_div(lane_count))
-  var found = List<Int>()
-  found.reserve_exact((last - first) * lane_count)
+  simd512.enable()
+  first = start / lane_count
   var row = first / @pieces.size, strip = first % @pieces.size
   var carry = if first == 0 {
     0
@@ -190,15 +199,29 @@ pub simd fn Product.words(self, start: Size, end: Size) -> List<Int> {
     @pieces[(first - 1) % @pieces.size].carries[(first - 1) / @pieces.size]
   }
 
-  for _ in first..last {
-    block: Block = @pieces[strip].blocks[row]
-    found.extend(lanes(k => block[k] + if k == 0 { carry } else { 0 }))
-    carry = @pieces[strip].carries[row]
-    strip += 1
-    if strip == @pieces.size { (row, strip) = (row + 1, 0) }
-  }
+  for block_number in first..(start + found.size).ceil_div(lane_count) {
+    piece = @pieces[strip]
+    stored = piece.blocks[row]
+    block = lanes(k => stored[k] + if k == 0 { carry } else { 0 })
+    carry = piece.carries[row]
+    (row, strip) = if strip + 1 < @pieces.size { (row, strip + 1) } else { (row + 1, 0) }
 
-  found.truncate(end - first * lane_count)
-  found.remove_range(0, start % lane_count)
-  found
+    at = block_number * lane_count - start
+    if 0 <= at <= found.size - lane_count {
+      for k in 0..lane_count { found[at + k] = block[k] }
+    } else {
+      for k in max(-at, 0)..min(found.size - at, lane_count) { found[at + k] = block[k] }
+    }
+  }
+}
+
+fn Product.words(self) -> List<Int> {
+  var all = List.filled(@size, 0)
+  @read(0, edit all)
+  all
+}
+
+fn Product.of_words(all: [Int]) -> Product {
+  blocks = List.filled_by(all.size.ceil_div(lane_count), k => columns.block_at(all, k * lane_count))
+  Product { size: all.size, pieces: [Piece { carries: List.filled(blocks.size, 0), blocks }] }
 }

@@ -37,8 +37,11 @@ test "every size of leaf and of digit, filled to its last word" {
     product = multiply_words(a, other, bits) else panic("these digits are small enough")
     (x, y) =
       (value_of_words(a, 4 * bits), value_of_words(if other.is_empty() { a } else { b }, 4 * bits))
-    expect value_of_words(product.words(0, 2 * size), 4 * bits) == x.mul(y)
-    expect product.words(13, 99) == product.words(0, 2 * size)[13..99]
+    expect value_of_words(product.words(), 4 * bits) == x.mul(y)
+
+    var some_words = [0; 86]
+    product.read(13, edit some_words)
+    expect some_words == product.words()[13..99]
   }
 }
 

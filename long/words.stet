@@ -57,3 +57,22 @@ pub fn to_limbs(words: [Int], width: Width) -> List<u64> {
   limbs.push(limb)
   limbs
 }
+
+// Returns the square in twice as many balanced words. A column's sum has to fit in an i128, which
+// it does for up to 256 balanced words.
+pub fn schoolbook_square(number: [Int], width: Width) -> List<Int> {
+  var sums = List.filled(2 * number.size, i128(0))
+  for i, word in number {
+    // Over half the words of a packed polynomial are zeros.
+    if word == 0 { continue }
+    sums[2 * i] += i128(word) * word
+    for j in i + 1..number.size { sums[i + j] += i128(2 * word) * number[j] }
+  }
+
+  var carry = i128(0)
+  sums.map(sum => {
+    rest = rest_of(Int.wrap(sum + carry), width)
+    carry = (sum + carry - rest) >> width
+    rest
+  })
+}

@@ -1,0 +1,55 @@
+import ./polynomial { Polynomial }
+
+// Raises each kind's polynomial to its power, and multiplies those, as pools once did.
+fn plain_counts(kinds: [Kind]) -> List<Natural> {
+  Polynomial.product(kinds.map(kind => {
+    faces = List.filled_by(kind.die.span() + 1, k => match kind.die {
+      :run(_) => u64(1)
+      :listed(listed) => u64(listed.count(face => face == k))
+    })
+
+    Polynomial.from_counts(faces).power(kind.count)
+  })).coefficients
+}
+
+fn numbered(count: Size, sides: Size) -> Kind { Kind { die: :run(sides), count } }
+
+fn custom(count: Size, faces: List<Size>) -> Kind { Kind { die: :listed(faces), count } }
+
+test "pools of many batches match the plain counts" {
+  set_time_limit(120s)
+
+  kinds = each<List<Kind>>(
+    [numbered(63, 31), numbered(30, 4)],
+    [numbered(47, 9), custom(45, [0, 0, 3, 11, 23]), custom(31, [0, 2, 4])],
+    [custom(40, [0, 1, 1, 1, 1, 1, 1, 1, 1, 1, 1, 1, 1, 1, 1, 1, 1, 1, 30])],
+    [custom(20_001, [0, 0, 0])],
+    [numbered(3, 2001), custom(2, [0, 5000])],
+  )
+
+  expect counts_of(kinds) == plain_counts(kinds)
+}
+
+test "every size of digit gives the same counts" {
+  kinds = [numbered(31, 9), custom(23, [0, 0, 3, 11])]
+  (steps, bits) = (steps_for(kinds), each(min_digit_bits..=15))
+  square = last_square(steps, bits) else panic("this pool is small")
+  expect unpack(square, steps[steps.size - 1], bits, false) == plain_counts(kinds)
+}
+
+type Small = Int where 0 <= it <= 23
+type Count = Int where 1 <= it <= 40
+type Faces = List<Small> where it.size <= 8
+type AnyDie = run(Small) | listed(Faces) | mirrored(Faces)
+type AnyKinds = List<(Count, AnyDie)> where it.size <= 3
+
+test "any pool matches the plain counts" (drawn: AnyKinds) {
+  kinds = drawn.map(((count, die)) => match die {
+    :run(span) => numbered(count, span + 1)
+    :listed(faces) => custom(count, (faces.map(face => Size(face)) + [0]).sorted())
+    :mirrored(faces) =>
+      custom(count, (faces + [0]).flat_map(face => [Size(face), Size(23 - face)].list()).sorted())
+  })
+
+  expect counts_of(kinds) == plain_counts(kinds)
+}
