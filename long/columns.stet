@@ -7,7 +7,7 @@
 // its rows can be multiplied separately. A strip is the 32 columns that come from a block of eight
 // words in each row. Its transform is cut into tiles of eight rows, with a row in each lane.
 import cpu/simd512
-import ./complex { Complex, Lanes, lane_count, lanes, transposed }
+import ./complex { Complex, Lanes, lane_count, lanes, transpose }
 import ./fourier { Root }
 import ./words { DigitBits, digits_per_word, width_of }
 
@@ -44,7 +44,7 @@ pub simd fn transform(
     blocks.push(block_at(number, (row * stride + first) * lane_count))
   }
 
-  var tiles = List.filled_by(height / lane_count, _ => empty_tile())
+  var tiles = List.filled_by(height / lane_count, _ => List.filled(strip_width, complex.zero))
   var terms = List.filled(height, complex.zero), energy = complex.zero
   for digit in 0..digits_per_word {
     for row in 0..height {
@@ -59,18 +59,11 @@ pub simd fn transform(
 
     fourier.evaluate(edit terms, roots)
     for band, edit tile in tiles {
-      rows = terms.chunk(band, lane_count)
-      tile.extend(transposed(lanes(k => rows[k])))
+      transpose(edit tile.chunk(digit, lane_count), terms.chunk(band, lane_count))
     }
   }
 
   Strip { tiles, energy: energy.re.sum() + energy.im.sum() }
-}
-
-fn empty_tile() -> Tile {
-  var tile = Tile()
-  tile.reserve_exact(strip_width)
-  tile
 }
 
 // A number doesn't store the zeros above its top word.
@@ -100,15 +93,14 @@ pub data Piece { blocks: List<Block>, carries: List<Int> }
 pub simd fn restore(tiles: [Tile], roots: [Root], scale: F64, bits: DigitBits) -> Piece {
   simd512.enable()
   height = tiles.size * lane_count
-  var terms = List<Complex>()
-  terms.reserve_exact(digits_per_word * height)
+  var terms = List.filled(digits_per_word * height, complex.zero)
   for digit in 0..digits_per_word {
-    for tile in tiles {
-      columns = tile.chunk(digit, lane_count)
-      terms.extend(transposed(lanes(k => columns[k])))
+    edit column = terms.chunk(digit, height)
+    for band, tile in tiles {
+      transpose(edit column.chunk(band, lane_count), tile.chunk(digit, lane_count))
     }
 
-    fourier.interpolate(edit terms.chunk(digit, height), roots)
+    fourier.interpolate(edit column, roots)
   }
 
   var blocks = List.filled(2 * height, [0; lane_count]), carries = List.filled(2 * height, 0)

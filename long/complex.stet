@@ -2,13 +2,17 @@
 //
 // Errors are given in units of 2^-53, which is the most that one rounding can change a float by,
 // relative to its size.
-import arrays
 
 pub const lane_count = 8
 
 pub type Lanes<T> = [T; lane_count]
 
-pub inline fn lanes<T: Plain>(at: fn(Int) -> T) -> Lanes<T> { arrays.filled_by(at) }
+// `arrays.filled_by` would do, but it works out the first lane by itself, which triples the time.
+pub inline fn lanes<T: Addable>(at: fn(Int) -> T) -> Lanes<T> {
+  var vector: Lanes<T> = [0; lane_count]
+  for k in 0..lane_count { vector[k] = at(k) }
+  vector
+}
 
 pub data Complex { re: Lanes<F64>, im: Lanes<F64> }
 
@@ -62,23 +66,24 @@ pub inline fn Complex.scaled(self, factor: F64) -> Complex {
   Complex { re: lanes(k => @re[k] * factor), im: lanes(k => @im[k] * factor) }
 }
 
-// Returns one lane's number in every lane.
-pub inline fn Complex.spread(self, lane: Int) -> Complex {
-  Complex { re: [@re[lane]; lane_count], im: [@im[lane]; lane_count] }
+// Sets lane j of to[k] to lane k of from[j].
+pub inline fn transpose(edit to: [Complex], from: [Complex]) {
+  require to.size == lane_count, from.size == lane_count
+
+  re = transposed(j => from[j].re)
+  for k in 0..lane_count { to[k].re = re[k] }
+  im = transposed(j => from[j].im)
+  for k in 0..lane_count { to[k].im = im[k] }
 }
 
-// Lane j of the result's item k is lane k of item j.
-pub inline fn transposed(items: Lanes<Complex>) -> Lanes<Complex> {
-  var result = [zero; lane_count]
+inline fn transposed(row: fn(Int) -> Lanes<F64>) -> Lanes<Lanes<F64>> {
+  var rows = [[0.0; lane_count]; lane_count], columns = [[0.0; lane_count]; lane_count]
+  for j in 0..lane_count { rows[j] = row(j) }
   for k in 0..lane_count {
-    for j in 0..lane_count { result[k].re[j] = items[j].re[k] }
+    for j in 0..lane_count { columns[k][j] = rows[j][k] }
   }
 
-  for k in 0..lane_count {
-    for j in 0..lane_count { result[k].im[j] = items[j].im[k] }
-  }
-
-  result
+  columns
 }
 
 // The Taylor series of cos(2 pi t) and sin(2 pi t), from their second terms on.

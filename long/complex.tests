@@ -12,9 +12,12 @@ test "arithmetic, worked by hand" {
 }
 
 test "a transpose swaps items with lanes" {
-  items = lanes(j => Complex { re: lanes(k => F64(10 * j + k)), im: lanes(k => F64(j - k)) })
-  expect transposed(items)[2].spread(5) == all(52.0, 3.0)
-  expect transposed(transposed(items)) == items
+  items =
+    List.filled_by(8, j => Complex { re: lanes(k => F64(10 * j + k)), im: lanes(k => F64(j - k)) })
+  var once = [zero; lane_count], twice = [zero; lane_count]
+  transpose(edit once, items)
+  transpose(edit twice, once)
+  expect (once[2].re[5], once[2].im[5]) == (52.0, 3.0) and twice == items
 }
 
 // The reference works in fixed point, with this many bits after the point.

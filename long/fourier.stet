@@ -5,7 +5,6 @@
 // are split in turn, and going depth first keeps most of that work in the cache.
 //
 // Blocks are numbered as in a heap: the whole is 0, and the quarters of b are 4b + 1 to 4b + 4.
-import arrays
 import cpu/simd512
 import ./complex { Complex, lane_count, lanes, roots_of_unity }
 
@@ -15,8 +14,10 @@ pub data Root { re: [F64; 3], im: [F64; 3] }
 // The same, with a w for each lane.
 pub type Powers = [Complex; 3]
 
-pub inline fn Root.powers(self) -> Powers {
-  arrays.filled_by(p => Complex { re: [@re[p]; lane_count], im: [@im[p]; lane_count] })
+pub inline fn Root.powers(self) -> Powers { [@power(0), @power(1), @power(2)] }
+
+inline fn Root.power(self, index: Int) -> Complex {
+  Complex { re: [@re[index]; lane_count], im: [@im[index]; lane_count] }
 }
 
 // How far around the circle each block's w^4 is, if the first block's is at `first`.

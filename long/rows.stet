@@ -27,7 +27,7 @@ pub simd fn level_factors(turns: Lanes<F64>, levels: Size) -> List<Powers> {
 // Each power is out by at most 6 units: 2 from each factor, and 2 from their product.
 pub inline fn block_powers(root: Root, factors: Powers) -> Powers {
   powers = root.powers()
-  arrays.filled_by(p => powers[p].times(factors[p]))
+  [powers[0].times(factors[0]), powers[1].times(factors[1]), powers[2].times(factors[2])]
 }
 
 // Multiplies a by b, and leaves scraps in b. `roots` is the table for r = 1.
@@ -131,7 +131,8 @@ simd fn square_four<size>(edit terms: [Complex], w: Powers) {
 inline fn square_leaf<size>(edit leaf: [Complex], root: Complex) {
   require leaf.size == size
 
-  terms: [Complex; size] = arrays.filled_by(i => leaf[i])
+  var terms = [complex.zero; size]
+  for i in 0..size { terms[i] = leaf[i] }
   for k in 0..size {
     wrapped = if k == size - 1 {
       complex.zero

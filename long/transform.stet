@@ -171,6 +171,7 @@ fn multiply_band(
 }
 
 simd fn in_order(tiles: [Tile]) -> List<Complex> {
+  simd512.enable()
   var terms = List<Complex>()
   terms.reserve_exact(tiles.size * strip_width)
   for tile in tiles {
@@ -181,6 +182,7 @@ simd fn in_order(tiles: [Tile]) -> List<Complex> {
 }
 
 simd fn put_back(edit tiles: [Tile], terms: [Complex]) {
+  simd512.enable()
   for strip, edit tile in tiles {
     for column, term in terms.chunk(strip, strip_width) { tile[place_in_tile(column)] = term }
   }
