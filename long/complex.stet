@@ -66,13 +66,13 @@ pub inline fn Complex.scaled(self, factor: F64) -> Complex {
   Complex { re: lanes(k => @re[k] * factor), im: lanes(k => @im[k] * factor) }
 }
 
-// Sets lane j of to[k] to lane k of from[j].
-pub inline fn transpose(edit to: [Complex], from: [Complex]) {
-  require to.size == lane_count, from.size == lane_count
+// Sets lane j of to[k] to lane k of from(j).
+pub inline fn transpose(edit to: [Complex], from: fn(Int) -> Complex) {
+  require to.size == lane_count
 
-  re = transposed(j => from[j].re)
+  re = transposed(j => from(j).re)
   for k in 0..lane_count { to[k].re = re[k] }
-  im = transposed(j => from[j].im)
+  im = transposed(j => from(j).im)
   for k in 0..lane_count { to[k].im = im[k] }
 }
 

@@ -15,8 +15,8 @@ test "a transpose swaps items with lanes" {
   items =
     List.filled_by(8, j => Complex { re: lanes(k => F64(10 * j + k)), im: lanes(k => F64(j - k)) })
   var once = [zero; lane_count], twice = [zero; lane_count]
-  transpose(edit once, items)
-  transpose(edit twice, once)
+  transpose(edit once, j => items[j])
+  transpose(edit twice, j => once[j])
   expect (once[2].re[5], once[2].im[5]) == (52.0, 3.0) and twice == items
 }
 

@@ -48,50 +48,59 @@ pub simd fn root_table(first: F64, levels: Size) -> List<Root> {
   table
 }
 
-// Splits a block again and again, until each term is the polynomial's value at a root. The number
-// of terms is a power of 4.
-// allow(deep-input): each level has a quarter of the terms.
-pub simd fn evaluate(edit terms: [Complex], roots: [Root], block: Size = 0) {
-  require terms.size >= 16
-  decreases terms.size
+// The last two levels are done on this many terms at a time.
+pub const group_size = 16
 
-  simd512.enable()
-  if terms.size == 16 {
-    split(edit terms, roots[block].powers())
-    for j in 0..4 {
-      split(edit terms.chunk(j, 4), roots[4 * block + 1 + j].powers())
+// Splits the terms again and again, until each is the polynomial's value at a root. Their number is
+// a power of 4. Each group's index goes to `done` as soon as it's finished, so that the caller's
+// waits for memory overlap the work on the next.
+pub inline fn evaluate(edit terms: [Complex], roots: [Root], done: fn(Int, [Complex])) {
+  groups = terms.size / group_size
+  for group in 0..groups {
+    // Split each larger block that starts with this group.
+    var size = terms.size, level = 0
+    while size > group_size {
+      if (group * group_size) & (size - 1) == 0 {
+        index = (group * group_size) >> size.trailing_zeros()
+        split(edit terms.chunk(index, size), roots[blocks_in(level) + index].powers())
+      }
+
+      (size, level) = (size / 4, level + 1)
     }
 
-    return
-  }
+    edit last = terms.chunk(group, group_size)
+    block = groups / 3 + group
+    split(edit last, roots[block].powers())
+    for j in 0..4 {
+      split(edit last.chunk(j, 4), roots[4 * block + 1 + j].powers())
+    }
 
-  split(edit terms, roots[block].powers())
-  for j in 0..4 {
-    evaluate(edit terms.chunk(j, terms.size / 4), roots, 4 * block + 1 + j)
+    done(group, last)
   }
 }
 
-// Undoes `evaluate`, except that it multiplies each term by the number of terms.
-// allow(deep-input): each level has a quarter of the terms.
-pub simd fn interpolate(edit terms: [Complex], roots: [Root], block: Size = 0) {
-  require terms.size >= 16
-  decreases terms.size
-
-  simd512.enable()
-  if terms.size == 16 {
+// Undoes `evaluate`, except that it multiplies each term by the number of terms. It has `fill` set
+// each group just before it's needed.
+pub inline fn interpolate(edit terms: [Complex], roots: [Root], fill: fn(Int, edit [Complex])) {
+  groups = terms.size / group_size
+  for group in 0..groups {
+    edit first = terms.chunk(group, group_size)
+    fill(group, edit first)
+    var block = groups / 3 + group
     for j in 0..4 {
-      join(edit terms.chunk(j, 4), roots[4 * block + 1 + j].powers())
+      join(edit first.chunk(j, 4), roots[4 * block + 1 + j].powers())
     }
 
-    join(edit terms, roots[block].powers())
-    return
-  }
+    join(edit first, roots[block].powers())
 
-  for j in 0..4 {
-    interpolate(edit terms.chunk(j, terms.size / 4), roots, 4 * block + 1 + j)
+    // Join each larger block that ends with this group.
+    var size = group_size
+    end = (group + 1) * group_size
+    while block > 0 and block % 4 == 0 {
+      (block, size) = (block / 4 - 1, 4 * size)
+      join(edit terms[end - size..end], roots[block].powers())
+    }
   }
-
-  join(edit terms, roots[block].powers())
 }
 
 pub inline fn split(edit terms: [Complex], w: Powers) {

@@ -11,15 +11,19 @@ test "the terms become the polynomial's values at the roots of x^n = i" {
   })
 
   var values = copy terms
-  evaluate(edit values, root_table(0.25, levels))
+  evaluate(edit values, root_table(0.25, levels), (_, _) => {})
   expect are_near(values, expected)
 }
 
 test "interpolating undoes evaluating" {
   levels = each(2, 3, 4, 5)
   (terms, roots) = (sample_terms(1 << (2 * levels), levels), root_table(0.25, levels))
-  var found = copy terms
-  evaluate(edit found, roots)
-  interpolate(edit found, roots)
+  var found = copy terms, values = List<Complex>()
+  evaluate(edit found, roots, (_, group) => { values.extend(group) })
+  found.fill(complex.zero)
+  interpolate(edit found, roots, (k, edit group) => {
+    group.copy_from(values.chunk(k, group_size))
+  })
+
   expect are_near(found, terms.map(term => term.scaled(F64(terms.size))))
 }

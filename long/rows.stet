@@ -1,15 +1,19 @@
 // Multiplies eight pairs of polynomials at once, each modulo x^n - r for its own root of unity r.
 //
 // Both factors are split until their blocks are small, those leaves are multiplied term by term,
-// and the quarters are joined again. A leaf may have from 4 to 15 terms, so n needn't be a power of
+// and the quarters are joined again. A leaf may have from 1 to 15 terms, so n needn't be a power of
 // two. Every product comes out multiplied by half the number of leaves.
 import arrays
 import cpu/simd512
 import ./complex { Complex, Lanes, lanes, roots_of_unity }
-import ./fourier { Powers, Root, join, split }
+import ./fourier { Powers, Root, join, join_terms, split, split_terms }
 
-pub const min_leaf_size = 4
 pub const max_leaf_size = 15
+
+// The polynomials are kept in tiles, each of which has this many leaves.
+pub const leaves_per_tile = 32
+
+pub type Tile = List<Complex>
 
 // A block's w is what it would be if r were 1, times a factor that depends only on r and the level.
 // Returns those factors, given how far around the circle each r is.
@@ -30,14 +34,79 @@ pub inline fn block_powers(root: Root, factors: Powers) -> Powers {
   [powers[0].times(factors[0]), powers[1].times(factors[1]), powers[2].times(factors[2])]
 }
 
-// Multiplies a by b, and leaves scraps in b. `roots` is the table for r = 1.
+// Multiplies a by b, or by itself if b is empty, and leaves scraps in b. `roots` is the table for
+// r = 1. With three levels there are two tiles, and each level more has four times as many.
 // allow(deep-input): each level has a quarter of the terms.
 pub simd fn multiply(
+  edit a: [Tile],
+  edit b: [Tile],
+  roots: [Root],
+  factors: [Powers],
+  block: Size = 0,
+) {
+  require factors.size >= 3
+  decreases factors.size
+
+  simd512.enable()
+  w = block_powers(roots[block], factors[0])
+  across_quarters(edit a, (p, q, r, s) => split_terms(p, q, r, s, w))
+  if not b.is_empty() {
+    across_quarters(edit b, (p, q, r, s) => split_terms(p, q, r, s, w))
+  }
+
+  for j in 0..4 {
+    (below, child) = (factors[1..], 4 * block + 1 + j)
+    if below.size >= 3 {
+      multiply(edit a.chunk(j, a.size / 4), edit b.chunk(j, b.size / 4), roots, below, child)
+    } else {
+      size = a[0].size / 2
+      edit terms = a[j / 2].chunk(j % 2, size)
+      if b.is_empty() {
+        square_block(edit terms, roots, below, child)
+      } else {
+        multiply_block(edit terms, edit b[j / 2].chunk(j % 2, size), roots, below, child)
+      }
+    }
+  }
+
+  across_quarters(edit a, (p, q, r, s) => join_terms(p, q, r, s, w))
+}
+
+// Replaces each set of four terms that are a quarter of the block apart.
+inline fn across_quarters(
+  edit tiles: [Tile],
+  step: fn(Complex, Complex, Complex, Complex) -> fourier.Four,
+) {
+  if tiles.size == 2 {
+    tiles.edit_two(0, 1, (edit low, edit high) => {
+      n = low.size / 2
+      for i in 0..n {
+        (low[i], low[n + i], high[i], high[n + i]) = step(low[i], low[n + i], high[i], high[n + i])
+      }
+    })
+
+    return
+  }
+
+  n = tiles.size / 4
+  for t in 0..n {
+    tiles.edit_split(2 * n, (edit low, edit high) => {
+      low.edit_two(t, n + t, (edit p, edit q) => {
+        high.edit_two(t, n + t, (edit r, edit s) => {
+          for i in 0..p.size { (p[i], q[i], r[i], s[i]) = step(p[i], q[i], r[i], s[i]) }
+        })
+      })
+    })
+  }
+}
+
+// allow(deep-input): each level has a quarter of the terms.
+simd fn multiply_block(
   edit a: [Complex],
   edit b: [Complex],
   roots: [Root],
   factors: [Powers],
-  block: Size = 0,
+  block: Size,
 ) {
   require a.size == b.size, not factors.is_empty()
   decreases factors.size
@@ -52,7 +121,13 @@ pub simd fn multiply(
       multiply_leaf(edit a.chunk(j, size), b.chunk(j, size), leaf_root)
       leaf_root = leaf_root.times_i()
     } else {
-      multiply(edit a.chunk(j, size), edit b.chunk(j, size), roots, factors[1..], 4 * block + 1 + j)
+      multiply_block(
+        edit a.chunk(j, size),
+        edit b.chunk(j, size),
+        roots,
+        factors[1..],
+        4 * block + 1 + j,
+      )
     }
   }
 
@@ -78,7 +153,7 @@ inline fn multiply_leaf(edit a: [Complex], b: [Complex], root: Complex) {
 
 // The same as multiplying by a copy, in about half the time.
 // allow(deep-input): each level has a quarter of the terms.
-pub simd fn square(edit terms: [Complex], roots: [Root], factors: [Powers], block: Size = 0) {
+simd fn square_block(edit terms: [Complex], roots: [Root], factors: [Powers], block: Size) {
   require not factors.is_empty()
   decreases factors.size
 
@@ -88,7 +163,7 @@ pub simd fn square(edit terms: [Complex], roots: [Root], factors: [Powers], bloc
 
   split(edit terms, w)
   for j in 0..4 {
-    square(edit terms.chunk(j, terms.size / 4), roots, factors[1..], 4 * block + 1 + j)
+    square_block(edit terms.chunk(j, terms.size / 4), roots, factors[1..], 4 * block + 1 + j)
   }
 
   join(edit terms, w)
@@ -97,6 +172,9 @@ pub simd fn square(edit terms: [Complex], roots: [Root], factors: [Powers], bloc
 // With its size known, a leaf is unrolled and stays in registers.
 inline fn square_leaves(edit terms: [Complex], w: Powers) {
   match terms.size / 4 {
+    1 => square_four<1>(edit terms, w)
+    2 => square_four<2>(edit terms, w)
+    3 => square_four<3>(edit terms, w)
     4 => square_four<4>(edit terms, w)
     5 => square_four<5>(edit terms, w)
     6 => square_four<6>(edit terms, w)
@@ -109,7 +187,7 @@ inline fn square_leaves(edit terms: [Complex], w: Powers) {
     13 => square_four<13>(edit terms, w)
     14 => square_four<14>(edit terms, w)
     15 => square_four<15>(edit terms, w)
-    else => panic("a leaf has from 4 to 15 terms")
+    else => panic("a leaf has from 1 to 15 terms")
   }
 }
 

@@ -9,18 +9,22 @@ fn plain_product(a: [Complex], b: [Complex], root: Complex) -> List<Complex> {
   List.filled_by(a.size, k => product[k].plus(product[a.size + k].times(root)))
 }
 
+fn tiles_of(terms: [Complex], leaf_size: Size) -> List<Tile> {
+  terms.chunks(leaves_per_tile * leaf_size).map(tile => tile.list())
+}
+
 test "products and squares match term-by-term ones, for every size of leaf" {
-  (levels, leaf_size) = (each(1, 2), each(min_leaf_size..=max_leaf_size))
+  (levels, leaf_size) =
+    each(List.filled_by(max_leaf_size, k => (3, k + 1)) + [(4, 1), (4, 3), (5, 1)])
   leaves = 1 << (2 * levels)
   (a, b) = (sample_terms(leaves * leaf_size, 1), sample_terms(leaves * leaf_size, 2))
   turns = lanes(k => F64(9 * k) / 64.0)
   (roots, factors) = (fourier.root_table(0.0, levels), level_factors(turns, levels))
 
-  var product = copy a, scraps = copy b, squared = copy a
-  multiply(edit product, edit scraps, roots, factors)
-  square(edit squared, roots, factors)
-
-  (root, scale) = (roots_of_unity(turns), 2.0 / F64(leaves))
-  expect are_near(product.map(term => term.scaled(scale)), plain_product(a, b, root))
-  expect are_near(squared.map(term => term.scaled(scale)), plain_product(a, a, root))
+  for other in [b, []] {
+    var product = tiles_of(a, leaf_size), scraps = tiles_of(other, leaf_size)
+    multiply(edit product, edit scraps, roots, factors)
+    expected = plain_product(a, if other.is_empty() { a } else { b }, roots_of_unity(turns))
+    expect are_near(product.flatten().map(term => term.scaled(2.0 / F64(leaves))), expected)
+  }
 }

@@ -5,27 +5,24 @@
 // product works out the most that its terms could be out by, and is done again with smaller digits
 // if that's too much.
 import parallel
-import cpu/simd512
-import ./columns { Block, Piece, Tile, place_in_tile, strip_width }
-import ./complex { Complex, lane_count, lanes }
+import ./columns { Piece, Table }
+import ./complex { lane_count, lanes }
 import ./fourier { Root }
-import ./rows { max_leaf_size, min_leaf_size }
+import ./rows { Tile, leaves_per_tile, max_leaf_size }
 import ./words { DigitBits, width_of }
 
-type Levels = Int where 2 <= it <= 14
+type Levels = Int where 2 <= it <= 15
 
 // A transform is a table of terms. Its columns are split down to single terms, and its rows down to
 // leaves. Since leaves come in many sizes, a long product is never padded by more than a quarter.
 data Shape { column_levels: Levels, row_levels: Levels, leaf_size: Size }
-  where min_leaf_size <= leaf_size <= max_leaf_size
+  where 1 <= leaf_size <= max_leaf_size
 
 // Returns the smallest shape with room for this many words. Each of its terms holds half a word.
 fn Shape.new(size: Size) -> Shape {
-  var levels = 4
+  var levels = 5
   loop {
-    // A row has to be a whole number of strips.
-    step = if levels == 4 { 2 } else { 1 }
-    leaf_size = max((2 * size).ceil_div(1 << (2 * levels)).round_up(step), min_leaf_size)
+    leaf_size = max((2 * size).ceil_div(1 << (2 * levels)), 1)
     if leaf_size <= max_leaf_size {
       return Shape { column_levels: levels / 2, row_levels: levels - levels / 2, leaf_size }
     }
@@ -34,8 +31,15 @@ fn Shape.new(size: Size) -> Shape {
   }
 }
 
-fn Shape.height(self) -> Size { 1 << (2 * @column_levels) }
-fn Shape.width(self) -> Size { @leaf_size << (2 * @row_levels) }
+// A tile has 32 leaves and a block of words has 32 digits, so a strip has a block for each term of
+// a leaf.
+fn Shape.table(self) -> Table {
+  Table {
+    height: 1 << (2 * @column_levels),
+    strips: (1 << (2 * @row_levels)) / leaves_per_tile,
+    blocks: @leaf_size,
+  }
+}
 
 // Whether every term of a product is sure to be out by under a half, if its factors have these
 // energies.
@@ -94,37 +98,39 @@ const max_schoolbook_words = 128
 // Returns none if the digits are too large to be sure of the answer.
 pub fn square_words(number: [Int], bits: DigitBits) -> Product? {
   if number.size > max_schoolbook_words { return multiply_words(number, [], bits) }
-  Product.of_words(words.schoolbook_square(number, width_of(bits)))
+  square = words.schoolbook_square(number, width_of(bits))
+  Product { size: square.size, pieces: [Piece { words: square, carries: [0] }] }
 }
 
 // Returns a * b, or a * a if b is empty. Returns none if the digits are too large to be sure of it.
 fn multiply_words(a: [Int], b: [Int], bits: DigitBits) -> Product? {
   size = a.size + if b.is_empty() { a.size } else { b.size }
   shape = Shape(size)
-  roots = fourier.root_table(0.25, shape.column_levels)
+  (table, roots) = (shape.table(), fourier.root_table(0.25, shape.column_levels))
 
-  var (bands, a_energy) = transform_columns(a, shape, roots, bits)
+  var (bands, a_energy) = transform_columns(a, table, roots, bits)
   var (others, b_energy) = if b.is_empty() {
     (List.filled(bands.size, List<Tile>()), a_energy)
   } else {
-    transform_columns(b, shape, roots, bits)
+    transform_columns(b, table, roots, bits)
   }
 
   if not shape.is_exact(a_energy, b_energy) { return none }
 
   row_roots = fourier.root_table(0.0, shape.row_levels)
   all_turns = fourier.block_turns(0.25, fourier.blocks_in(shape.column_levels + 1))
-  turns = all_turns.last_items(shape.height())
+  turns = all_turns.last_items(table.height)
   parallel.each_index(bands.size, band => {
     factors = rows.level_factors(lanes(k => turns[band * lane_count + k]), shape.row_levels)
-    multiply_band(edit bands[band], others[band].take(), row_roots, factors)
+    var scraps = others[band].take()
+    rows.multiply(edit bands[band], edit scraps, row_roots, factors)
   })
 
   scale = F64(2).ldexp(-2 * (shape.column_levels + shape.row_levels))
   var strips = regrouped(bands)
-  var pieces = List.filled(strips.size, Piece { blocks: [], carries: [] })
+  var pieces = List.filled(strips.size, Piece { words: [], carries: [] })
   parallel.each_index(strips.size, strip => {
-    pieces[strip] = columns.restore(strips[strip].take(), roots, scale, bits)
+    pieces[strip] = columns.restore(strips[strip].take(), table, roots, scale, bits)
   })
 
   Product { size, pieces }
@@ -133,13 +139,12 @@ fn multiply_words(a: [Int], b: [Int], bits: DigitBits) -> Product? {
 // Returns the tiles of each band of eight rows, and the number's energy.
 fn transform_columns(
   number: [Int],
-  shape: Shape,
+  table: Table,
   roots: [Root],
   bits: DigitBits,
 ) -> (List<List<Tile>>, F64) {
-  count = shape.width() / strip_width
   var strips =
-    parallel.filled_by(count, k => columns.transform(number, k, count, shape.height(), roots, bits))
+    parallel.filled_by(table.strips, k => columns.transform(number, table, k, roots, bits))
   energy = strips.sum(strip => strip.energy)
   var tiles = List<List<Tile>>()
   for edit strip in strips { tiles.push(strip.tiles.take()) }
@@ -152,67 +157,18 @@ fn regrouped(take groups: List<List<Tile>>) -> List<List<Tile>> {
   List.filled_by(groups[0].size, k => List.filled_by(groups.size, group => groups[group][k].take()))
 }
 
-// Multiplies a band by another, or by itself if that's empty.
-fn multiply_band(
-  edit tiles: [Tile],
-  take other: List<Tile>,
-  roots: [Root],
-  factors: [fourier.Powers],
-) {
-  var terms = in_order(tiles)
-  if other.is_empty() {
-    rows.square(edit terms, roots, factors)
-  } else {
-    var other_terms = in_order(other)
-    rows.multiply(edit terms, edit other_terms, roots, factors)
-  }
-
-  put_back(edit tiles, terms)
-}
-
-simd fn in_order(tiles: [Tile]) -> List<Complex> {
-  simd512.enable()
-  var terms = List<Complex>()
-  terms.reserve_exact(tiles.size * strip_width)
-  for tile in tiles {
-    for column in 0..strip_width { terms.push(tile[place_in_tile(column)]) }
-  }
-
-  terms
-}
-
-simd fn put_back(edit tiles: [Tile], terms: [Complex]) {
-  simd512.enable()
-  for strip, edit tile in tiles {
-    for column, term in terms.chunk(strip, strip_width) { tile[place_in_tile(column)] = term }
-  }
-}
-
 // Fills `found` with the words from `start` on. With digits of 10 bits or more, they're balanced.
-pub simd fn Product.read(self, start: Size, edit found: [Int]) {
+pub fn Product.read(self, start: Size, edit found: [Int]) {
   require start + found.size <= @size
 
-  simd512.enable()
-  first = start / lane_count
-  var row = first / @pieces.size, strip = first % @pieces.size
-  var carry = if first == 0 {
-    0
-  } else {
-    @pieces[(first - 1) % @pieces.size].carries[(first - 1) / @pieces.size]
-  }
-
-  for block_number in first..(start + found.size).ceil_div(lane_count) {
-    piece = @pieces[strip]
-    stored = piece.blocks[row]
-    block = lanes(k => stored[k] + if k == 0 { carry } else { 0 })
-    carry = piece.carries[row]
-    (row, strip) = if strip + 1 < @pieces.size { (row, strip + 1) } else { (row + 1, 0) }
-
-    at = block_number * lane_count - start
-    if 0 <= at <= found.size - lane_count {
-      for k in 0..lane_count { found[at + k] = block[k] }
-    } else {
-      for k in max(-at, 0)..min(found.size - at, lane_count) { found[at + k] = block[k] }
+  // The words come in runs, which are each a row of a piece.
+  length = @pieces[0].words.size / @pieces[0].carries.size
+  for run in start / length..(start + found.size).ceil_div(length) {
+    (from, to) = (max(run * length, start), min((run + 1) * length, start + found.size))
+    row = @pieces[run % @pieces.size].words.chunk(run / @pieces.size, length)
+    found[from - start..to - start].copy_from(row[from - run * length..to - run * length])
+    if run > 0 and from == run * length and from < to {
+      found[from - start] += @pieces[(run - 1) % @pieces.size].carries[(run - 1) / @pieces.size]
     }
   }
 }
@@ -221,9 +177,4 @@ fn Product.words(self) -> List<Int> {
   var all = List.filled(@size, 0)
   @read(0, edit all)
   all
-}
-
-fn Product.of_words(all: [Int]) -> Product {
-  blocks = List.filled_by(all.size.ceil_div(lane_count), k => columns.block_at(all, k * lane_count))
-  Product { size: all.size, pieces: [Piece { carries: List.filled(blocks.size, 0), blocks }] }
 }

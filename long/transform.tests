@@ -3,9 +3,9 @@ import ./samples { Pattern, reference_product, sample, value_of_words }
 
 test "a shape has room for its words, and little more" {
   for size in List.filled_by(3000, i => 7 * i) + [(1 << 47) + 1, Size.max_items()] {
-    shape = Shape(size)
-    room = shape.height() * shape.width() / 2
-    expect size <= room <= max(size + size / 4, 768) + 128 and shape.width() % strip_width == 0
+    table = Shape(size).table()
+    room = 2 * table.height * table.strips * table.blocks * lane_count
+    expect size <= room <= size + max(size / 4, 512)
   }
 }
 
@@ -29,8 +29,8 @@ test "it matches the reference" (a_extra: u8, b_extra: u8, kinds: [Pattern; 2], 
 }
 
 test "every size of leaf and of digit, filled to its last word" {
-  (levels, leaf_size) = (each(4, 5), each(min_leaf_size..=max_leaf_size))
-  (bits, size) = (DigitBits(leaf_size), (leaf_size << (2 * levels)) / 4)
+  (levels, leaf_size) = (each(5, 6), each(1..=max_leaf_size))
+  (bits, size) = (DigitBits(max(leaf_size, 4)), (leaf_size << (2 * levels)) / 4)
   a = words.from_limbs(sample(size, :noise, levels), width_of(bits))[..size - 2].list() + [1, 1]
   b = a[..size - 1].reversed() + [-1]
   for other in [b, []] {
