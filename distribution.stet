@@ -1,4 +1,5 @@
 // How many rolls give each total, and the chances that follow from that.
+import parallel
 import ./natural { Natural }
 
 // Of `rolls` equally likely rolls, `ways` succeed. The fraction isn't reduced.
@@ -17,16 +18,20 @@ pub Chance is Shown {
 // or comes out as 0, so ask `ways` whether something can happen at all.
 pub fn Chance.to_float(self) -> F64 { @ways.ratio_to(@rolls) }
 
+// A running sum is kept for one count in this many.
+const spacing = 16
+
 pub type Distribution {
   pub readonly lowest: Int,
 
   // counts[k] is the number of rolls whose total is lowest + k.
   pub readonly counts: List<Natural>,
 
-  // below[k] is the sum of counts[..k], so no question has to add them up again.
+  // below[k] is the sum of the first k * spacing counts, so no question has to add up many. The
+  // last is the sum of them all.
   below: List<Natural>,
-} where below.size == counts.size + 1, not below[counts.size].is_zero()
-  claim every k in 0..@below.size { @below[k].value() == sum_of_first(@counts, k) }
+} where below.size == counts.size.ceil_div(spacing) + 1, not below[below.size - 1].is_zero()
+  claim every k in 0..@below.size { @below[k].value() == sum_of_first(@counts, k * spacing) }
 
 spec fn sum_of_first(counts: [Natural], size: Int) -> Int {
   range_list(0, min(size, counts.size)).sum(k => counts[k].value())
@@ -47,20 +52,27 @@ pub fn Distribution.new(lowest: Int, take counts: List<Natural>) -> Distribution
   require i128(lowest) + counts.size - 1 <= Int.max_value()
   claim result.lowest == lowest and result.counts == old counts
 
-  var below: List<Natural> = [Natural(0)]
-  for k, count in counts {
-    invariant below.size == k + 1
+  var below = parallel.filled_by(counts.size.ceil_div(spacing) + 1, k => {
+    sum_between(counts, max(k - 1, 0) * spacing, min(k * spacing, counts.size))
+  })
 
-    below.push(below[k].plus(count))
-  }
-
+  for k in 1..below.size { below[k].add(below[k - 1]) }
   Distribution { lowest, counts, below }
+}
+
+fn sum_between(counts: [Natural], from: Size, to: Size) -> Natural {
+  require from <= to <= counts.size
+  claim result.value() == sum_of_first(counts, to) - sum_of_first(counts, from)
+
+  var sum = Natural(0)
+  for k in from..to { sum.add(counts[k]) }
+  sum
 }
 
 pub fn Distribution.highest(self) -> Int { @lowest + (@counts.size - 1) }
 
 // Returns the number of possible rolls.
-pub fn Distribution.rolls(self) -> Natural { @below[@counts.size] }
+pub fn Distribution.rolls(self) -> Natural { @below[@below.size - 1] }
 
 // Returns the chance of beating `total`. A tie doesn't beat it.
 pub fn Distribution.above(self, total: Int) -> Chance {
@@ -108,17 +120,33 @@ fn Distribution.chance_of(self, from: Size, to: Size) -> Chance {
   require from <= to <= @counts.size
   claim @is_chance_of(result, rolled => from <= rolled - @lowest < to)
 
-  proof sum_between(@counts, from, to, @counts.size)
-  ways = @below[to].minus(@below[from]) else panic("a running sum never falls")
+  proof range_sum(@counts, from, to, @counts.size)
+  ways = if to - from <= spacing {
+    sum_between(@counts, from, to)
+  } else {
+    @ways_before(to).minus(@ways_before(from)) else panic("a running sum never falls")
+  }
+
   Chance { ways, rolls: @rolls() }
 }
 
+// Returns the sum of counts[..end].
+fn Distribution.ways_before(self, end: Size) -> Natural {
+  require end <= @counts.size
+  claim result.value() == sum_of_first(@counts, end)
+
+  if end == @counts.size { return @rolls() }
+  var ways = sum_between(@counts, end / spacing * spacing, end)
+  ways.add(@below[end / spacing])
+  ways
+}
+
 // The counts from `from` to `to` add up to the difference of two running sums.
-proof fn sum_between(counts: [Natural], from: Int, to: Int, end: Int) {
+proof fn range_sum(counts: [Natural], from: Int, to: Int, end: Int) {
   require 0 <= from <= to, 0 <= end <= counts.size
   claim range_list(0, end).sum(k => if from <= k < to { counts[k].value() } else { 0 })
     == sum_of_first(counts, min(to, end)) - sum_of_first(counts, min(from, end))
   decreases end
 
-  if end > 0 { sum_between(counts, from, to, end - 1) }
+  if end > 0 { range_sum(counts, from, to, end - 1) }
 }

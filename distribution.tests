@@ -46,3 +46,13 @@ test "each chance counts just the rolls that it names" (lowest: i8, first_counts
     expect "{totals.above(asked)}" == "{above}/{rolls}"
   }
 }
+
+test "chances are right on each side of every running sum" {
+  size = each(spacing - 1, spacing, spacing + 1, 3 * spacing, 4 * spacing + 5)
+  full = Natural(u64.max_value())
+  totals = Distribution(1, List.filled(size, full))
+  for total in 0..=size {
+    expect totals.at_most(total).ways == full.times(Natural(u64(total)))
+    expect totals.above(total).ways == full.times(Natural(u64(size - total)))
+  }
+}

@@ -45,6 +45,22 @@ pub fn Natural.plus(self, other: Natural) -> Natural {
   Natural.from_limbs(sum)
 }
 
+// The same as `plus`, in place.
+internal fn Natural.add(edit self, other: Natural) {
+  claim @value() == (old self).value() + other.value()
+
+  var sum = replace(edit self, Natural { limbs: [] }).limbs
+  if sum.size < other.limbs.size {
+    // A sum of many is likely to need another limb or two.
+    sum.reserve(other.limbs.size + 2 - sum.size)
+    sum.grow_to(other.limbs.size, 0)
+  }
+
+  carry = long.add(edit sum, other.limbs)
+  if carry > 0 { sum.push(carry) }
+  self = Natural.from_limbs(sum)
+}
+
 // Returns none if `other` is the larger.
 pub fn Natural.minus(self, other: Natural) -> Natural? {
   claim (result is none) == (other.value() > @value())

@@ -32,6 +32,9 @@ test "decimal text keeps the zeros inside a number" {
 test "sums and differences match the reference" (a: Natural, b: Natural) {
   (x, y) = (Nat.from_limbs(a.limbs), Nat.from_limbs(b.limbs))
   expect a.plus(b).limbs == x.add(y).limbs
+  var sum = copy a
+  sum.add(b)
+  expect sum == a.plus(b)
   expect a.minus(b).map(difference => Nat { limbs: difference.limbs }) == x.checked_sub(y)
 }
 
