@@ -1,4 +1,5 @@
 // Whole numbers of any size, which are never negative.
+import ./long/decimal
 import ./long/karatsuba
 import ./long/limbs as long
 import ./long/transform
@@ -125,21 +126,7 @@ fn Natural.leading_limbs(self) -> F64 {
   value
 }
 
-// The largest power of ten that fits in a limb has this many zeros.
-const digits_per_group = 19
-
 // A Natural is shown in decimal.
 pub Natural is Shown {
-  fn text(self) -> Text {
-    var rest = copy @limbs, groups = List<u64>()
-    while not rest.is_empty() {
-      groups.push(long.divide(edit rest, u64(10).pow(digits_per_group)))
-      long.trim(edit rest)
-    }
-
-    top = groups.pop() else return "0"
-    var text = "{top}"
-    for group in reverse groups { text.add(group.zero_pad(digits_per_group)) }
-    text
-  }
+  fn text(self) -> Text { decimal.text(@limbs) }
 }

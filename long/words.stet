@@ -28,7 +28,7 @@ pub fn from_limbs(limbs: [u64], width: Width) -> List<Int> {
 }
 
 // A number doesn't store the zeros above its top limb.
-inline fn bits_at(limbs: [u64], first_bit: Size, width: Width) -> Int {
+pub inline fn bits_at(limbs: [u64], first_bit: Size, width: Width) -> Int {
   (index, shift) = (first_bit / 64, first_bit % 64)
   (low, high) = (limbs.get(index) else 0, limbs.get(index + 1) else 0)
   Int((low >> shift | high <<% 1 <<% (63 - shift)) & ((u64(1) << width) - 1))
