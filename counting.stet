@@ -69,7 +69,7 @@ fn last_square(steps: [Step], bits: DigitBits) -> Product? {
     number.parallel_chunks(size * stride, (start, edit batch) => {
       slots = step.finish(square, start / stride, batch.size / stride, bits)
       for slot in 0..slots.count {
-        batch.chunk(slot, stride)[..slots.stride].copy_from(slots.at(slot))
+        batch.chunk(slot, stride)[..slots.stride].copy_from(slots.range(slot, slot + 1))
       }
     })
 
@@ -86,7 +86,7 @@ fn unpack(square: Product, step: Step, bits: DigitBits, is_symmetric: Bool) -> L
     first.parallel_chunks(step.batch_size(bits), (start, edit batch) => {
       slots = step.finish(square, start, batch.size, bits)
       for slot, edit count in batch {
-        count = Natural.from_limbs(words.to_limbs(slots.at(slot), slots.width))
+        count = Natural.from_limbs(words.to_limbs(slots.range(slot, slot + 1), slots.width))
       }
     })
 
@@ -109,14 +109,11 @@ fn Step.batch_size(self, bits: DigitBits) -> Size {
 // Returns `count` slots of the square times the odd dice, from `start` on.
 fn Step.finish(self, square: Product, start: Size, count: Size, bits: DigitBits) -> Slots {
   (span, stride) = (@span(), @stride(bits))
-  var slots = Slots.zeros(span + count, stride, width_of(bits))
+  var slots = Slots.zeros(span + count, stride, width_of(bits), @odd_dice.size)
 
   // Slots before the square's first, or after its last, are left as zeros.
   (first, end) = (max(start - span, 0), min(start + count, @slots - span))
-  square.read(
-    first * stride,
-    edit slots.words[(first + span - start) * stride..][..(end - first) * stride],
-  )
-  for die in @odd_dice { slots = slots.times(die) }
+  square.read(first * stride, edit slots.range(first + span - start, end + span - start))
+  for die in @odd_dice { slots.multiply(die) }
   slots
 }

@@ -44,67 +44,74 @@ pub fn stride_for(rolls: Natural, width: Width) -> Size {
   (rolls.bit_width() + spare_bits).ceil_div(width)
 }
 
-// Some slots in a row. With a spare vector of words after them, the last needs no special case.
-pub data Slots { words: List<Int>, count: Size, stride: Size, width: Width }
+// Some slots in a row, which begin at words[start].
+pub data Slots { words: List<Int>, start: Size, count: Size, stride: Size, width: Width }
 
-pub fn Slots.zeros(count: Size, stride: Size, width: Width) -> Slots {
-  Slots { words: List.filled(count * stride + lane_count, 0), count, stride, width }
+// Each die moves the slots down by a vector, and with a spare one after them, the last needs no
+// special case.
+pub fn Slots.zeros(count: Size, stride: Size, width: Width, dice: Size) -> Slots {
+  start = dice * lane_count
+  Slots { words: List.filled(start + count * stride + lane_count, 0), start, count, stride, width }
 }
 
-pub fn Slots.at(self, slot: Size) -> [Int] { @words.chunk(slot, @stride) }
+pub fn Slots.range(self, from: Size, to: Size) -> edit [Int] {
+  @words[@start + from * @stride..@start + to * @stride]
+}
 
 // Multiplies by a die. The result leaves out the first `span` slots, since they also depend on
 // those that come before these.
-pub fn Slots.times(self, die: Factor) -> Slots {
-  require die.span() <= @count, die.allows(@width)
+pub fn Slots.multiply(edit self, die: Factor) {
+  require die.span() <= @count, die.allows(@width), @start >= lane_count
 
-  var product = Slots.zeros(@count - die.span(), @stride, @width)
+  // Sums are written a vector behind the first of their terms, where nothing is read again.
+  edit words = @words[@start - lane_count..@start + @count * @stride + lane_count]
   match die {
-    :run(sides) => sum_runs(edit product.words, @words, sides, @stride, @width)
+    :run(sides) => sum_runs(edit words, @count, sides, @stride, @width)
     :listed(faces) => {
-      shifts: List<Size> = faces.map(face => (die.span() - face) * @stride)
-      sum_shifted(edit product.words, @words, shifts, @width)
+      shifts: List<Size> = faces.map(face => (die.span() - face) * @stride + lane_count)
+      sum_shifted(edit words, (@count - die.span()) * @stride, shifts, @width)
     }
   }
 
-  product
+  (@start, @count) = (@start - lane_count, @count - die.span())
 }
 
-// Each slot of `sums` is the sum of `sides` slots in a row, which is kept in a sliding window.
-simd fn sum_runs(edit sums: [Int], terms: [Int], sides: Size, stride: Size, width: Width) {
+// Each slot becomes the sum of `sides` slots in a row, which is kept in a sliding window.
+simd fn sum_runs(edit words: [Int], count: Size, sides: Size, stride: Size, width: Width) {
   simd512.enable()
 
   // The window's last vector may run on into the next slot, which then writes over it.
   var window = List.filled(stride.ceil_div(lane_count), [0; lane_count])
-  for slot in 0..(terms.size - lane_count) / stride {
-    var carries = [0; lane_count]
-    for i, edit kept in window {
-      at = slot * stride + i * lane_count
-      coming = load(terms, at)
+  behind = (sides - 1) * stride
+  for slot in 0..count {
+    var carries = [0; lane_count], at = slot * stride
+    for edit kept in window {
+      coming = load(words, at + lane_count)
       sum = balanced(lanes(k => kept[k] + coming[k]), edit carries, width)
       if slot + 1 < sides {
         kept = sum
       } else {
-        first = at - (sides - 1) * stride
-        store(edit sums, first, sum)
-        going = load(terms, first)
+        going = load(words, at - behind + lane_count)
+        store(edit words, at - behind, sum)
         kept = lanes(k => sum[k] - going[k])
       }
+
+      at += lane_count
     }
   }
 }
 
-simd fn sum_shifted(edit sums: [Int], terms: [Int], shifts: [Size], width: Width) {
+simd fn sum_shifted(edit words: [Int], size: Size, shifts: [Size], width: Width) {
   simd512.enable()
   var carries = [0; lane_count]
-  for at in 0..sums.size - lane_count by lane_count {
+  for at in 0..size by lane_count {
     var sum = [0; lane_count]
     for shift in shifts {
-      term = load(terms, at + shift)
+      term = load(words, at + shift)
       sum = lanes(k => sum[k] + term[k])
     }
 
-    store(edit sums, at, balanced(sum, edit carries, width))
+    store(edit words, at, balanced(sum, edit carries, width))
   }
 }
 

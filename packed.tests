@@ -24,21 +24,21 @@ test "multiplying by a die matches convolution, and leaves the words balanced" (
 
   counts = List.filled_by(20, slot => Nat.from_limbs(sample(limbs, pattern, slot)))
   most = Natural.from_limbs(List.filled(limbs, u64.max_value())).times(Natural(u64(faces.size)))
-  var slots = Slots.zeros(counts.size, stride_for(most, width), width)
+  var slots = Slots.zeros(counts.size, stride_for(most, width), width, 1)
   for slot, count in counts {
     for i, word in long.from_limbs(count.limbs, width) {
-      if word != 0 { slots.words[slot * slots.stride + i] = word }
+      if word != 0 { slots.range(slot, slot + 1)[i] = word }
     }
   }
 
-  product = slots.times(die)
+  slots.multiply(die)
   polynomial =
     List.filled_by(die.span() + 1, k => Nat.from_u64(u64(faces.count(face => face == k))))
   expect List.filled_by(
-    product.count,
-    slot => Nat.from_limbs(long.to_limbs(product.at(slot), width)),
+    slots.count,
+    slot => Nat.from_limbs(long.to_limbs(slots.range(slot, slot + 1), width)),
   ) == convolution(counts, polynomial)[die.span()..counts.size]
-  expect product.words.all(word => word.abs() <= (1 << (width - 1)) + 8)
+  expect slots.range(0, slots.count).all(word => word.abs() <= (1 << (width - 1)) + 8)
 }
 
 test Factor.is_symmetric {
