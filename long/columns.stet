@@ -10,6 +10,7 @@ import cpu/simd512
 import ./complex { Complex, Lanes, lane_count, lanes, transpose }
 import ./fourier { Root, group_size }
 import ./rows { Tile }
+import ./weights { Weights }
 import ./words { DigitBits, digits_per_word, width_of }
 
 // A vector of words has the digits of this many columns.
@@ -23,7 +24,7 @@ const whole_bits = whole.bits()
 // A table has `height` rows of `strips` strips, and a strip's row has `blocks` blocks of words.
 pub data Table { height: Size, strips: Size, blocks: Size }
 
-// `energy` is the sum of the squares of the digits.
+// `energy` is the sum of the squares of the digits, with their weights.
 pub data Strip { tiles: List<Tile>, energy: F64 }
 
 pub simd fn transform(
@@ -31,13 +32,14 @@ pub simd fn transform(
   table: Table,
   strip: Size,
   roots: [Root],
+  weights: Weights,
   bits: DigitBits,
 ) -> Strip {
   simd512.enable()
-  height = table.height
+  (height, is_weighted) = (table.height, not weights.rows.is_empty())
   row_words = table.strips * table.blocks * lane_count
 
-  // Only the longer of two unequal factors reaches the high half.
+  // A factor of a square that doesn't wrap has no high half.
   rows = if number.size > height * row_words { 2 * height } else { height }
   var blocks = List.filled(rows, [0; lane_count]), terms = List.filled(height, complex.zero)
   var tiles = List.filled_by(height / lane_count, _ => with_room(table.blocks * block_width))
@@ -48,12 +50,20 @@ pub simd fn transform(
     }
 
     for pair in 0..lane_count / 2 {
+      column = block * block_width + pair * lane_count
+      factors = if is_weighted {
+        lanes(k => weights.columns[column + k])
+      } else {
+        [1.0; lane_count]
+      }
+
       for row, edit term in terms {
-        re = digits_of(blocks[row], pair, bits)
-        im = if rows > height {
-          digits_of(blocks[height + row], pair, bits)
-        } else {
-          [0.0; lane_count]
+        var re = digits_of(blocks[row], pair, bits), im = [0.0; lane_count]
+        if rows > height { im = digits_of(blocks[height + row], pair, bits) }
+        if is_weighted {
+          (low, high) = (weights.rows[row], weights.rows[height + row])
+          re = lanes(k => re[k] * (factors[k] * low))
+          im = lanes(k => im[k] * (factors[k] * high))
         }
 
         term = Complex { re, im }
@@ -105,16 +115,19 @@ inline fn digits_of(block: Block, pair: Size, bits: DigitBits) -> Lanes<F64> {
 // belongs to the word that comes after it in the number.
 pub data Piece { words: List<Int>, carries: List<Int> }
 
-// Undoes `transform`, multiplies by `scale`, and rounds each digit to a whole number.
+// Undoes `transform`, multiplies by `scale` and the weights, and rounds each digit to a whole
+// number.
 pub simd fn restore(
   tiles: [Tile],
   table: Table,
+  strip: Size,
   roots: [Root],
+  weights: Weights,
   scale: F64,
   bits: DigitBits,
 ) -> Piece {
   simd512.enable()
-  height = table.height
+  (height, is_weighted) = (table.height, not weights.rows.is_empty())
   var terms = List.filled(digits_per_word * height, complex.zero)
   var words = List.filled(2 * height * table.blocks * lane_count, 0)
   var carries = List.filled(2 * height, 0)
@@ -123,30 +136,29 @@ pub simd fn restore(
     for digit in 0..digits_per_word {
       fourier.interpolate(edit terms.chunk(digit, height), roots, (index, edit group) => {
         for half in 0..2 {
-          tile = tiles[2 * index + half]
-          for k in 0..lane_count {
-            tile.prefetch((block + 1) * block_width + digit * lane_count + k)
-          }
-
-          columns = tile.chunk(block, block_width)
+          columns = tiles[2 * index + half].chunk(block, block_width)
           transpose(edit group.chunk(half, lane_count), j => columns[digits_per_word * j + digit])
         }
       })
     }
 
+    var factors = [[scale; lane_count]; digits_per_word]
+    if is_weighted {
+      columns = weights.columns.chunk(strip * table.blocks + block, block_width)
+      for digit in 0..digits_per_word {
+        factors[digit] = lanes(k => scale * columns[digits_per_word * k + digit])
+      }
+    }
+
     for row in 0..height {
       for part in 0..2 {
         at = part * height + row
-        (found, carry) = block_of(
-          digit => if part == 0 {
-            terms[digit * height + row].re
-          } else {
-            terms[digit * height + row].im
-          },
-          carries[at],
-          scale,
-          bits,
-        )
+        weight = if is_weighted { weights.rows[at] } else { 1.0 }
+        (found, carry) = block_of(digit => {
+          term = terms[digit * height + row]
+          values = if part == 0 { term.re } else { term.im }
+          lanes(k => values[k].mul_add(factors[digit][k] * weight, whole))
+        }, carries[at], bits)
 
         carries[at] = carry
         edit place = words.chunk(at * table.blocks + block, lane_count)
@@ -158,20 +170,16 @@ pub simd fn restore(
   Piece { words, carries }
 }
 
+// Takes digits that have had `whole` added to them, which rounds them.
+//
 // A product's digits are far larger than their base, so a word's four add up to over 64 bits. The
 // carry is estimated in floats, and is right to within 1. So what's left is small, and can be found
 // exactly from the low 64 bits of the sum.
-inline fn block_of(
-  digits: fn(Int) -> Lanes<F64>,
-  carry: Int,
-  scale: F64,
-  bits: DigitBits,
-) -> (Block, Int) {
+inline fn block_of(digits: fn(Int) -> Lanes<F64>, carry: Int, bits: DigitBits) -> (Block, Int) {
   var low_bits = [0; lane_count], estimate = [0.0; lane_count]
   shrink = 1.0 / F64(1 << bits)
   for digit in 0..digits_per_word {
-    scaled = digits(digit)
-    rounded = lanes(k => scaled[k].mul_add(scale, whole))
+    rounded = digits(digit)
     low_bits = lanes(k => low_bits[k] +% (as_int(rounded[k]) <<% (digit * bits)))
     estimate = lanes(k => estimate[k].mul_add(shrink, rounded[k] - whole))
   }

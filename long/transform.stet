@@ -9,6 +9,7 @@ import ./columns { Piece, Table }
 import ./complex { lane_count, lanes }
 import ./fourier { Root }
 import ./rows { Tile, leaves_per_tile, max_leaf_size }
+import ./weights { Weights, error_units, mean_square, unweighted }
 import ./words { DigitBits, width_of }
 
 type Levels = Int where 2 <= it <= 15
@@ -41,6 +42,12 @@ fn Shape.table(self) -> Table {
   }
 }
 
+// Returns the number of words that a product of this many is padded to.
+pub fn room_for(size: Size) -> Size {
+  shape = Shape(size)
+  shape.leaf_size << (2 * (shape.column_levels + shape.row_levels) - 1)
+}
+
 // Whether every term of a product is sure to be out by under a half, if its factors have these
 // energies.
 //
@@ -49,19 +56,21 @@ fn Shape.table(self) -> Table {
 // units for each of its terms and 8 for its root. By the Cauchy-Schwarz inequality, no term is out
 // by more than all those units of sqrt(a_energy * b_energy). The last hundredth of the half covers
 // errors in errors, and in this sum itself.
-fn Shape.is_exact(self, a_energy: F64, b_energy: F64) -> Bool {
-  units = 3 * (6 * @column_levels + 10 * @row_levels) + 2 * @leaf_size + 8
+fn Shape.is_exact(self, a_energy: F64, b_energy: F64, wraps: Bool) -> Bool {
+  weighting = if wraps { error_units } else { 0 }
+  units = 3 * (weighting + 6 * @column_levels + 10 * @row_levels) + 2 * @leaf_size + 8
   (F64(units) * (a_energy * b_energy).sqrt()).ldexp(-53) < 0.49
 }
 
 // Returns the largest digits that are likely to give an exact product, if it has `product_bits`,
 // and its factors each have about `busy_bits` that aren't in runs of zeros.
-pub fn likely_digit_bits(product_bits: Size, busy_bits: Size) -> DigitBits {
+pub fn likely_digit_bits(product_bits: Size, busy_bits: Size, wraps: Bool = false) -> DigitBits {
   var bits: DigitBits = 15
   loop {
     // The square of a random digit is a twelfth of the base's on average.
     energy = F64(busy_bits / bits) * F64(1 << (2 * bits)) / 11.5
-    if Shape(product_bits / width_of(bits)).is_exact(energy, energy) { return bits }
+      * if wraps { mean_square } else { 1.0 }
+    if Shape(product_bits / width_of(bits)).is_exact(energy, energy, wraps) { return bits }
     bits = smaller(bits)
   }
 }
@@ -102,20 +111,32 @@ pub fn square_words(number: [Int], bits: DigitBits) -> Product? {
   Product { size: square.size, pieces: [Piece { words: square, carries: [0] }] }
 }
 
-// Returns a * b, or a * a if b is empty. Returns none if the digits are too large to be sure of it.
+// Returns the square modulo base^size + 3, apart from any carry out of its top word.
+pub fn wrapped_square(number: [Int], size: Size, bits: DigitBits) -> Product? {
+  require number.size <= size, size == room_for(size)
+
+  convolve(number, [], size, true, bits)
+}
+
+// Returns a * b, or a * a if b is empty.
 fn multiply_words(a: [Int], b: [Int], bits: DigitBits) -> Product? {
-  size = a.size + if b.is_empty() { a.size } else { b.size }
+  convolve(a, b, a.size + if b.is_empty() { a.size } else { b.size }, false, bits)
+}
+
+// Returns none if the digits are too large to be sure of the answer.
+fn convolve(a: [Int], b: [Int], size: Size, wraps: Bool, bits: DigitBits) -> Product? {
   shape = Shape(size)
   (table, roots) = (shape.table(), fourier.root_table(0.25, shape.column_levels))
+  weights = if wraps { Weights(2 * table.height, 2 * size / table.height) } else { unweighted }
 
-  var (bands, a_energy) = transform_columns(a, table, roots, bits)
+  var (bands, a_energy) = transform_columns(a, table, roots, weights, bits)
   var (others, b_energy) = if b.is_empty() {
     (List.filled(bands.size, List<Tile>()), a_energy)
   } else {
-    transform_columns(b, table, roots, bits)
+    transform_columns(b, table, roots, weights, bits)
   }
 
-  if not shape.is_exact(a_energy, b_energy) { return none }
+  if not shape.is_exact(a_energy, b_energy, wraps) { return none }
 
   row_roots = fourier.root_table(0.0, shape.row_levels)
   all_turns = fourier.block_turns(0.25, fourier.blocks_in(shape.column_levels + 1))
@@ -126,11 +147,12 @@ fn multiply_words(a: [Int], b: [Int], bits: DigitBits) -> Product? {
     rows.multiply(edit bands[band], edit scraps, row_roots, factors)
   })
 
+  inverse = weights.inverse()
   scale = F64(2).ldexp(-2 * (shape.column_levels + shape.row_levels))
   var strips = regrouped(bands)
   var pieces = List.filled(strips.size, Piece { words: [], carries: [] })
   parallel.each_index(strips.size, strip => {
-    pieces[strip] = columns.restore(strips[strip].take(), table, roots, scale, bits)
+    pieces[strip] = columns.restore(strips[strip].take(), table, strip, roots, inverse, scale, bits)
   })
 
   Product { size, pieces }
@@ -141,10 +163,11 @@ fn transform_columns(
   number: [Int],
   table: Table,
   roots: [Root],
+  weights: Weights,
   bits: DigitBits,
 ) -> (List<List<Tile>>, F64) {
   var strips =
-    parallel.filled_by(table.strips, k => columns.transform(number, table, k, roots, bits))
+    parallel.filled_by(table.strips, k => columns.transform(number, table, k, roots, weights, bits))
   energy = strips.sum(strip => strip.energy)
   var tiles = List<List<Tile>>()
   for edit strip in strips { tiles.push(strip.tiles.take()) }

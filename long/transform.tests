@@ -1,3 +1,4 @@
+import big { Integer }
 import ./karatsuba
 import ./samples { Pattern, reference_product, sample, value_of_words }
 
@@ -5,7 +6,7 @@ test "a shape has room for its words, and little more" {
   for size in List.filled_by(3000, i => 7 * i) + [(1 << 47) + 1, Size.max_items()] {
     table = Shape(size).table()
     room = 2 * table.height * table.strips * table.blocks * lane_count
-    expect size <= room <= size + max(size / 4, 512)
+    expect size <= room <= size + max(size / 4, 512) and room == room_for(size)
   }
 }
 
@@ -56,4 +57,18 @@ test "a product that can't be vouched for is done again with smaller digits" {
   limbs = words.to_limbs(number, 60)
   expect likely_digit_bits(128 * limbs.size, 64 * limbs.size) == 15
   expect multiply(limbs, none) == karatsuba.multiply(limbs, limbs)
+}
+
+test "a wrapped square is the square modulo base^size + 3" {
+  (size, bits) = each((512, DigitBits(15)), (1536, DigitBits(10)), (8192, DigitBits(4)))
+  width = width_of(bits)
+  number = words.from_limbs(sample(size, :noise, size), width)[..size - 3].list()
+  square = wrapped_square(number, size, bits) else panic("these digits are small enough")
+
+  // The last word's carry comes around to the first.
+  last_piece = square.pieces[square.pieces.size - 1]
+  found = square.words() + [last_piece.carries[last_piece.carries.size - 1]]
+  gap = value_of_words(number, width).pow(2).sub(value_of_words(found, width))
+  modulus = Integer.from_int(1).shl(size * width).add_int(3)
+  expect gap.div_rem_floor(modulus)?.remainder == Integer.from_int(0)
 }
