@@ -3,10 +3,11 @@
 // Halving the number of each kind gives a pool whose square is the whole, apart from one die of
 // each kind whose number was odd. So the only long products are squares, and each is a quarter of
 // the size of the next. Between them, the counts stay packed.
-import ./long/transform { Product }
+import ./long/transform
 import ./long/words { DigitBits, width_of }
 import ./natural { Natural }
 import ./packed { Factor, Slots, stride_for }
+import ./squares { Layout, Square }
 
 pub data Kind { die: Factor, count: Size }
 
@@ -18,24 +19,21 @@ const min_digit_bits = 10
 pub fn counts_of(kinds: [Kind]) -> List<Natural>? {
   steps = steps_for(kinds)
   last = steps[steps.size - 1]
-
-  // A factor has half as many slots as its square, and they're under half full.
-  product_bits = last.slots * last.rolls.bit_width()
-  likely = transform.likely_digit_bits(product_bits, product_bits / 9 * 2)
-  for bits in reverse min_digit_bits..=likely {
+  for bits in reverse min_digit_bits..=last.best_digit_bits() {
     if not kinds.all(kind => kind.die.allows(width_of(bits))) { continue }
     square = last_square(steps, bits) else continue
-    return unpack(square, last, bits, kinds.all(kind => kind.die.is_symmetric()))
+    return last.unpack(square)
   }
 
   none
 }
 
 // A step squares the pool so far, and then adds its odd dice. The other fields describe the result.
-type Step { odd_dice: List<Factor>, slots: Size, rolls: Natural }
+type Step { odd_dice: List<Factor>, slots: Size, rolls: Natural, is_symmetric: Bool }
 
 fn steps_for(kinds: [Kind]) -> List<Step> {
   var steps = List<Step>(), slots: Size = 1, rolls = Natural(1)
+  is_symmetric = kinds.all(kind => kind.die.is_symmetric())
   most = kinds.map(kind => kind.count).max() else 0
   for bit in reverse 0..max(u64(most).bit_width(), 1) {
     odd_dice = kinds.filter_map(kind => if (kind.count >> bit) & 1 == 1 { kind.die } else { none })
@@ -44,76 +42,118 @@ fn steps_for(kinds: [Kind]) -> List<Step> {
       (slots, rolls) = (slots + die.span(), rolls.times(Natural(u64(die.sides()))))
     }
 
-    steps.push(Step { odd_dice, slots, rolls })
+    steps.push(Step { odd_dice, slots, rolls, is_symmetric })
   }
 
   steps
 }
 
-// No count is more than the number of rolls, so this holds all of them.
-fn Step.stride(self, bits: DigitBits) -> Size { stride_for(@rolls, width_of(bits)) }
-
 // How many slots the odd dice add to the square.
 fn Step.span(self) -> Size { @odd_dice.sum(die => die.span()) }
 
+fn Step.likely_digit_bits(self, is_folded: Bool) -> DigitBits {
+  // A factor has half as many slots as its square, and they're under half full.
+  product_bits = @slots * @rolls.bit_width()
+  transform.likely_digit_bits(product_bits, product_bits / 9 * 2, is_folded)
+}
+
+// A fold may need smaller digits, and be worth it.
+fn Step.best_digit_bits(self) -> DigitBits {
+  (whole, folded) = (@likely_digit_bits(false), @likely_digit_bits(true))
+  if @layout(folded).size() < @layout(whole).size() { folded } else { whole }
+}
+
+fn Step.layout(self, bits: DigitBits) -> Layout {
+  // No count is more than the number of rolls, so this stride holds all of them.
+  whole = Layout { slots: (@slots - @span() + 1) / 2, stride: stride_for(@rolls, width_of(bits)) }
+  if @is_symmetric and bits <= @likely_digit_bits(true) { whole.folded() else whole } else { whole }
+}
+
 // Returns none if the digits turn out to be too large for a square to be exact.
-fn last_square(steps: [Step], bits: DigitBits) -> Product? {
-  var one = List.filled(steps[0].stride(bits), 0)
-  one[0] = 1
+fn last_square(steps: [Step], bits: DigitBits) -> Square? {
+  var square: Square? = none
+  for i, step in steps {
+    layout = step.layout(bits)
+    var number = List.filled(layout.slots * layout.stride, 0)
+    if square is some(before) {
+      steps[i - 1].repack(before, edit number, layout.stride)
+    } else {
+      number[0] = 1
+    }
 
-  var square = try transform.square_words(one, bits)
-  for i in 1..steps.size {
-    (step, stride) = (steps[i - 1], steps[i].stride(bits))
-    size = step.batch_size(bits)
-    var number = List.filled(step.slots * stride, 0)
-    number.parallel_chunks(size * stride, (start, edit batch) => {
-      slots = step.finish(square, start / stride, batch.size / stride, bits)
-      for slot in 0..slots.count {
-        batch.chunk(slot, stride)[..slots.stride].copy_from(slots.range(slot, slot + 1))
-      }
-    })
-
-    square = try transform.square_words(number, bits)
+    // The last square is let go first, so that its memory can be used again.
+    square = none
+    square = try Square.of(number, layout, bits)
   }
 
   square
 }
 
-fn unpack(square: Product, step: Step, bits: DigitBits, is_symmetric: Bool) -> List<Natural> {
-  var counts = List.filled(step.slots, Natural(0))
-  needed = if is_symmetric { step.slots.ceil_div(2) } else { step.slots }
-  counts.edit_split(needed, (edit first, edit mirrored) => {
-    first.parallel_chunks(step.batch_size(bits), (start, edit batch) => {
-      slots = step.finish(square, start, batch.size, bits)
+// Writes the step's result into slots with another stride.
+fn Step.repack(self, square: Square, edit number: [Int], stride: Size) {
+  // A fold's slots can be wider than they need to be, and their extra words are zeros.
+  used = min(square.layout.stride, stride)
+  size = @batch_size(square) * stride
+  number.edit_split(@slots_to_find() * stride, (edit first, edit mirrored) => {
+    first.parallel_chunks(size, (start, edit batch) => {
+      slots = @finish(square, start / stride, batch.size / stride)
+      for slot in 0..slots.count {
+        batch.chunk(slot, stride)[..used].copy_from(slots.range(slot, slot + 1)[..used])
+      }
+    })
+
+    last = mirrored.size / stride - 1
+    mirrored.parallel_chunks(size, (start, edit batch) => {
+      for slot in 0..batch.size / stride {
+        batch.chunk(slot, stride).copy_from(first.chunk(last - start / stride - slot, stride))
+      }
+    })
+  })
+}
+
+fn Step.unpack(self, square: Square) -> List<Natural> {
+  var counts = List.filled(@slots, Natural(0))
+  counts.edit_split(@slots_to_find(), (edit first, edit mirrored) => {
+    first.parallel_chunks(@batch_size(square), (start, edit batch) => {
+      slots = @finish(square, start, batch.size)
       for slot, edit count in batch {
         count = Natural.from_limbs(words.to_limbs(slots.range(slot, slot + 1), slots.width))
       }
     })
 
-    mirrored.parallel_chunks(step.batch_size(bits), (start, edit batch) => {
-      for k, edit count in batch { count = copy first[step.slots - needed - 1 - start - k] }
+    last = mirrored.size - 1
+    mirrored.parallel_chunks(@batch_size(square), (start, edit batch) => {
+      for k, edit count in batch { count = copy first[last - start - k] }
     })
   })
 
   counts
 }
 
+// The rest are their mirror image.
+fn Step.slots_to_find(self) -> Size {
+  if @is_symmetric { @slots.ceil_div(2) } else { @slots }
+}
+
 // A thread finishes about this many words at a time, so that they stay in its cache.
 const batch_words = 4096
 
 // Each batch also has to work through the `span` slots before it.
-fn Step.batch_size(self, bits: DigitBits) -> Size {
-  max(batch_words.ceil_div(@stride(bits)), 4 * @span())
+fn Step.batch_size(self, square: Square) -> Size {
+  max(batch_words.ceil_div(square.layout.stride), 4 * @span())
 }
 
 // Returns `count` slots of the square times the odd dice, from `start` on.
-fn Step.finish(self, square: Product, start: Size, count: Size, bits: DigitBits) -> Slots {
-  (span, stride) = (@span(), @stride(bits))
-  var slots = Slots.zeros(span + count, stride, width_of(bits), @odd_dice.size)
-
+fn Step.finish(self, square: Square, start: Size, count: Size) -> Slots {
   // Slots before the square's first, or after its last, are left as zeros.
-  (first, end) = (max(start - span, 0), min(start + count, @slots - span))
-  square.read(first * stride, edit slots.range(first + span - start, end + span - start))
+  lowest = start - @span()
+  (first, end) = (max(lowest, 0), min(start + count, square.slots()))
+  var slots = Slots.zeros(@span() + count, square.layout.stride, square.width, @odd_dice.size)
+
+  known = if @is_symmetric { min(end, square.layout.slots) } else { end }
+  square.read(first, edit slots.range(first - lowest, known - lowest))
+  slots.mirror(known - 1 - lowest, end - lowest)
+
   for die in @odd_dice { slots.multiply(die) }
   slots
 }

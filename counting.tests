@@ -30,11 +30,12 @@ test "pools of many batches match the plain counts" {
   expect counts_of(kinds) == plain_counts(kinds)
 }
 
-test "every size of digit gives the same counts" {
-  kinds = [numbered(31, 9), custom(23, [0, 0, 3, 11])]
+test "every size of digit gives the same counts, folded or not" {
+  kinds = [numbered(31, 9), custom(23, each<List<Size>>([0, 0, 3, 11], [0, 3, 8, 11]))]
   (steps, bits) = (steps_for(kinds), each(min_digit_bits..=15))
   square = last_square(steps, bits) else panic("this pool is small")
-  expect unpack(square, steps[steps.size - 1], bits, false) == plain_counts(kinds)
+  expect (square.layout.fold is not none) == kinds[1].die.is_symmetric()
+  expect steps[steps.size - 1].unpack(square) == plain_counts(kinds)
 }
 
 type Small = Int where 0 <= it <= 23

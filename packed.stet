@@ -31,13 +31,15 @@ pub fn Factor.is_symmetric(self) -> Bool {
   faces.reversed().map(face => @span() - face) == faces
 }
 
-// Whether the sum of a balanced word for each listed face fits in a word.
+// Whether a word has room for the sum of one for each listed face, if they're up to half as large
+// again as balanced words.
 pub fn Factor.allows(self, width: Width) -> Bool {
-  self is not :listed(faces) or faces.size < 1 << (64 - width)
+  self is not :listed(faces) or 3 * faces.size < 1 << (65 - width)
 }
 
-// A slot's top word has to stay well under half the base, or balancing it would carry.
-const spare_bits = 4
+// A slot's top word has to stay well under half the base, or balancing it would carry. That takes 3
+// bits, and a folded square's slots may hold three times a count.
+const spare_bits = 5
 
 // Returns a stride that holds any count up to `rolls`.
 pub fn stride_for(rolls: Natural, width: Width) -> Size {
@@ -56,6 +58,13 @@ pub fn Slots.zeros(count: Size, stride: Size, width: Width, dice: Size) -> Slots
 
 pub fn Slots.range(self, from: Size, to: Size) -> edit [Int] {
   @words[@start + from * @stride..@start + to * @stride]
+}
+
+// Fills the slots after `middle`, up to `end`, with the mirror image of those before it.
+pub fn Slots.mirror(edit self, middle: Int, end: Size) {
+  for slot in middle + 1..end {
+    @words.copy_items(@start + (2 * middle - slot) * @stride, @start + slot * @stride, @stride)
+  }
 }
 
 // Multiplies by a die. The result leaves out the first `span` slots, since they also depend on
