@@ -34,7 +34,7 @@ pub fn Layout.folded(self) -> Layout? {
 pub type Square { pub readonly layout: Layout, pub readonly width: Width, product: Product }
 
 // Returns none if the digits are too large for the square to be exact.
-pub fn Square.of(number: [Int], layout: Layout, bits: DigitBits) -> Square? {
+pub fn Square.of(take number: List<Int>, layout: Layout, bits: DigitBits) -> Square? {
   require number.size == layout.slots * layout.stride
 
   product = if layout.fold is some(slots) {

@@ -136,7 +136,11 @@ pub simd fn restore(
     for digit in 0..digits_per_word {
       fourier.interpolate(edit terms.chunk(digit, height), roots, (index, edit group) => {
         for half in 0..2 {
-          columns = tiles[2 * index + half].chunk(block, block_width)
+          tile = tiles[2 * index + half]
+          next = (block + 1) * block_width + digit * lane_count
+          for k in 0..lane_count { tile.prefetch(next + k) }
+
+          columns = tile.chunk(block, block_width)
           transpose(edit group.chunk(half, lane_count), j => columns[digits_per_word * j + digit])
         }
       })

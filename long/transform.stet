@@ -105,26 +105,33 @@ pub type Product { pub readonly size: Size, pieces: List<Piece> }
 const max_schoolbook_words = 128
 
 // Returns none if the digits are too large to be sure of the answer.
-pub fn square_words(number: [Int], bits: DigitBits) -> Product? {
+pub fn square_words(take number: List<Int>, bits: DigitBits) -> Product? {
   if number.size > max_schoolbook_words { return multiply_words(number, [], bits) }
   square = words.schoolbook_square(number, width_of(bits))
   Product { size: square.size, pieces: [Piece { words: square, carries: [0] }] }
 }
 
 // Returns the square modulo base^size + 3, apart from any carry out of its top word.
-pub fn wrapped_square(number: [Int], size: Size, bits: DigitBits) -> Product? {
+pub fn wrapped_square(take number: List<Int>, size: Size, bits: DigitBits) -> Product? {
   require number.size <= size, size == room_for(size)
 
   convolve(number, [], size, true, bits)
 }
 
 // Returns a * b, or a * a if b is empty.
-fn multiply_words(a: [Int], b: [Int], bits: DigitBits) -> Product? {
-  convolve(a, b, a.size + if b.is_empty() { a.size } else { b.size }, false, bits)
+fn multiply_words(take a: List<Int>, take b: List<Int>, bits: DigitBits) -> Product? {
+  size = a.size + if b.is_empty() { a.size } else { b.size }
+  convolve(a, b, size, false, bits)
 }
 
 // Returns none if the digits are too large to be sure of the answer.
-fn convolve(a: [Int], b: [Int], size: Size, wraps: Bool, bits: DigitBits) -> Product? {
+fn convolve(
+  take a: List<Int>,
+  take b: List<Int>,
+  size: Size,
+  wraps: Bool,
+  bits: DigitBits,
+) -> Product? {
   shape = Shape(size)
   (table, roots) = (shape.table(), fourier.root_table(0.25, shape.column_levels))
   weights = if wraps { Weights(2 * table.height, 2 * size / table.height) } else { unweighted }
@@ -158,9 +165,10 @@ fn convolve(a: [Int], b: [Int], size: Size, wraps: Bool, bits: DigitBits) -> Pro
   Product { size, pieces }
 }
 
-// Returns the tiles of each band of eight rows, and the number's energy.
+// Returns the tiles of each band of eight rows, and the number's energy. Taking the number frees
+// its memory for the product.
 fn transform_columns(
-  number: [Int],
+  take number: List<Int>,
   table: Table,
   roots: [Root],
   weights: Weights,
