@@ -86,7 +86,7 @@ fn Natural.padded(self, size: Size) -> List<u64> {
 }
 
 // Transforms are quicker than Karatsuba's method once both factors have this many limbs.
-const min_transform_limbs = 400
+const min_transform_limbs = 200
 
 pub fn Natural.times(self, other: Natural) -> Natural {
   if min(@limbs.size, other.limbs.size) < min_transform_limbs {

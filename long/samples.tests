@@ -35,7 +35,9 @@ pub fn are_near(a: [Complex], b: [Complex]) -> Bool {
 }
 
 pub fn value_of_words(words: [Int], width: Size) -> Integer {
-  var value = Integer.from_int(0)
-  for word in reverse words { value = value.shl(width).add_int(word) }
-  value
+  decreases words.size
+
+  if words.size <= 1 { return Integer.from_int(words.first() else 0) }
+  half = words.size / 2
+  value_of_words(words[half..], width).shl(half * width).add(value_of_words(words[..half], width))
 }

@@ -17,13 +17,34 @@ POOLS = [
     [(1, sides) for sides in range(3, 202, 2)],
     [(2000, 7)],
     [(3, 300_001)],
+    # A tuple lists custom faces. The first two of these aren't symmetric, so they aren't folded.
+    [(250, (-3, 0, 7, 7, 20)), (249, 31), (200, 29)],
+    [(31, (0, 0, 1)), (500, 101)],
+    [(255, (-3, 2, 15, 20)), (127, 31)],
 ]
+
+
+def faces_of(die):
+    return die if isinstance(die, tuple) else range(1, die + 1)
+
+
+def custom_counts(groups):
+    """Counts the rolls of the custom dice for each total, by adding one die at a time."""
+    counts = Counter({0: 1})
+    for count, die in groups:
+        for _ in range(count if isinstance(die, tuple) else 0):
+            before, counts = counts, Counter()
+            for total, ways in before.items():
+                for face in die:
+                    counts[total + face] += ways
+    return counts
 
 
 def ways_at_most(groups, total):
     """Counts rolls by inclusion and exclusion over the dice that would pass their top face."""
+    weights = custom_counts(groups)
+    groups = [(count, die) for count, die in groups if not isinstance(die, tuple)]
     dice = sum(count for count, _ in groups)
-    weights = Counter({0: 1})
     for count, sides in groups:
         terms = [(k * sides, (-1) ** k * comb(count, k)) for k in range(count + 1)]
         before, weights = weights, Counter()
@@ -35,9 +56,10 @@ def ways_at_most(groups, total):
 
 
 def check(demo, groups):
-    notation = " + ".join(f"{count}d{sides}" for count, sides in groups)
-    rolls = prod(sides**count for count, sides in groups)
-    total = sum(count * (sides + 1) for count, sides in groups) // 2 + 50
+    notation = " + ".join(f"{count}d{die}" for count, die in groups)
+    notation = notation.replace("(", "{").replace(")", "}")
+    rolls = prod(len(faces_of(die)) ** count for count, die in groups)
+    total = sum(count * sum(faces_of(die)) // len(faces_of(die)) for count, die in groups) + 50
 
     start = time.monotonic()
     output = subprocess.check_output([demo, notation, str(total)], text=True, timeout=MAX_SECONDS)
