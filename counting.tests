@@ -54,3 +54,10 @@ test "any pool matches the plain counts" (drawn: AnyKinds) {
 
   expect counts_of(kinds) == plain_counts(kinds)
 }
+
+test "digits that are too large for a pool are turned down, and not rounded wrongly" {
+  set_time_limit(120s)
+
+  steps = steps_for([custom(256, [0, 1, 1, 5, 9, 9, 30, 61]), numbered(256, 31)])
+  expect steps[steps.size - 1].best_digit_bits() == 14 and last_square(steps, 15) is none
+}

@@ -43,6 +43,10 @@ const spare_bits = 5
 
 // Returns a stride that holds any count up to `rolls`.
 pub fn stride_for(rolls: Natural, width: Width) -> Size {
+  claim rolls.value() < pow2(result * width - spare_bits) by {
+    pow2_grows(rolls.bit_width(), result * width - spare_bits)
+  }
+
   (rolls.bit_width() + spare_bits).ceil_div(width)
 }
 
