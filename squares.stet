@@ -20,6 +20,7 @@ pub fn Layout.folded(self) -> Layout? {
   var size = room_for(@slots * @stride)
 
   // A word takes about an eighth longer in a fold.
+  // allow(may-not-terminate): each pass tries a larger size.
   while size + size / 8 < @size() {
     for stride in @stride..=size / @slots {
       if size % stride == 0 { return Layout { slots: @slots, stride, fold: size / stride } }

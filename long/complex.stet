@@ -7,7 +7,7 @@ pub const lane_count = 8
 
 pub type Lanes<T> = [T; lane_count]
 
-// `arrays.filled_by` would do, but it works out the first lane by itself, which triples the time.
+// Starting from the first lane's value, and not from zeros, would keep this from being one vector.
 pub inline fn lanes<T: Addable>(at: fn(Int) -> T) -> Lanes<T> {
   var vector: Lanes<T> = [0; lane_count]
   for k in 0..lane_count { vector[k] = at(k) }

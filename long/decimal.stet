@@ -44,6 +44,8 @@ pub fn text(number: [u64]) -> Text {
 
   // Divide until the rest is short enough. 10^19 is the largest power of ten that fits in a limb.
   var rest = number.list(), remainders = List<u64>()
+
+  // allow(may-not-terminate): each division takes 63 bits off.
   while rest.size > max_table_limbs {
     remainders.push(limbs.divide(edit rest, u64(10).pow(19)))
     limbs.trim(edit rest)

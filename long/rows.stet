@@ -3,7 +3,6 @@
 // Both factors are split until their blocks are small, those leaves are multiplied term by term,
 // and the quarters are joined again. A leaf may have from 1 to 15 terms, so n needn't be a power of
 // two. Every product comes out multiplied by half the number of leaves.
-import arrays
 import cpu/simd512
 import ./complex { Complex, Lanes, lanes, roots_of_unity }
 import ./fourier { Powers, Root, join, join_terms, split, split_terms }
@@ -22,7 +21,12 @@ pub simd fn level_factors(turns: Lanes<F64>, levels: Size) -> List<Powers> {
   var factors = List<Powers>(), step = 1.0
   for _ in 0..levels {
     step /= 4.0
-    factors.push(arrays.filled_by(p => roots_of_unity(lanes(k => F64(p + 1) * step * turns[k]))))
+    var powers = [complex.zero; 3]
+    for p in 0..3 {
+      powers[p] = roots_of_unity(lanes(k => F64(p + 1) * step * turns[k]))
+    }
+
+    factors.push(powers)
   }
 
   factors

@@ -55,7 +55,7 @@ pub fn room_for(size: Size) -> Size {
 // in a column or 6 in a row. Both factors and the product go through every level, and a leaf adds 2
 // units for each of its terms and 8 for its root. By the Cauchy-Schwarz inequality, no term is out
 // by more than all those units of sqrt(a_energy * b_energy). The last hundredth of the half covers
-// errors in errors, and in this sum itself.
+// errors in errors, and in this sum itself. Weights, if there are any, count as another level.
 fn Shape.is_exact(self, a_energy: F64, b_energy: F64, wraps: Bool) -> Bool {
   weighting = if wraps { error_units } else { 0 }
   units = 3 * (weighting + 6 * @column_levels + 10 * @row_levels) + 2 * @leaf_size + 8
