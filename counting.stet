@@ -11,11 +11,11 @@ import ./squares { Layout, Square }
 
 pub data Kind { die: Factor, count: Size }
 
-// With smaller digits, what a word of a square carries could reach the next slot.
-const min_digit_bits = 10
+// With smaller digits, what a word of a square carries could pass even a slot's spare word.
+const min_digit_bits = 8
 
 // Returns the number of rolls for each total, from the lowest. Returns none if the counts are so
-// long, at about a gigabyte, that they'd need digits under `min_digit_bits`.
+// long, at over ten gigabytes, that they'd need digits under `min_digit_bits`.
 pub fn counts_of(kinds: [Kind]) -> List<Natural>? {
   steps = steps_for(kinds)
   last = steps[steps.size - 1]
@@ -60,7 +60,8 @@ fn Step.likely_digit_bits(self, is_folded: Bool) -> DigitBits {
 // A fold may need smaller digits, and be worth it.
 fn Step.best_digit_bits(self) -> DigitBits {
   (whole, folded) = (@likely_digit_bits(false), @likely_digit_bits(true))
-  if @layout(folded).size() < @layout(whole).size() { folded } else { whole }
+  is_better = folded >= min_digit_bits and @layout(folded).size() < @layout(whole).size()
+  if is_better { folded } else { whole }
 }
 
 fn Step.layout(self, bits: DigitBits) -> Layout {

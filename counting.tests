@@ -61,3 +61,15 @@ test "digits that are too large for a pool are turned down, and not rounded wron
   steps = steps_for([custom(256, [0, 1, 1, 5, 9, 9, 30, 61]), numbered(256, 31)])
   expect steps[steps.size - 1].best_digit_bits() == 14 and last_square(steps, 15) is none
 }
+
+test "a pool of a few gigabytes has digits that it can use" {
+  (count, bits) = each((2501, 10), (3601, 9), (10_001, 8))
+  step = Step {
+    odd_dice: [],
+    slots: 100 * count + 1,
+    rolls: Natural(101).power(count),
+    is_symmetric: true,
+  }
+
+  expect min_digit_bits <= step.best_digit_bits() <= bits
+}

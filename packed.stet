@@ -41,13 +41,17 @@ pub fn Factor.allows(self, width: Width) -> Bool {
 // bits, and a folded square's slots may hold three times a count.
 const spare_bits = 5
 
+// A square's narrower words may carry over half the base, so their slots end with a word of zeros.
+const min_balanced_width = 40
+
 // Returns a stride that holds any count up to `rolls`.
 pub fn stride_for(rolls: Natural, width: Width) -> Size {
   claim rolls.value() < pow2(result * width - spare_bits) by {
     pow2_grows(rolls.bit_width(), result * width - spare_bits)
   }
 
-  (rolls.bit_width() + spare_bits).ceil_div(width)
+  spare_words = if width < min_balanced_width { 1 } else { 0 }
+  (rolls.bit_width() + spare_bits).ceil_div(width) + spare_words
 }
 
 // Some slots in a row, which begin at words[start].

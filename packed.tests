@@ -6,7 +6,7 @@ import ./plain { convolution }
 type Small = Int where 0 <= it <= 14
 type Faces = List<Small> where it.size <= 14
 type Kind = run(Small) | listed(Faces)
-type WideEnough = Int where 40 <= it <= 60
+type WideEnough = Int where 32 <= it <= 60
 
 test "multiplying by a die matches convolution, and leaves the words balanced" (
   kind: Kind,
