@@ -38,27 +38,38 @@ demo/main.stet is a whole program that uses it:
 | `Polynomial.from_counts([1, 2, 3])` | A polynomial, constant term first, with `times`, `squared`, `power` and `coefficients` |
 | `Natural(7)` | A long integer, with `plus`, `minus`, `times`, `power` and `limbs`. It prints in decimal |
 
-Time and memory grow with the range of totals times the digits in a count, so faces that are far apart cost as much as a die with every face between them. If a pool comes from someone else, write `pool.distribution(max_bytes: 100_000_000)`. That fails with `TooLarge`, before doing any work, if the counts could take more. The work takes up to about ten times their memory. Without it, a pool that's too large for the machine can end the program.
+Time and memory grow with the range of totals times the digits in a count, so faces that are far apart cost as much as a die with every face between them. If a pool comes from someone else, write `pool.distribution(max_bytes: 100_000_000)`. That fails with `TooLarge`, before doing any work, if the counts could take more. The work usually takes five to seven times their memory, and up to about fifteen for a pool with over a hundred kinds of dice. Without it, a pool that's too large for the machine can end the program.
 
 ## How it works
 
-A die is a polynomial that counts its faces, and a pool is their product. To multiply two polynomials, each is packed into a long integer with one slot for each coefficient, and the one product is sliced apart again (slots.stet). Identical dice are squared repeatedly. The long arithmetic, in long/, has 64-bit limbs. It uses schoolbook multiplication under 24 limbs, Karatsuba's under 400, and then number-theoretic transforms modulo three primes, which run side by side. bench/main.stet times the three.
+A die is a polynomial that counts its faces, and a pool is their product. To multiply polynomials, each is packed into a long integer with one slot for each coefficient, and the one product is sliced apart again.
 
-| Pool | Time on four cores | Memory |
+- **A pool** squares all its kinds of dice together, and stays packed from one square to the next (counting.stet). A die that's left over is multiplied in by shifts and sums (packed.stet). If the pool is symmetric, as numbered dice are, its square is taken modulo a number of about half the size, and the symmetry gives back the rest (squares.stet).
+- **A `Polynomial`** is packed afresh for each product (slots.stet). So are the parts of a pool that has very many kinds of dice, or of listed faces.
+- **The long arithmetic,** in long/, has 64-bit limbs. It uses schoolbook multiplication under 24 limbs, Karatsuba's under 200, and then a Fourier transform in floats, in vectors and on every core. bench/main.stet times the three. Floats don't make an answer approximate: a product is only accepted if its rounding errors, at their worst, are too small to change a digit (long/transform.stet).
+
+| Load | Time on four cores | Memory |
 |-|-:|-:|
-| 200d7 + 50d13 | 0.005 s | under 15 MB |
-| 301d101 | 0.15 s | 75 MB |
-| 300d101 + 300d99 + 300d97 | 1.4 s | 550 MB |
+| 200d7 + 50d13 | 0.003 s | 3 MB |
+| 301d101 | 0.04 s | 36 MB |
+| 300d101 + 300d99 + 300d97 | 0.3 s | 310 MB |
+| 2501d101 | 2.2 s | 2.6 GB |
+| bench/sweep.stet, with 302 pools and 30,200 chances | 1.7 s | 110 MB |
+
+Those are with AVX-512. With only AVX2, the sweep takes 3 s.
 
 ## What's proved
 
-- The slot width that's chosen for two polynomials holds every coefficient of both, and every coefficient of their term-by-term convolution.
+- The slot width that's chosen for two `Polynomial`s holds every coefficient of both, and every coefficient of their term-by-term convolution.
+- The slots that are chosen for a pool's number of rolls hold that number, with bits to spare. That nothing larger lands in them is only tested.
 - Each of the five chances adds up the counts of just the totals that it names, out of the sum of all the counts, and is never more than certain. That the counts themselves are right is only tested.
 - `plus` and `minus` are exact, and `minus` returns none just when the answer would be negative.
 - A `pool.add` that fails leaves the pool as it was.
 
 These are about the calls that return. It isn't proved that nothing panics.
 
-**Checked on every call:** a pool's counts add up to the product of its dice's side counts. If they didn't, `distribution` would panic.
+**Checked on every call:**
+- A pool's counts add up to the product of its dice's side counts. If they didn't, `distribution` would panic.
+- The bound on a transform's rounding errors is under a half. If it isn't, the work is done again with smaller digits. The bound itself is argued in comments, and isn't proved.
 
-**Only tested:** packing and slicing, long multiplication, powers, notation, decimal text and floats. Products of polynomials are compared with term-by-term convolution, pools with adding one die at a time, and long arithmetic with Stet's own big integers. test/large_pools.py, which needs Python, compares pools of up to 2,000 dice with a closed formula, and holds each to a time limit.
+**Only tested:** packing and slicing, folding, long multiplication, powers, notation, decimal text and floats. Products of polynomials are compared with term-by-term convolution, pools with adding one die at a time and with powers of polynomials, and long arithmetic with Stet's own big integers. test/large_pools.py, which needs Python, compares pools of up to 2,000 dice with a closed formula, and holds each to a time limit. test/sweep.sh checks that the sweep's answers never change.

@@ -49,8 +49,9 @@ pub fn Pool.rolls(self) -> Natural {
 }
 
 // Counts the rolls that give each total. It fails, before doing any work, if those counts could
-// take more than `max_bytes`. Working them out takes about ten times what they do. The default only
-// refuses what no machine could hold, so pass a limit if the pool comes from someone else.
+// take more than `max_bytes`. Working them out takes from five to fifteen times what they do. The
+// default only refuses what no machine could hold, so pass a limit if the pool comes from someone
+// else.
 pub fn Pool.distribution(self, max_bytes: Size = Size.max_items()) -> Distribution fails TooLarge {
   limit = min(max_bytes, Size.max_items())
   if not @counts_fit_in(limit) { fail :counts(limit) }
