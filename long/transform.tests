@@ -72,3 +72,58 @@ test "a wrapped square is the square modulo base^size + 3" {
   modulus = Integer.from_int(1).shl(size * width).add_int(3)
   expect gap.div_rem_floor(modulus)?.remainder == Integer.from_int(0)
 }
+
+// The units are worked by hand from the argument above `is_exact`, so that a change to the bound
+// has to be argued for here too.
+test "a product is exact just while its worst error is under 0.49" {
+  (shape, wraps, units) = each(
+    (Shape { column_levels: 2, row_levels: 3, leaf_size: 1 }, false, 136.0),
+    (Shape { column_levels: 2, row_levels: 3, leaf_size: 1 }, true, 172.0),
+    (Shape { column_levels: 2, row_levels: 3, leaf_size: 15 }, false, 164.0),
+    (Shape { column_levels: 3, row_levels: 3, leaf_size: 4 }, false, 160.0),
+    (Shape { column_levels: 6, row_levels: 7, leaf_size: 9 }, false, 344.0),
+    (Shape { column_levels: 6, row_levels: 7, leaf_size: 9 }, true, 380.0),
+  )
+
+  // Only the product of the energies counts, however unlike they are.
+  for skew in [1.0, 3.0, 1e6, 1e-6] {
+    for (error, is_exact) in [(0.0, true), (0.4899, true), (0.4901, false), (0.5, false)] {
+      energy = error.ldexp(53) / units
+      expect shape.is_exact(energy * skew, energy / skew, wraps) == is_exact
+    }
+  }
+}
+
+// With digits of 15 bits, each of the first `loud` words has an energy of 2^34.
+fn loud_words(loud: Size) -> List<Int> { List.filled(loud, 1 << 62) + List.filled(2048 - loud, 0) }
+
+// This product has 150 units of error, so the root of a_loud * b_loud has to be under 1712.7.
+test "the bound is given the energies of both factors" {
+  (a_loud, b_loud, is_accepted) =
+    each((2048, 1432, true), (2048, 1433, false), (1432, 2048, true), (1433, 2048, false))
+  (a, b) = (loud_words(a_loud), loud_words(b_loud))
+  found = multiply_words(a, b, 15).map(product => value_of_words(product.words(), 60))
+  expect found == if is_accepted { value_of_words(a, 60).mul(value_of_words(b, 60)) } else { none }
+}
+
+// Weights make that 186 units, and multiply word j's energy by 9^(j / 4096).
+test "a square's bound counts its weights, if it wraps" {
+  expect square_words(loud_words(1712), 15) is not none
+  expect square_words(loud_words(1713), 15) is none
+  expect wrapped_square(loud_words(1033), 4096, 15) is not none
+  expect wrapped_square(loud_words(1034), 4096, 15) is none
+}
+
+// Rounding errors are largest when the digits are all extreme, and add up at one frequency. These
+// squares have 194 units of error, which allows 21,190 such words.
+test "the loudest balanced numbers that are accepted are squared exactly" {
+  set_time_limit(120s)
+
+  (even, odd) = each((16_383, 16_383), (16_383, -16_383))
+  word = even + (odd << 15) + (even << 30) + (odd << 45)
+  expect square_words(List.filled(21_191, word), 15) is none
+
+  number = List.filled(21_190, word)
+  square = square_words(number, 15) else panic("it's just within the bound")
+  expect value_of_words(square.words(), 60) == value_of_words(number, 60).pow(2)
+}
