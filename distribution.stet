@@ -37,6 +37,8 @@ spec fn sum_of_first(counts: [Natural], size: Int) -> Int {
   range_list(0, min(size, counts.size)).sum(k => counts[k].value())
 }
 
+pub spec fn Distribution.sum_of_counts(self) -> Int { sum_of_first(@counts, @counts.size) }
+
 // Whether a chance is out of all the rolls, and its ways are just those whose total passes the
 // test.
 pub spec fn Distribution.is_chance_of(self, chance: Chance, passes: fn(Int) -> Bool) -> Bool {
@@ -58,6 +60,21 @@ pub fn Distribution.new(lowest: Int, take counts: List<Natural>) -> Distribution
 
   for k in 1..below.size { below[k].add(below[k - 1]) }
   Distribution { lowest, counts, below }
+}
+
+// The same as `new`, but it panics unless the counts add up to `rolls`. Any carry between slots
+// would change their sum, so this is a cheap check on a whole product.
+internal fn Distribution.checked(
+  lowest: Int,
+  take counts: List<Natural>,
+  rolls: Natural,
+) -> Distribution {
+  claim result.lowest == lowest and result.counts == old counts
+  claim result.sum_of_counts() == rolls.value()
+
+  totals = Distribution(lowest, counts)
+  if totals.rolls() != rolls { panic("the counts don't add up to the number of rolls") }
+  totals
 }
 
 fn sum_between(counts: [Natural], from: Size, to: Size) -> Natural {

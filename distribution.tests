@@ -1,3 +1,6 @@
+import sim
+import tasks
+
 fn from_counts(lowest: Int, counts: [u8]) -> Distribution {
   Distribution(lowest, counts.map(count => Natural(count)))
 }
@@ -55,4 +58,13 @@ test "chances are right on each side of every running sum" {
     expect totals.at_most(total).ways == full.times(Natural(u64(total)))
     expect totals.above(total).ways == full.times(Natural(u64(size - total)))
   }
+}
+
+test "counts that don't add up to the rolls are never returned" {
+  sim.allow_panics(1)
+  counts = [Natural(1), Natural(2), Natural(1)].list()
+  expect Distribution.checked(2, counts, Natural(4)) == from_counts(2, [1, 2, 1])
+
+  wrong = each(Natural(3), Natural(5), Natural.from_limbs([4, 1]))
+  expect tasks.isolated(() => Distribution.checked(2, counts, wrong)) fails tasks.StopReport { .. }
 }

@@ -53,15 +53,14 @@ pub fn Pool.rolls(self) -> Natural {
 // default only refuses what no machine could hold, so pass a limit if the pool comes from someone
 // else.
 pub fn Pool.distribution(self, max_bytes: Size = Size.max_items()) -> Distribution fails TooLarge {
+  // No roll is lost or counted twice. This holds because it's checked on every call.
+  claim if succeeds { result.sum_of_counts() == @rolls().value() }
+
   limit = min(max_bytes, Size.max_items())
   if not @counts_fit_in(limit) { fail :counts(limit) }
 
   Polynomial { coefficients } = Polynomial.product(@groups().map(group => polynomial_of(group)))
-
-  // Any carry between slots would change the sum, so this is a cheap check on the whole product.
-  totals = Distribution(@lowest, coefficients)
-  if totals.rolls() != @rolls() { panic("the counts don't add up to the number of rolls") }
-  totals
+  Distribution.checked(@lowest, coefficients, @rolls())
 }
 
 // Adding an odd die to a square takes a pass over it for each listed face, or about two for a run
