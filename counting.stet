@@ -3,11 +3,15 @@
 // Halving the number of each kind gives a pool whose square is the whole, apart from one die of
 // each kind whose number was odd. So the only long products are squares, and each is a quarter of
 // the size of the next. Between them, the counts stay packed.
+part proofs/counting
+
+import ./ceiling { Ceiling }
 import ./long/transform
 import ./long/words { DigitBits, width_of }
 import ./natural { Natural }
-import ./packed { Factor, Slots, stride_for }
+import ./packed { Factor, Slots, slot_holds, stride_for }
 import ./squares { Layout, Square }
+import ./ways { rolls_of, square_at, ways_to_roll }
 
 pub data Kind { die: Factor, count: Size }
 
@@ -29,20 +33,74 @@ pub fn counts_of(kinds: [Kind]) -> List<Natural>? {
 }
 
 // A step squares the pool so far, and then adds its odd dice. The other fields describe the result.
-type Step { odd_dice: List<Factor>, slots: Size, rolls: Natural, is_symmetric: Bool }
+type Step {
+  squared_dice: ProofOnly<List<Factor>>,
+  odd_dice: List<Factor>,
+  slots: Size,
+  count_bits: Size,
+  is_symmetric: Bool,
+}
+  claim 0 < rolls_of(@squared_dice + @squared_dice + @odd_dice) < pow2(@count_bits)
+
+// The pool after this step.
+spec fn Step.dice(self) -> [Factor] { @squared_dice + @squared_dice + @odd_dice }
+
+// Whether slots of this size hold everything that lands in one during the step.
+spec fn Step.fits(self, stride: Int, width: Int) -> Bool {
+  opaque
+
+  half = @squared_dice
+  factor_fits = every k: Int { slot_holds(stride, width, ways_to_roll(half, k)) }
+  square_fits = every k: Int { slot_holds(stride, width, square_at(half, k)) }
+  fold_fits = every k: Int {
+    every fold: Int {
+      slot_holds(stride, width, square_at(half, k) - 3 * square_at(half, k + fold))
+    }
+  }
+
+  odd_dice_fit = every added in 0..=@odd_dice.size {
+    every k: Int {
+      slot_holds(stride, width, ways_to_roll(half + half + @odd_dice[..added], k))
+    }
+  }
+
+  factor_fits and square_fits and fold_fits and odd_dice_fit
+}
+
+spec fn Step.fits_in(self, square: Square) -> Bool { @fits(square.layout.stride, square.width) }
 
 fn steps_for(kinds: [Kind]) -> List<Step> {
-  var steps = List<Step>(), slots: Size = 1, rolls = Natural(1)
+  // The steps start from no dice, and each squares the pool that the one before it left.
+  claim every i, step in result {
+    step.squared_dice == if i == 0 { [] } else { result[i - 1].dice() }
+  }
+
+  var steps = List<Step>(), slots: Size = 1, rolls = Ceiling(1)
+  spec var dice: List<Factor> = []
   is_symmetric = kinds.all(kind => kind.die.is_symmetric())
   most = kinds.map(kind => kind.count).max() else 0
   for bit in reverse 0..max(u64(most).bit_width(), 1) {
-    odd_dice = kinds.filter_map(kind => if (kind.count >> bit) & 1 == 1 { kind.die } else { none })
-    (slots, rolls) = (2 * slots - 1, rolls.squared())
-    for die in odd_dice {
-      (slots, rolls) = (slots + die.span(), rolls.times(Natural(u64(die.sides()))))
+    invariant 0 < rolls_of(dice) <= rolls.value()
+    invariant dice == if steps.last() is some(last) { last.dice() } else { [] }
+    invariant every i, step in steps {
+      step.squared_dice == if i == 0 { [] } else { steps[i - 1].dice() }
     }
 
-    steps.push(Step { odd_dice, slots, rolls, is_symmetric })
+    odd_dice = kinds.filter_map(kind => if (kind.count >> bit) & 1 == 1 { kind.die } else { none })
+    proof ways.rolls_multiply(dice, dice)
+    proof product_grows(rolls_of(dice), rolls_of(dice), rolls.value(), rolls.value())
+    (slots, rolls) = (2 * slots - 1, rolls.times(rolls))
+    for i, die in odd_dice {
+      invariant 0 < rolls_of(dice + dice + odd_dice[..i]) <= rolls.value()
+
+      proof ways.rolls_multiply(dice + dice + odd_dice[..i], [die])
+      prove dice + dice + odd_dice[..i] + [die] == dice + dice + odd_dice[..i + 1]
+      (slots, rolls) = (slots + die.span(), rolls.times(Ceiling(die.sides())))
+    }
+
+    count_bits = rolls.bit_width()
+    steps.push(Step { squared_dice: proof_only(dice), odd_dice, slots, count_bits, is_symmetric })
+    spec dice = steps[steps.size - 1].dice()
   }
 
   steps
@@ -53,7 +111,7 @@ fn Step.span(self) -> Size { @odd_dice.sum(die => die.span()) }
 
 fn Step.likely_digit_bits(self, is_folded: Bool) -> DigitBits {
   // A factor has half as many slots as its square, and they're under half full.
-  product_bits = @slots * @rolls.bit_width()
+  product_bits = @slots * @count_bits
   transform.likely_digit_bits(product_bits, product_bits / 9 * 2, is_folded)
 }
 
@@ -65,15 +123,41 @@ fn Step.best_digit_bits(self) -> DigitBits {
 }
 
 fn Step.layout(self, bits: DigitBits) -> Layout {
-  // No count is more than the number of rolls, so this stride holds all of them.
-  whole = Layout { slots: (@slots - @span() + 1) / 2, stride: stride_for(@rolls, width_of(bits)) }
+  claim @fits(result.stride, width_of(bits)) by {
+    wider_slots_hold(
+      stride_for(@count_bits, width_of(bits)),
+      result.stride,
+      width_of(bits),
+      4 * (pow2(@count_bits) - 1),
+    )
+    everything_fits(self, result.stride, width_of(bits))
+  }
+
+  claim if result.fold is some(fold) { @is_symmetric and fold >= result.slots }
+
+  stride = stride_for(@count_bits, width_of(bits))
+  whole = Layout { slots: (@slots - @span() + 1) / 2, stride }
   if @is_symmetric and bits <= @likely_digit_bits(true) { whole.folded() else whole } else { whole }
 }
 
 // Returns none if the digits turn out to be too large for a square to be exact.
 fn last_square(steps: [Step], bits: DigitBits) -> Square? {
+  proved require every i in 1..steps.size { steps[i].squared_dice == steps[i - 1].dice() }
+
+  // Each step's square is taken in slots that hold all of that step.
+  claim before Square.of(_, layout, digit_bits) {
+    steps.get(Square.of.calls.size) is some(step) and step.fits(layout.stride, width_of(digit_bits))
+  }
+
+  claim if result is some(square) { steps.last() is some(step) and step.fits_in(square) }
+
   var square: Square? = none
   for i, step in steps {
+    invariant Square.of.calls.size == i
+    invariant if square is some(before) {
+      i > 0 and steps[i - 1].fits_in(before) and before.width == width_of(bits)
+    }
+
     layout = step.layout(bits)
     var number = List.filled(layout.slots * layout.stride, 0)
     if square is some(before) {
@@ -92,6 +176,9 @@ fn last_square(steps: [Step], bits: DigitBits) -> Square? {
 
 // Writes the step's result into slots with another stride.
 fn Step.repack(self, square: Square, edit number: [Int], stride: Size) {
+  proved require @fits_in(square)
+  proved require every k: Int { slot_holds(stride, square.width, ways_to_roll(@dice(), k)) }
+
   // A fold's slots can be wider than they need to be, and their extra words are zeros.
   used = min(square.layout.stride, stride)
   size = @batch_size(square) * stride
@@ -113,6 +200,8 @@ fn Step.repack(self, square: Square, edit number: [Int], stride: Size) {
 }
 
 fn Step.unpack(self, square: Square) -> List<Natural> {
+  proved require @fits_in(square)
+
   var counts = List.filled(@slots, Natural(0))
   counts.edit_split(@slots_to_find(), (edit first, edit mirrored) => {
     first.parallel_chunks(@batch_size(square), (start, edit batch) => {
@@ -146,6 +235,12 @@ fn Step.batch_size(self, square: Square) -> Size {
 
 // Returns `count` slots of the square times the odd dice, from `start` on.
 fn Step.finish(self, square: Square, start: Size, count: Size) -> Slots {
+  proved require @fits_in(square)
+
+  // The odd dice go in, and the counts come out, in slots that hold them.
+  claim before Slots.multiply(slots, _) { @fits(slots.stride, slots.width) }
+  claim @fits(result.stride, result.width)
+
   // Slots before the square's first, or after its last, are left as zeros.
   lowest = start - @span()
   (first, end) = (max(lowest, 0), min(start + count, square.slots()))

@@ -65,9 +65,10 @@ test "digits that are too large for a pool are turned down, and not rounded wron
 test "a pool of a few gigabytes has digits that it can use" {
   (count, bits) = each((2501, 10), (3601, 9), (10_001, 8))
   step = Step {
+    squared_dice: proof_only([]),
     odd_dice: [],
     slots: 100 * count + 1,
-    rolls: Natural(101).power(count),
+    count_bits: Natural(101).power(count).bit_width(),
     is_symmetric: true,
   }
 

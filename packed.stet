@@ -5,7 +5,6 @@
 import cpu/simd512
 import ./long/complex { Lanes, lane_count, lanes }
 import ./long/words { Width, carry_of, rest_of }
-import ./natural { Natural }
 
 // A die's faces, counted from its lowest: 0 to sides - 1, or a sorted list.
 pub type Factor = run(Size) | listed(List<Size>)
@@ -44,14 +43,22 @@ const spare_bits = 5
 // A square's narrower words may carry over half the base, so their slots end with a word of zeros.
 const min_balanced_width = 40
 
-// Returns a stride that holds any count up to `rolls`.
-pub fn stride_for(rolls: Natural, width: Width) -> Size {
-  claim rolls.value() < pow2(result * width - spare_bits) by {
-    pow2_grows(rolls.bit_width(), result * width - spare_bits)
+// Whether a slot holds this number, of either sign, with its top word under an eighth of the base.
+// If words are under 40 bits, it also has to leave a whole word free.
+pub spec fn slot_holds(stride: Int, width: Int, number: Int) -> Bool {
+  limit = pow2(width * if width < 40 { stride - 1 } else { stride })
+  -limit < 8 * number < limit
+}
+
+// Returns a stride that holds any count of up to `count_bits`, four times over.
+pub fn stride_for(count_bits: Size, width: Width) -> Size {
+  claim slot_holds(result, width, 4 * (pow2(count_bits) - 1)) by {
+    pow2_of_sum(count_bits, 5)
+    pow2_grows(count_bits + 5, width * if width < 40 { result - 1 } else { result })
   }
 
   spare_words = if width < min_balanced_width { 1 } else { 0 }
-  (rolls.bit_width() + spare_bits).ceil_div(width) + spare_words
+  (count_bits + spare_bits).ceil_div(width) + spare_words
 }
 
 // Some slots in a row, which begin at words[start].

@@ -1,6 +1,7 @@
 import big { Nat }
 import ./long/samples { Pattern, sample }
 import ./long/words as long
+import ./natural { Natural }
 import ./plain { convolution }
 
 type Small = Int where 0 <= it <= 14
@@ -26,7 +27,7 @@ test "multiplying by a die matches convolution, and leaves the words balanced" (
 
   counts = List.filled_by(20, slot => Nat.from_limbs(sample(limbs, pattern, slot)))
   most = Natural.from_limbs(List.filled(limbs, u64.max_value())).times(Natural(u64(faces.size)))
-  var slots = Slots.zeros(counts.size, stride_for(most, width), width, 1)
+  var slots = Slots.zeros(counts.size, stride_for(most.bit_width(), width), width, 1)
   for slot, count in counts {
     for i, word in long.from_limbs(count.limbs, width) {
       if word != 0 { slots.range(slot, slot + 1)[i] = word }

@@ -17,6 +17,11 @@ pub fn Layout.size(self) -> Size { room_for((@fold else (2 * @slots)) * @stride)
 // Returns a layout with at least this stride, if there's one that makes a fold worthwhile. Its
 // slots have to fill the transform exactly.
 pub fn Layout.folded(self) -> Layout? {
+  claim if result is some(folded) { folded.slots == @slots and folded.stride >= @stride }
+
+  // The square wraps around just once, so no slot gets more than two of its counts.
+  claim if result is some(folded) { folded.fold is some(fold) and fold >= @slots }
+
   var size = room_for(@slots * @stride)
 
   // A word takes about an eighth longer in a fold.
@@ -37,6 +42,7 @@ pub type Square { pub readonly layout: Layout, pub readonly width: Width, produc
 // Returns none if the digits are too large for the square to be exact.
 pub fn Square.of(take number: List<Int>, layout: Layout, bits: DigitBits) -> Square? {
   require number.size == layout.slots * layout.stride
+  claim if result is some(square) { square.layout == layout and square.width == width_of(bits) }
 
   product = if layout.fold is some(slots) {
     try transform.wrapped_square(number, slots * layout.stride, bits)

@@ -1,0 +1,61 @@
+// Why a step's slots hold all that lands in them.
+part of counting
+
+// No count is more than the rolls, so a fold's slot is within three times the rolls of zero.
+proof fn everything_fits(step: Step, stride: Int, width: Int) {
+  require slot_holds(stride, width, 4 * (pow2(step.count_bits) - 1))
+  claim step.fits(stride, width)
+
+  (half, dice) = (step.squared_dice, step.dice())
+  prove dice[..half.size] == half
+  prove every k: Int { slot_holds(stride, width, ways_to_roll(half, k)) } by {
+    count_is_small(step, half.size, k)
+  }
+
+  prove every k: Int { slot_holds(stride, width, square_at(half, k)) } by {
+    square_is_small(step, k)
+  }
+
+  prove every k: Int {
+    every fold: Int {
+      slot_holds(stride, width, square_at(half, k) - 3 * square_at(half, k + fold))
+    }
+  } by {
+    square_is_small(step, k)
+    square_is_small(step, k + fold)
+  }
+
+  prove every added in 0..=step.odd_dice.size {
+    every k: Int {
+      slot_holds(stride, width, ways_to_roll(half + half + step.odd_dice[..added], k))
+    }
+  } by {
+    prove dice[..2 * half.size + added] == half + half + step.odd_dice[..added]
+    count_is_small(step, 2 * half.size + added, k)
+  }
+}
+
+proof fn square_is_small(step: Step, k: Int) {
+  claim 0 <= square_at(step.squared_dice, k) < pow2(step.count_bits)
+
+  ways.squaring_doubles_the_dice(step.squared_dice, k)
+  prove step.dice()[..2 * step.squared_dice.size] == step.squared_dice + step.squared_dice
+  count_is_small(step, 2 * step.squared_dice.size, k)
+}
+
+// This is for the first `size` of a step's dice.
+proof fn count_is_small(step: Step, size: Int, total: Int) {
+  require 0 <= size <= step.dice().size
+  claim 0 <= ways_to_roll(step.dice()[..size], total) < pow2(step.count_bits)
+
+  ways.ways_are_within_rolls(step.dice()[..size], total)
+  ways.rolls_grow(step.dice(), size)
+}
+
+proof fn wider_slots_hold(stride: Int, wider: Int, width: Int, number: Int) {
+  require stride <= wider, width > 0, slot_holds(stride, width, number)
+  claim slot_holds(wider, width, number)
+
+  pow2_grows(width * stride, width * wider)
+  pow2_grows(width * (stride - 1), width * (wider - 1))
+}
