@@ -11,7 +11,7 @@ import ./long/words { DigitBits, width_of }
 import ./natural { Natural }
 import ./packed { Factor, Slots, slot_holds, stride_for }
 import ./squares { Layout, Square }
-import ./ways { rolls_of, square_at, ways_to_roll }
+import ./ways { rolls_of, span_of, square_at, ways_to_roll }
 
 pub data Kind { die: Factor, count: Size }
 
@@ -41,6 +41,7 @@ type Step {
   is_symmetric: Bool,
 }
   claim 0 < rolls_of(@squared_dice + @squared_dice + @odd_dice) < pow2(@count_bits)
+  claim @slots == 2 * span_of(@squared_dice) + span_of(@odd_dice) + 1
 
 // The pool after this step.
 spec fn Step.dice(self) -> [Factor] { @squared_dice + @squared_dice + @odd_dice }
@@ -69,29 +70,47 @@ spec fn Step.fits(self, stride: Int, width: Int) -> Bool {
 
 spec fn Step.fits_in(self, square: Square) -> Bool { @fits(square.layout.stride, square.width) }
 
+// Whether these are the kinds' dice, in any order, once each number has been halved so many times.
+spec fn has_dice(dice: [Factor], kinds: [Kind], halvings: Int) -> Bool {
+  halvings >= 0 and every die: Factor {
+    dice.count_of(die)
+      == kinds.sum(kind => if kind.die == die { kind.count >> halvings } else { 0 })
+  }
+}
+
 fn steps_for(kinds: [Kind]) -> List<Step> {
   // The steps start from no dice, and each squares the pool that the one before it left.
   claim every i, step in result {
     step.squared_dice == if i == 0 { [] } else { result[i - 1].dice() }
   }
 
+  // They end with just the dice that were asked for.
+  claim result.last() is some(last) and has_dice(last.dice(), kinds, 0)
+
   var steps = List<Step>(), slots: Size = 1, rolls = Ceiling(1)
   spec var dice: List<Factor> = []
   is_symmetric = kinds.all(kind => kind.die.is_symmetric())
   most = kinds.map(kind => kind.count).max() else 0
-  for bit in reverse 0..max(u64(most).bit_width(), 1) {
+  halvings = max(u64(most).bit_width(), 1)
+  prove every kind in kinds { kind.count <= most }
+  proof no_dice_are_left(kinds, most, halvings)
+  for bit in reverse 0..halvings {
+    invariant has_dice(dice, kinds, bit) and slots == span_of(dice) + 1
+    invariant steps.size == halvings - bit
     invariant 0 < rolls_of(dice) <= rolls.value()
     invariant dice == if steps.last() is some(last) { last.dice() } else { [] }
     invariant every i, step in steps {
       step.squared_dice == if i == 0 { [] } else { steps[i - 1].dice() }
     }
 
-    odd_dice = kinds.filter_map(kind => if (kind.count >> bit) & 1 == 1 { kind.die } else { none })
+    odd_dice = odd_dice_at(kinds, bit)
+    proof doubling_undoes_a_halving(dice, odd_dice, kinds, bit)
     proof ways.rolls_multiply(dice, dice)
     proof product_grows(rolls_of(dice), rolls_of(dice), rolls.value(), rolls.value())
     (slots, rolls) = (2 * slots - 1, rolls.times(rolls))
     for i, die in odd_dice {
       invariant 0 < rolls_of(dice + dice + odd_dice[..i]) <= rolls.value()
+      invariant slots == 2 * span_of(dice) + span_of(odd_dice[..i]) + 1
 
       proof ways.rolls_multiply(dice + dice + odd_dice[..i], [die])
       prove dice + dice + odd_dice[..i] + [die] == dice + dice + odd_dice[..i + 1]
@@ -106,8 +125,23 @@ fn steps_for(kinds: [Kind]) -> List<Step> {
   steps
 }
 
+// Returns a die of each kind whose number has this bit set.
+fn odd_dice_at(kinds: [Kind], bit: Size) -> List<Factor> {
+  require bit < 64
+  claim every die: Factor {
+    result.count_of(die)
+      == kinds.sum(kind => if kind.die == die { (kind.count >> bit) & 1 } else { 0 })
+  }
+
+  kinds.filter_map(kind => if (kind.count >> bit) & 1 == 1 { kind.die } else { none })
+}
+
 // How many slots the odd dice add to the square.
-fn Step.span(self) -> Size { @odd_dice.sum(die => die.span()) }
+fn Step.span(self) -> Size {
+  claim result == span_of(@odd_dice)
+
+  @odd_dice.sum(die => die.span())
+}
 
 fn Step.likely_digit_bits(self, is_folded: Bool) -> DigitBits {
   // A factor has half as many slots as its square, and they're under half full.
@@ -133,6 +167,8 @@ fn Step.layout(self, bits: DigitBits) -> Layout {
     everything_fits(self, result.stride, width_of(bits))
   }
 
+  // Every total has a slot, and the square wraps around once at most.
+  claim result.slots == span_of(@squared_dice) + 1
   claim if result.fold is some(fold) { @is_symmetric and fold >= result.slots }
 
   stride = stride_for(@count_bits, width_of(bits))

@@ -23,6 +23,9 @@ pub spec fn rolls_of(dice: [Factor]) -> Int {
   rolls_of(dice[..dice.size - 1]) * face_count(die)
 }
 
+// The dice's highest total, if their faces are sorted.
+pub spec fn span_of(dice: [Factor]) -> Int { dice.sum(die => face_at(die, face_count(die) - 1)) }
+
 // How many rolls give this total. Whichever face the last die shows, the others make up the rest.
 pub spec fn ways_to_roll(dice: [Factor], total: Int) -> Int {
   decreases dice.size

@@ -1,4 +1,4 @@
-// Why a step's slots hold all that lands in them.
+// Why a step's slots hold all that lands in them, and the steps end with the whole pool.
 part of counting
 
 // No count is more than the rolls, so a fold's slot is within three times the rolls of zero.
@@ -58,4 +58,25 @@ proof fn wider_slots_hold(stride: Int, wider: Int, width: Int, number: Int) {
 
   pow2_grows(width * stride, width * wider)
   pow2_grows(width * (stride - 1), width * (wider - 1))
+}
+
+proof fn no_dice_are_left(kinds: [Kind], most: Size, halvings: Int) {
+  require u64(most).bit_width() <= halvings < 64, every kind in kinds { kind.count <= most }
+  claim has_dice([], kinds, halvings)
+
+  prove every kind in kinds { kind.count >> halvings == 0 }
+}
+
+proof fn doubling_undoes_a_halving(dice: [Factor], odd_dice: [Factor], kinds: [Kind], bit: Int) {
+  require 0 <= bit < 63, has_dice(dice, kinds, bit + 1)
+  require every die: Factor {
+    odd_dice.count_of(die)
+      == kinds.sum(kind => if kind.die == die { (kind.count >> bit) & 1 } else { 0 })
+  }
+
+  claim has_dice(dice + dice + odd_dice, kinds, bit)
+
+  prove every kind in kinds {
+    kind.count >> bit == 2 * (kind.count >> (bit + 1)) + ((kind.count >> bit) & 1)
+  }
 }
