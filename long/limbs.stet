@@ -72,22 +72,39 @@ pub fn subtract(edit difference: [u64], other: [u64]) -> u64 {
 // longer.
 pub fn schoolbook(edit product: [u64], a: [u64], b: [u64]) {
   require product.size == a.size + b.size
+  claim value(product) == value(a) * value(b)
 
   product[..a.size].fill(0)
+  proof zeros_are_nothing(product[..a.size])
   for i, factor in b {
+    invariant value(product[..i + a.size]) == value(a) * value(b[..i])
+
+    spec (low, high) = (product[..i], product[i..i + a.size])
+    proof joining(product[..i + a.size], low, high)
     product[i + a.size] = add_multiple(edit product[i..i + a.size], a, factor)
+
+    spec row = product[i..i + a.size + 1]
+    prove value(row) == value(high) + value(a) * factor
+    proof joining(product[..i + a.size + 1], low, row)
+    prove value(b[..i + 1]) == value(b[..i]) + factor * place(i)
   }
 }
 
 // Adds other * factor to `sum`, and returns the limb that carries out of it.
 fn add_multiple(edit sum: [u64], other: [u64], factor: u64) -> u64 {
   require other.size == sum.size
+  claim value(sum) + result * place(sum.size) == value(old sum) + value(other) * factor
 
   var carry = u64(0)
   for i, limb in other {
+    invariant value(sum) + carry * place(i) == value(old sum) + value(other[..i]) * factor
+
     // Nothing wraps, since (2^64 - 1)^2 + 2 * (2^64 - 1) is 2^128 - 1.
     wide =
       mul_wide(limb, factor).wrapping_add(U128 { low: sum[i] }).wrapping_add(U128 { low: carry })
+    prove wide.low + (1 << 64) * wide.high == limb * factor + sum[i] + carry
+    prove value(other[..i + 1]) == value(other[..i]) + limb * place(i)
+    proof setting_a_limb(sum, i, wide.low)
     sum[i] = wide.low
     carry = wide.high
   }
@@ -142,4 +159,45 @@ pub proof fn under_next_place(limbs: [u64]) {
   claim value(limbs) < place(limbs.size)
 
   if limbs.size > 0 { top_limb_bounds(limbs, 64) }
+}
+
+pub proof fn joining(whole: [u64], low: [u64], high: [u64]) {
+  require whole == low + high
+  claim value(whole) == value(low) + place(low.size) * value(high)
+  decreases high.size
+
+  if high.size > 0 {
+    joining(whole[..whole.size - 1], low, high[..high.size - 1])
+    places_multiply(low.size, high.size - 1)
+  }
+}
+
+pub proof fn cutting(limbs: [u64], at: Int) {
+  require 0 <= at <= limbs.size
+  claim value(limbs) == value(limbs[..at]) + place(at) * value(limbs[at..])
+
+  joining(limbs, limbs[..at], limbs[at..])
+}
+
+pub proof fn places_multiply(i: Int, j: Int) {
+  require i >= 0, j >= 0
+  claim place(i + j) == place(i) * place(j)
+
+  pow2_of_sum(64 * i, 64 * j)
+}
+
+pub proof fn zeros_are_nothing(limbs: [u64]) {
+  require every limb in limbs { limb == 0 }
+  claim value(limbs) == 0
+  decreases limbs.size
+
+  if limbs.size > 0 { zeros_are_nothing(limbs[..limbs.size - 1]) }
+}
+
+pub proof fn product_fits(a: [u64], b: [u64]) {
+  claim value(a) * value(b) < place(a.size + b.size)
+
+  under_next_place(a)
+  under_next_place(b)
+  places_multiply(a.size, b.size)
 }
