@@ -25,7 +25,11 @@ pub fn Natural.from_limbs(take limbs: List<u64>) -> Natural {
 // The number itself, for use in claims.
 pub spec fn Natural.value(self) -> Int { long.value(@limbs) }
 
-pub fn Natural.is_zero(self) -> Bool { @limbs.is_empty() }
+pub fn Natural.is_zero(self) -> Bool {
+  claim result == (@value() == 0)
+
+  @limbs.is_empty()
+}
 
 // Returns how many binary digits the number has, which is 0 for zero.
 pub fn Natural.bit_width(self) -> Size {
@@ -89,6 +93,10 @@ fn Natural.padded(self, size: Size) -> List<u64> {
 const min_transform_limbs = 200
 
 pub fn Natural.times(self, other: Natural) -> Natural {
+  claim if min(@limbs.size, other.limbs.size) < 200 or transform.multiplies_exactly() {
+    result.value() == @value() * other.value()
+  }
+
   if min(@limbs.size, other.limbs.size) < min_transform_limbs {
     Natural.from_limbs(karatsuba.multiply(@limbs, other.limbs))
   } else {
@@ -97,19 +105,42 @@ pub fn Natural.times(self, other: Natural) -> Natural {
 }
 
 pub fn Natural.squared(self) -> Natural {
+  claim if @limbs.size < 200 or transform.multiplies_exactly() {
+    result.value() == @value() * @value()
+  }
+
   if @limbs.size < min_transform_limbs { return @times(self) }
   Natural.from_limbs(transform.multiply(@limbs, none))
 }
 
 // Anything to the power 0 is 1.
 pub fn Natural.power(self, exponent: Size) -> Natural {
+  claim if transform.multiplies_exactly() { result.value() == @value().power(exponent) }
+
   var power = Natural(1)
   for bit in reverse 0..u64(exponent).bit_width() {
+    invariant if transform.multiplies_exactly() { power.value() == @value().power(exponent >> bit) }
+
+    proof squaring_step(@value(), exponent, bit)
     power = power.squared()
     if (exponent >> bit) & 1 == 1 { power = power.times(self) }
   }
 
   power
+}
+
+// Each bit of an exponent squares the power so far, and multiplies it by the base if it's set.
+pub proof fn squaring_step(base: Int, exponent: Size, bit: Int) {
+  require 0 <= bit < 63
+
+  spec half = base.power(exponent >> (bit + 1))
+  claim base.power(exponent >> bit)
+    == if (exponent >> bit) & 1 == 1 { half * half * base } else { half * half }
+
+  halved = exponent >> (bit + 1)
+  prove exponent >> bit == 2 * halved + ((exponent >> bit) & 1)
+  power_of_sum(base, halved, halved)
+  power_of_sum(base, 2 * halved, 1)
 }
 
 // Returns this number over `divisor`, to about 15 digits, even if neither would fit in a float.

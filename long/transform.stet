@@ -8,6 +8,7 @@ import parallel
 import ./columns { Piece, Table }
 import ./complex { lane_count, lanes }
 import ./fourier { Root }
+import ./limbs { value }
 import ./rows { Tile, leaves_per_tile, max_leaf_size }
 import ./weights { Weights, error_units, mean_square, unweighted }
 import ./words { DigitBits, width_of }
@@ -77,6 +78,17 @@ pub fn likely_digit_bits(product_bits: Size, busy_bits: Size, wraps: Bool = fals
 
 fn smaller(bits: DigitBits) -> DigitBits {
   DigitBits.of(bits - 1) else panic("a product this long would need terabytes")
+}
+
+// Whether `multiply` is always right. That's tested and not proved, so a claim that rests on it
+// says so with this.
+pub spec fn multiplies_exactly() -> Bool {
+  every a: List<u64> {
+    (if multiply(a, none) returns square { value(square) == value(a) * value(a) })
+      and every b: List<u64> {
+        if multiply(a, b) returns product { value(product) == value(a) * value(b) }
+      }
+  }
 }
 
 // Returns a * b, in a.size + b.size limbs. If b is none, it's a * a, which takes a third less work.

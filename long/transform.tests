@@ -12,10 +12,10 @@ test "a shape has room for its words, and little more" {
 
 test "it matches the reference, for factors of like and unlike sizes" {
   pattern = each(Pattern.all)
-  for a_size in [1, 2, 8, 9, 64, 65, 1024, 1025] {
+  for a_size in [0, 1, 2, 8, 9, 64, 65, 1024, 1025] {
     a = sample(a_size, pattern, 1)
     expect multiply(a, none) == reference_product(a, a)
-    for b_size in [1, 9, 65, 700] {
+    for b_size in [0, 1, 9, 65, 700] {
       b = sample(b_size, pattern, 2)
       expect multiply(a, b) == reference_product(a, b)
     }
