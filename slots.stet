@@ -1,7 +1,15 @@
 // Kronecker substitution. Putting each coefficient of a polynomial in its own slot of `width` bits
 // gives the polynomial's value at 2^width. The product of two such numbers is the value there of
 // the polynomials' product, so its slots are that product's coefficients, if each of them fits.
+part proofs/slots
+
+import ./long/limbs as long
 import ./natural { Natural }
+
+// The polynomial's value at x.
+pub spec fn value_at(coefficients: [Natural], x: Int) -> Int {
+  range_list(0, coefficients.size).sum(k => coefficients[k].value() * x.power(k))
+}
 
 // The coefficient of x^k in the product, term by term. It's 0 for a power that the product lacks.
 pub spec fn convolution_at(a: [Natural], b: [Natural], k: Int) -> Int {
@@ -38,74 +46,109 @@ fn widest(coefficients: [Natural]) -> Size {
   width
 }
 
+type Shift = Int where 0 <= it < 64
+
 // Slots are packed bit against bit, so most begin partway through a limb.
 pub fn pack(coefficients: [Natural], width: Size) -> Natural {
   require coefficients.all(coefficient => coefficient.bit_width() <= width)
+  claim result.value() == value_at(coefficients, pow2(width))
 
   // With a spare limb, the last slot needs no special case.
   var packed = List.filled((coefficients.size * width).ceil_div(64) + 1, u64(0))
+  proof long.zeros_are_nothing(packed)
   for slot, coefficient in coefficients {
-    first = slot * width / 64
-    shift = slot * width % 64
-    for i, limb in coefficient.limbs {
-      packed[first + i] |= limb <<% shift
-      if shift > 0 { packed[first + i + 1] |= limb >> (64 - shift) }
-    }
+    invariant long.value(packed) == value_at(coefficients[..slot], pow2(width))
+
+    write_slot(edit packed, slot * width, coefficient.limbs)
+    proof place_of_slot(slot, width)
   }
 
   Natural.from_limbs(packed)
 }
 
+fn write_slot(edit packed: [u64], first_bit: Size, limbs: [u64]) {
+  claim long.value(packed) == long.value(old packed) + long.value(limbs) * pow2(first_bit)
+
+  for i, limb in limbs {
+    invariant long.value(packed)
+      == long.value(old packed) + long.value(limbs[..i]) * pow2(first_bit)
+
+    write_limb(edit packed, first_bit / 64 + i, first_bit % 64, limb)
+    proof pow2_of_sum(first_bit, 64 * i)
+    prove long.value(limbs[..i + 1]) == long.value(limbs[..i]) + limb * long.place(i)
+  }
+}
+
+// The bits that it lands on are zeros, so neither sum overflows.
+inline fn write_limb(edit packed: [u64], index: Size, shift: Shift, limb: u64) {
+  claim long.value(packed) == long.value(old packed) + limb * pow2(64 * index + shift)
+
+  (low, high) = (limb <<% shift, limb >> 1 >> (63 - shift))
+  prove low + (1 << 64) * high == limb * pow2(shift) by { cases shift }
+  proof pow2_of_sum(64 * index, shift)
+
+  (lower, upper) = (packed[index] + low, packed[index + 1] + high)
+  proof long.setting_a_limb(packed, index, lower)
+  packed[index] = lower
+  proof long.setting_a_limb(packed, index + 1, upper)
+  packed[index + 1] = upper
+}
+
 // Returns what's in each slot, up to the last that isn't zero.
 pub fn unpack(packed: Natural, width: Size) -> List<Natural> {
   require width > 0
+  claim value_at(result, pow2(width)) == packed.value()
+  claim every coefficient in result { coefficient.value() < pow2(width) }
 
-  List.filled_by(packed.bit_width().ceil_div(width), slot => read_slot(packed, slot * width, width))
+  count = packed.bit_width().ceil_div(width)
+  coefficients = List.filled_by(count, slot => read_slot(packed, slot * width, width))
+  proof slots_make_up(packed.value(), width, coefficients)
+  proof pow2_grows(packed.bit_width(), count * width)
+  coefficients
+}
+
+// The number that `width` of a number's bits make, from `first_bit` on.
+spec fn field(number: Int, first_bit: Int, width: Int) -> Int {
+  number / pow2(first_bit) % pow2(width)
 }
 
 fn read_slot(packed: Natural, first_bit: Size, width: Size) -> Natural {
-  first = first_bit / 64
-  shift = first_bit % 64
-  var limbs = List.filled_by(width.ceil_div(64), i => {
-    low = limb_at(packed, first + i) >> shift
-    if shift > 0 { low | (limb_at(packed, first + i + 1) <<% (64 - shift)) } else { low }
-  })
+  claim result.value() == field(packed.value(), first_bit, width)
 
-  // The top limb may have picked up the start of the next slot.
-  if width % 64 > 0 { limbs[limbs.size - 1] &= (u64(1) << (width % 64)) - 1 }
+  var limbs = List<u64>()
+  limbs.reserve_exact(width.ceil_div(64))
+  for i in 0..width.ceil_div(64) {
+    invariant limbs.size == i
+    invariant long.value(limbs) == field(packed.value(), first_bit, min(64 * i, width))
+
+    // The top limb mustn't pick up the start of the next slot.
+    bits = min(width - 64 * i, 64)
+    limbs.push(read_limb(packed, first_bit / 64 + i, first_bit % 64, bits))
+    proof fields_join(packed.value(), first_bit, 64 * i, bits)
+  }
+
   Natural.from_limbs(limbs)
 }
 
-// A number doesn't store the zeros above its top limb.
-fn limb_at(number: Natural, index: Size) -> u64 { number.limbs.get(index) else 0 }
+inline fn read_limb(packed: Natural, index: Size, shift: Shift, bits: Size) -> u64 {
+  require 1 <= bits <= 64
+  claim result == field(packed.value(), 64 * index + shift, bits)
 
-proof fn convolution_fits(
-  a: [Natural],
-  b: [Natural],
-  k: Int,
-  a_bits: Int,
-  b_bits: Int,
-  term_bits: Int,
-) {
-  require a_bits >= 0, b_bits >= 0, term_bits >= 0, min(a.size, b.size) <= pow2(term_bits)
-  require every x in a { x.value() < pow2(a_bits) }
-  require every y in b { y.value() < pow2(b_bits) }
-  claim convolution_at(a, b, k) < pow2(a_bits + b_bits + term_bits)
+  (low, high) = (limb_at(packed, index), limb_at(packed, index + 1))
+  limb = (low >> shift) | (high <<% 1 <<% (63 - shift))
+  prove limb == field(low + (1 << 64) * high, shift, 64) by { cases shift }
+  proof fields_join(packed.value(), 64 * index, 64, 64)
+  proof field_of_field(packed.value(), 64 * index, 128, shift, 64)
+  proof field_of_field(packed.value(), 64 * index + shift, 64, 0, bits)
 
-  indexes = range_list(max(0, k - b.size + 1), min(k + 1, a.size))
-  largest = pow2(a_bits + b_bits) - 1
-  prove every i in indexes { 0 <= a[i].value() * b[k - i].value() <= largest } by {
-    product_fits(a[i].value(), b[k - i].value(), a_bits, b_bits)
-  }
-
-  // There are at most 2^term_bits terms, and none of them is over `largest`.
-  sum_bounds(indexes, i => a[i].value() * b[k - i].value(), 0, largest)
-  pow2_of_sum(a_bits + b_bits, term_bits)
+  kept = limb & (u64.max_value() >> (64 - bits))
+  prove kept == field(limb, 0, bits) by { cases bits }
+  kept
 }
 
-proof fn product_fits(x: Int, y: Int, x_bits: Int, y_bits: Int) {
-  require x_bits >= 0, y_bits >= 0, 0 <= x < pow2(x_bits), 0 <= y < pow2(y_bits)
-  claim 0 <= x * y < pow2(x_bits + y_bits)
+// A number doesn't store the zeros above its top limb.
+fn limb_at(number: Natural, index: Size) -> u64 {
+  claim result == field(number.value(), 64 * index, 64) by { limbs_are_fields(number.limbs, index) }
 
-  pow2_of_sum(x_bits, y_bits)
+  number.limbs.get(index) else 0
 }

@@ -143,7 +143,7 @@ pub proof fn top_limb_bounds(limbs: [u64], top_bits: Int) {
   pow2_of_sum(64 * lower, top_bits)
 }
 
-proof fn setting_a_limb(limbs: [u64], index: Int, limb: u64) {
+pub proof fn setting_a_limb(limbs: [u64], index: Int, limb: u64) {
   require 0 <= index < limbs.size
   claim value(limbs.with_item_at(index, limb))
     == value(limbs) + (limb - limbs[index]) * place(index)
