@@ -1,15 +1,35 @@
 // Polynomials whose coefficients are never negative, multiplied as long integers.
+part proofs/polynomial
+
+import ./long/transform
 import ./natural { Natural }
-import ./slots
+import ./slots { convolution_at, term, value_at }
 
 // coefficients[k] belongs to x^k. The last is never 0, so the zero polynomial has none, and `==`
 // compares values.
 pub data Polynomial { coefficients: List<Natural> }
   where coefficients.is_empty() or not coefficients[coefficients.size - 1].is_zero()
 
+// The polynomial's value at x, for use in claims. Two that agree at every Int are the same.
+pub spec fn Polynomial.at(self, x: Int) -> Int { value_at(@coefficients, x) }
+
+// A whole number of any size, where `every x: Int` would stop at 64 bits.
+pub spec data Point { value: Int }
+
 // Takes the constant term first. There may be zeros at the end.
 pub fn Polynomial.new(take coefficients: List<Natural>) -> Polynomial {
-  while coefficients.last() is some(top) and top.is_zero() { _ = coefficients.pop() }
+  claim result.coefficients.is_prefix_of(old coefficients)
+  claim every x: Point { result.at(x.value) == value_at(old coefficients, x.value) }
+
+  while coefficients.last() is some(top) and top.is_zero() {
+    invariant coefficients.is_prefix_of(old coefficients)
+    invariant every x: Point {
+      value_at(coefficients, x.value) == value_at(old coefficients, x.value)
+    }
+
+    _ = coefficients.pop()
+  }
+
   Polynomial { coefficients }
 }
 
@@ -28,50 +48,120 @@ pub spec fn Polynomial.is_convolution(self, a: Polynomial, b: Polynomial) -> Boo
 }
 
 pub fn Polynomial.times(self, other: Polynomial) -> Polynomial {
+  claim if transform.multiplies_exactly() { result.is_convolution(self, other) }
+  claim every x: Int {
+    if transform.multiplies_exactly() { result.at(x) == @at(x) * other.at(x) }
+  } by {
+    convolution_has_the_product(result, self, other, x)
+  }
+
+  // This one tries the transform too.
   tested claim result.is_convolution(self, other)
 
   if @is_zero() or other.is_zero() { return Polynomial([]) }
 
   width = slots.width_for(@coefficients, other.coefficients)
-  product = slots.pack(@coefficients, width).times(slots.pack(other.coefficients, width))
-  Polynomial(slots.unpack(product, width))
+  product =
+    sliced(slots.pack(@coefficients, width).times(slots.pack(other.coefficients, width)), width)
+  proof slots_are_the_convolution(product, self, other, pow2(width))
+  product
 }
 
 pub fn Polynomial.squared(self) -> Polynomial {
+  claim if transform.multiplies_exactly() { result.is_convolution(self, self) }
+  claim every x: Int {
+    if transform.multiplies_exactly() { result.at(x) == @at(x) * @at(x) }
+  } by {
+    convolution_has_the_product(result, self, self, x)
+  }
+
   tested claim result.is_convolution(self, self)
 
   if @is_zero() { return self }
 
   width = slots.width_for(@coefficients, @coefficients)
-  Polynomial(slots.unpack(slots.pack(@coefficients, width).squared(), width))
+  square = sliced(slots.pack(@coefficients, width).squared(), width)
+  proof slots_are_the_convolution(square, self, self, pow2(width))
+  square
+}
+
+fn sliced(packed: Natural, width: Size) -> Polynomial {
+  claim result.at(pow2(width)) == packed.value() by {
+    prove result.at(Point { value: pow2(width) }.value) == packed.value()
+  }
+
+  claim every coefficient in result.coefficients { coefficient.value() < pow2(width) }
+
+  Polynomial(slots.unpack(packed, width))
 }
 
 // Works by repeated squaring. Each step packs afresh, so the early ones have narrow slots. Anything
 // to the power 0 is 1.
 pub fn Polynomial.power(self, exponent: Size) -> Polynomial {
+  claim if transform.multiplies_exactly() {
+    every x: Int { result.at(x) == @at(x).power(exponent) }
+  }
+
   if exponent == 0 { return Polynomial.from_counts([1]) }
 
   var power = copy self
   for bit in reverse 0..u64(exponent).bit_width() - 1 {
+    invariant if transform.multiplies_exactly() {
+      every x: Int { power.at(x) == @at(x).power(exponent >> bit) }
+    }
+
     // An odd factor goes in before the larger product, while the numbers are a quarter of the size.
     power = if (exponent >> bit) & 1 == 0 {
       power.squared()
     } else {
       power.times(power.times(self))
     }
+
+    prove every x: Int {
+      if transform.multiplies_exactly() { power.at(x) == @at(x).power(exponent >> bit) }
+    } by {
+      natural.squaring_step(@at(x), exponent, bit)
+    }
   }
 
   power
 }
 
+pub spec fn product_at(factors: [Polynomial], x: Int) -> Int {
+  last = factors.last() else return 1
+  product_at(factors[..factors.size - 1], x) * last.at(x)
+}
+
 // Multiplies the two shortest factors until one is left, so that the costly products are few and
 // their factors are of like size. The product of no factors is 1.
 pub fn Polynomial.product(take factors: List<Polynomial>) -> Polynomial {
+  claim if transform.multiplies_exactly() {
+    every x: Int { result.at(x) == product_at(old factors, x) }
+  }
+
   var waiting = Heap.of(factors, is_shorter)
+  prove every x: Int { product_at(waiting.items(), x) == product_at(old factors, x) } by {
+    order_is_ignored(waiting.items(), old factors, x)
+  }
+
   loop {
+    invariant if transform.multiplies_exactly() {
+      every x: Int { product_at(waiting.items(), x) == product_at(old factors, x) }
+    }
+
+    spec all = waiting.items()
     shortest = waiting.pop(is_shorter) else return Polynomial.from_counts([1])
+    spec others = waiting.items()
+    proof one_factor_more(all, others, shortest)
+
     next = waiting.pop(is_shorter) else return shortest
-    waiting.push(shortest.times(next), is_shorter)
+    spec rest = waiting.items()
+    proof one_factor_more(others, rest, next)
+
+    product = shortest.times(next)
+    spec pushed = product
+    waiting.push(product, is_shorter)
+    proof one_factor_more(waiting.items(), rest, pushed)
   }
 }
 

@@ -11,6 +11,11 @@ pub spec fn value_at(coefficients: [Natural], x: Int) -> Int {
   range_list(0, coefficients.size).sum(k => coefficients[k].value() * x.power(k))
 }
 
+// The coefficient of x^k, which is 0 for a power that the polynomial lacks.
+pub spec fn term(coefficients: [Natural], k: Int) -> Int {
+  if 0 <= k < coefficients.size { coefficients[k].value() } else { 0 }
+}
+
 // The coefficient of x^k in the product, term by term. It's 0 for a power that the product lacks.
 pub spec fn convolution_at(a: [Natural], b: [Natural], k: Int) -> Int {
   range_list(max(0, k - b.size + 1), min(k + 1, a.size)).sum(i => a[i].value() * b[k - i].value())
