@@ -6,7 +6,7 @@
 // there's still no carry from one to the next.
 import cpu/simd512
 import ./long/transform { Product, room_for }
-import ./long/words { DigitBits, Width, width_of }
+import ./long/words { DigitBits, Width, value, width_of }
 
 // `fold` is m, if the square is folded.
 pub data Layout { slots: Size, stride: Size, fold: Size? = none }
@@ -75,21 +75,81 @@ pub fn Square.read(self, first: Size, edit found: [Int]) {
 }
 
 // Finds each c[k], which is -(own + 3 * partner) / 8.
-simd fn unfold(edit words: [Int], partners: [Int], width: Width) {
-  require words.size == partners.size > 0
+simd fn unfold(edit found: [Int], partners: [Int], width: Width) {
+  require found.size == partners.size > 0
 
-  simd512.enable()
-  for i, edit word in words { word = -(word + 3 * partners[i]) }
-
-  // What's left of a word goes to the one below. Nothing is left of a slot's lowest word.
-  for i in 0..words.size - 1 {
-    words[i] = eighth_of(words[i]) + (left_of(words[i + 1]) << (width - 3))
+  // If a slot held c - 3d and its partner d - 3c, it now holds c. That's so for any run of words,
+  // as long as 8 divides the sum at its start and at the next one's, as it does for such slots.
+  spec own = old found
+  claim every to in 0..=found.size {
+    every from in 0..to {
+      if (own[from] + 3 * partners[from]) % 8 == 0
+          and (to == own.size or (own[to] + 3 * partners[to]) % 8 == 0) {
+        -8 * value(found[from..to], width)
+          == value(own[from..to], width) + 3 * value(partners[from..to], width)
+      }
+    }
+  } by {
+    eighths_add_up(found, own, partners, from, to, width)
   }
 
-  words[words.size - 1] = eighth_of(words[words.size - 1])
+  simd512.enable()
+  for i, edit word in found { word = -(word + 3 * partners[i]) }
+
+  // What's left of a word goes to the one below. Nothing is left of a slot's lowest word.
+  for i in 0..found.size - 1 {
+    invariant every k in 0..i { is_unfolded(found[k], own, partners, k, width) }
+    invariant every k in i..found.size { found[k] == eightfold(own, partners, k) }
+
+    found[i] = eighth_with(found[i], found[i + 1], width)
+  }
+
+  found[found.size - 1] = eighth_with(found[found.size - 1], 0, width)
 }
 
-// These are the nearest eighth, and the rest, which is from -4 to 3.
-inline fn eighth_of(word: Int) -> Int { ((word >> 2) + 1) >> 1 }
+// Returns the word's nearest eighth, plus an eighth of what's left of the word above.
+inline fn eighth_with(word: Int, above: Int, width: Width) -> Int {
+  claim 8 * result == word - left_of(word) + left_of(above) * pow2(width)
 
-inline fn left_of(word: Int) -> Int { (word <<% 61) >> 61 }
+  (eighth, left) = (((word >> 2) + 1) >> 1, (above <<% 61) >> 61)
+  prove 8 * eighth == word - left_of(word) and left == left_of(above)
+  prove 8 * (left << (width - 3)) == left * pow2(width) by { cases width }
+  eighth + (left << (width - 3))
+}
+
+// What's left after the nearest multiple of 8, which is from -4 to 3.
+spec fn left_of(word: Int) -> Int { (word + 4).floor_mod(8) - 4 }
+
+spec fn eightfold(own: [Int], partners: [Int], k: Int) -> Int {
+  -((own.get(k) else 0) + 3 * (partners.get(k) else 0))
+}
+
+spec fn is_unfolded(word: Int, own: [Int], partners: [Int], k: Int, width: Int) -> Bool {
+  (here, above) = (eightfold(own, partners, k), eightfold(own, partners, k + 1))
+  8 * word == here - left_of(here) + left_of(above) * pow2(width)
+}
+
+// What one word loses the one below gains, so only the ends of a run are left over.
+proof fn eighths_add_up(
+  found: [Int],
+  own: [Int],
+  partners: [Int],
+  from: Int,
+  to: Int,
+  width: Width,
+) {
+  require 0 <= from <= to <= found.size, found.size == own.size == partners.size
+  require every k, word in found { is_unfolded(word, own, partners, k, width) }
+  claim 8 * value(found[from..to], width)
+      + value(own[from..to], width)
+      + 3 * value(partners[from..to], width)
+    == left_of(eightfold(own, partners, to)) * pow2((to - from) * width)
+      - left_of(eightfold(own, partners, from))
+  decreases to
+
+  if from < to {
+    eighths_add_up(found, own, partners, from, to - 1, width)
+    pow2_of_sum((to - 1 - from) * width, width)
+    prove is_unfolded(found[to - 1], own, partners, to - 1, width)
+  }
+}
