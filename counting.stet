@@ -10,10 +10,27 @@ import ./long/transform
 import ./long/words { DigitBits, width_of }
 import ./natural { Natural }
 import ./packed { Factor, Slots, slot_holds, stride_for }
+import ./slots as kronecker { value_at }
 import ./squares { Layout, Square }
-import ./ways { rolls_of, span_of, square_at, ways_to_roll }
+import ./ways { factor_at, rolls_of, span_of, square_at, ways_to_roll }
 
 pub data Kind { die: Factor, count: Size }
+
+// The product of the dice's polynomials, at x.
+pub spec fn kinds_at(kinds: [Kind], x: Int) -> Int {
+  kind = kinds.last() else return 1
+  kinds_at(kinds[..kinds.size - 1], x) * factor_at(kind.die, x).power(kind.count)
+}
+
+// Whether `counts_of` always gives that product. Its slots are proved wide enough, but the whole is
+// only tested, so a claim that rests on it says so with this.
+pub spec fn counts_exactly() -> Bool {
+  every kinds: List<Kind> {
+    if kinds.all(kind => kind.die.is_valid()) and counts_of(kinds) returns some(counts) {
+      every x: Int { value_at(counts, x) == kinds_at(kinds, x) }
+    }
+  }
+}
 
 // With smaller digits, what a word of a square carries could pass even a slot's spare word.
 const min_digit_bits = 8

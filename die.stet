@@ -1,6 +1,7 @@
 // A die, whose faces are equally likely, and the polynomial that counts them.
 import ./packed { Factor }
-import ./polynomial { Polynomial }
+import ./polynomial { Point, Polynomial }
+import ./ways { factor_at }
 
 pub type Sides = Int where it >= 1
 
@@ -10,6 +11,7 @@ type Faces = each_once | listed(List<Int>)
 pub type Die { pub readonly lowest: Int, pub readonly highest: Int, faces: Faces }
   where lowest <= highest,
     faces is not :listed(list) or list.min() == lowest and list.max() == highest
+  claim @faces is not :listed(list) or list.is_sorted()
 
 pub Die is Equal
 
@@ -26,6 +28,10 @@ pub fn Die.from_range(lowest: Int, highest: Int) -> Die {
 // Returns a die with these faces. They may repeat, skip numbers, be negative and be in any order.
 pub fn Die.custom(faces: [Int]) -> Die {
   require not faces.is_empty()
+  claim faces.min() == result.lowest and faces.max() == result.highest
+  claim every x: Int {
+    result.at(x) == faces.sum(face => x.power(face - result.lowest))
+  }
 
   // Once they're sorted, dice with the same faces are equal, and so are squared together.
   sorted = faces.sorted()
@@ -34,30 +40,68 @@ pub fn Die.custom(faces: [Int]) -> Die {
 
 // A die that runs through every Int has more sides than an Int can count.
 pub fn Die.sides(self) -> i128 {
+  claim result == @at(1) by {
+    prove every k: Point { Int(1).power(k.value) == 1 } by { power_of_one(k.value) }
+  }
+
   match @faces {
     :each_once => i128(@highest) - @lowest + 1
     :listed(faces) => faces.size
   }
 }
 
+// The die's polynomial at x, for use in claims. It has a term for each face.
+pub spec fn Die.at(self, x: Int) -> Int {
+  match @faces {
+    :each_once => range_list(0, @highest - @lowest + 1).sum(k => x.power(k))
+    :listed(faces) => faces.sum(face => x.power(face - @lowest))
+  }
+}
+
 // The coefficient of x^k is the number of faces that show lowest + k.
 pub fn Die.polynomial(self) -> Polynomial {
   require i128(@highest) - @lowest < Size.max_items()
+  claim every x: Int { result.at(x) == @at(x) }
 
   var counts = List.filled(@highest - @lowest + 1, u64(0))
   match @faces {
     :each_once => counts.fill(1)
-    :listed(faces) => for face in faces { counts[face - @lowest] += 1 }
+    :listed(faces) => for i, face in faces {
+      invariant every x: Int {
+        polynomial.counts_at(counts, x) == faces[..i].sum(seen => x.power(seen - @lowest))
+      }
+
+      count_face(edit counts, face - @lowest)
+    }
   }
 
   Polynomial.from_counts(counts)
 }
 
+fn count_face(edit counts: [u64], face: Size) {
+  spec before = old counts
+  claim every x: Int {
+    polynomial.counts_at(counts, x) == polynomial.counts_at(before, x) + x.power(face)
+  } by {
+    sum_differs_at(
+      range_list(0, counts.size),
+      face,
+      k => counts[k] * x.power(k),
+      k => before[k] * x.power(k),
+    )
+  }
+
+  counts[face] += 1
+}
+
 internal fn Die.factor(self) -> Factor {
   require i128(@highest) - @lowest < Size.max_items()
+  claim result.is_valid() and every x: Int { factor_at(result, x) == @at(x) }
 
   match @faces {
     :each_once => :run(@highest - @lowest + 1)
     :listed(faces) => :listed(faces.map(face => Size(face - @lowest)))
   }
 }
+
+proof fn power_of_one(exponent: Int) { claim Int(1).power(exponent) == 1 }

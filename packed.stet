@@ -9,6 +9,13 @@ import ./long/words { Width, carry_of, rest_of }
 // A die's faces, counted from its lowest: 0 to sides - 1, or a sorted list.
 pub type Factor = run(Size) | listed(List<Size>)
 
+pub spec fn Factor.is_valid(self) -> Bool {
+  match self {
+    :run(sides) => sides > 0
+    :listed(faces) => faces.has(0) and faces.is_sorted()
+  }
+}
+
 // How far the highest face is from the lowest.
 pub fn Factor.span(self) -> Size {
   match self {

@@ -33,8 +33,14 @@ pub fn Polynomial.new(take coefficients: List<Natural>) -> Polynomial {
   Polynomial { coefficients }
 }
 
+pub spec fn counts_at(counts: [u64], x: Int) -> Int {
+  range_list(0, counts.size).sum(k => counts[k] * x.power(k))
+}
+
 // The same as `new`, for coefficients that each fit in 64 bits.
 pub fn Polynomial.from_counts(counts: [u64]) -> Polynomial {
+  claim every x: Int { result.at(x) == counts_at(counts, x) }
+
   Polynomial(counts.map(count => Natural(count)))
 }
 

@@ -1,9 +1,11 @@
 // A pool of dice that are rolled together and added up.
-import ./counting { Kind }
+import ./counting { Kind, kinds_at }
 import ./die { Die }
 import ./distribution { Distribution }
+import ./long/transform
 import ./natural { Natural }
-import ./polynomial { Polynomial }
+import ./polynomial { Polynomial, product_at }
+import ./slots { value_at }
 
 // `counts` holds the limit in bytes that they would pass.
 pub type TooLarge = total | dice | counts(Size)
@@ -21,6 +23,31 @@ TooLarge is Shown {
 // `lowest` and `highest` are the least and the most that the pool can roll.
 pub type Pool { dice: Map<Die, Size>, pub readonly lowest: Int, pub readonly highest: Int }
   where lowest <= highest
+  claim @lowest == @dice.entry_list().sum(entry => entry.value * entry.key.lowest)
+  claim @highest == @dice.entry_list().sum(entry => entry.value * entry.key.highest)
+
+// Some kinds of dice, and how many there are of each.
+type Group = List<(Die, Size)>
+
+spec fn Pool.all_dice(self) -> [(Die, Size)] {
+  @dice.entry_list().map(entry => (entry.key, entry.value))
+}
+
+// The product of the dice's polynomials, at x.
+spec fn dice_at(dice: [(Die, Size)], x: Int) -> Int {
+  (die, count) = dice.last() else return 1
+  dice_at(dice[..dice.size - 1], x) * die.at(x).power(count)
+}
+
+spec fn product_of_sides(dice: [(Die, Size)]) -> Int {
+  (die, count) = dice.last() else return 1
+  product_of_sides(dice[..dice.size - 1]) * Int(die.sides()).power(count)
+}
+
+// These two parts are only tested.
+spec fn tested_parts_are_right() -> Bool {
+  transform.multiplies_exactly() and counting.counts_exactly()
+}
 
 // An empty pool has one roll, whose total is 0.
 pub fn Pool.new() -> Pool { Pool { dice: Map(), lowest: 0, highest: 0 } }
@@ -28,6 +55,12 @@ pub fn Pool.new() -> Pool { Pool { dice: Map(), lowest: 0, highest: 0 } }
 // Adds `count` dice of one kind. To add a fixed bonus, add a die with one face.
 pub fn Pool.add(edit self, count: Size, die: Die) fails TooLarge {
   claim if fails { identical(self, old self) }
+  claim if succeeds {
+    every kind: Die {
+      (@dice.get(kind) else 0)
+        == ((old @dice).get(kind) else 0) + if kind == die { count } else { 0 }
+    }
+  }
 
   if count == 0 { return }
 
@@ -39,9 +72,16 @@ pub fn Pool.add(edit self, count: Size, die: Die) fails TooLarge {
 
 // Returns the product of the dice's side counts.
 pub fn Pool.rolls(self) -> Natural {
+  claim if transform.multiplies_exactly() { result.value() == product_of_sides(@all_dice()) }
+
   var rolls = Natural(1)
-  for die, count in @dice {
+  for i, MapEntry { key: die, value: count } in @dice.entry_list() {
+    invariant if transform.multiplies_exactly() {
+      rolls.value() == product_of_sides(@all_dice()[..i])
+    }
+
     sides = Natural.from_limbs([u64.wrap(die.sides()), u64(die.sides() >> 64)])
+    prove sides.value() == die.sides()
     rolls = rolls.times(sides.power(count))
   }
 
@@ -53,13 +93,20 @@ pub fn Pool.rolls(self) -> Natural {
 // default only refuses what no machine could hold, so pass a limit if the pool comes from someone
 // else.
 pub fn Pool.distribution(self, max_bytes: Size = Size.max_items()) -> Distribution fails TooLarge {
+  // The counts are the coefficients of the product of the dice's polynomials, from the lowest
+  // total.
+  claim if succeeds { result.lowest == @lowest }
+  claim if succeeds and tested_parts_are_right() {
+    every x: Int { value_at(result.counts, x) == dice_at(@all_dice(), x) }
+  }
+
   // No roll is lost or counted twice. This holds because it's checked on every call.
   claim if succeeds { result.sum_of_counts() == @rolls().value() }
 
   limit = min(max_bytes, Size.max_items())
   if not @counts_fit_in(limit) { fail :counts(limit) }
 
-  Polynomial { coefficients } = Polynomial.product(@groups().map(group => polynomial_of(group)))
+  Polynomial { coefficients } = product_of_groups(@groups())
   Distribution.checked(@lowest, coefficients, @rolls())
 }
 
@@ -68,11 +115,13 @@ pub fn Pool.distribution(self, max_bytes: Size = Size.max_items()) -> Distributi
 // those.
 const max_passes = 200
 
-type Group = List<(Die, Size)>
-
 fn Pool.groups(self) -> List<Group> {
+  claim joined(result) == @all_dice()
+
   var groups = List<Group>(), room = 0
-  for die, count in @dice {
+  for i, MapEntry { key: die, value: count } in @dice.entry_list() {
+    invariant joined(groups) == @all_dice()[..i]
+
     if passes_for(die) > room {
       groups.push([])
       room = max_passes
@@ -85,18 +134,67 @@ fn Pool.groups(self) -> List<Group> {
   groups
 }
 
+spec fn joined(groups: [Group]) -> [(Die, Size)] {
+  group = groups.last() else return []
+  joined(groups[..groups.size - 1]) + group
+}
+
 fn passes_for(die: Die) -> Size {
   if die.factor() is :listed(faces) { faces.size } else { 2 }
 }
 
+fn product_of_groups(groups: [Group]) -> Polynomial {
+  claim if tested_parts_are_right() {
+    every x: Int { result.at(x) == dice_at(joined(groups), x) }
+  }
+
+  var parts = List<Polynomial>()
+  for i, group in groups {
+    invariant if tested_parts_are_right() {
+      every x: Int { product_at(parts, x) == dice_at(joined(groups[..i]), x) }
+    }
+
+    proof joining_multiplies(joined(groups[..i]), group)
+    parts.push(polynomial_of(group))
+  }
+
+  Polynomial.product(parts)
+}
+
 fn polynomial_of(group: Group) -> Polynomial {
+  claim if tested_parts_are_right() {
+    every x: Int { result.at(x) == dice_at(group, x) }
+  }
+
   if group.all(((die, _)) => passes_for(die) <= max_passes) {
-    kinds = group.map(((die, count)) => Kind { die: die.factor(), count })
-    if counting.counts_of(kinds) is some(counts) { return Polynomial(counts) }
+    if counting.counts_of(kinds_of(group)) is some(counts) { return Polynomial(counts) }
   }
 
   // This is slower for most pools, but it suits any die, and any size.
-  Polynomial.product(group.map(((die, count)) => die.polynomial().power(count)))
+  var powers = List<Polynomial>()
+  for i, (die, count) in group {
+    invariant if transform.multiplies_exactly() {
+      every x: Int { product_at(powers, x) == dice_at(group[..i], x) }
+    }
+
+    powers.push(die.polynomial().power(count))
+  }
+
+  Polynomial.product(powers)
+}
+
+fn kinds_of(group: Group) -> List<Kind> {
+  claim result.all(kind => kind.die.is_valid())
+  claim every x: Int { kinds_at(result, x) == dice_at(group, x) }
+
+  var kinds = List<Kind>()
+  for i, (die, count) in group {
+    invariant every x: Int { kinds_at(kinds, x) == dice_at(group[..i], x) }
+
+    kinds.push(Kind { die: die.factor(), count })
+  }
+
+  kinds
 }
 
 // Every total from the lowest to the highest has a count, even one that can't be rolled.
@@ -111,3 +209,13 @@ fn Pool.counts_fit_in(self, max_bytes: Size) -> Bool {
 
 // A List takes this much besides its items: a pointer, a size and a capacity.
 const list_header_bytes = 24
+
+proof fn joining_multiplies(a: [(Die, Size)], b: [(Die, Size)]) {
+  claim every x: Int { dice_at(a + b, x) == dice_at(a, x) * dice_at(b, x) }
+  decreases b.size
+
+  if b.size > 0 {
+    joining_multiplies(a, b[..b.size - 1])
+    prove (a + b)[..(a + b).size - 1] == a + b[..b.size - 1]
+  }
+}

@@ -15,6 +15,14 @@ spec fn face_at(die: Factor, index: Int) -> Int {
   }
 }
 
+// The die's polynomial at x, which has a term for each face.
+pub spec fn factor_at(die: Factor, x: Int) -> Int {
+  match die {
+    :run(sides) => range_list(0, sides).sum(face => x.power(face))
+    :listed(faces) => faces.sum(face => x.power(face))
+  }
+}
+
 // The product of the dice's side counts.
 pub spec fn rolls_of(dice: [Factor]) -> Int {
   claim result >= 0
