@@ -38,7 +38,9 @@ demo/main.stet is a whole program that uses it:
 | `Polynomial.from_counts([1, 2, 3])` | A polynomial, constant term first, with `times`, `squared`, `power` and `coefficients` |
 | `Natural(7)` | A long integer, with `plus`, `minus`, `times`, `power` and `limbs`. It prints in decimal |
 
-Time and memory grow with the range of totals times the digits in a count, so faces that are far apart cost as much as a die with every face between them. If a pool comes from someone else, write `pool.distribution(max_bytes: 100_000_000)`. That fails with `TooLarge`, before doing any work, if the counts could take more. The work usually takes five to seven times their memory, and up to about fifteen for a pool with over a hundred kinds of dice. Without it, a pool that's too large for the machine can end the program.
+Time and memory grow with the range of totals times the digits in a count, so faces that are far apart cost as much as a die with every face between them. If a pool comes from someone else, write `pool.distribution(max_bytes: 100_000_000)`. That fails with `TooLarge`, before doing any work, if the counts could take more. Without it, a pool that's too large for the machine can end the program.
+
+The limit is on the counts, and working them out takes more. **For a pool from someone else, allow 20 times `max_bytes`, plus 16 MiB.** A simple pool needs 9 times. That's one whose kinds of dice have at most 200 listed faces between them, where a numbered kind counts as two. Those figures come from measuring on four cores, with limits of up to 256 MiB, where the worst pools took 16.2 and 7.4 times. Larger pools need smaller digits, so allow more for them.
 
 ## How it works
 

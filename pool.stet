@@ -89,7 +89,7 @@ pub fn Pool.rolls(self) -> Natural {
 }
 
 // Counts the rolls that give each total. It fails, before doing any work, if those counts could
-// take more than `max_bytes`. Working them out takes from five to fifteen times what they do. The
+// take more than `max_bytes`. Allow twenty times that for working them out (see README.md). The
 // default only refuses what no machine could hold, so pass a limit if the pool comes from someone
 // else.
 pub fn Pool.distribution(self, max_bytes: Size = Size.max_items()) -> Distribution fails TooLarge {

@@ -1,0 +1,88 @@
+#!/usr/bin/env python3
+"""Checks every count of some large pools, and holds each to README.md's account of memory.
+
+The counts' polynomial has to equal the product of the dice's at a point, modulo a large prime.
+Unlike their sum, that notices a count that's in the wrong place.
+"""
+import os
+import subprocess
+import sys
+import tempfile
+from math import prod
+
+PRIME = 2**61 - 1
+POINT = 0x123456789ABCDEF
+
+# These are from README.md.
+MAX_SIMPLE_FACES, SIMPLE_TIMES, OTHER_TIMES, EXTRA_BYTES = 200, 9, 20, 16 << 20
+
+
+def numbered(sides):
+    return range(1, sides + 1)
+
+
+def listed(sides, highest):
+    return [0, highest] + [k * k % highest for k in range(sides - 2)]
+
+
+# The limit is tightest when the numbers of sides are powers of two.
+POOLS = [
+    [(2, numbered(6))],
+    [(301, numbered(128))],
+    [(3, numbered(300_000))],
+    [(200, numbered(4)), (1, numbered(300_000))],
+    [(255, [-40, -3, 3, 40]), (127, numbered(64))],
+    [(301, listed(128, 400))],
+    [(17, listed(16, 27)), (9, listed(32, 1477)), (4389, numbered(2))],
+    [(200, listed(128, 400)), (1, listed(72, 400))],  # This is just simple, and the next isn't.
+    [(200, listed(128, 400)), (1, listed(73, 400))],
+    [(301, listed(256, 400))],
+    [(1603, listed(512, 3)), (29, listed(16, 89))],
+    [(20, listed(128, 400 + k)) for k in range(10)],
+    [(1, numbered(sides)) for sides in range(2, 400)],
+]
+
+
+def term(count, faces):
+    sides = len(faces) if isinstance(faces, range) else "{" + ",".join(map(str, faces)) + "}"
+    return f"{count}d{sides}"
+
+
+def run(command):
+    """Returns the numbers that it prints, and the most memory that it held."""
+    process = subprocess.Popen(command, stdout=subprocess.PIPE)
+    output = process.stdout.read()
+    _, status, usage = os.wait4(process.pid, 0)
+    if status != 0:
+        sys.exit(f"the probe failed on {command[1]}")
+    unit = 1 if sys.platform == "darwin" else 1024
+    return [int(word) for word in output.split()], usage.ru_maxrss * unit
+
+
+def check(probe, pool):
+    notation = "+".join(term(count, faces) for count, faces in pool)
+    lowest = sum(count * min(faces) for count, faces in pool)
+    highest = sum(count * max(faces) for count, faces in pool)
+    bits = sum(count * (len(faces) - 1).bit_length() for count, faces in pool)
+    limit = (highest - lowest + 1) * (32 + 8 * (bits // 64))
+
+    found, peak = run([probe, notation, str(limit), str(POINT)])
+    print(f"{notation[:40]}: {peak >> 20} MiB, with a limit of {limit >> 20}")
+
+    value = pow(POINT, -lowest, PRIME) * prod(
+        pow(sum(pow(POINT, face, PRIME) for face in faces), count, PRIME) for count, faces in pool
+    )
+    if found != [lowest, highest, value % PRIME]:
+        sys.exit(f"wrong counts for {notation}")
+
+    size = sum(2 if isinstance(faces, range) else len(faces) for _, faces in pool)
+    times = SIMPLE_TIMES if size <= MAX_SIMPLE_FACES else OTHER_TIMES
+    if peak > times * limit + EXTRA_BYTES:
+        sys.exit(f"that's over {times} times the limit")
+
+
+with tempfile.TemporaryDirectory() as folder:
+    probe = f"{folder}/probe"
+    subprocess.check_call(["stet", "build", "test/probe/main.stet", "-o", probe])
+    for pool in POOLS:
+        check(probe, pool)

@@ -1,0 +1,32 @@
+// Counts a pool for test/every_count.py, under the smallest limit that admits it. Prints its lowest
+// and highest totals, and its polynomial's value at a point, modulo a prime.
+//
+//     probe POOL MAX_BYTES POINT
+import odds
+
+const prime = (1 << 61) - 1
+
+fn remainder_of(number: odds.Natural) -> i128 {
+  var remainder = i128(0)
+  for limb in reverse number.limbs { remainder = ((remainder << 64) + limb) % prime }
+  remainder
+}
+
+fn is_admitted(pool: odds.Pool, max_bytes: Size) -> Bool {
+  _ = pool.distribution(max_bytes) catch _ { return false }
+  true
+}
+
+fn main() {
+  [notation, limit, at] = Env.args() else panic("usage: probe POOL MAX_BYTES POINT")
+  max_bytes = limit.to_int() else panic("MAX_BYTES is a number")
+  point = at.to_int() else panic("POINT is a number")
+
+  pool = odds.parse("{notation}")
+  if is_admitted(pool, max_bytes - 1) { panic("a smaller limit admits the pool") }
+
+  totals = pool.distribution(max_bytes)
+  var value = i128(0)
+  for count in reverse totals.counts { value = (value * point + remainder_of(count)) % prime }
+  Console.print("{totals.lowest} {totals.highest()} {value}")
+}
