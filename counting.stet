@@ -38,6 +38,10 @@ const min_digit_bits = 8
 // Returns the number of rolls for each total, from the lowest. Returns none if the counts are so
 // long, at over ten gigabytes, that they'd need digits under `min_digit_bits`.
 pub fn counts_of(kinds: [Kind]) -> List<Natural>? {
+  tested claim if kinds.all(kind => kind.die.is_valid()) and result is some(counts) {
+    every x in [-1, 2] { value_at(counts, x) == kinds_at(kinds, x) }
+  }
+
   steps = steps_for(kinds)
   last = steps[steps.size - 1]
   for bits in reverse min_digit_bits..=last.best_digit_bits() {

@@ -74,3 +74,20 @@ test "a pool of a few gigabytes has digits that it can use" {
 
   expect min_digit_bits <= step.best_digit_bits() <= bits
 }
+
+// The proof about slots is in terms of `ways_to_roll`, so this checks that it's what they hold.
+fn count_of_total(kinds: [Kind], total: Small) -> Natural? {
+  require kinds.size == 2, kinds.all(kind => kind.count <= 3 and few_dice.has(kind.die))
+  tested claim result is some(count)
+    and count.value()
+      == ways_to_roll(kinds.flat_map(kind => List.filled(kind.count, kind.die)), total)
+
+  (try counts_of(kinds)).get(total) else Natural(0)
+}
+
+const few_dice: List<Factor> = [:run(1), :run(3), :listed([0, 2]), :listed([0, 0, 3])]
+
+test "small pools' counts are the ways to roll each total" {
+  kinds = [Kind { die: each(few_dice), count: each(0..=3) }, Kind { die: each(few_dice), count: 2 }]
+  for total in 0..=16 { expect count_of_total(kinds, total) is not none }
+}
