@@ -103,6 +103,9 @@ pub fn Pool.distribution(self, max_bytes: Size = Size.max_items()) -> Distributi
   // No roll is lost or counted twice. This holds because it's checked on every call.
   claim if succeeds { result.sum_of_counts() == @rolls().value() }
 
+  // No real pool fails that check, so this is how a test notices if it's left out.
+  tested claim if succeeds { Distribution.checked returned _ }
+
   limit = min(max_bytes, Size.max_items())
   if not @counts_fit_in(limit) { fail :counts(limit) }
 
