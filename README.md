@@ -62,16 +62,30 @@ Those are with AVX-512. With only AVX2, the sweep takes 3 s.
 
 ## What's proved
 
-- The slot width that's chosen for two `Polynomial`s holds every coefficient of both, and every coefficient of their term-by-term convolution.
-- The slots that are chosen for a pool's number of rolls hold that number, with bits to spare. That nothing larger lands in them is only tested.
-- Each of the five chances adds up the counts of just the totals that it names, out of the sum of all the counts, and is never more than certain. That the counts themselves are right is only tested.
-- `plus` and `minus` are exact, and `minus` returns none just when the answer would be negative.
-- A `pool.add` that fails leaves the pool as it was.
+All of this is about the calls that return. It isn't proved that nothing panics.
 
-These are about the calls that return. It isn't proved that nothing panics.
+- **A pool's slots are wide enough.** At every step, the slots that are really used hold each count of the pool so far, of its square, and of that square times each odd die in turn. They also hold one count less three times another, which is what a fold leaves, and have three bits to spare. The steps end with just the dice that they were given. This is about the true counts, as ways.stet defines them. That the packed arithmetic arrives at those counts is only tested.
+- **So are a `Polynomial`'s.** They hold every coefficient of both factors, and of their term-by-term convolution. Packing gives the polynomial's value at 2^width, and slicing gives a number's digits in that base.
+- `plus` and `minus` are exact, and `minus` returns none just when the answer would be negative. A `Natural`'s `times` and `squared` are exact if a factor has under 200 limbs, which covers schoolbook multiplication and Karatsuba's.
+- Given a folded slot and its partner, unfolding gives the count exactly. A slot's words become a `Natural` of the same value. Fetching the right slots is only tested.
+- Each of the five chances adds up the counts of just the totals that it names, out of the sum of all the counts, and is never more than certain.
+- `pool.add` adds just those dice, or fails and leaves the pool as it was. A pool's `lowest` and `highest` are the sums of its dice's.
+
+**Two parts are only tested,** and the other proofs suppose that they're right:
+1. The Fourier transform multiplies exactly (`multiplies_exactly`, in long/transform.stet).
+2. Squaring packed dice together gives the product of their polynomials (`counts_exactly`, in counting.stet). That takes in the folded square, the vector sums for odd dice, mirroring and repacking. Most pools are counted this way.
+
+**Proved, given the first:** a `Natural`'s products and powers are exact at every size, and `pool.rolls()` is the product of the side counts. A product or a square of `Polynomial`s is their term-by-term convolution, and `power` and `product` give the true power and product.
+
+**Proved, given both:** the counts from `pool.distribution()` are the coefficients of the product of its dice's polynomials, from its lowest total on, however its dice were grouped.
 
 **Checked on every call:**
-- A pool's counts add up to the product of its dice's side counts. If they didn't, `distribution` would panic.
-- The bound on a transform's rounding errors is under a half. If it isn't, the work is done again with smaller digits. The bound itself is argued in comments, and isn't proved.
+- A pool's counts add up to `pool.rolls()`. If they didn't, `distribution` would panic. It's proved that no answer gets around this check.
+- The bound on a transform's rounding errors is under a half. If it isn't, the work is done again with smaller digits. The bound itself is argued in comments, and isn't proved. Tests hold it to that argument, on both sides of its limit.
 
-**Only tested:** packing and slicing, folding, long multiplication, powers, notation, decimal text and floats. Products of polynomials are compared with term-by-term convolution, pools with adding one die at a time and with powers of polynomials, and long arithmetic with Stet's own big integers. test/large_pools.py, which needs Python, compares pools of up to 2,000 dice with a closed formula, and holds each to a time limit. test/sweep.sh checks that the sweep's answers never change.
+**Also only tested:** notation, decimal text, floats, time and memory.
+
+Products of polynomials are compared with term-by-term convolution, pools with adding one die at a time and with powers of polynomials, and long arithmetic with Stet's own big integers. A `tested claim` is skipped on large inputs, so those are left to scripts, two of which need Python:
+- test/every_count.py checks all of a large pool's counts at once, by their polynomial's value modulo a prime. It also holds each pool to the memory that's given above, with limits of up to 38 MiB.
+- test/large_pools.py compares pools of up to 2,000 dice with a closed formula, and holds each to a time limit.
+- test/sweep.sh checks that the sweep's answers never change.
