@@ -22,8 +22,6 @@ pub fn Ceiling.times(self, other: Ceiling) -> Ceiling {
     invariant leading >= 0 and leading * pow2(shift) >= @value() * other.value()
     decreases leading
 
-    proof pow2_of_sum(shift, 1)
-    proof mul_monotonic(leading, 2 * ((leading + 1) / 2), pow2(shift))
     (leading, shift) = ((leading + 1) / 2, shift + 1)
   }
 

@@ -113,27 +113,20 @@ fn steps_for(kinds: [Kind]) -> List<Step> {
   is_symmetric = kinds.all(kind => kind.die.is_symmetric())
   most = kinds.map(kind => kind.count).max() else 0
   halvings = max(u64(most).bit_width(), 1)
-  prove every kind in kinds { kind.count <= most }
   proof no_dice_are_left(kinds, most, halvings)
   for bit in reverse 0..halvings {
     invariant has_dice(dice, kinds, bit) and slots == span_of(dice) + 1
-    invariant steps.size == halvings - bit
     invariant 0 < rolls_of(dice) <= rolls.value()
     invariant dice == if steps.last() is some(last) { last.dice() } else { [] }
-    invariant every i, step in steps {
-      step.squared_dice == if i == 0 { [] } else { steps[i - 1].dice() }
-    }
 
     odd_dice = odd_dice_at(kinds, bit)
     proof doubling_undoes_a_halving(dice, odd_dice, kinds, bit)
     proof ways.rolls_multiply(dice, dice)
-    proof product_grows(rolls_of(dice), rolls_of(dice), rolls.value(), rolls.value())
     (slots, rolls) = (2 * slots - 1, rolls.times(rolls))
     for i, die in odd_dice {
       invariant 0 < rolls_of(dice + dice + odd_dice[..i]) <= rolls.value()
       invariant slots == 2 * span_of(dice) + span_of(odd_dice[..i]) + 1
 
-      proof ways.rolls_multiply(dice + dice + odd_dice[..i], [die])
       prove dice + dice + odd_dice[..i] + [die] == dice + dice + odd_dice[..i + 1]
       (slots, rolls) = (slots + die.span(), rolls.times(Ceiling(die.sides())))
     }
@@ -210,7 +203,6 @@ fn last_square(steps: [Step], bits: DigitBits) -> Square? {
 
   var square: Square? = none
   for i, step in steps {
-    invariant Square.of.calls.size == i
     invariant if square is some(before) {
       i > 0 and steps[i - 1].fits_in(before) and before.width == width_of(bits)
     }

@@ -138,9 +138,7 @@ pub proof fn squaring_step(base: Int, exponent: Size, bit: Int) {
     == if (exponent >> bit) & 1 == 1 { half * half * base } else { half * half }
 
   halved = exponent >> (bit + 1)
-  prove exponent >> bit == 2 * halved + ((exponent >> bit) & 1)
   power_of_sum(base, halved, halved)
-  power_of_sum(base, 2 * halved, 1)
 }
 
 // Returns this number over `divisor`, to about 15 digits, even if neither would fit in a float.

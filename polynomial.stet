@@ -21,14 +21,7 @@ pub fn Polynomial.new(take coefficients: List<Natural>) -> Polynomial {
   claim result.coefficients.is_prefix_of(old coefficients)
   claim every x: Point { result.at(x.value) == value_at(old coefficients, x.value) }
 
-  while coefficients.last() is some(top) and top.is_zero() {
-    invariant coefficients.is_prefix_of(old coefficients)
-    invariant every x: Point {
-      value_at(coefficients, x.value) == value_at(old coefficients, x.value)
-    }
-
-    _ = coefficients.pop()
-  }
+  while coefficients.last() is some(top) and top.is_zero() { _ = coefficients.pop() }
 
   Polynomial { coefficients }
 }
@@ -92,9 +85,7 @@ pub fn Polynomial.squared(self) -> Polynomial {
 }
 
 fn sliced(packed: Natural, width: Size) -> Polynomial {
-  claim result.at(pow2(width)) == packed.value() by {
-    prove result.at(Point { value: pow2(width) }.value) == packed.value()
-  }
+  claim result.at(pow2(width)) == packed.value()
 
   claim every coefficient in result.coefficients { coefficient.value() < pow2(width) }
 

@@ -122,9 +122,7 @@ fn Pool.groups(self) -> List<Group> {
   claim joined(result) == @all_dice()
 
   var groups = List<Group>(), room = 0
-  for i, MapEntry { key: die, value: count } in @dice.entry_list() {
-    invariant joined(groups) == @all_dice()[..i]
-
+  for MapEntry { key: die, value: count } in @dice.entry_list() {
     if passes_for(die) > room {
       groups.push([])
       room = max_passes
@@ -153,10 +151,6 @@ fn product_of_groups(groups: [Group]) -> Polynomial {
 
   var parts = List<Polynomial>()
   for i, group in groups {
-    invariant if tested_parts_are_right() {
-      every x: Int { product_at(parts, x) == dice_at(joined(groups[..i]), x) }
-    }
-
     proof joining_multiplies(joined(groups[..i]), group)
     parts.push(polynomial_of(group))
   }
@@ -191,11 +185,7 @@ fn kinds_of(group: Group) -> List<Kind> {
   claim every x: Int { kinds_at(result, x) == dice_at(group, x) }
 
   var kinds = List<Kind>()
-  for i, (die, count) in group {
-    invariant every x: Int { kinds_at(kinds, x) == dice_at(group[..i], x) }
-
-    kinds.push(Kind { die: die.factor(), count })
-  }
+  for (die, count) in group { kinds.push(Kind { die: die.factor(), count }) }
 
   kinds
 }
@@ -217,8 +207,5 @@ proof fn joining_multiplies(a: [(Die, Size)], b: [(Die, Size)]) {
   claim every x: Int { dice_at(a + b, x) == dice_at(a, x) * dice_at(b, x) }
   decreases b.size
 
-  if b.size > 0 {
-    joining_multiplies(a, b[..b.size - 1])
-    prove (a + b)[..(a + b).size - 1] == a + b[..b.size - 1]
-  }
+  if b.size > 0 { joining_multiplies(a, b[..b.size - 1]) }
 }

@@ -60,7 +60,6 @@ pub fn pack(coefficients: [Natural], width: Size) -> Natural {
 
   // With a spare limb, the last slot needs no special case.
   var packed = List.filled((coefficients.size * width).ceil_div(64) + 1, u64(0))
-  proof long.zeros_are_nothing(packed)
   for slot, coefficient in coefficients {
     invariant long.value(packed) == value_at(coefficients[..slot], pow2(width))
 
@@ -75,12 +74,8 @@ fn write_slot(edit packed: [u64], first_bit: Size, limbs: [u64]) {
   claim long.value(packed) == long.value(old packed) + long.value(limbs) * pow2(first_bit)
 
   for i, limb in limbs {
-    invariant long.value(packed)
-      == long.value(old packed) + long.value(limbs[..i]) * pow2(first_bit)
-
     write_limb(edit packed, first_bit / 64 + i, first_bit % 64, limb)
     proof pow2_of_sum(first_bit, 64 * i)
-    prove long.value(limbs[..i + 1]) == long.value(limbs[..i]) + limb * long.place(i)
   }
 }
 
@@ -89,7 +84,7 @@ inline fn write_limb(edit packed: [u64], index: Size, shift: Shift, limb: u64) {
   claim long.value(packed) == long.value(old packed) + limb * pow2(64 * index + shift)
 
   (low, high) = (limb <<% shift, limb >> 1 >> (63 - shift))
-  prove low + (1 << 64) * high == limb * pow2(shift) by { cases shift }
+  prove low + (1 << 64) * high == limb * pow2(shift)
   proof pow2_of_sum(64 * index, shift)
 
   (lower, upper) = (packed[index] + low, packed[index + 1] + high)
@@ -123,7 +118,6 @@ fn read_slot(packed: Natural, first_bit: Size, width: Size) -> Natural {
   var limbs = List<u64>()
   limbs.reserve_exact(width.ceil_div(64))
   for i in 0..width.ceil_div(64) {
-    invariant limbs.size == i
     invariant long.value(limbs) == field(packed.value(), first_bit, min(64 * i, width))
 
     // The top limb mustn't pick up the start of the next slot.
@@ -141,7 +135,7 @@ inline fn read_limb(packed: Natural, index: Size, shift: Shift, bits: Size) -> u
 
   (low, high) = (limb_at(packed, index), limb_at(packed, index + 1))
   limb = (low >> shift) | (high <<% 1 <<% (63 - shift))
-  prove limb == field(low + (1 << 64) * high, shift, 64) by { cases shift }
+  prove limb == field(low + (1 << 64) * high, shift, 64)
   proof fields_join(packed.value(), 64 * index, 64, 64)
   proof field_of_field(packed.value(), 64 * index, 128, shift, 64)
   proof field_of_field(packed.value(), 64 * index + shift, 64, 0, bits)

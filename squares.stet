@@ -97,12 +97,7 @@ simd fn unfold(edit found: [Int], partners: [Int], width: Width) {
   for i, edit word in found { word = -(word + 3 * partners[i]) }
 
   // What's left of a word goes to the one below. Nothing is left of a slot's lowest word.
-  for i in 0..found.size - 1 {
-    invariant every k in 0..i { is_unfolded(found[k], own, partners, k, width) }
-    invariant every k in i..found.size { found[k] == eightfold(own, partners, k) }
-
-    found[i] = eighth_with(found[i], found[i + 1], width)
-  }
+  for i in 0..found.size - 1 { found[i] = eighth_with(found[i], found[i + 1], width) }
 
   found[found.size - 1] = eighth_with(found[found.size - 1], 0, width)
 }
@@ -112,7 +107,6 @@ inline fn eighth_with(word: Int, above: Int, width: Width) -> Int {
   claim 8 * result == word - left_of(word) + left_of(above) * pow2(width)
 
   (eighth, left) = (((word >> 2) + 1) >> 1, (above <<% 61) >> 61)
-  prove 8 * eighth == word - left_of(word) and left == left_of(above)
   prove 8 * (left << (width - 3)) == left * pow2(width) by { cases width }
   eighth + (left << (width - 3))
 }
@@ -150,6 +144,5 @@ proof fn eighths_add_up(
   if from < to {
     eighths_add_up(found, own, partners, from, to - 1, width)
     pow2_of_sum((to - 1 - from) * width, width)
-    prove is_unfolded(found[to - 1], own, partners, to - 1, width)
   }
 }

@@ -63,8 +63,6 @@ pub proof fn ways_are_within_rolls(dice: [Factor], total: Int) {
     prove every i in faces { 0 <= ways_to_roll(others, total - face_at(die, i)) <= most } by {
       ways_are_within_rolls(others, total - face_at(die, i))
     }
-
-    sum_bounds(faces, i => ways_to_roll(others, total - face_at(die, i)), 0, most)
   }
 }
 
@@ -72,19 +70,13 @@ pub proof fn rolls_multiply(a: [Factor], b: [Factor]) {
   claim rolls_of(a + b) == rolls_of(a) * rolls_of(b)
   decreases b.size
 
-  if b.size > 0 {
-    rolls_multiply(a, b[..b.size - 1])
-    prove (a + b)[..(a + b).size - 1] == a + b[..b.size - 1]
-  }
+  if b.size > 0 { rolls_multiply(a, b[..b.size - 1]) }
 }
 
 // Some of a pool's dice have no more rolls than all of them do.
 pub proof fn rolls_grow(dice: [Factor], size: Int) {
   require 0 <= size <= dice.size, rolls_of(dice) > 0
   claim rolls_of(dice[..size]) <= rolls_of(dice)
-
-  rolls_multiply(dice[..size], dice[size..])
-  prove dice[..size] + dice[size..] == dice
 }
 
 // Squaring a pool's polynomial gives the counts of twice its dice.
@@ -102,24 +94,11 @@ proof fn product_joins_the_dice(a: [Factor], b: [Factor], k: Int, terms: Int) {
   if b.last() is some(die) {
     others = b[..b.size - 1]
     faces = range_list(0, face_count(die))
-    prove (a + b)[..(a + b).size - 1] == a + others
     prove every f in faces {
       ways_to_roll(a + others, k - face_at(die, f))
         == product_at(a, others, k - face_at(die, f), terms)
     } by {
       product_joins_the_dice(a, others, k - face_at(die, f), terms)
-    }
-
-    prove every i in range_list(0, terms) {
-      ways_to_roll(a, i) * ways_to_roll(b, k - i)
-        == faces.sum(f => ways_to_roll(a, i) * ways_to_roll(others, k - face_at(die, f) - i))
-    } by {
-      sum_scaled(
-        faces,
-        ways_to_roll(a, i),
-        f => ways_to_roll(others, k - i - face_at(die, f)),
-        f => ways_to_roll(a, i) * ways_to_roll(others, k - face_at(die, f) - i),
-      )
     }
 
     sum_by_rows_or_columns(
@@ -132,7 +111,6 @@ proof fn product_joins_the_dice(a: [Factor], b: [Factor], k: Int, terms: Int) {
   } else {
     ways_are_within_rolls(a, k)
     product_with_no_dice(a, b, k, terms)
-    prove a + b == a
   }
 }
 

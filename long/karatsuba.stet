@@ -52,7 +52,6 @@ fn split_longer(edit product: [u64], a: [u64], b: [u64], edit scratch: [u64]) {
   spec low = product[..half + b.size]
   product[half + b.size..].fill(0)
   prove value(product) == value(a[..half]) * value(b) by {
-    limbs.zeros_are_nothing(product[half + b.size..])
     limbs.joining(product, low, product[half + b.size..])
   }
 
@@ -78,8 +77,6 @@ fn split_both(edit product: [u64], a: [u64], b: [u64], edit scratch: [u64]) {
   multiply_into(edit product[2 * half..], a[half..], b[half..], edit scratch)
   prove value(product[..2 * half]) == a0 * b0 and value(product[2 * half..]) == a1 * b1
   prove value(product) + place(half) * (a0 * b1 + a1 * b0) == value(a) * value(b) by {
-    limbs.cutting(a, half)
-    limbs.cutting(b, half)
     limbs.cutting(product, 2 * half)
     limbs.places_multiply(half, half)
   }
@@ -96,6 +93,8 @@ fn split_both(edit product: [u64], a: [u64], b: [u64], edit scratch: [u64]) {
 
     take_away(edit middle, product[..2 * half])
     take_away(edit middle, product[2 * half..])
+
+    // That leaves the middle term.
     prove value(middle) == a0 * b1 + a1 * b0
     add_at(edit product, half, middle)
   })
@@ -121,7 +120,7 @@ fn add_at(edit sum: [u64], at: Size, term: [u64]) {
   prove value(sum[at..]) + value(term) < place(sum.size - at)
 
   used = min(term.size, sum.size - at)
-  prove value(term[..used]) == value(term) by { limbs.cutting(term, used) }
+  prove value(term[..used]) == value(term)
   _ = limbs.add(edit sum[at..], term[..used])
   proof limbs.joining(sum, low, sum[at..])
 }

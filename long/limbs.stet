@@ -75,7 +75,6 @@ pub fn schoolbook(edit product: [u64], a: [u64], b: [u64]) {
   claim value(product) == value(a) * value(b)
 
   product[..a.size].fill(0)
-  proof zeros_are_nothing(product[..a.size])
   for i, factor in b {
     invariant value(product[..i + a.size]) == value(a) * value(b[..i])
 
@@ -86,7 +85,6 @@ pub fn schoolbook(edit product: [u64], a: [u64], b: [u64]) {
     spec row = product[i..i + a.size + 1]
     prove value(row) == value(high) + value(a) * factor
     proof joining(product[..i + a.size + 1], low, row)
-    prove value(b[..i + 1]) == value(b[..i]) + factor * place(i)
   }
 }
 
@@ -103,7 +101,6 @@ fn add_multiple(edit sum: [u64], other: [u64], factor: u64) -> u64 {
     wide =
       mul_wide(limb, factor).wrapping_add(U128 { low: sum[i] }).wrapping_add(U128 { low: carry })
     prove wide.low + (1 << 64) * wide.high == limb * factor + sum[i] + carry
-    prove value(other[..i + 1]) == value(other[..i]) + limb * place(i)
     proof setting_a_limb(sum, i, wide.low)
     sum[i] = wide.low
     carry = wide.high
@@ -198,6 +195,5 @@ pub proof fn product_fits(a: [u64], b: [u64]) {
   claim value(a) * value(b) < place(a.size + b.size)
 
   under_next_place(a)
-  under_next_place(b)
   places_multiply(a.size, b.size)
 }

@@ -8,7 +8,6 @@ import ./limbs as long
 // The transform cuts each word into this many digits.
 pub const digits_per_word = 4
 
-type Word = Int where Int.min_value() <= it <= Int.max_value()
 pub type DigitBits = Int where 4 <= it <= 15
 pub type Width = Int where 16 <= it <= 60
 
@@ -80,6 +79,9 @@ pub fn to_limbs(words: [Int], width: Width) -> List<u64> {
   limbs
 }
 
+// In a lemma, a plain Int has no limits.
+type Word = Int where Int.min_value() <= it <= Int.max_value()
+
 // A word's low bits go into the limb, and on into the next if that's full. The rest are carried.
 proof fn putting_a_word_in(limb: u64, filled: Size, word: Word, width: Width) {
   require filled < 64, limb < 1 << filled
@@ -100,7 +102,7 @@ proof fn putting_a_word_in(limb: u64, filled: Size, word: Word, width: Width) {
       joined + (1 << 64) * (next + (word >> width) * pow2(end - 64))
     }
 
-  prove word == bits + (word >> width) * pow2(width) by { cases width }
+  prove word == bits + (word >> width) * pow2(width)
   prove limb & (bits <<% filled) == 0
   prove joined == limb + (bits <<% filled)
   prove (bits <<% filled) + (1 << 64) * next == bits * pow2(filled) by { cases filled }

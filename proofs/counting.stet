@@ -7,7 +7,6 @@ proof fn everything_fits(step: Step, stride: Int, width: Int) {
   claim step.fits(stride, width)
 
   (half, dice) = (step.squared_dice, step.dice())
-  prove dice[..half.size] == half
   prove every k: Int { slot_holds(stride, width, ways_to_roll(half, k)) } by {
     count_is_small(step, half.size, k)
   }
@@ -16,6 +15,7 @@ proof fn everything_fits(step: Step, stride: Int, width: Int) {
     square_is_small(step, k)
   }
 
+  // A fold's slot has two of the square's counts, and neither is negative.
   prove every k: Int {
     every fold: Int {
       slot_holds(stride, width, square_at(half, k) - 3 * square_at(half, k + fold))
@@ -30,7 +30,6 @@ proof fn everything_fits(step: Step, stride: Int, width: Int) {
       slot_holds(stride, width, ways_to_roll(half + half + step.odd_dice[..added], k))
     }
   } by {
-    prove dice[..2 * half.size + added] == half + half + step.odd_dice[..added]
     count_is_small(step, 2 * half.size + added, k)
   }
 }
@@ -39,7 +38,6 @@ proof fn square_is_small(step: Step, k: Int) {
   claim 0 <= square_at(step.squared_dice, k) < pow2(step.count_bits)
 
   ways.squaring_doubles_the_dice(step.squared_dice, k)
-  prove step.dice()[..2 * step.squared_dice.size] == step.squared_dice + step.squared_dice
   count_is_small(step, 2 * step.squared_dice.size, k)
 }
 
@@ -63,8 +61,6 @@ proof fn wider_slots_hold(stride: Int, wider: Int, width: Int, number: Int) {
 proof fn no_dice_are_left(kinds: [Kind], most: Size, halvings: Int) {
   require u64(most).bit_width() <= halvings < 64, every kind in kinds { kind.count <= most }
   claim has_dice([], kinds, halvings)
-
-  prove every kind in kinds { kind.count >> halvings == 0 }
 }
 
 proof fn doubling_undoes_a_halving(dice: [Factor], odd_dice: [Factor], kinds: [Kind], bit: Int) {

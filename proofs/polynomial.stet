@@ -105,10 +105,6 @@ proof fn digits_are_unique(found: [Natural], a: [Natural], b: [Natural], x: Int,
   }
 }
 
-proof fn convolution_is_natural(a: [Natural], b: [Natural], k: Int) {
-  claim convolution_at(a, b, k) >= 0
-}
-
 // If the slots have the product's value and nothing has carried, they're the convolution.
 proof fn slots_are_the_convolution(found: Polynomial, a: Polynomial, b: Polynomial, x: Int) {
   require not a.is_zero(), not b.is_zero(), x > 0
@@ -118,7 +114,7 @@ proof fn slots_are_the_convolution(found: Polynomial, a: Polynomial, b: Polynomi
 
   (p, q, r) = (a.coefficients, b.coefficients, found.coefficients)
   terms = max(p.size + q.size - 1, r.size)
-  prove every k in 0..terms { convolution_at(p, q, k) >= 0 } by { convolution_is_natural(p, q, k) }
+  prove every k in 0..terms { convolution_at(p, q, k) >= 0 }
   convolution_multiplies(p, q, x, terms)
   shifting_multiplies(r, 0, x, terms)
   digits_are_unique(r, p, q, x, terms)
@@ -128,7 +124,6 @@ proof fn slots_are_the_convolution(found: Polynomial, a: Polynomial, b: Polynomi
   prove convolution_at(p, q, top) == p[p.size - 1].value() * q[q.size - 1].value() > 0
   if found.at(x) == a.at(x) * b.at(x) {
     prove every k in 0..terms { term(r, k) == convolution_at(p, q, k) }
-    prove term(r, top) > 0
     prove convolution_at(p, q, r.size - 1) == term(r, r.size - 1) > 0
   }
 }
@@ -147,12 +142,7 @@ proof fn product_without(factors: [Polynomial], index: Int, x: Int) {
   decreases factors.size
 
   others = factors[..factors.size - 1]
-  if index < others.size {
-    product_without(others, index, x)
-    prove factors.without(index)[..others.size - 1] == others.without(index)
-  } else {
-    prove factors.without(index) == others
-  }
+  if index < others.size { product_without(others, index, x) }
 }
 
 proof fn order_is_ignored(a: [Polynomial], b: [Polynomial], x: Int) {
@@ -160,9 +150,7 @@ proof fn order_is_ignored(a: [Polynomial], b: [Polynomial], x: Int) {
   claim product_at(a, x) == product_at(b, x)
   decreases a.size
 
-  permutation_size(a, b)
   if a.last() is some(last) {
-    permutation_count_of(a, b, last)
     if b.find(last) is some(index) {
       product_without(b, index, x)
       order_is_ignored(a[..a.size - 1], b.without(index), x)
@@ -174,6 +162,5 @@ proof fn one_factor_more(all: [Polynomial], others: [Polynomial], factor: Polyno
   require is_permutation(others + [factor], all)
   claim every x: Int { product_at(all, x) == product_at(others, x) * factor.at(x) } by {
     order_is_ignored(others + [factor], all, x)
-    prove (others + [factor])[..others.size] == others
   }
 }

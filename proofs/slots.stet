@@ -47,8 +47,6 @@ proof fn place_of_slot(slot: Int, width: Int) {
 proof fn dividing_twice(n: Int, a: Int, b: Int) {
   require n >= 0, a > 0, b > 0
   claim n / (a * b) == n / a / b and n % (a * b) == n % a + a * (n / a % b)
-
-  division_is_unique(n, a * b, n / a / b, n % a + a * (n / a % b))
 }
 
 proof fn fields_join(number: Int, first_bit: Int, low: Int, high: Int) {
@@ -74,9 +72,6 @@ proof fn middle_is_field(
   require 0 <= low < pow2(first_bit), 0 <= middle < pow2(width), high >= 0
   require number == low + pow2(first_bit) * (middle + pow2(width) * high)
   claim field(number, first_bit, width) == middle
-
-  division_is_unique(middle + pow2(width) * high, pow2(width), high, middle)
-  division_is_unique(number, pow2(first_bit), middle + pow2(width) * high, low)
 }
 
 proof fn field_of_field(number: Int, first_bit: Int, width: Int, skipped: Int, kept: Int) {
@@ -108,7 +103,6 @@ proof fn limbs_are_fields(limbs: [u64], index: Size) {
     (low, high) = (long.value(limbs[..index]), long.value(limbs[index + 1..]))
     middle_is_field(long.value(limbs), 64 * index, 64, low, limbs[index], high)
   } else {
-    long.under_next_place(limbs)
     pow2_grows(64 * limbs.size, 64 * index)
   }
 }
