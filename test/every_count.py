@@ -83,6 +83,6 @@ def check(probe, pool):
 
 with tempfile.TemporaryDirectory() as folder:
     probe = f"{folder}/probe"
-    subprocess.check_call(["stet", "build", "test/probe/main.stet", "-o", probe])
+    subprocess.check_call(["stet", "build", "bench/probe.stet", "-o", probe])
     for pool in POOLS:
         check(probe, pool)
