@@ -77,26 +77,40 @@ fn split_both(edit product: [u64], a: [u64], b: [u64], edit scratch: [u64]) {
   multiply_into(edit product[2 * half..], a[half..], b[half..], edit scratch)
   prove value(product[..2 * half]) == a0 * b0 and value(product[2 * half..]) == a1 * b1
   prove value(product) + place(half) * (a0 * b1 + a1 * b0) == value(a) * value(b) by {
+    // Each number is its low part, plus its high part moved up.
+    limbs.cutting(a, half)
+    limbs.cutting(b, half)
     limbs.cutting(product, 2 * half)
     limbs.places_multiply(half, half)
   }
 
   proof limbs.product_fits(a, b)
-  sum_size = half + 1
-  scratch.edit_split(2 * sum_size, (edit middle, edit rest) => {
-    rest.edit_split(2 * sum_size, (edit sums, edit deeper) => {
-      add_halves(edit sums[..sum_size], a)
-      add_halves(edit sums[sum_size..], b)
-      prove value(sums[..sum_size]) == a0 + a1 and value(sums[sum_size..]) == b0 + b1
-      multiply_into(edit middle, sums[..sum_size], sums[sum_size..], edit deeper)
-    })
-
+  scratch.edit_split(2 * (half + 1), (edit middle, edit rest) => {
+    multiply_sums(edit middle, a, b, half, edit rest)
     take_away(edit middle, product[..2 * half])
     take_away(edit middle, product[2 * half..])
 
     // That leaves the middle term.
     prove value(middle) == a0 * b1 + a1 * b0
     add_at(edit product, half, middle)
+  })
+}
+
+// Sets `product` to (a0 + a1)(b0 + b1), where each factor is cut at `half`.
+fn multiply_sums(edit product: [u64], a: [u64], b: [u64], half: Size, edit scratch: [u64]) {
+  require half <= a.size, half <= b.size
+  spec a0 = value(a[..half])
+  spec a1 = value(a[half..])
+  spec b0 = value(b[..half])
+  spec b1 = value(b[half..])
+  claim value(product) == a0 * b0 + a0 * b1 + a1 * b0 + a1 * b1
+
+  sum_size = half + 1
+  scratch.edit_split(2 * sum_size, (edit sums, edit deeper) => {
+    add_halves(edit sums[..sum_size], a)
+    add_halves(edit sums[sum_size..], b)
+    prove value(sums[..sum_size]) == a0 + a1 and value(sums[sum_size..]) == b0 + b1
+    multiply_into(edit product, sums[..sum_size], sums[sum_size..], edit deeper)
   })
 }
 
