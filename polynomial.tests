@@ -1,4 +1,5 @@
 import big { Nat }
+import sim
 import ./plain { as_reference, convolution }
 
 fn matches_convolution(a: Polynomial, b: Polynomial) -> Bool {
@@ -59,4 +60,12 @@ test "a product of many matches convolution in order" (rows: List<[u8; 3]>) {
   }
 
   expect as_reference(Polynomial.product(factors).coefficients) == expected
+}
+
+// Each product allocates its answer, so bytes are a measure of work that's the same on every run.
+test "many constants don't each take a pass over their product" {
+  constant = Polynomial.from_counts([u64.max_value()])
+  factors = List.filled(1000, constant)
+  expect Polynomial.product(factors) == constant.power(1000)
+  expect sim.bytes_allocated(() => { _ = Polynomial.product(factors) }) < 250 * (1000 * 8)
 }

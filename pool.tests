@@ -1,4 +1,5 @@
 import big { Nat }
+import sim
 import ./plain { roll_counts }
 
 fn pool_of(groups: [(Size, Die)]) -> Pool {
@@ -104,4 +105,13 @@ test "the caller can set a lower limit" {
   pool = pool_of([(2, Die.numbered(6))])
   expect pool.distribution(max_bytes: 11 * 32).counts.size == 11
   expect pool.distribution(max_bytes: 11 * 32 - 1) fails :counts(351)
+}
+
+// Each product allocates its answer, so bytes are a measure of work that's the same on every run.
+test "fixed bonuses don't each take a pass over a long number of rolls" {
+  long = [(Size(100_000), Die.custom([0, 0]))].list()
+  (alone, with_bonuses) =
+    (pool_of(long), pool_of(long + List.filled_by(1000, k => (Size(1), Die.custom([k])))))
+  expect with_bonuses.rolls() == alone.rolls()
+  expect sim.bytes_allocated(() => { _ = with_bonuses.rolls() }) < 100 * (100_000 / 8)
 }
