@@ -69,3 +69,18 @@ test "many constants don't each take a pass over their product" {
   expect Polynomial.product(factors) == constant.power(1000)
   expect sim.bytes_allocated(() => { _ = Polynomial.product(factors) }) < 250 * (1000 * 8)
 }
+
+type Limbs = Int where 1 <= it <= 3
+type Place = Int where 0 <= it < 1000
+type Places = List<Place> where it.size <= 3
+
+// A balanced product of 1,000 factors has ten levels, and each is at most the size of the answer.
+test "the work for many factors follows the size of the answer" (limbs: Limbs, longer: Places) {
+  coefficient = Natural.from_limbs(List.filled(limbs, u64.max_value()))
+  factors = List.filled_by(1000, k => {
+    Polynomial(List.filled(if longer.has(k) { 2 } else { 1 }, coefficient))
+  })
+
+  size = 8 * Polynomial.product(factors).coefficients.sum(found => found.limbs.size)
+  expect sim.bytes_allocated(() => { _ = Polynomial.product(factors) }) < 250 * size
+}

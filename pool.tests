@@ -115,3 +115,21 @@ test "fixed bonuses don't each take a pass over a long number of rolls" {
   expect with_bonuses.rolls() == alone.rolls()
   expect sim.bytes_allocated(() => { _ = with_bonuses.rolls() }) < 100 * (100_000 / 8)
 }
+
+type Sides = Int where 1 <= it <= 9
+type Place = Int where 0 <= it < 1000
+
+// A balanced product of 1,000 factors has ten levels, and each is about the size of the answer.
+test "the work for many kinds of dice follows the size of the answer" (
+  sides: Sides,
+  count: u8,
+  long_one: Place?,
+) {
+  pool = pool_of(List.filled_by(1000, k => {
+    if k == long_one { return (Size(100_000), Die.custom([k, k, k])) }
+    (Size(Int(count) + 1), Die.custom(List.filled(sides, k)))
+  }))
+
+  size = 8 * (1000 + pool.rolls().limbs.size)
+  expect sim.bytes_allocated(() => { _ = pool.rolls() }) < 150 * size
+}
