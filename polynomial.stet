@@ -162,4 +162,10 @@ pub fn Polynomial.product(take factors: List<Polynomial>) -> Polynomial {
   }
 }
 
-fn is_shorter(a: Polynomial, b: Polynomial) -> Bool { a.coefficients.size < b.coefficients.size }
+fn is_shorter(a: Polynomial, b: Polynomial) -> Bool { a.length() < b.length() }
+
+// A product of constants still has one term, so only its limbs show that it has grown.
+fn Polynomial.length(self) -> (Size, Size) {
+  top = @coefficients.last() else return (0, 0)
+  (@coefficients.size, top.limbs.size)
+}

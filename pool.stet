@@ -74,18 +74,26 @@ pub fn Pool.add(edit self, count: Size, die: Die) fails TooLarge {
 pub fn Pool.rolls(self) -> Natural {
   claim if transform.multiplies_exactly() { result.value() == product_of_sides(@all_dice()) }
 
-  var rolls = Natural(1)
-  for i, MapEntry { key: die, value: count } in @dice.entry_list() {
-    invariant if transform.multiplies_exactly() {
-      rolls.value() == product_of_sides(@all_dice()[..i])
-    }
+  multiply_sides(@dice.entry_list().map(entry => (entry.key, entry.value)))
+}
 
-    sides = Natural.from_limbs([u64.wrap(die.sides()), u64(die.sides() >> 64)])
-    prove sides.value() == die.sides()
-    rolls = rolls.times(sides.power(count))
+// Working by halves keeps a long product from being passed over once for each kind of die.
+// allow(deep-input): each level has half the kinds.
+fn multiply_sides(dice: [(Die, Size)]) -> Natural {
+  claim if transform.multiplies_exactly() { result.value() == product_of_sides(dice) }
+  decreases dice.size
+
+  if dice.size > 1 {
+    (first, rest) = (dice[..dice.size / 2], dice[dice.size / 2..])
+    proof sides_multiply(first, rest)
+    prove first + rest == dice
+    return multiply_sides(first).times(multiply_sides(rest))
   }
 
-  rolls
+  (die, count) = dice.first() else return Natural(1)
+  sides = Natural.from_limbs([u64.wrap(die.sides()), u64(die.sides() >> 64)])
+  prove sides.value() == die.sides()
+  sides.power(count)
 }
 
 // Counts the rolls that give each total. It fails, before doing any work, if those counts could
@@ -208,4 +216,11 @@ proof fn joining_multiplies(a: [(Die, Size)], b: [(Die, Size)]) {
   decreases b.size
 
   if b.size > 0 { joining_multiplies(a, b[..b.size - 1]) }
+}
+
+proof fn sides_multiply(a: [(Die, Size)], b: [(Die, Size)]) {
+  claim product_of_sides(a + b) == product_of_sides(a) * product_of_sides(b)
+  decreases b.size
+
+  if b.size > 0 { sides_multiply(a, b[..b.size - 1]) }
 }
