@@ -5,6 +5,7 @@ import sys
 import tempfile
 import time
 from collections import Counter
+from decimal import Context
 from math import comb, prod
 
 # Each takes under two seconds on four cores, which leaves room for a slow and busy machine.
@@ -70,8 +71,18 @@ def check(demo, groups):
         sys.exit(f"wrong odds of beating {total} with {notation}:\n{output}")
 
 
+def check_long_odds(demo, count):
+    """Python's ints are slow to print at this size, and its decimals aren't."""
+    rolls = str(Context(prec=count, Emax=count).power(3, count))
+    command = [demo, f"{count}d{{1,1,1}}", "0"]
+    output = subprocess.check_output(command, text=True, timeout=MAX_SECONDS)
+    if output.splitlines()[2:] != [rolls, "out of", rolls]:
+        sys.exit(f"wrong digits for 3^{count}")
+
+
 with tempfile.TemporaryDirectory() as folder:
     demo = f"{folder}/demo"
     subprocess.check_call(["stet", "build", "demo/main.stet", "-o", demo])
     for groups in POOLS:
         check(demo, groups)
+    check_long_odds(demo, 8_000_000)
