@@ -1,0 +1,53 @@
+// Makes the public calls on large inputs, for test/growth.py. Each load takes a few seconds at
+// most, and would take minutes if its time grew with the square of its size.
+//
+//     growth LOAD
+//
+// With no argument, it lists the loads.
+import odds { Die, Natural, Polynomial }
+
+type Load = arithmetic | text | zeros | terms | factors | kinds | faces | questions
+
+// Does the work, and says whether its answer is right.
+fn run(load: Load) -> Bool {
+  match load {
+    :arithmetic => {
+      number = Natural(3).power(40_000_000)
+      next = number.plus(Natural(1))
+      number.times(next).minus(number.squared()) == number
+    }
+    :text => "{Natural(10).power(4_000_000).minus(Natural(1)) else panic("it's over 1")}"
+      == "9".repeat(4_000_000)
+    :zeros => "{Natural(10).power(4_000_000)}" == "1" + "0".repeat(4_000_000)
+    :terms =>
+      Die.numbered(1_000_000).polynomial().squared().coefficients[999_999] == Natural(1_000_000)
+    :factors => {
+      constant = Polynomial([Natural(3).power(1000)])
+      Polynomial.product(List.filled(40_000, constant)) == constant.power(40_000)
+    }
+    :kinds => {
+      terms = List.filled_by(100_000, k => "400d\{{k},{k},{k}}")
+      odds.parse(terms.join("+")).distribution().counts == [Natural(3).power(40_000_000)]
+    }
+    :faces => {
+      faces = List.filled_by(1_000_000, k => "{-k}")
+      odds.parse("2d\{{faces.join(",")}}").distribution().exactly(-9).ways == Natural(10)
+    }
+    :questions => {
+      totals = odds.parse("d1000000").distribution()
+      List
+        .filled_by(1_000_000, k => totals.at_most(k).ways == Natural(u64(k)))
+        .all(is_right => is_right)
+    }
+  }
+}
+
+fn main() {
+  [name] = Env.args() else {
+    for load in Load.all { Console.print(load.name) }
+    return
+  }
+
+  load = Load.from_name("{name}") else panic("there's no such load")
+  if not run(load) { panic("the answer is wrong") }
+}
