@@ -1,5 +1,5 @@
 // Whole numbers of any size, which are never negative.
-import ./long/decimal
+import ./digits
 import ./long/karatsuba
 import ./long/limbs as long
 import ./long/transform
@@ -157,5 +157,5 @@ fn Natural.leading_limbs(self) -> F64 {
 
 // A Natural is shown in decimal.
 pub Natural is Shown {
-  fn text(self) -> Text { decimal.text(@limbs) }
+  fn text(self) -> Text { digits.text(self) }
 }

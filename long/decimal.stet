@@ -1,4 +1,4 @@
-// Writes long integers in decimal.
+// Writes integers of up to 64 limbs in decimal.
 //
 // A number is cut into pieces, and each is multiplied by the decimal digits of its place, which are
 // in a table. Unlike dividing by a power of ten again and again, that can be done in vectors.
@@ -12,8 +12,8 @@ const group_base = u64(100_000_000)
 
 // With these, a group's sum of products fits in 64 bits.
 const piece_bits = 30
-const max_table_limbs = 64
-const max_pieces = 64 * max_table_limbs / piece_bits + 1
+pub const max_limbs = 64
+const max_pieces = 64 * max_limbs / piece_bits + 1
 
 type Piece = u32 where it < 1 << piece_bits
 type Group = u32 where it < group_base
@@ -39,24 +39,10 @@ fn place_columns() -> List<List<Lanes<Group>>> {
 }
 
 pub fn text(number: [u64]) -> Text {
+  require number.size <= max_limbs
+
   if number.size <= 1 { return "{number.first() else 0}" }
-  if number.size <= max_table_limbs { return text_from_table(number) }
 
-  // Divide until the rest is short enough. 10^19 is the largest power of ten that fits in a limb.
-  var rest = number.list(), remainders = List<u64>()
-
-  // allow(may-not-terminate): each division takes 63 bits off.
-  while rest.size > max_table_limbs {
-    remainders.push(limbs.divide(edit rest, u64(10).pow(19)))
-    limbs.trim(edit rest)
-  }
-
-  var all = text_from_table(rest)
-  for remainder in reverse remainders { all.add_padded_u64(remainder, 19) }
-  all
-}
-
-fn text_from_table(number: [u64]) -> Text {
   var pieces = [Piece(0); max_pieces]
   count = (64 * number.size).ceil_div(piece_bits)
   for i in 0..count {

@@ -109,18 +109,6 @@ fn add_multiple(edit sum: [u64], other: [u64], factor: u64) -> u64 {
   carry
 }
 
-// Divides `number` by a single limb, and returns the remainder.
-pub fn divide(edit number: [u64], divisor: u64) -> u64 {
-  require divisor > 0
-
-  var remainder = u64(0)
-  for i in reverse 0..number.size {
-    (number[i], remainder) = remainder.div_wide(number[i], divisor)
-  }
-
-  remainder
-}
-
 // Removes the zero limbs at the top, which doesn't change the number.
 pub fn trim(edit number: List<u64>) {
   claim number.is_empty() or number[number.size - 1] != 0
