@@ -40,6 +40,8 @@ POOLS = [
     [(1603, listed(512, 3)), (29, listed(16, 89))],
     [(20, listed(128, 400 + k)) for k in range(10)],
     [(1, numbered(sides)) for sides in range(2, 400)],
+    [(1_758_994, [0] * 3), (28_868_405, [0] * 10)],  # These have very few totals.
+    [(30_000_000, [0] * 127), (2, [0, 0, 1])],
 ]
 
 
