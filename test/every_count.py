@@ -3,8 +3,11 @@
 
 The counts' polynomial has to equal the product of the dice's at a point, modulo a large prime.
 Unlike their sum, that notices a count that's in the wrong place.
+
+Most of the pools are drawn. To draw others, give any word as an argument.
 """
 import os
+import random
 import subprocess
 import sys
 import tempfile
@@ -45,6 +48,52 @@ POOLS = [
 ]
 
 
+def up_to(rng, most):
+    """Draws a number from 1 up, whose every order of magnitude is as likely."""
+    return int((most + 1) ** rng.random())
+
+
+def any_die(rng):
+    kind = rng.choice(["numbered", "listed", "mirrored", "lopsided", "level"])
+    if kind == "numbered":
+        return numbered(up_to(rng, 3000))
+
+    # A word has room for 10 or 170 listed faces, and a group for 200.
+    sides = rng.choice([up_to(rng, 300), 2 ** rng.randrange(10), 10, 127, 170, 255])
+    span = 0 if kind == "level" else up_to(rng, 3000)
+    if kind == "lopsided":
+        return [0] * (sides - 1) + [span]
+    faces = [rng.randint(0, span) for _ in range(sides)]
+    return faces[::2] + [-face for face in faces[::2]] if kind == "mirrored" else faces
+
+
+def any_pool(rng, min_mib, max_mib):
+    while True:
+        pool = [
+            (up_to(rng, rng.choice([4, 3000, 10**9])), any_die(rng)) for _ in range(up_to(rng, 5))
+        ]
+        if min_mib << 20 <= limit_for(pool) <= max_mib << 20:
+            return pool
+
+
+def any_narrow_pool(rng):
+    """Draws a pool with few totals and long counts, which `any_pool` seldom does."""
+    coins = (up_to(rng, rng.choice([8, 300])) - 1, rng.choice([[0, 1], [0, 0, 1]]))
+    sides = rng.choice([2, 15, 127, 255])
+    bits = (rng.randint(8, 75) << 23) // totals_of([coins])
+    return [coins, (bits // (sides - 1).bit_length(), [0] * sides)]
+
+
+def totals_of(pool):
+    return sum(count * (max(faces) - min(faces)) for count, faces in pool) + 1
+
+
+def limit_for(pool):
+    """Returns the least max_bytes that admits the pool."""
+    bits = sum(count * (len(faces) - 1).bit_length() for count, faces in pool)
+    return totals_of(pool) * (32 + 8 * (bits // 64))
+
+
 def term(count, faces):
     sides = len(faces) if isinstance(faces, range) else "{" + ",".join(map(str, faces)) + "}"
     return f"{count}d{sides}"
@@ -65,8 +114,7 @@ def check(probe, pool):
     notation = "+".join(term(count, faces) for count, faces in pool)
     lowest = sum(count * min(faces) for count, faces in pool)
     highest = sum(count * max(faces) for count, faces in pool)
-    bits = sum(count * (len(faces) - 1).bit_length() for count, faces in pool)
-    limit = (highest - lowest + 1) * (32 + 8 * (bits // 64))
+    limit = limit_for(pool)
 
     found, peak = run([probe, notation, str(limit), str(POINT)])
     print(f"{notation[:40]}: {peak >> 20} MiB, with a limit of {limit >> 20}")
@@ -83,8 +131,20 @@ def check(probe, pool):
         sys.exit(f"that's over {times} times the limit")
 
 
-with tempfile.TemporaryDirectory() as folder:
-    probe = f"{folder}/probe"
-    subprocess.check_call(["stet", "build", "bench/probe.stet", "-o", probe])
-    for pool in POOLS:
-        check(probe, pool)
+def main():
+    with tempfile.TemporaryDirectory() as folder:
+        probe = f"{folder}/probe"
+        subprocess.check_call(["stet", "build", "bench/probe.stet", "-o", probe])
+        for pool in POOLS:
+            check(probe, pool)
+
+        rng = random.Random(sys.argv[1] if len(sys.argv) > 1 else 1)
+        for _ in range(500):
+            check(probe, any_pool(rng, 0, 1))
+        for _ in range(25):
+            check(probe, any_pool(rng, 8, 38))
+            check(probe, any_narrow_pool(rng))
+
+
+if __name__ == "__main__":
+    main()
