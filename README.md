@@ -40,7 +40,9 @@ demo/main.stet is a whole program that uses it:
 
 Time and memory grow with the range of totals times the digits in a count, so faces that are far apart cost as much as a die with every face between them. If a pool comes from someone else, write `pool.distribution(max_bytes: 100_000_000)`. That fails with `TooLarge`, before doing any work, if the counts could take more. Without it, a pool that's too large for the machine can end the program.
 
-The limit is on the counts, and working them out takes more. **For a pool from someone else, allow 20 times `max_bytes`, plus 16 MiB.** A simple pool needs 9 times. That's one whose kinds of dice have at most 200 listed faces between them, where a numbered kind counts as two. Those figures come from measuring on four cores, with limits of up to 256 MiB, where the worst pools took 16.2 and 7.4 times. Larger pools need smaller digits, so allow more for them.
+The limit is on the counts, and working them out takes more. **For a pool from someone else, allow 24 times `max_bytes`, plus 16 MiB,** besides the pool itself. That's for limits of up to 256 MiB, where a digit has 9 bits or more. Each digit of a product takes a 64-bit float for each factor, and up to a quarter more in padding, which makes 18 times. The rest is for the factors and the answer. Larger pools need smaller digits, so allow more for them.
+
+A simple pool needs 9 times. That's one with at least 100 totals, whose kinds of dice have at most 200 listed faces between them, where a numbered kind counts as two. Neither figure is proved. The worst pools that a search found took 20.3 and 8.3 times, on four cores.
 
 ## How it works
 

@@ -97,7 +97,7 @@ fn multiply_sides(dice: [(Die, Size)]) -> Natural {
 }
 
 // Counts the rolls that give each total. It fails, before doing any work, if those counts could
-// take more than `max_bytes`. Allow twenty times that for working them out (see README.md). The
+// take more than `max_bytes`. Allow 24 times that for working them out (see README.md). The
 // default only refuses what no machine could hold, so pass a limit if the pool comes from someone
 // else.
 pub fn Pool.distribution(self, max_bytes: Size = Size.max_items()) -> Distribution fails TooLarge {

@@ -127,3 +127,11 @@ test "the loudest balanced numbers that are accepted are squared exactly" {
   square = square_words(number, 15) else panic("it's just within the bound")
   expect value_of_words(square.words(), 60) == value_of_words(number, 60).pow(2)
 }
+
+// README.md's account of memory rests on this.
+test "a product of 256 MiB never needs digits under 9 bits" {
+  product_bits = 8 * (256 << 20)
+  loudest = F64(product_bits / 2 / 9) * F64(1 << 16)
+  expect likely_digit_bits(product_bits, product_bits / 2) >= 9
+  expect Shape(product_bits / width_of(9)).is_exact(loudest, loudest, false)
+}

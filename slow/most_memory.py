@@ -22,4 +22,4 @@ with tempfile.TemporaryDirectory() as folder:
     probe = f"{folder}/probe"
     subprocess.check_call(["stet", "build", "bench/probe.stet", "-o", probe])
     for pool in POOLS:
-        check(probe, pool)
+        check(probe, pool, other_times=24)

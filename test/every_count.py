@@ -17,7 +17,11 @@ PRIME = 2**61 - 1
 POINT = 0x123456789ABCDEF
 
 # These are from README.md.
-MAX_SIMPLE_FACES, SIMPLE_TIMES, OTHER_TIMES, EXTRA_BYTES = 200, 9, 20, 16 << 20
+MAX_SIMPLE_FACES, MIN_SIMPLE_TOTALS, SIMPLE_TIMES, EXTRA_BYTES = 200, 100, 9, 16 << 20
+
+# README.md allows any other pool 24 times. These are tighter: for one that's simple but for its
+# number of totals, and for the rest, at this script's sizes.
+NARROW_TIMES, OTHER_TIMES = 14, 20
 
 
 def numbered(sides):
@@ -110,7 +114,7 @@ def run(command):
     return [int(word) for word in output.split()], usage.ru_maxrss * unit
 
 
-def check(probe, pool):
+def check(probe, pool, other_times=OTHER_TIMES):
     notation = "+".join(term(count, faces) for count, faces in pool)
     lowest = sum(count * min(faces) for count, faces in pool)
     highest = sum(count * max(faces) for count, faces in pool)
@@ -126,7 +130,10 @@ def check(probe, pool):
         sys.exit(f"wrong counts for {notation}")
 
     size = sum(2 if isinstance(faces, range) else len(faces) for _, faces in pool)
-    times = SIMPLE_TIMES if size <= MAX_SIMPLE_FACES else OTHER_TIMES
+    if size > MAX_SIMPLE_FACES:
+        times = other_times
+    else:
+        times = SIMPLE_TIMES if totals_of(pool) >= MIN_SIMPLE_TOTALS else NARROW_TIMES
     if peak > times * limit + EXTRA_BYTES:
         sys.exit(f"that's over {times} times the limit")
 
