@@ -16,11 +16,16 @@ pub type Die { pub readonly lowest: Int, pub readonly highest: Int, faces: Faces
 pub Die is Equal
 
 // Returns an ordinary die, numbered from 1.
-pub fn Die.numbered(sides: Sides) -> Die { Die.from_range(1, sides) }
+pub fn Die.numbered(sides: Sides) -> Die {
+  claim result.has_each_once(1, sides)
+
+  Die.from_range(1, sides)
+}
 
 // Returns a die with one face for each number from `lowest` to `highest`, both included.
 pub fn Die.from_range(lowest: Int, highest: Int) -> Die {
   require lowest <= highest
+  claim result.has_each_once(lowest, highest)
 
   Die { lowest, highest, faces: :each_once }
 }
@@ -56,6 +61,12 @@ pub spec fn Die.at(self, x: Int) -> Int {
     :each_once => range_list(0, @highest - @lowest + 1).sum(k => x.power(k))
     :listed(faces) => faces.sum(face => x.power(face - @lowest))
   }
+}
+
+pub spec fn Die.has_each_once(self, from: Int, to: Int) -> Bool {
+  @lowest == from
+    and @highest == to
+    and every x: Int { @at(x) == range_list(0, to - from + 1).sum(k => x.power(k)) }
 }
 
 // The coefficient of x^k is the number of faces that show lowest + k.

@@ -89,7 +89,11 @@ fn sum_between(counts: [Natural], from: Size, to: Size) -> Natural {
 pub fn Distribution.highest(self) -> Int { @lowest + (@counts.size - 1) }
 
 // Returns the number of possible rolls.
-pub fn Distribution.rolls(self) -> Natural { @below[@below.size - 1] }
+pub fn Distribution.rolls(self) -> Natural {
+  claim result.value() == @sum_of_counts()
+
+  @below[@below.size - 1]
+}
 
 // Returns the chance of beating `total`. A tie doesn't beat it.
 pub fn Distribution.above(self, total: Int) -> Chance {

@@ -44,16 +44,32 @@ spec fn product_of_sides(dice: [(Die, Size)]) -> Int {
   product_of_sides(dice[..dice.size - 1]) * Int(die.sides()).power(count)
 }
 
+// Each total takes a list's 24 bytes, and enough limbs for the number of rolls that there would be
+// if each die's sides were rounded up to a power of two.
+spec fn Pool.most_bytes(self) -> Int {
+  bits = @dice.entry_list().sum(entry => entry.value * u64(entry.key.sides() - 1).bit_width())
+  (@highest - @lowest + 1) * (24 + 8 * (bits + 1).ceil_div(64))
+}
+
 // These two parts are only tested.
 spec fn tested_parts_are_right() -> Bool {
   transform.multiplies_exactly() and counting.counts_exactly()
 }
 
 // An empty pool has one roll, whose total is 0.
-pub fn Pool.new() -> Pool { Pool { dice: Map(), lowest: 0, highest: 0 } }
+pub fn Pool.new() -> Pool {
+  claim result.dice.is_empty()
+
+  Pool { dice: Map(), lowest: 0, highest: 0 }
+}
 
 // Adds `count` dice of one kind. To add a fixed bonus, add a die with one face.
 pub fn Pool.add(edit self, count: Size, die: Die) fails TooLarge {
+  // It refuses just the dice that it has no room for.
+  spec totals_fit = Int.min_value() <= old @lowest + count * die.lowest
+    and old @highest + count * die.highest <= Int.max_value()
+  claim succeeds == (totals_fit and ((old @dice).get(die) else 0) + count <= 1 << 56)
+
   claim if fails { identical(self, old self) }
   claim if succeeds {
     every kind: Die {
@@ -101,6 +117,9 @@ fn multiply_sides(dice: [(Die, Size)]) -> Natural {
 // default only refuses what no machine could hold, so pass a limit if the pool comes from someone
 // else.
 pub fn Pool.distribution(self, max_bytes: Size = Size.max_items()) -> Distribution fails TooLarge {
+  // It refuses just the pools that are over the limit.
+  claim fails == (@most_bytes() > min(max_bytes, 1 << 48))
+
   // The counts are the coefficients of the product of the dice's polynomials, from the lowest
   // total.
   claim if succeeds { result.lowest == @lowest }
@@ -200,6 +219,8 @@ fn kinds_of(group: Group) -> List<Kind> {
 
 // Every total from the lowest to the highest has a count, even one that can't be rolled.
 fn Pool.counts_fit_in(self, max_bytes: Size) -> Bool {
+  claim result == (@most_bytes() <= max_bytes)
+
   // No count is more than the number of rolls, and that's at most 2^bits.
   var bits = i128(0)
   for die, count in @dice { bits += i128(count) * u64(die.sides() - 1).bit_width() }
