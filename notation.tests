@@ -47,3 +47,34 @@ test "any run of symbols is either refused or counted" (length: u8) {
   totals = parse(text).distribution(max_bytes: 10_000) catch _ { return }
   expect totals.at_least(totals.lowest).ways == totals.rolls()
 }
+
+type Face = Int where -20 <= it <= 20
+type Faces = List<Face> where 1 <= it.size <= 4
+type Count = Int where 0 <= it <= 12
+type Term = bonus(u32) | numbered(Count?, Count) | custom(Count?, Faces)
+type Terms = List<(Bool, Term)> where 1 <= it.size <= 3
+
+fn count_and_d(count: Count?) -> Text {
+  (count.map(number => "{number}") else "") + sim.one_of(["d", "D", " d "])
+}
+
+test "any pool that's written out is read back" (terms: Terms) {
+  var text = "", expected = Pool()
+  for (is_taken_away, term) in terms {
+    (written, count, faces) = match term {
+      :bonus(number) => ("{number}", 1, [Int(number)].list())
+      :numbered(dice, extra) =>
+        ("{count_and_d(dice)}{extra + 1}", Int(dice else 1), List.filled_by(extra + 1, k => k + 1))
+      :custom(dice, listed) => {
+        numbers = listed.map(face => "{face}").join(sim.one_of([",", " , "]))
+        ("{count_and_d(dice)}\{{numbers}}", Int(dice else 1), listed.map(face => Int(face)))
+      }
+    }
+
+    text.add(if is_taken_away { "-" } else if text.is_empty() { "" } else { "+" })
+    text.add(sim.one_of(["", " "]) + written + sim.one_of(["", "\n"]))
+    expected.add(count, Die.custom(faces.map(face => if is_taken_away { -face } else { face })))
+  }
+
+  expect parse(text).distribution() == expected.distribution()
+}
