@@ -81,6 +81,7 @@ test "the work for many factors follows the size of the answer" (limbs: Limbs, l
     Polynomial(List.filled(if longer.has(k) { 2 } else { 1 }, coefficient))
   })
 
-  size = 8 * Polynomial.product(factors).coefficients.sum(found => found.limbs.size)
-  expect sim.bytes_allocated(() => { _ = Polynomial.product(factors) }) < 250 * size
+  var product = Polynomial([])
+  bytes = sim.bytes_allocated(() => { product = Polynomial.product(factors) })
+  expect bytes < 250 * 8 * product.coefficients.sum(found => found.limbs.size)
 }

@@ -130,6 +130,7 @@ test "the work for many kinds of dice follows the size of the answer" (
     (Size(Int(count) + 1), Die.custom(List.filled(sides, k)))
   }))
 
-  size = 8 * (1000 + pool.rolls().limbs.size)
-  expect sim.bytes_allocated(() => { _ = pool.rolls() }) < 150 * size
+  var rolls = Natural(0)
+  bytes = sim.bytes_allocated(() => { rolls = pool.rolls() })
+  expect bytes < 150 * 8 * (1000 + rolls.limbs.size)
 }
