@@ -51,6 +51,7 @@ A die is a polynomial that counts its faces, and a pool is their product. To mul
 - **A pool** squares all its kinds of dice together, and stays packed from one square to the next (counting.stet). A die that's left over is multiplied in by shifts and sums (packed.stet). If the pool is symmetric, as numbered dice are, its square is taken modulo a number of about half the size, and the symmetry gives back the rest (squares.stet).
 - **A `Polynomial`** is packed afresh for each product (slots.stet). So are the parts of a pool that has very many kinds of dice, or of listed faces.
 - **The long arithmetic,** in long/, has 64-bit limbs. It uses schoolbook multiplication under 24 limbs, Karatsuba's under 200, and then a Fourier transform in floats, in vectors and on every core. bench/main.stet times the three. Floats don't make an answer approximate: a product is only accepted if its rounding errors, at their worst, are too small to change a digit (long/transform.stet).
+- **Decimal text** comes from a table for up to 64 limbs. A longer number is first cut at powers of ten (digits.stet), by a division that's made of products (divisor.stet).
 
 | Load | Time on four cores | Memory |
 |-|-:|-:|
@@ -71,7 +72,9 @@ All of this is about the calls that return. It isn't proved that nothing panics.
 - `plus` and `minus` are exact, and `minus` returns none just when the answer would be negative. A `Natural`'s `times` and `squared` are exact if a factor has under 200 limbs, which covers schoolbook multiplication and Karatsuba's.
 - Given a folded slot and its partner, unfolding gives the count exactly. A slot's words become a `Natural` of the same value. Fetching the right slots is only tested.
 - Each of the five chances adds up the counts of just the totals that it names, out of the sum of all the counts, and is never more than certain.
-- `pool.add` adds just those dice, or fails and leaves the pool as it was. A pool's `lowest` and `highest` are the sums of its dice's.
+- A numbered die has each of its numbers once, and a new pool has no dice.
+- `pool.add` adds just those dice, or fails and leaves the pool as it was. It fails just when a total wouldn't fit in an Int, or there would be over 2^56 dice of the kind. A pool's `lowest` and `highest` are the sums of its dice's.
+- `pool.distribution` fails just when its estimate of the counts' size is over `max_bytes`, or over 2^48. That allows each total 24 bytes, and the limbs for the number of rolls, with each die's sides rounded up to a power of two.
 
 **Two parts are only tested,** and the other proofs suppose that they're right:
 1. The Fourier transform multiplies exactly (`multiplies_exactly`, in long/transform.stet).
@@ -85,9 +88,10 @@ All of this is about the calls that return. It isn't proved that nothing panics.
 - A pool's counts add up to `pool.rolls()`. If they didn't, `distribution` would panic. It's proved that no answer gets around this check.
 - The bound on a transform's rounding errors is under a half. If it isn't, the work is done again with smaller digits. The bound itself is argued in comments, and isn't proved. Tests hold it to that argument, on both sides of its limit.
 
-**Also only tested:** notation, decimal text, floats, time and memory.
+**Also only tested:** notation, decimal text, floats, time, memory, and that a distribution's `highest()` is its pool's.
 
-Products of polynomials are compared with term-by-term convolution, pools with adding one die at a time and with powers of polynomials, and long arithmetic with Stet's own big integers. A `tested claim` is skipped on large inputs, so those are left to scripts, two of which need Python:
-- test/every_count.py checks all of a large pool's counts at once, by their polynomial's value modulo a prime. It also holds each pool to the memory that's given above, with limits of up to 38 MiB.
+Products of polynomials are compared with term-by-term convolution, pools with adding one die at a time and with powers of polynomials, and long arithmetic with Stet's own big integers. A `tested claim` is skipped on large inputs, so those are left to scripts, most of which need Python:
+- test/every_count.py checks all the counts of over 500 pools, most of them drawn, by their polynomial's value modulo a prime. It also holds each pool to the memory that's given above, with limits of up to 75 MiB. slow/most_memory.py does that for the worst pools known, up to 256 MiB. It needs 5 GB, so it's only run by hand.
+- test/growth.py holds long numbers, long notation and products of many factors to a time limit.
 - test/large_pools.py compares pools of up to 2,000 dice with a closed formula, and holds each to a time limit.
 - test/sweep.sh checks that the sweep's answers never change.
