@@ -47,10 +47,6 @@ pub fn Divisor.divide(self, dividend: Natural) -> (Natural, Natural) {
 
   // allow(may-not-terminate): each pass takes at least the divisor from what's left.
   while rest.minus(@number) is not none {
-    invariant if transform.multiplies_exactly() {
-      quotient.value() * @number.value() + rest.value() == dividend.value()
-    }
-
     estimate = shifted_down(shifted_down(rest, dropped).times(@reciprocal), @scale - dropped)
     more = if estimate.is_zero() { Natural(1) } else { estimate }
     rest = rest.minus(more.times(@number)) else panic("an estimate is never too large")

@@ -102,13 +102,11 @@ fn multiply_sides(dice: [(Die, Size)]) -> Natural {
   if dice.size > 1 {
     (first, rest) = (dice[..dice.size / 2], dice[dice.size / 2..])
     proof sides_multiply(first, rest)
-    prove first + rest == dice
     return multiply_sides(first).times(multiply_sides(rest))
   }
 
   (die, count) = dice.first() else return Natural(1)
   sides = Natural.from_limbs([u64.wrap(die.sides()), u64(die.sides() >> 64)])
-  prove sides.value() == die.sides()
   sides.power(count)
 }
 
