@@ -8,6 +8,7 @@ Most of the pools are drawn. To draw others, give any word as an argument.
 """
 import os
 import random
+import resource
 import subprocess
 import sys
 import tempfile
@@ -110,8 +111,11 @@ def run(command):
     _, status, usage = os.wait4(process.pid, 0)
     if status != 0:
         sys.exit(f"the probe failed on {command[1]}")
-    unit = 1 if sys.platform == "darwin" else 1024
-    return [int(word) for word in output.split()], usage.ru_maxrss * unit
+    return [int(word) for word in output.split()], peak_of(usage)
+
+
+def peak_of(usage):
+    return usage.ru_maxrss * (1 if sys.platform == "darwin" else 1024)
 
 
 def check(probe, pool, other_times=OTHER_TIMES):
@@ -134,7 +138,10 @@ def check(probe, pool, other_times=OTHER_TIMES):
         times = other_times
     else:
         times = SIMPLE_TIMES if totals_of(pool) >= MIN_SIMPLE_TOTALS else NARROW_TIMES
-    if peak > times * limit + EXTRA_BYTES:
+
+    # A child's peak starts at its parent's, so up to that it says nothing of the probe.
+    own_peak = peak_of(resource.getrusage(resource.RUSAGE_SELF))
+    if peak > max(times * limit + EXTRA_BYTES, own_peak):
         sys.exit(f"that's over {times} times the limit")
 
 
