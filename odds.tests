@@ -45,3 +45,9 @@ test refusal {
   "72057594037927936d1 + d1" => "the pool has over 2^56 dice of one kind"
   "200d7"                    => "the pool's counts could take more than max_bytes, which is 1000"
 }
+
+test "with no limit given, a slip of the finger is refused" {
+  for text in ["d8000000000000", "200d70000 + 50d13", "300d\{0,1000000}"] {
+    expect parse(text).distribution() fails TooLarge.counts(268_435_456)
+  }
+}
