@@ -116,7 +116,13 @@ fn multiply_sides(dice: [(Die, Size)]) -> Natural {
 // else.
 pub fn Pool.distribution(self, max_bytes: Size = Size.max_items()) -> Distribution fails TooLarge {
   // It refuses just the pools that are over the limit.
-  claim fails == (@most_bytes() > min(max_bytes, 1 << 48))
+  spec applied = min(max_bytes, 1 << 48)
+  claim if @most_bytes() > applied { fails TooLarge.counts(applied) } else { succeeds }
+
+  // A pool that's refused has had no work done on it.
+  claim if fails {
+    Pool.groups never called and product_of_groups never called and Pool.rolls never called
+  }
 
   // The counts are the coefficients of the product of the dice's polynomials, from the lowest
   // total.
@@ -136,6 +142,14 @@ pub fn Pool.distribution(self, max_bytes: Size = Size.max_items()) -> Distributi
 
   Polynomial { coefficients } = product_of_groups(@groups())
   Distribution.checked(@lowest, coefficients, @rolls())
+}
+
+// A caller who gives no limit has one of 256 MiB, and a refusal names it. A claim can't see a
+// parameter's default, so this makes the call.
+pub fn distribution_by_default(pool: Pool) -> Distribution fails TooLarge {
+  claim if pool.most_bytes() > 268_435_456 { fails TooLarge.counts(268_435_456) } else { succeeds }
+
+  pool.distribution()
 }
 
 // Adding an odd die to a square takes a pass over it for each listed face, or about two for a run
