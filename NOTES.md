@@ -5,7 +5,6 @@
 - Its "odd-sided" dice are taken as examples. A die may have any number of sides, from one up.
 - It calls for Kronecker substitution and repeated squaring. We take that to allow squaring all kinds of dice together, and taking a symmetric pool's one product modulo a shorter number. A slot then holds one count less three times another, and is wide enough for that.
 - Should "a few hundred dice" take seconds however wide they are? We keep a count for every total in the range, so 300d1001 takes a second, but 300d{0,1000000} would need over 7 GB. Leaving out totals that can't be rolled would change `counts`.
-- Should `distribution` have a real limit by default? We set none that a machine could meet, so that no pool that fits is refused. One that doesn't fit panics or runs out of memory, unless the caller passes `max_bytes`.
 - Should `==` compare meanings? We compare forms: the chance 1/2 isn't equal to 2/4, nor `Die.numbered(3)` to `Die.custom([1, 2, 3])`.
 
 ## Rules that must always hold
@@ -16,15 +15,15 @@
 5. Long arithmetic is exact at every size, whichever method does it. A product in floats is only accepted if its worst-case error can't change a digit.
 6. A pool of a few hundred dice takes seconds at most, if each die's faces span no more than about a thousand.
 7. Counting a pool and printing its odds take time nearly in proportion to the size of the pool and its counts, so `max_bytes` limits time too.
+8. Unless the caller raises the limit from 256 MiB, a pool is answered, or refused before any work is done. With the memory that README.md gives, it never ends the program.
 
 ## Other rules
 - A pool with no dice has one roll, whose total is 0. Adding 0 dice changes nothing.
 - Any Int can be asked about. A total that can't be rolled has 0 ways, out of all the rolls.
 - A pool holds at most 2^56 dice of one kind, and `add` fails with `TooLarge` past that.
 - Totals have to fit in an Int after each `add`, or each term of notation, even if later dice would bring them back.
-- With no `max_bytes`, `distribution` still fails with `TooLarge` if the counts could pass 2^48 bytes.
+- A `max_bytes` over 2^48 counts as 2^48, and that's the limit that a refusal then names.
 - A die with no faces is the caller's mistake, and panics. In notation, it's a `BadNotation`.
 - Notation takes `D` for `d`, a sign before the first term, and spaces anywhere but inside a number. Empty text is refused, and so is a number over 2^63 - 1, even after a minus sign.
 - A polynomial drops zero coefficients at its top, and anything to the power 0 is 1, even zero.
 - `to_float` is the only answer that's rounded. It can give 0 or 1 for what isn't quite impossible or certain.
-- The demo refuses a pool whose counts could take over 256 MiB.

@@ -33,14 +33,20 @@ demo/main.stet is a whole program that uses it:
 | `Die.custom([-1, 0, 0, 2])` | A die with any faces, at least one. With only one, it's a fixed bonus |
 | `pool.add(count, die)` | Adds dice. It fails with `TooLarge` if a total wouldn't fit in an Int |
 | `odds.parse(text)` | A pool, from terms such as `3d6`, `d20`, `4d{-1,0,1}` and `5`, joined by `+` and `-`. It fails with `BadNotation`, which says where, or with `TooLarge` |
-| `pool.distribution()` | The `counts` of rolls for each total from `lowest` to `highest()`. Keep it to ask many questions |
+| `pool.distribution()` | The `counts` of rolls for each total from `lowest` to `highest()`. Keep it to ask many questions. It fails with `TooLarge` if they could take over 256 MiB |
 | `above(t)`, `at_least(t)`, `exactly(t)`, `at_most(t)`, `under(t)` | A `Chance`, which is `ways` out of `rolls`, not reduced. `above` is the chance of beating t, so it leaves out a tie |
 | `Polynomial.from_counts([1, 2, 3])` | A polynomial, constant term first, with `times`, `squared`, `power` and `coefficients` |
 | `Natural(7)` | A long integer, with `plus`, `minus`, `times`, `power` and `limbs`. It prints in decimal |
 
-Time and memory grow with the range of totals times the digits in a count, so faces that are far apart cost as much as a die with every face between them. If a pool comes from someone else, write `pool.distribution(max_bytes: 100_000_000)`. That fails with `TooLarge`, before doing any work, if the counts could take more. Without it, a pool that's too large for the machine can end the program.
+## Size
 
-The limit is on the counts, and working them out takes more. **For a pool from someone else, allow 24 times `max_bytes`, plus 16 MiB,** besides the pool itself. That's for limits of up to 256 MiB, where a digit has 9 bits or more. Each digit of a product takes a 64-bit float for each factor, and up to a quarter more in padding, which makes 18 times. The rest is for the factors and the answer. Larger pools need smaller digits, so allow more for them.
+Time and memory grow with the range of totals times the digits in a count, so faces that are far apart cost as much as a die with every face between them.
+
+`pool.distribution()` fails with `TooLarge`, before doing any work, if the counts could take more than **256 MiB (268,435,456 bytes)**. The failure names the limit. A pool that's exactly at it is answered, so `d8388608` and `453d1001` are, and `d8388609` and `454d1001` aren't.
+
+To raise or lower the limit, pass your own, as in `pool.distribution(max_bytes: 400_000_000)`, which admits `500d1001`. **A raised limit is at your own risk:** a pool that's too large for the machine then ends the program.
+
+The limit is on the counts, and working them out takes more. **Allow 24 times the limit, plus 16 MiB, which is 6,160 MiB for the default,** besides the pool itself. That's for limits of up to 256 MiB, where a digit has 9 bits or more. Each digit of a product takes a 64-bit float for each factor, and up to a quarter more in padding, which makes 18 times. The rest is for the factors and the answer. Larger pools need smaller digits, so allow more for them.
 
 A simple pool needs 9 times. That's one with at least 100 totals, whose kinds of dice have at most 200 listed faces between them, where a numbered kind counts as two. Neither figure is proved. The worst pools that a search found took 20.3 and 8.3 times, on four cores.
 
@@ -58,7 +64,7 @@ A die is a polynomial that counts its faces, and a pool is their product. To mul
 | 200d7 + 50d13 | 0.003 s | 3 MB |
 | 301d101 | 0.04 s | 36 MB |
 | 300d101 + 300d99 + 300d97 | 0.3 s | 310 MB |
-| 2501d101 | 2.2 s | 2.6 GB |
+| 2501d101, with a raised limit | 2.2 s | 2.6 GB |
 | bench/sweep.stet, with 302 pools and 30,200 chances | 1.7 s | 110 MB |
 
 Those are with AVX-512. With only AVX2, the sweep takes 3 s.
@@ -74,7 +80,7 @@ All of this is about the calls that return. It isn't proved that nothing panics.
 - Each of the five chances adds up the counts of just the totals that it names, out of the sum of all the counts, and is never more than certain.
 - A numbered die has each of its numbers once, and a new pool has no dice.
 - `pool.add` adds just those dice, or fails and leaves the pool as it was. It fails just when a total wouldn't fit in an Int, or there would be over 2^56 dice of the kind. A pool's `lowest` and `highest` are the sums of its dice's.
-- `pool.distribution` fails just when its estimate of the counts' size is over `max_bytes`, or over 2^48. That allows each total 24 bytes, and the limbs for the number of rolls, with each die's sides rounded up to a power of two.
+- `pool.distribution` fails just when its estimate of the counts' size is over the limit, which is 256 MiB unless `max_bytes` is given, and 2^48 at most. It then names that limit, and hasn't begun to count. The estimate allows each total 24 bytes, and the limbs for the number of rolls, with each die's sides rounded up to a power of two.
 
 **Two parts are only tested,** and the other proofs suppose that they're right:
 1. The Fourier transform multiplies exactly (`multiplies_exactly`, in long/transform.stet).
@@ -92,6 +98,6 @@ All of this is about the calls that return. It isn't proved that nothing panics.
 
 Products of polynomials are compared with term-by-term convolution, pools with adding one die at a time and with powers of polynomials, and long arithmetic with Stet's own big integers. A `tested claim` is skipped on large inputs, so those are left to scripts, most of which need Python:
 - test/every_count.py checks all the counts of over 500 pools, most of them drawn, by their polynomial's value modulo a prime. It also holds each pool to the memory that's given above, with limits of up to 75 MiB. slow/most_memory.py does that for the worst pools known, up to 256 MiB. It needs 5 GB, so it's only run by hand.
-- test/growth.py holds long numbers, long notation and products of many factors to a time limit.
+- test/growth.py holds long numbers, long notation and products of many factors to a time limit. It also counts pools that just fit the default limit, and two that need a higher one.
 - test/large_pools.py compares pools of up to 2,000 dice with a closed formula, and holds each to a time limit.
 - test/sweep.sh checks that the sweep's answers never change.

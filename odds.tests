@@ -51,3 +51,9 @@ test "with no limit given, a slip of the finger is refused" {
     expect parse(text).distribution() fails TooLarge.counts(268_435_456)
   }
 }
+
+// bench/growth.stet has the pools that just fit, which are too large to count here.
+test "a pool that's just over its limit is refused" {
+  expect parse(each("d8388609", "454d1001")).distribution() fails TooLarge.counts(268_435_456)
+  expect parse("500d1001").distribution(max_bytes: 328_000_655) fails TooLarge.counts(328_000_655)
+}

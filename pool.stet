@@ -111,10 +111,10 @@ fn multiply_sides(dice: [(Die, Size)]) -> Natural {
 }
 
 // Counts the rolls that give each total. It fails, before doing any work, if those counts could
-// take more than `max_bytes`. Allow 24 times that for working them out (see README.md). The
-// default only refuses what no machine could hold, so pass a limit if the pool comes from someone
-// else.
-pub fn Pool.distribution(self, max_bytes: Size = Size.max_items()) -> Distribution fails TooLarge {
+// take more than `max_bytes`, which is 256 MiB unless it's given. Allow 24 times that for working
+// them out (see README.md). A higher limit is at your own risk, since a pool that's too large for
+// the machine ends the program.
+pub fn Pool.distribution(self, max_bytes: Size = 256 << 20) -> Distribution fails TooLarge {
   // It refuses just the pools that are over the limit.
   spec applied = min(max_bytes, 1 << 48)
   claim if @most_bytes() > applied { fails TooLarge.counts(applied) } else { succeeds }

@@ -90,7 +90,7 @@ test "any number of one-sided dice, up to what can be counted" {
   expect "{pool.distribution().exactly(1 << 56)}" == "1/1"
 }
 
-test "a pool that no machine could hold is refused" {
+test "a pool that no machine could hold is refused, whatever the limit" {
   (count, die) = each(
     (1, Die.from_range(Int.min_value(), Int.max_value())),
     (1, Die.custom([0, 1 << 60])),
@@ -98,7 +98,24 @@ test "a pool that no machine could hold is refused" {
     (1 << 56, Die.custom([0, 0])),
   )
 
-  expect pool_of([(count, die)]).distribution() fails :counts(_)
+  pool = pool_of([(count, die)])
+  expect pool.distribution() fails :counts(268_435_456)
+  expect pool.distribution(max_bytes: 1 << 56) fails :counts(281_474_976_710_656)  // That's 2^48.
+}
+
+type FewHundred = Int where 100 <= it <= 900
+type FarApart = Int where 100_000 <= it <= 1 << 50
+
+// Each has over ten million totals, so its counts would take over 256 MiB even if they were short.
+test "a few hundred dice with far-apart faces are refused at no cost" (
+  count: FewHundred,
+  span: FarApart,
+) {
+  pool = pool_of([(count, each(Die.from_range(0, span), Die.custom([0, span])))])
+  expect pool.distribution() fails :counts(268_435_456)
+  expect sim.bytes_allocated(() => {
+    _ = pool.distribution() catch _ {}
+  }) == 0
 }
 
 test "the caller can set a lower limit" {

@@ -6,7 +6,19 @@
 // With no argument, it lists the loads.
 import odds { Die, Natural, Polynomial }
 
-type Load = arithmetic | text | zeros | terms | factors | kinds | faces | questions
+type Load =
+  | arithmetic
+  | text
+  | zeros
+  | terms
+  | factors
+  | kinds
+  | faces
+  | questions
+  | most_sides
+  | most_dice
+  | raised_limit
+  | far_raised_limit
 
 // Does the work, and says whether its answer is right.
 fn run(load: Load) -> Bool {
@@ -39,6 +51,17 @@ fn run(load: Load) -> Bool {
         .filled_by(1_000_000, k => totals.at_most(k).ways == Natural(u64(k)))
         .all(is_right => is_right)
     }
+
+    // These are the largest of their kinds that the default limit admits, and two that it doesn't.
+    :most_sides => "{odds.parse("d8388608").distribution().above(8_388_607)}" == "1/8388608"
+    :most_dice => {
+      totals = odds.parse("453d1001").distribution()
+      (totals.lowest, totals.highest()) == (453, 453_453)
+    }
+    :raised_limit =>
+      odds.parse("500d1001").distribution(max_bytes: 328_000_656).exactly(501).ways == Natural(500)
+    :far_raised_limit =>
+      odds.parse("2501d101").distribution(max_bytes: 1 << 30).exactly(2502).ways == Natural(2501)
   }
 }
 

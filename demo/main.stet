@@ -3,11 +3,8 @@
 //     demo "200d7 + 50d13" 1200
 import odds
 
-// The pool comes from whoever runs this, so a slip of the finger mustn't fill the machine's memory.
-const max_bytes = 256 << 20
-
 fn report(notation: Str, target: Int) -> Text {
-  totals = odds.parse(notation).distribution(max_bytes)
+  totals = odds.parse(notation).distribution()
   chance = totals.above(target)
   """
     {notation} rolls from {totals.lowest} to {totals.highest()}.
