@@ -1,11 +1,7 @@
 # Notes
 
 ## Open questions
-- SPEC.md speaks of "beating" a total. We take that to mean rolling strictly more, so a tie doesn't beat it.
-- Its "odd-sided" dice are taken as examples. A die may have any number of sides, from one up.
-- It calls for Kronecker substitution and repeated squaring. We take that to allow squaring all kinds of dice together, and taking a symmetric pool's one product modulo a shorter number. A slot then holds one count less three times another, and is wide enough for that.
-- Should "a few hundred dice" take seconds however wide they are? We keep a count for every total in the range, so 300d1001 takes a second, but 300d{0,1000000} would need over 7 GB. Leaving out totals that can't be rolled would change `counts`.
-- Should `==` compare meanings? We compare forms: the chance 1/2 isn't equal to 2/4, nor `Die.numbered(3)` to `Die.custom([1, 2, 3])`.
+None.
 
 ## Rules that must always hold
 1. No coefficient ever carries into its neighbour: every slot is wide enough for what lands in it.
@@ -13,11 +9,18 @@
 3. A pool's counts add up to the product of its dice's side counts, so no roll is lost or counted twice.
 4. The chance of beating a total counts just the rolls that beat it. It's never rounded, and never negative or more than certain.
 5. Long arithmetic is exact at every size, whichever method does it. A product in floats is only accepted if its worst-case error can't change a digit.
-6. A pool of a few hundred dice takes seconds at most, if each die's faces span no more than about a thousand.
+6. With the default limit, a pool of a few hundred dice is answered or refused within seconds, however far apart its faces are. If each die's faces span no more than about a thousand, it's answered in seconds under any limit that admits it.
 7. Counting a pool and printing its odds take time nearly in proportion to the size of the pool and its counts, so `max_bytes` limits time too.
 8. Unless the caller raises the limit from 256 MiB, a pool is answered, or refused before any work is done. With the memory that README.md gives, it never ends the program.
+9. A comparison of two chances is exact, however close they are, and whichever pools they come from.
 
 ## Other rules
+- To beat a total is to roll strictly more, so a tie doesn't beat it.
+- A die may have any number of sides, from one up.
+- Squaring all kinds of dice together and folding a symmetric square are within SPEC.md's method. A folded slot holds one count less three times another, and is wide enough for that.
+- `counts` has an entry for every total in the range, even one that can't be rolled.
+- With no `max_bytes`, the limit is 256 MiB. A pool that's exactly at its limit is answered, and a refusal names the limit that applied.
+- `==` compares forms: the chance 1/2 isn't equal to 2/4, nor `Die.numbered(3)` to `Die.custom([1, 2, 3])`. Chances aren't reduced.
 - A pool with no dice has one roll, whose total is 0. Adding 0 dice changes nothing.
 - Any Int can be asked about. A total that can't be rolled has 0 ways, out of all the rolls.
 - A pool holds at most 2^56 dice of one kind, and `add` fails with `TooLarge` past that.

@@ -40,7 +40,7 @@ demo/main.stet is a whole program that uses it:
 
 ## Size
 
-Time and memory grow with the range of totals times the digits in a count, so faces that are far apart cost as much as a die with every face between them.
+Time and memory grow with the range of totals times the digits in a count, since `counts` has an entry for every total, even one that can't be rolled. So faces that are far apart cost as much as a die with every face between them. **If your faces are far apart, divide them by any factor that all the pool's faces have in common.** `300d{0,1000000}` is refused, but `300d{0,1}` gives the same odds at once, with its totals in millions.
 
 `pool.distribution()` fails with `TooLarge`, before doing any work, if the counts could take more than **256 MiB (268,435,456 bytes)**. The failure names the limit. A pool that's exactly at it is answered, so `d8388608` and `453d1001` are, and `d8388609` and `454d1001` aren't.
 
