@@ -35,8 +35,11 @@ demo/main.stet is a whole program that uses it:
 | `odds.parse(text)` | A pool, from terms such as `3d6`, `d20`, `4d{-1,0,1}` and `5`, joined by `+` and `-`. It fails with `BadNotation`, which says where, or with `TooLarge` |
 | `pool.distribution()` | The `counts` of rolls for each total from `lowest` to `highest()`. Keep it to ask many questions. It fails with `TooLarge` if they could take over 256 MiB |
 | `above(t)`, `at_least(t)`, `exactly(t)`, `at_most(t)`, `under(t)` | A `Chance`, which is `ways` out of `rolls`, not reduced. `above` is the chance of beating t, so it leaves out a tie |
+| `chance.compare(other)` | Whether it's `:less_likely`, `:as_likely` or `:more_likely` than the other, exactly. They may come from different pools, of any size |
 | `Polynomial.from_counts([1, 2, 3])` | A polynomial, constant term first, with `times`, `squared`, `power` and `coefficients` |
 | `Natural(7)` | A long integer, with `plus`, `minus`, `times`, `power` and `limbs`. It prints in decimal |
+
+**To ask which of two chances is better, use `compare`, and not `==` or `to_float`.** `==` compares forms. A 7 on `2d6` is 6/36 and a 1 on `d6` is 1/6, so `==` says that they differ, and `compare` says `:as_likely`. Dice are compared by form too, so `Die.numbered(3)` isn't equal to `Die.custom([1, 2, 3])`. `to_float` rounds, and gives 1 both for a certainty and for a near one.
 
 ## Size
 
@@ -46,7 +49,7 @@ Time and memory grow with the range of totals times the digits in a count, since
 
 To raise or lower the limit, pass your own, as in `pool.distribution(max_bytes: 400_000_000)`, which admits `500d1001`. **A raised limit is at your own risk:** a pool that's too large for the machine then ends the program.
 
-The limit is on the counts, and working them out takes more. **Allow 24 times the limit, plus 16 MiB, which is 6,160 MiB for the default,** besides the pool itself. That's for limits of up to 256 MiB, where a digit has 9 bits or more. Each digit of a product takes a 64-bit float for each factor, and up to a quarter more in padding, which makes 18 times. The rest is for the factors and the answer. Larger pools need smaller digits, so allow more for them.
+The limit is on the counts, and working them out takes more. **Allow 24 times the limit, plus 16 MiB, which is 6,160 MiB for the default,** besides the pool itself. That's for limits of up to 256 MiB, where a digit has 9 bits or more. Each digit of a product takes a 64-bit float for each factor, and up to a quarter more in padding, which makes 18 times. The rest is for the factors and the answer. Larger pools need smaller digits, so allow more for them. The same allowance covers comparing two pools' chances.
 
 A simple pool needs 9 times. That's one with at least 100 totals, whose kinds of dice have at most 200 listed faces between them, where a numbered kind counts as two. Neither figure is proved. The worst pools that a search found took 20.3 and 8.3 times, on four cores.
 
@@ -78,6 +81,7 @@ All of this is about the calls that return. It isn't proved that nothing panics.
 - `plus` and `minus` are exact, and `minus` returns none just when the answer would be negative. A `Natural`'s `times` and `squared` are exact if a factor has under 200 limbs, which covers schoolbook multiplication and Karatsuba's.
 - Given a folded slot and its partner, unfolding gives the count exactly. A slot's words become a `Natural` of the same value. Fetching the right slots is only tested.
 - Each of the five chances adds up the counts of just the totals that it names, out of the sum of all the counts, and is never more than certain.
+- `compare` is exact if both chances' `rolls` have under 200 limbs, which is about 3,800 digits.
 - A numbered die has each of its numbers once, and a new pool has no dice.
 - `pool.add` adds just those dice, or fails and leaves the pool as it was. It fails just when a total wouldn't fit in an Int, or there would be over 2^56 dice of the kind. A pool's `lowest` and `highest` are the sums of its dice's.
 - `pool.distribution` fails just when its estimate of the counts' size is over the limit, which is 256 MiB unless `max_bytes` is given, and 2^48 at most. It then names that limit, and hasn't begun to count. The estimate allows each total 24 bytes, and the limbs for the number of rolls, with each die's sides rounded up to a power of two.
@@ -86,7 +90,7 @@ All of this is about the calls that return. It isn't proved that nothing panics.
 1. The Fourier transform multiplies exactly (`multiplies_exactly`, in long/transform.stet).
 2. Squaring packed dice together gives the product of their polynomials (`counts_exactly`, in counting.stet). That takes in the folded square, the vector sums for odd dice, mirroring and repacking. Most pools are counted this way.
 
-**Proved, given the first:** a `Natural`'s products and powers are exact at every size, and `pool.rolls()` is the product of the side counts. A product or a square of `Polynomial`s is their term-by-term convolution, and `power` and `product` give the true power and product.
+**Proved, given the first:** a `Natural`'s products and powers are exact at every size, and so is `compare`. `pool.rolls()` is the product of the side counts. A product or a square of `Polynomial`s is their term-by-term convolution, and `power` and `product` give the true power and product.
 
 **Proved, given both:** the counts from `pool.distribution()` are the coefficients of the product of its dice's polynomials, from its lowest total on, however its dice were grouped.
 
@@ -97,7 +101,7 @@ All of this is about the calls that return. It isn't proved that nothing panics.
 **Also only tested:** notation, decimal text, floats, time, memory, and that a distribution's `highest()` is its pool's.
 
 Products of polynomials are compared with term-by-term convolution, pools with adding one die at a time and with powers of polynomials, and long arithmetic with Stet's own big integers. A `tested claim` is skipped on large inputs, so those are left to scripts, most of which need Python:
-- test/every_count.py checks all the counts of over 500 pools, most of them drawn, by their polynomial's value modulo a prime. It also holds each pool to the memory that's given above, with limits of up to 75 MiB. slow/most_memory.py does that for the worst pools known, up to 256 MiB. It needs 5 GB, so it's only run by hand.
-- test/growth.py holds long numbers, long notation and products of many factors to a time limit. It also counts pools that just fit the default limit, and two that need a higher one.
+- test/every_count.py checks all the counts of over 500 pools, most of them drawn, by their polynomial's value modulo a prime. It also holds each pool to the memory that's given above, with limits of up to 75 MiB. slow/most_memory.py does that for the worst pools known, up to 256 MiB, and for comparing the longest chances. It needs 6 GB, so it's only run by hand.
+- test/growth.py holds long numbers, long notation, comparisons and products of many factors to a time limit. It also counts pools that just fit the default limit, and two that need a higher one.
 - test/large_pools.py compares pools of up to 2,000 dice with a closed formula, and holds each to a time limit.
 - test/sweep.sh checks that the sweep's answers never change.

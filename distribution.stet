@@ -1,8 +1,10 @@
 // How many rolls give each total, and the chances that follow from that.
 import parallel
+import ./long/transform
 import ./natural { Natural }
 
-// Of `rolls` equally likely rolls, `ways` succeed. The fraction isn't reduced.
+// Of `rolls` equally likely rolls, `ways` succeed. The fraction isn't reduced, and `==` compares
+// its form, so use `compare` to ask whether two are as likely.
 pub type Chance { pub readonly ways: Natural, pub readonly rolls: Natural }
   where not rolls.is_zero()
   // Nothing is more than certain.
@@ -17,6 +19,41 @@ pub Chance is Shown {
 // Returns the chance from 0 to 1, to about 15 digits. One that's under 10^-308 has fewer digits,
 // or comes out as 0, so ask `ways` whether something can happen at all.
 pub fn Chance.to_float(self) -> F64 { @ways.ratio_to(@rolls) }
+
+pub type Likelihood = less_likely | as_likely | more_likely
+
+// Says how likely this chance is beside `other`, exactly. They may be from different pools.
+pub fn Chance.compare(self, other: Chance) -> Likelihood {
+  // Over a common number of rolls, the likelier chance has more ways.
+  spec lead = @ways.value() * other.rolls.value() - other.ways.value() * @rolls.value()
+  claim if max(@rolls.limbs.size, other.rolls.limbs.size) < 200 or transform.multiplies_exactly() {
+    result.has_sign_of(lead)
+  }
+
+  // The longest numbers come from pools with one total, whose chances are all impossible or
+  // certain. Their products would take nearly twice the memory that README.md allows.
+  if @ways.is_zero() or other.ways.is_zero() { return compare_ways(@ways, other.ways) }
+  if @ways == @rolls { return compare_ways(other.rolls, other.ways) }
+  if other.ways == other.rolls { return compare_ways(@ways, @rolls) }
+
+  compare_ways(@ways.times(other.rolls), other.ways.times(@rolls))
+}
+
+spec fn Likelihood.has_sign_of(self, lead: Int) -> Bool {
+  match self {
+    :less_likely => lead < 0
+    :as_likely => lead == 0
+    :more_likely => lead > 0
+  }
+}
+
+// Compares two chances that are out of the same number of rolls.
+fn compare_ways(ways: Natural, other_ways: Natural) -> Likelihood {
+  claim result.has_sign_of(ways.value() - other_ways.value())
+
+  lead = ways.minus(other_ways) else return :less_likely
+  if lead.is_zero() { :as_likely } else { :more_likely }
+}
 
 // A running sum is kept for one count in this many.
 const spacing = 16

@@ -1,5 +1,7 @@
+import big { Nat }
 import sim
 import tasks
+import ./long/samples { Pattern, sample }
 
 fn from_counts(lowest: Int, counts: [u8]) -> Distribution {
   Distribution(lowest, counts.map(count => Natural(count)))
@@ -67,4 +69,48 @@ test "counts that don't add up to the rolls are never returned" {
 
   wrong = each(Natural(3), Natural(5), Natural.from_limbs([4, 1]))
   expect tasks.isolated(() => Distribution.checked(2, counts, wrong)) fails tasks.StopReport { .. }
+}
+
+// Returns the chance of one of `ways`, where `misses` are the other rolls.
+fn chance(ways: Natural, misses: Natural) -> Chance { Distribution(0, [misses, ways]).above(0) }
+
+test "small chances compare as their shares of 60 rolls do" {
+  (rolls, other_rolls) = (each(1..=6), each(1..=6))
+  for ways in 0..=rolls {
+    for other_ways in 0..=other_rolls {
+      first = chance(Natural(u64(ways)), Natural(u64(rolls - ways)))
+      second = chance(Natural(u64(other_ways)), Natural(u64(other_rolls - other_ways)))
+      lead = 60 / rolls * ways - 60 / other_rolls * other_ways
+      expect first.compare(second) == Likelihood.all[lead.sign() + 1]
+    }
+  }
+}
+
+test "comparisons match the reference" (first: Chance, second: Chance) {
+  ways = Nat { limbs: first.ways.limbs }.mul(Nat { limbs: second.rolls.limbs })
+  other_ways = Nat { limbs: second.ways.limbs }.mul(Nat { limbs: first.rolls.limbs })
+  expect first.compare(second) == Likelihood.all[ways.compare(other_ways) + 1]
+}
+
+// The sizes are on each side of every change in the method of multiplying.
+test "one roll in very many decides a comparison, and a common factor doesn't" {
+  pattern = each(Pattern.all)
+  for size in [1, 30, 250] {
+    ways = Natural.from_limbs(sample(size, pattern, 1) + [1])
+    misses = Natural.from_limbs(sample(size, pattern, 2) + [2])
+    factor = Natural.from_limbs(sample(size, pattern, 3) + [3])
+    (first, one) = (chance(ways, misses), Natural(1))
+    (more_ways, more_misses) = (ways.times(factor), misses.times(factor))
+    expect first.compare(chance(more_ways, more_misses)) == :as_likely
+    expect first.compare(chance(more_ways.plus(one), more_misses)) == :less_likely
+    expect first.compare(chance(more_ways, more_misses.plus(one))) == :more_likely
+  }
+}
+
+// A product would allocate many times its factors' size.
+test "comparing with what's impossible or certain takes no long product" {
+  (zero, long) = (Natural(0), Natural.from_limbs(List.filled(1000, 7)))
+  (sure, even) = (each(chance(zero, long), chance(long, zero)), chance(long, long))
+  (first, second) = each((sure, even), (even, sure), (sure, sure))
+  expect sim.bytes_allocated(() => { _ = first.compare(second) }) < 2 * 8 * 1000
 }

@@ -21,6 +21,7 @@ pub type Sides = die.Sides
 pub type Pool = pool.Pool
 pub type Distribution = distribution.Distribution
 pub type Chance = distribution.Chance
+pub type Likelihood = distribution.Likelihood
 
 pub type Polynomial = polynomial.Polynomial
 pub type Natural = natural.Natural

@@ -57,3 +57,30 @@ test "a pool that's just over its limit is refused" {
   expect parse(each("d8388609", "454d1001")).distribution() fails TooLarge.counts(268_435_456)
   expect parse("500d1001").distribution(max_bytes: 328_000_655) fails TooLarge.counts(328_000_655)
 }
+
+fn totals_of(text: Str) -> Distribution { parse(text).distribution() }
+
+test "chances with different forms can be as likely" {
+  (seven, one) = (totals_of("2d6").exactly(7), totals_of("d6").exactly(1))
+  expect seven.compare(one) == :as_likely
+  expect "{seven} {one}" == "6/36 1/6" and seven != one
+  expect totals_of("2d6").above(12).compare(totals_of("d6").above(6)) == :as_likely
+  expect Die.numbered(3) != Die.custom([1, 2, 3])
+}
+
+fn is_less_likely(worse: Chance, better: Chance) -> Bool {
+  worse.compare(better) == :less_likely and better.compare(worse) == :more_likely
+}
+
+test "the worse of two chances is less likely, and the better is more" {
+  expect is_less_likely(totals_of("2d6").above(7), totals_of("d6").above(3))
+}
+
+test "near certainties are told apart, though their floats are all 1" {
+  set_time_limit(120s)
+
+  (near, nearer) = (totals_of("200d7").above(200), totals_of("201d7").above(201))
+  certain = totals_of("d6").at_least(1)
+  expect is_less_likely(near, nearer) and is_less_likely(nearer, certain)
+  expect [near, nearer, certain].all(chance => chance.to_float() == 1.0)
+}

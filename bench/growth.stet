@@ -15,6 +15,8 @@ type Load =
   | kinds
   | faces
   | questions
+  | tiny_chances
+  | close_chances
   | most_sides
   | most_dice
   | raised_limit
@@ -50,6 +52,18 @@ fn run(load: Load) -> Bool {
       List
         .filled_by(1_000_000, k => totals.at_most(k).ways == Natural(u64(k)))
         .all(is_right => is_right)
+    }
+    :tiny_chances => {
+      tiny = odds.parse("2000d7").distribution().exactly(2000)
+      tiny.compare(odds.parse("2d6").distribution().above(12)) == :more_likely
+        and tiny.compare(odds.parse("1999d7").distribution().exactly(1999)) == :less_likely
+    }
+    :close_chances => {
+      // Beating 0 is 2 in 3 for the first two, and falls short of that by a hair for the last.
+      first = odds.parse("30000000d\{0,0,0} + d\{0,1,1}").distribution().above(0)
+      second = odds.parse("20000000d\{0,0,0,0,0} + d3").distribution().above(1)
+      short = odds.Distribution(0, [second.rolls.plus(Natural(1)), second.rolls.times(Natural(2))])
+      first.compare(second) == :as_likely and first.compare(short.above(0)) == :more_likely
     }
 
     // These are the largest of their kinds that the default limit admits, and two that it doesn't.

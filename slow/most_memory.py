@@ -1,5 +1,5 @@
 #!/usr/bin/env python3
-"""Holds the hungriest pools that are known to README.md's account of memory. It needs 5 GB.
+"""Holds the hungriest pools that are known to README.md's account of memory. It needs 6 GB.
 
 A transform has the most padding just past 160 MiB, and the smallest digits at the largest limit.
 """
@@ -8,7 +8,7 @@ import sys
 import tempfile
 
 sys.path.insert(0, "test")
-from every_count import check, listed, numbered
+from every_count import EXTRA_BYTES, check, listed, numbered, run, term
 
 POOLS = [
     [(134_469_386, [0] * 127), (57_629_736, [1] * 127)],
@@ -18,8 +18,27 @@ POOLS = [
     [(656_139, [0] * 127), (438, [0, 0, 0, 1])],
 ]
 
+# The default limit just admits each of these, whose chances are the longest that there are.
+ONE_TOTAL, TWO_TOTALS = term(268_435_428, [0] * 255), term(134_217_703, [0] * 255)
+COMPARISONS = [
+    (f"{ONE_TOTAL}+1", f"{ONE_TOTAL}+2", 0),
+    (f"{ONE_TOTAL}+1", f"{TWO_TOTALS}+d{{0,1}}", 1),
+    (f"{TWO_TOTALS}+d{{0,1}}", f"{TWO_TOTALS}+d{{0,1,1}}", -1),
+    (f"{TWO_TOTALS}+d{{0,1}}", term(134_217_703, [0] * 253) + "+d{0,1}", 0),
+]
+
 with tempfile.TemporaryDirectory() as folder:
     probe = f"{folder}/probe"
     subprocess.check_call(["stet", "build", "bench/probe.stet", "-o", probe])
     for pool in POOLS:
         check(probe, pool, other_times=24)
+
+    compare = f"{folder}/compare"
+    subprocess.check_call(["stet", "build", "bench/compare.stet", "-o", compare])
+    for first, second, expected in COMPARISONS:
+        found, peak = run([compare, first, second])
+        print(f"a comparison: {peak >> 20} MiB")
+        if found != [expected]:
+            sys.exit(f"it gave {found}, and not {expected}")
+        if peak > 24 * (256 << 20) + EXTRA_BYTES:
+            sys.exit("that's over 24 times the default limit")
