@@ -89,8 +89,26 @@ def any_narrow_pool(rng):
     return [coins, (bits // (sides - 1).bit_length(), [0] * sides)]
 
 
+def any_wide_pool(rng, max_mib):
+    """Draws up to a few hundred dice, some with faces as far apart as the limit allows."""
+    while True:
+        pool = [(up_to(rng, 100), any_die(rng)) for _ in range(up_to(rng, 5) - 1)]
+        pool += [(1, [bonus]) for bonus in range(up_to(rng, 100) - 1)]
+        for _ in range(up_to(rng, 3)):
+            span = up_to(rng, max_mib << 15)
+            between = [rng.randint(0, span) for _ in range(up_to(rng, 300) - 1)]
+            pool.append((up_to(rng, 300), rng.choice([numbered(span), [0, span] + between])))
+        rng.shuffle(pool)
+        if max_mib << 19 <= limit_for(pool) <= max_mib << 20:
+            return pool
+
+
 def totals_of(pool):
-    return sum(count * (max(faces) - min(faces)) for count, faces in pool) + 1
+    return sum(count * span_of(faces) for count, faces in pool) + 1
+
+
+def span_of(faces):
+    return len(faces) - 1 if isinstance(faces, range) else max(faces) - min(faces)
 
 
 def limit_for(pool):
@@ -102,6 +120,13 @@ def limit_for(pool):
 def term(count, faces):
     sides = len(faces) if isinstance(faces, range) else "{" + ",".join(map(str, faces)) + "}"
     return f"{count}d{sides}"
+
+
+def value_of(faces):
+    """Returns the die's polynomial at the point. A numbered die's is a geometric series."""
+    if isinstance(faces, range):
+        return (pow(POINT, faces.stop, PRIME) - POINT) * pow(POINT - 1, -1, PRIME)
+    return sum(pow(POINT, face, PRIME) for face in faces)
 
 
 def run(command):
@@ -128,7 +153,7 @@ def check(probe, pool, other_times=OTHER_TIMES):
     print(f"{notation[:40]}: {peak >> 20} MiB, with a limit of {limit >> 20}")
 
     value = pow(POINT, -lowest, PRIME) * prod(
-        pow(sum(pow(POINT, face, PRIME) for face in faces), count, PRIME) for count, faces in pool
+        pow(value_of(faces), count, PRIME) for count, faces in pool
     )
     if found != [lowest, highest, value % PRIME]:
         sys.exit(f"wrong counts for {notation}")
@@ -158,6 +183,8 @@ def main():
         for _ in range(25):
             check(probe, any_pool(rng, 8, 38))
             check(probe, any_narrow_pool(rng))
+        for _ in range(25):
+            check(probe, any_wide_pool(rng, 32))
 
 
 if __name__ == "__main__":

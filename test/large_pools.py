@@ -22,6 +22,9 @@ POOLS = [
     [(250, (-3, 0, 7, 7, 20)), (249, 31), (200, 29)],
     [(31, (0, 0, 1)), (500, 101)],
     [(255, (-3, 2, 15, 20)), (127, 31)],
+    # These faces are as far apart as the default limit allows.
+    [(300, (0, 13_981))],
+    [(299, (0, 0, 1)), (1, (0, 1, 2_580_000))],
 ]
 
 
@@ -53,7 +56,9 @@ def ways_at_most(groups, total):
             for more, factor in terms:
                 if used + more <= total - dice:
                     weights[used + more] += weight * factor
-    return sum(weight * comb(total - used, dice) for used, weight in weights.items())
+    return sum(
+        weight * comb(total - used, dice) for used, weight in weights.items() if used <= total
+    )
 
 
 def check(demo, groups):
