@@ -53,6 +53,8 @@ The limit is on the counts, and working them out takes more. **Allow 24 times th
 
 A simple pool needs 9 times. That's one with at least 100 totals, whose kinds of dice have at most 200 listed faces between them, where a numbered kind counts as two. Neither figure is proved. The worst pools that a search found took 20.3 and 8.3 times, on four cores.
 
+With the default limit, a pool of a few hundred dice is answered or refused within seconds, however far apart its faces are. Most that fill the limit take 1 to 6 s on four cores. The slowest that a search found has about a hundred kinds of wide dice, and takes 13 s.
+
 ## How it works
 
 A die is a polynomial that counts its faces, and a pool is their product. To multiply polynomials, each is packed into a long integer with one slot for each coefficient, and the one product is sliced apart again.
@@ -104,4 +106,5 @@ Products of polynomials are compared with term-by-term convolution, pools with a
 - test/every_count.py checks all the counts of over 500 pools, most of them drawn, by their polynomial's value modulo a prime. It also holds each pool to the memory that's given above, with limits of up to 75 MiB. slow/most_memory.py does that for the worst pools known, up to 256 MiB, and for comparing the longest chances. It needs 6 GB, so it's only run by hand.
 - test/growth.py holds long numbers, long notation, comparisons and products of many factors to a time limit. It also counts pools that just fit the default limit, and two that need a higher one.
 - test/large_pools.py compares pools of up to 2,000 dice with a closed formula, and holds each to a time limit.
+- slow/longest_time.py holds pools of a few hundred dice that fill the default limit to a time limit, and checks their counts and memory. It's only run by hand.
 - test/sweep.sh checks that the sweep's answers never change.

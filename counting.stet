@@ -139,7 +139,8 @@ fn steps_for(kinds: [Kind]) -> List<Step> {
   steps
 }
 
-// Returns a die of each kind whose number has this bit set.
+// Returns a die of each kind whose number has this bit set. The widest come first, since each die
+// shortens a batch by its span for those that follow.
 fn odd_dice_at(kinds: [Kind], bit: Size) -> List<Factor> {
   require bit < 64
   claim every die: Factor {
@@ -147,7 +148,9 @@ fn odd_dice_at(kinds: [Kind], bit: Size) -> List<Factor> {
       == kinds.sum(kind => if kind.die == die { (kind.count >> bit) & 1 } else { 0 })
   }
 
-  kinds.filter_map(kind => if (kind.count >> bit) & 1 == 1 { kind.die } else { none })
+  var dice = kinds.filter_map(kind => if (kind.count >> bit) & 1 == 1 { kind.die } else { none })
+  dice.sort_by(die => -die.span())
+  dice
 }
 
 // How many slots the odd dice add to the square.

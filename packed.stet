@@ -94,6 +94,9 @@ pub fn Slots.mirror(edit self, middle: Int, end: Size) {
 pub fn Slots.multiply(edit self, die: Factor) {
   require die.span() <= @count, die.allows(@width), @start >= lane_count
 
+  // A fixed bonus changes no count.
+  if die.sides() == 1 { return }
+
   // Sums are written a vector behind the first of their terms, where nothing is read again.
   edit words = @words[@start - lane_count..@start + @count * @stride + lane_count]
   match die {
