@@ -119,7 +119,7 @@ fn steps_for(kinds: [Kind]) -> List<Step> {
     invariant 0 < rolls_of(dice) <= rolls.value()
     invariant dice == if steps.last() is some(last) { last.dice() } else { [] }
 
-    odd_dice = odd_dice_at(kinds, bit)
+    odd_dice = widest_first(odd_dice_at(kinds, bit))
     proof doubling_undoes_a_halving(dice, odd_dice, kinds, bit)
     proof ways.rolls_multiply(dice, dice)
     (slots, rolls) = (2 * slots - 1, rolls.times(rolls))
@@ -139,8 +139,7 @@ fn steps_for(kinds: [Kind]) -> List<Step> {
   steps
 }
 
-// Returns a die of each kind whose number has this bit set. The widest come first, since each die
-// shortens a batch by its span for those that follow.
+// Returns a die of each kind whose number has this bit set.
 fn odd_dice_at(kinds: [Kind], bit: Size) -> List<Factor> {
   require bit < 64
   claim every die: Factor {
@@ -148,7 +147,13 @@ fn odd_dice_at(kinds: [Kind], bit: Size) -> List<Factor> {
       == kinds.sum(kind => if kind.die == die { (kind.count >> bit) & 1 } else { 0 })
   }
 
-  var dice = kinds.filter_map(kind => if (kind.count >> bit) & 1 == 1 { kind.die } else { none })
+  kinds.filter_map(kind => if (kind.count >> bit) & 1 == 1 { kind.die } else { none })
+}
+
+// Each die shortens a batch by its span for those that follow, so this order takes the least work.
+fn widest_first(take dice: List<Factor>) -> List<Factor> {
+  claim every die: Factor { result.count_of(die) == (old dice).count_of(die) }
+
   dice.sort_by(die => -die.span())
   dice
 }
