@@ -77,6 +77,41 @@ pub fn Natural.minus(self, other: Natural) -> Natural? {
   if borrow > 0 { none } else { Natural.from_limbs(difference) }
 }
 
+// The same as `minus`, in place. It panics if `other` is the larger.
+internal fn Natural.subtract(edit self, other: Natural) {
+  claim @value() == (old self).value() - other.value()
+
+  var difference = replace(edit self, Natural { limbs: [] }).limbs
+  if long.subtract(edit difference, other.limbs) > 0 { panic("a Natural can't be negative") }
+  self = Natural.from_limbs(difference)
+}
+
+// Adds `other`, moved up by `at` limbs. It takes no pass over the rest of this number.
+internal fn Natural.add_at(edit self, at: Size, other: Natural) {
+  claim @value() == (old self).value() + long.place(at) * other.value()
+
+  var sum = replace(edit self, Natural { limbs: [] }).limbs
+  sum.grow_to(at + other.limbs.size, 0)
+  carry = long.add(edit sum[at..], other.limbs)
+  if carry > 0 { sum.push(carry) }
+  self = Natural.from_limbs(sum)
+}
+
+// Divides by one of the number's factors, and panics if it isn't one.
+internal fn Natural.over(self, divisor: Size) -> Natural {
+  require divisor > 0
+  claim result.value() * divisor == @value()
+
+  var quotient = copy @limbs, remainder = i128(0)
+  for i, limb in reverse @limbs {
+    wide = remainder * (1 << 64) + limb
+    (quotient[i], remainder) = (u64(wide / divisor), wide % divisor)
+  }
+
+  if remainder != 0 { panic("the division isn't exact") }
+  Natural.from_limbs(quotient)
+}
+
 // Returns the limbs with zeros on top, and room for one more.
 fn Natural.padded(self, size: Size) -> List<u64> {
   require size >= @limbs.size

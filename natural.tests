@@ -38,6 +38,31 @@ test "sums and differences match the reference" (a: Natural, b: Natural) {
   expect a.minus(b).map(difference => Nat { limbs: difference.limbs }) == x.checked_sub(y)
 }
 
+type Offset = Int where 0 <= it <= 6
+
+test "a number is added at any limb, and can be taken away again" (
+  a: Natural,
+  b: Natural,
+  at: Offset,
+) {
+  term = Natural.from_limbs(List.filled(at, u64(0)) + b.limbs)
+  var sum = copy a
+  sum.add_at(at, b)
+  expect sum == a.plus(term)
+  sum.subtract(term)
+  expect sum == a
+}
+
+test "a carry runs through the limbs above where a number is added" {
+  var sum = Natural.from_limbs([7, full, full, full])
+  sum.add_at(1, Natural(2))
+  expect sum.limbs == [7, 1, 0, 0, 1]
+}
+
+test "dividing undoes multiplying" (a: Natural, factor: Size) {
+  if factor > 0 { expect a.times(Natural(u64(factor))).over(factor) == a }
+}
+
 test "ratios match the reference" (a: [u64; 3], b: [u64; 3]) {
   divisor = Nat.from_limbs(b).to_integer()
   expected = Nat.from_limbs(a).to_integer().divide_to_float(divisor) else return
