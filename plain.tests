@@ -35,3 +35,31 @@ pub fn roll_counts(dice: [List<Int>]) -> Map<Int, Nat> {
 
   counts
 }
+
+// Returns how many rolls of `rolled` dice with these faces give each total, by listing every roll,
+// sorting it, and adding up the dice at the places that `is_kept` picks. The lowest is at place 0.
+pub fn kept_counts(faces: [Int], rolled: Size, is_kept: fn(Int) -> Bool) -> Map<Int, Nat> {
+  var rolls: List<List<Int>> = [[]], counts = Map<Int, Nat>()
+  for _ in 0..rolled { rolls = rolls.flat_map(roll => faces.map(face => roll + [face])) }
+
+  for roll in rolls {
+    var total = 0
+    for place, face in roll.sorted() {
+      if is_kept(place) { total += face }
+    }
+
+    counts[total] = (counts.get(total) else Nat.zero()).add(Nat.from_u64(1))
+  }
+
+  counts
+}
+
+// Returns the counts that aren't zero, by their totals.
+pub fn by_total(lowest: Int, counts: [Natural]) -> Map<Int, Nat> {
+  var found = Map<Int, Nat>()
+  for k, count in counts {
+    if not count.is_zero() { found[lowest + k] = Nat { limbs: count.limbs } }
+  }
+
+  found
+}
