@@ -25,7 +25,7 @@ pub fn highest_of(die: Factor, rolled: Size, kept: Size) -> Polynomial {
   rolls = Natural(u64(die.sides())).power(rolled)
   plan = Plan { rolled, kept, stride: rolls.limbs.size, picks: binomials(rolled, kept - 1) }
   rises = match die {
-    :run(sides) => plan.listed_rises(List.filled_by(sides, face => Size(face)))
+    :run(sides) => plan.run_rises(sides)
     :listed(faces) => plan.listed_rises(faces)
   }
 
@@ -76,4 +76,44 @@ fn Plan.rise(self, low_sides: Size, floor: Size, high_faces: [Size]) -> Natural 
   }
 
   sum
+}
+
+// Returns what all the rises add, for a die whose faces run from 0 to sides - 1.
+//
+// The faces above a floor have the polynomial (x^sides - x^(floor + 1)) / (x - 1). A power of the
+// top of that has few terms, and the bottom is the same for every floor. So one use of Horner's
+// rule serves for all the floors, where listed faces need one for each.
+fn Plan.run_rises(self, sides: Size) -> Natural {
+  var low_rolls = List.filled_by(sides - 1, floor => Natural(u64(floor + 1)).power(@rolled - @kept))
+  var sum = Natural(0)
+  for k in reverse 0..@kept {
+    var terms = Terms { added: sum.over_ones(@stride), taken: Natural(0) }
+    row = binomials(k, k)
+    for floor, edit rolls in low_rolls {
+      rolls = rolls.times(Natural(u64(floor + 1)))
+      @expand(edit terms, @picks[k].times(rolls), row, floor, sides)
+    }
+
+    terms.added.subtract(terms.taken)
+    sum = terms.added
+  }
+
+  sum
+}
+
+// A sum of terms of either sign.
+type Terms { added: Natural, taken: Natural }
+
+// Adds ways * (x^sides - x^(floor + 1))^k * (x^((floor + 1) * lifted) - x^(floor * lifted)), by the
+// binomial theorem. `row` is the k + 1 binomials of k, and `lifted` is kept - k.
+fn Plan.expand(self, edit terms: Terms, ways: Natural, row: [Natural], floor: Size, sides: Size) {
+  k = row.size - 1
+  lifted = @kept - k
+  for i, binomial in row {
+    term = ways.times(binomial)
+    before = (sides * (k - i) + (floor + 1) * i + floor * lifted) * @stride
+    after = before + lifted * @stride
+    terms.added.add_at(if i % 2 == 0 { after } else { before }, term)
+    terms.taken.add_at(if i % 2 == 0 { before } else { after }, term)
+  }
 }

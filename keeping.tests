@@ -39,6 +39,15 @@ test "keeping every die gives the plain power, when counts take several limbs" {
   expect highest_of(die, rolled, rolled) == Polynomial.from_counts(faces).power(rolled)
 }
 
+type Sides = Int where 1 <= it <= 9
+type Dice = Int where 1 <= it <= 30
+
+test "a run gives the same counts as its faces do in a list" (sides: Sides, a: Dice, b: Dice) {
+  (rolled, kept) = (a + b, a)
+  listed = Factor.listed(List.filled_by(sides, face => Size(face)))
+  expect highest_of(:run(sides), rolled, kept) == highest_of(listed, rolled, kept)
+}
+
 test "a count that nearly fills its slot doesn't carry" {
   // All but one of the 2^64 rolls have a 1 among them.
   counts = highest_of(each(Factor.run(2), Factor.listed([0, 1])), 64, 1)

@@ -112,6 +112,25 @@ internal fn Natural.over(self, divisor: Size) -> Natural {
   Natural.from_limbs(quotient)
 }
 
+// The same, for the factor that has `size` limbs and every bit set. It takes only one pass.
+internal fn Natural.over_ones(take self, size: Size) -> Natural {
+  require size > 0
+  claim result.value() * (long.place(size) - 1) == (old self).value()
+
+  // The quotient is itself moved up by `size` limbs, less this number.
+  length = @limbs.size
+  var limbs = (take self).limbs, borrow = u64(0)
+  limbs.grow_by(size, 0)
+  for i in 0..limbs.size {
+    wide = i128(if i < size { 0 } else { limbs[i - size] }) - limbs[i] - borrow
+    (limbs[i], borrow) = (u64.wrap(wide), if wide < 0 { 1 } else { 0 })
+  }
+
+  quotient = Natural.from_limbs(limbs)
+  if borrow > 0 or quotient.limbs.size > length { panic("the division isn't exact") }
+  quotient
+}
+
 // Returns the limbs with zeros on top, and room for one more.
 fn Natural.padded(self, size: Size) -> List<u64> {
   require size >= @limbs.size

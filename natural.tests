@@ -63,6 +63,11 @@ test "dividing undoes multiplying" (a: Natural, factor: Size) {
   if factor > 0 { expect a.times(Natural(u64(factor))).over(factor) == a }
 }
 
+test "dividing by limbs of ones undoes multiplying" (a: Natural) {
+  size = each(1..=4)
+  expect a.times(Natural.from_limbs(List.filled(size, full))).over_ones(size) == a
+}
+
 test "ratios match the reference" (a: [u64; 3], b: [u64; 3]) {
   divisor = Nat.from_limbs(b).to_integer()
   expected = Nat.from_limbs(a).to_integer().divide_to_float(divisor) else return
