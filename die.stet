@@ -1,4 +1,6 @@
 // A die, whose faces are equally likely, and the polynomial that counts them.
+import ./long/transform
+import ./natural { Natural }
 import ./packed { Factor }
 import ./polynomial { Point, Polynomial }
 import ./ways { factor_at }
@@ -53,6 +55,13 @@ pub fn Die.sides(self) -> i128 {
     :each_once => i128(@highest) - @lowest + 1
     :listed(faces) => faces.size
   }
+}
+
+// Returns the number of ways that `count` of these dice can fall.
+internal fn Die.rolls(self, count: Size) -> Natural {
+  claim if transform.multiplies_exactly() { result.value() == Int(@sides()).power(count) }
+
+  Natural.from_limbs([u64.wrap(@sides()), u64(@sides() >> 64)]).power(count)
 }
 
 // The die's polynomial at x, for use in claims. It has a term for each face.

@@ -35,6 +35,15 @@ pub fn highest_of(die: Factor, rolled: Size, kept: Size) -> Polynomial {
   Polynomial(slots.unpack(counts, 64 * plan.stride))
 }
 
+// The same for the lowest dice, which are the highest when the faces are counted down from the top.
+pub fn lowest_of(die: Factor, rolled: Size, kept: Size) -> Polynomial {
+  require 0 < kept <= rolled
+
+  var counts = highest_of(die.mirrored(), rolled, kept).coefficients
+  counts.reverse()
+  Polynomial(counts)
+}
+
 // Returns the number of ways to pick k of `count` things, for each k up to `most`.
 fn binomials(count: Size, most: Size) -> List<Natural> {
   require most <= count

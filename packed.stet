@@ -31,11 +31,13 @@ pub fn Factor.sides(self) -> Size {
   }
 }
 
-// Whether the die's polynomial reads the same backward.
-pub fn Factor.is_symmetric(self) -> Bool {
-  :listed(faces) = self else return true
-  faces.reversed().map(face => @span() - face) == faces
+// Returns the die whose polynomial is this one's, read backward.
+pub fn Factor.mirrored(self) -> Factor {
+  :listed(faces) = self else return self
+  :listed(faces.reversed().map(face => Size(@span() - face)))
 }
+
+pub fn Factor.is_symmetric(self) -> Bool { @mirrored() == self }
 
 // Whether a word has room for the sum of one for each listed face, if they're up to half as large
 // again as balanced words.

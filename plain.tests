@@ -40,7 +40,9 @@ pub fn roll_counts(dice: [List<Int>]) -> Map<Int, Nat> {
 // sorting it, and adding up the dice at the places that `is_kept` picks. The lowest is at place 0.
 pub fn kept_counts(faces: [Int], rolled: Size, is_kept: fn(Int) -> Bool) -> Map<Int, Nat> {
   var rolls: List<List<Int>> = [[]], counts = Map<Int, Nat>()
-  for _ in 0..rolled { rolls = rolls.flat_map(roll => faces.map(face => roll + [face])) }
+  for _ in 0..rolled {
+    rolls = rolls.flat_map(roll => faces.map(face => roll + [face]))
+  }
 
   for roll in rolls {
     var total = 0

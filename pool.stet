@@ -106,8 +106,7 @@ fn multiply_sides(dice: [(Die, Size)]) -> Natural {
   }
 
   (die, count) = dice.first() else return Natural(1)
-  sides = Natural.from_limbs([u64.wrap(die.sides()), u64(die.sides() >> 64)])
-  sides.power(count)
+  die.rolls(count)
 }
 
 // Counts the rolls that give each total. It fails, before doing any work, if those counts could
