@@ -9,6 +9,7 @@
 
 pub module
 
+import ./chosen
 import ./die
 import ./distribution
 import ./natural
@@ -18,6 +19,8 @@ import ./pool
 
 pub type Die = die.Die
 pub type Sides = die.Sides
+pub type Choice = chosen.Choice
+pub type Amount = chosen.Amount
 pub type Pool = pool.Pool
 pub type Distribution = distribution.Distribution
 pub type Chance = distribution.Chance

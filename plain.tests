@@ -65,3 +65,15 @@ pub fn by_total(lowest: Int, counts: [Natural]) -> Map<Int, Nat> {
 
   found
 }
+
+// Returns the counts of the sum of two totals that are rolled apart.
+pub fn summed(a: Map<Int, Nat>, b: Map<Int, Nat>) -> Map<Int, Nat> {
+  var counts = Map<Int, Nat>()
+  for first, x in a {
+    for second, y in b {
+      counts[first + second] = (counts.get(first + second) else Nat.zero()).add(x.mul(y))
+    }
+  }
+
+  counts
+}

@@ -1,4 +1,5 @@
 // A pool of dice that are rolled together and added up.
+import ./chosen { Choice, Chosen }
 import ./counting { Kind, kinds_at }
 import ./die { Die }
 import ./distribution { Distribution }
@@ -20,17 +21,34 @@ TooLarge is Shown {
   }
 }
 
-// `lowest` and `highest` are the least and the most that the pool can roll.
-pub type Pool { dice: Map<Die, Size>, pub readonly lowest: Int, pub readonly highest: Int }
-  where lowest <= highest
-  claim @lowest == @dice.entry_list().sum(entry => entry.value * entry.key.lowest)
-  claim @highest == @dice.entry_list().sum(entry => entry.value * entry.key.highest)
+pub type Pool {
+  // Every one of these is added up.
+  dice: Map<Die, Size>,
+
+  // These terms drop some of their dice. Each chooses among its own, so no two are ever merged.
+  terms: List<Chosen>,
+
+  // These are the least and the most that the pool can roll.
+  pub readonly lowest: Int,
+  pub readonly highest: Int,
+} where lowest <= highest
+  claim @lowest
+    == @dice.entry_list().sum(entry => entry.value * entry.key.lowest)
+      + @terms.sum(term => term.kept() * term.die.lowest)
+  claim @highest
+    == @dice.entry_list().sum(entry => entry.value * entry.key.highest)
+      + @terms.sum(term => term.kept() * term.die.highest)
 
 // Some kinds of dice, and how many there are of each.
 type Group = List<(Die, Size)>
 
-spec fn Pool.all_dice(self) -> [(Die, Size)] {
+spec fn Pool.plain_dice(self) -> [(Die, Size)] {
   @dice.entry_list().map(entry => (entry.key, entry.value))
+}
+
+// These are all the dice that are rolled, whether they're kept or dropped.
+spec fn Pool.all_dice(self) -> [(Die, Size)] {
+  @plain_dice() + @terms.map(term => (term.die, term.rolled))
 }
 
 // The product of the dice's polynomials, at x.
@@ -48,6 +66,7 @@ spec fn product_of_sides(dice: [(Die, Size)]) -> Int {
 // if each die's sides were rounded up to a power of two.
 spec fn Pool.most_bytes(self) -> Int {
   bits = @dice.entry_list().sum(entry => entry.value * u64(entry.key.sides() - 1).bit_width())
+    + @terms.sum(term => term.rolled * u64(term.die.sides() - 1).bit_width())
   (@highest - @lowest + 1) * (24 + 8 * (bits + 1).ceil_div(64))
 }
 
@@ -58,9 +77,9 @@ spec fn tested_parts_are_right() -> Bool {
 
 // An empty pool has one roll, whose total is 0.
 pub fn Pool.new() -> Pool {
-  claim result.dice.is_empty()
+  claim result.dice.is_empty() and result.terms.is_empty()
 
-  Pool { dice: Map(), lowest: 0, highest: 0 }
+  Pool { dice: Map(), terms: [], lowest: 0, highest: 0 }
 }
 
 // Adds `count` dice of one kind. To add a fixed bonus, add a die with one face.
@@ -71,6 +90,7 @@ pub fn Pool.add(edit self, count: Size, die: Die) fails TooLarge {
   claim succeeds == (totals_fit and ((old @dice).get(die) else 0) + count <= 1 << 56)
 
   claim if fails { identical(self, old self) }
+  claim @terms == old @terms
   claim if succeeds {
     every kind: Die {
       (@dice.get(kind) else 0)
@@ -80,17 +100,35 @@ pub fn Pool.add(edit self, count: Size, die: Die) fails TooLarge {
 
   if count == 0 { return }
 
-  lowest = Int.of(i128(count) * die.lowest + @lowest) else fail :total
-  highest = Int.of(i128(count) * die.highest + @highest) else fail :total
+  (lowest, highest) = @range_with(count, die)
   @dice[die] = Size.of((@dice.get(die) else 0) + count) else fail :dice
   (@lowest, @highest) = (lowest, highest)
 }
 
-// Returns the product of the dice's side counts.
+// Rolls `count` dice of one kind, and adds just those that the choice keeps. So the best three of
+// four is `add_chosen(4, Die.numbered(6), :keep_highest(3))`.
+pub fn Pool.add_chosen(edit self, count: Size, die: Die, choice: Choice) fails TooLarge {
+  kept = choice.kept_of(count)
+  if kept == count { return @add(count, die) }
+
+  (lowest, highest) = @range_with(kept, die)
+  @terms.push(Chosen { die, rolled: count, choice })
+  (@lowest, @highest) = (lowest, highest)
+}
+
+// Returns what the lowest and highest totals would be with these dice added.
+fn Pool.range_with(self, count: Size, die: Die) -> (Int, Int) fails TooLarge {
+  lowest = Int.of(i128(count) * die.lowest + @lowest) else fail :total
+  highest = Int.of(i128(count) * die.highest + @highest) else fail :total
+  (lowest, highest)
+}
+
+// Returns the product of the dice's side counts. Dropped dice count too.
 pub fn Pool.rolls(self) -> Natural {
   claim if transform.multiplies_exactly() { result.value() == product_of_sides(@all_dice()) }
 
-  multiply_sides(@dice.entry_list().map(entry => (entry.key, entry.value)))
+  plain_dice = @dice.entry_list().map(entry => (entry.key, entry.value))
+  multiply_sides(plain_dice + @terms.map(term => (term.die, term.rolled)))
 }
 
 // Working by halves keeps a long product from being passed over once for each kind of die.
@@ -120,14 +158,14 @@ pub fn Pool.distribution(self, max_bytes: Size = 256 << 20) -> Distribution fail
 
   // A pool that's refused has had no work done on it.
   claim if fails {
-    Pool.groups never called and product_of_groups never called and Pool.rolls never called
+    Pool.groups never called and product_of never called and Pool.rolls never called
   }
 
   // The counts are the coefficients of the product of the dice's polynomials, from the lowest
   // total.
   claim if succeeds { result.lowest == @lowest }
-  claim if succeeds and tested_parts_are_right() {
-    every x: Int { value_at(result.counts, x) == dice_at(@all_dice(), x) }
+  claim if succeeds and tested_parts_are_right() and @terms.is_empty() {
+    every x: Int { value_at(result.counts, x) == dice_at(@plain_dice(), x) }
   }
 
   // No roll is lost or counted twice. This holds because it's checked on every call.
@@ -139,7 +177,7 @@ pub fn Pool.distribution(self, max_bytes: Size = 256 << 20) -> Distribution fail
   limit = min(max_bytes, Size.max_items())
   if not @counts_fit_in(limit) { fail :counts(limit) }
 
-  Polynomial { coefficients } = product_of_groups(@groups())
+  Polynomial { coefficients } = product_of(@groups(), @terms)
   Distribution.checked(@lowest, coefficients, @rolls())
 }
 
@@ -157,7 +195,7 @@ pub fn distribution_by_default(pool: Pool) -> Distribution fails TooLarge {
 const max_passes = 200
 
 fn Pool.groups(self) -> List<Group> {
-  claim joined(result) == @all_dice()
+  claim joined(result) == @plain_dice()
 
   var groups = List<Group>(), room = 0
   for MapEntry { key: die, value: count } in @dice.entry_list() {
@@ -182,8 +220,8 @@ fn passes_for(die: Die) -> Size {
   if die.factor() is :listed(faces) { faces.size } else { 2 }
 }
 
-fn product_of_groups(groups: [Group]) -> Polynomial {
-  claim if tested_parts_are_right() {
+fn product_of(groups: [Group], terms: [Chosen]) -> Polynomial {
+  claim if tested_parts_are_right() and terms.is_empty() {
     every x: Int { result.at(x) == dice_at(joined(groups), x) }
   }
 
@@ -192,6 +230,8 @@ fn product_of_groups(groups: [Group]) -> Polynomial {
     proof joining_multiplies(joined(groups[..i]), group)
     parts.push(polynomial_of(group))
   }
+
+  for term in terms { parts.push(term.polynomial()) }
 
   Polynomial.product(parts)
 }
@@ -235,6 +275,9 @@ fn Pool.counts_fit_in(self, max_bytes: Size) -> Bool {
   // No count is more than the number of rolls, and that's at most 2^bits.
   var bits = i128(0)
   for die, count in @dice { bits += i128(count) * u64(die.sides() - 1).bit_width() }
+  for term in @terms {
+    bits += i128(term.rolled) * u64(term.die.sides() - 1).bit_width()
+  }
 
   bytes_per_count = list_header_bytes + 8 * (bits / 64 + 1)
   bytes_per_count <= max_bytes / (i128(@highest) - @lowest + 1)

@@ -1,6 +1,6 @@
 import big { Nat }
 import sim
-import ./plain { roll_counts }
+import ./plain { by_total, kept_counts, roll_counts }
 
 fn pool_of(groups: [(Size, Die)]) -> Pool {
   var pool = Pool()
@@ -150,4 +150,75 @@ test "the work for many kinds of dice follows the size of the answer" (
   var rolls = Natural(0)
   bytes = sim.bytes_allocated(() => { rolls = pool.rolls() })
   expect bytes < 150 * 8 * (1000 + rolls.limbs.size)
+}
+
+type Few = Int where 0 <= it <= 4
+type FewFaces = List<Face> where 1 <= it.size <= 3
+type Ending = plain | kh | kl | dh | dl
+type Terms = List<(Few, FewFaces?, Ending, Few)> where it.size <= 4
+
+// Half of the terms have the same numbered die, and each still has to choose among its own.
+test "a mix of terms matches listing each one's rolls" (terms: Terms) {
+  var pool = Pool(), expected = Map.of_pairs([(0, Nat.from_u64(1))])
+  for (count, listed, ending, amount) in terms {
+    faces = listed.map(drawn => drawn.map(face => Int(face))) else [1, 2, 3].list()
+    die = if listed is none { Die.numbered(3) } else { Die.custom(faces) }
+    match ending {
+      :plain => pool.add(count, die)
+      :kh => pool.add_chosen(count, die, :keep_highest(amount))
+      :kl => pool.add_chosen(count, die, :keep_lowest(amount))
+      :dh => pool.add_chosen(count, die, :drop_highest(amount))
+      :dl => pool.add_chosen(count, die, :drop_lowest(amount))
+    }
+
+    expected = plain.summed(expected, kept_counts(faces, count, place => match ending {
+      :plain => true
+      :kh => place >= count - amount
+      :kl => place < amount
+      :dh => place < count - amount
+      :dl => place >= amount
+    }))
+  }
+
+  totals = pool.distribution()
+  expect by_total(totals.lowest, totals.counts) == expected
+  expect expected.keys().min() == pool.lowest and expected.keys().max() == pool.highest
+  expect totals.highest() == pool.highest
+}
+
+test "a term that keeps all its dice is the plain term" {
+  choice = each<Choice>(
+    :keep_highest(300),
+    :keep_lowest(Int.max_value()),
+    :drop_highest(0),
+    :drop_lowest(0),
+  )
+
+  var pool = pool_of([(2, Die.numbered(1001))])
+  pool.add_chosen(300, Die.numbered(1001), choice)
+  expect pool == pool_of([(302, Die.numbered(1001))])
+}
+
+test "only the kept dice have to fit in an Int, and a refusal changes nothing" {
+  (die, extreme, choice) = each<(Die, Int, Choice)>(
+    (Die.from_range(Int.max_value() - 1, Int.max_value()), Int.max_value(), :keep_highest(1)),
+    (Die.from_range(Int.min_value(), Int.min_value() + 1), Int.min_value(), :keep_lowest(1)),
+  )
+
+  var pool = Pool()
+  expect pool.add_chosen(3, die, :drop_lowest(1)) fails :total
+  expect pool == Pool()
+
+  pool.add_chosen(3, die, choice)
+  expect "{pool.distribution().exactly(extreme)}" == "7/8"
+}
+
+test "the size of the counts goes by the kept totals, and the rolls of all the dice" {
+  var pool = Pool()
+  pool.add_chosen(64, Die.numbered(6), :keep_highest(2))
+  expect pool.distribution(max_bytes: 11 * 56).counts.size == 11
+  expect pool.distribution(max_bytes: 11 * 56 - 1) fails :counts(615)
+
+  pool.add_chosen(1 << 56, Die.numbered(2), :keep_highest(0))
+  expect pool.distribution() fails :counts(268_435_456)
 }
