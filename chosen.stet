@@ -37,3 +37,40 @@ pub fn Chosen.polynomial(self) -> Polynomial {
 
 // There's nothing to choose in such a term, however many dice or sides it has.
 fn Chosen.has_one_total(self) -> Bool { @kept() == 0 or @die.lowest == @die.highest }
+
+// README.md's rule for the work of choosing: the term's own counts, in bytes, for each kept die and
+// each pass.
+pub spec fn Chosen.most_work(self) -> Int {
+  claim result >= 0
+
+  totals = @kept() * (@die.highest - @die.lowest) + 1
+  bits = @rolled * u64(@die.sides() - 1).bit_width()
+  passes = match @die.listed_faces() {
+    some(faces) => 2 + faces.size * faces.chunks_by(face => face).size / 5
+    none => 10 + @kept() / 100
+  }
+
+  if totals == 1 {
+    0
+  } else {
+    totals * (24 + 8 * (bits + 1).ceil_div(64)) * @kept() * passes
+  }
+}
+
+// Returns none if there's more than an i128 can hold.
+pub fn Chosen.work(self) -> i128? {
+  claim if result is some(work) { work == @most_work() } else { @most_work() >= 1 << 127 }
+
+  if @has_one_total() { return 0 }
+
+  totals = @kept() * (i128(@die.highest) - @die.lowest) + 1
+  bytes = try totals.checked_mul(natural.bytes_for(@die.roll_bits(@rolled)))
+  (try bytes.checked_mul(@kept())).checked_mul(@passes())
+}
+
+// Listed faces are each added in for each floor. A run's floors share their passes, but its
+// binomials grow with the number of dice kept. The constants are from timings.
+fn Chosen.passes(self) -> i128 {
+  faces = @die.listed_faces() else return 10 + @kept() / 100
+  2 + i128(faces.size) * faces.chunks_by(face => face).size / 5
+}

@@ -64,6 +64,15 @@ internal fn Die.rolls(self, count: Size) -> Natural {
   Natural.from_limbs([u64.wrap(@sides()), u64(@sides() >> 64)]).power(count)
 }
 
+// That number is at most 2 to this power.
+internal fn Die.roll_bits(self, count: Size) -> i128 { i128(count) * u64(@sides() - 1).bit_width() }
+
+// Returns a custom die's faces, in order, or none for a run of faces.
+internal fn Die.listed_faces(self) -> [Int]? {
+  :listed(faces) = @faces else return none
+  faces
+}
+
 // The die's polynomial at x, for use in claims. It has a term for each face.
 pub spec fn Die.at(self, x: Int) -> Int {
   match @faces {

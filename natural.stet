@@ -22,6 +22,10 @@ pub fn Natural.from_limbs(take limbs: List<u64>) -> Natural {
   Natural { limbs }
 }
 
+// Returns the memory for a number of up to 2^bits. A List takes 24 bytes besides its items, for a
+// pointer, a size and a capacity.
+pub fn bytes_for(bits: i128) -> i128 { 24 + 8 * (bits / 64 + 1) }
+
 // The number itself, for use in claims.
 pub spec fn Natural.value(self) -> Int { long.value(@limbs) }
 

@@ -8,8 +8,8 @@ import ./natural { Natural }
 import ./polynomial { Polynomial, product_at }
 import ./slots { value_at }
 
-// `counts` holds the limit in bytes that they would pass.
-pub type TooLarge = total | dice | counts(Size)
+// `counts` and `work` hold the limit in bytes that doesn't allow for them.
+pub type TooLarge = total | dice | counts(Size) | work(Size)
 
 TooLarge is Shown {
   fn text(self) -> Text {
@@ -17,6 +17,7 @@ TooLarge is Shown {
       :total => "the pool could roll a total that doesn't fit in 64 bits"
       :dice => "the pool has over 2^56 dice of one kind"
       :counts(max_bytes) => "the pool's counts could take more than max_bytes, which is {max_bytes}"
+      :work(max_bytes) => "choosing the dice is too much work for max_bytes, which is {max_bytes}"
     }
   }
 }
@@ -69,6 +70,8 @@ spec fn Pool.most_bytes(self) -> Int {
     + @terms.sum(term => term.rolled * u64(term.die.sides() - 1).bit_width())
   (@highest - @lowest + 1) * (24 + 8 * (bits + 1).ceil_div(64))
 }
+
+spec fn Pool.most_work(self) -> Int { @terms.sum(term => term.most_work()) }
 
 // These two parts are only tested.
 spec fn tested_parts_are_right() -> Bool {
@@ -148,13 +151,19 @@ fn multiply_sides(dice: [(Die, Size)]) -> Natural {
 }
 
 // Counts the rolls that give each total. It fails, before doing any work, if those counts could
-// take more than `max_bytes`, which is 256 MiB unless it's given. Allow 24 times that for working
-// them out (see README.md). A higher limit is at your own risk, since a pool that's too large for
-// the machine ends the program.
+// take more than `max_bytes`, which is 256 MiB unless it's given, or if choosing its dice is more
+// work than that limit allows. Allow 24 times the limit for working them out (see README.md). A
+// higher limit is at your own risk, since a pool that's too large for the machine ends the program.
 pub fn Pool.distribution(self, max_bytes: Size = 256 << 20) -> Distribution fails TooLarge {
   // It refuses just the pools that are over the limit.
   spec applied = min(max_bytes, 1 << 48)
-  claim if @most_bytes() > applied { fails TooLarge.counts(applied) } else { succeeds }
+  claim if @most_bytes() > applied {
+    fails TooLarge.counts(applied)
+  } else if @most_work() > 128 * applied {
+    fails TooLarge.work(applied)
+  } else {
+    succeeds
+  }
 
   // A pool that's refused has had no work done on it.
   claim if fails {
@@ -176,6 +185,7 @@ pub fn Pool.distribution(self, max_bytes: Size = 256 << 20) -> Distribution fail
 
   limit = min(max_bytes, Size.max_items())
   if not @counts_fit_in(limit) { fail :counts(limit) }
+  if not @work_fits_in(limit) { fail :work(limit) }
 
   Polynomial { coefficients } = product_of(@groups(), @terms)
   Distribution.checked(@lowest, coefficients, @rolls())
@@ -184,7 +194,13 @@ pub fn Pool.distribution(self, max_bytes: Size = 256 << 20) -> Distribution fail
 // A caller who gives no limit has one of 256 MiB, and a refusal names it. A claim can't see a
 // parameter's default, so this makes the call.
 pub fn distribution_by_default(pool: Pool) -> Distribution fails TooLarge {
-  claim if pool.most_bytes() > 268_435_456 { fails TooLarge.counts(268_435_456) } else { succeeds }
+  claim if pool.most_bytes() > 268_435_456 {
+    fails TooLarge.counts(268_435_456)
+  } else if pool.most_work() > 128 * 268_435_456 {
+    fails TooLarge.work(268_435_456)
+  } else {
+    succeeds
+  }
 
   pool.distribution()
 }
@@ -274,17 +290,27 @@ fn Pool.counts_fit_in(self, max_bytes: Size) -> Bool {
 
   // No count is more than the number of rolls, and that's at most 2^bits.
   var bits = i128(0)
-  for die, count in @dice { bits += i128(count) * u64(die.sides() - 1).bit_width() }
-  for term in @terms {
-    bits += i128(term.rolled) * u64(term.die.sides() - 1).bit_width()
-  }
+  for die, count in @dice { bits += die.roll_bits(count) }
+  for term in @terms { bits += term.die.roll_bits(term.rolled) }
 
-  bytes_per_count = list_header_bytes + 8 * (bits / 64 + 1)
-  bytes_per_count <= max_bytes / (i128(@highest) - @lowest + 1)
+  natural.bytes_for(bits) <= max_bytes / (i128(@highest) - @lowest + 1)
 }
 
-// A List takes this much besides its items: a pointer, a size and a capacity.
-const list_header_bytes = 24
+// This is just enough for the default limit to admit 300d101dl1. Using it all takes 3 to 8 s.
+const work_per_byte = 128
+
+fn Pool.work_fits_in(self, max_bytes: Size) -> Bool {
+  claim result == (@most_work() <= 128 * max_bytes)
+
+  var room = i128(max_bytes) * work_per_byte
+  for term in @terms {
+    work = term.work() else return false
+    if work > room { return false }
+    room -= work
+  }
+
+  true
+}
 
 proof fn joining_multiplies(a: [(Die, Size)], b: [(Die, Size)]) {
   claim every x: Int { dice_at(a + b, x) == dice_at(a, x) * dice_at(b, x) }

@@ -222,3 +222,56 @@ test "the size of the counts goes by the kept totals, and the rolls of all the d
   pool.add_chosen(1 << 56, Die.numbered(2), :keep_highest(0))
   expect pool.distribution() fails :counts(268_435_456)
 }
+
+fn pool_keeping(count: Size, die: Die, kept: Size) -> Pool {
+  var pool = Pool()
+  pool.add_chosen(count, die, :keep_highest(kept))
+  pool
+}
+
+test "a higher limit admits more work, and each term's work adds to the rest" {
+  // It has 21 totals of 32 bytes, 20 kept dice and 10 passes, which is 128 * 1050.
+  var pool = pool_keeping(21, Die.numbered(2), 20)
+  expect pool.distribution(max_bytes: 1050).counts.size == 21
+  expect pool.distribution(max_bytes: 1049) fails :work(1049)
+  expect pool.distribution(max_bytes: 671) fails :counts(671)
+
+  pool.add_chosen(21, Die.numbered(2), :drop_highest(1))
+  expect pool.distribution(max_bytes: 2100).counts.size == 41
+  expect pool.distribution(max_bytes: 2099) fails :work(2099)
+}
+
+test "a custom die's work goes by its faces and its different numbers" {
+  // It has 65 totals of 40 bytes, 32 kept dice and 2 + 6 * 3 / 5 passes, which is 128 * 3250.
+  pool = pool_keeping(33, Die.custom([0, 0, 1, 2, 2, 2]), 32)
+  expect pool.distribution(max_bytes: 3250).counts.size == 65
+  expect pool.distribution(max_bytes: 3249) fails :work(3249)
+}
+
+test "too much work is refused at no cost" {
+  (pool, limit) = each<(Pool, Size)>(
+    (pool_keeping(300, Die.numbered(1001), 299), 256 << 20),
+    (pool_keeping(40_000, Die.numbered(2), 39_999), 256 << 20),
+    (pool_keeping(1 << 25, Die.numbered(2), 1 << 24), 1 << 48),
+  )
+
+  expect pool.distribution(limit) fails :work(named) and named == limit
+  expect sim.bytes_allocated(() => {
+    _ = pool.distribution(limit) catch _ {}
+  }) == 0
+}
+
+test "a term with one total is no work" {
+  var pool = pool_keeping(1 << 56, Die.numbered(1), 1 << 55)
+  pool.add_chosen(1, Die.numbered(Int.max_value()), :keep_lowest(0))
+  expect pool.distribution(max_bytes: 32).counts == [Natural(u64(Int.max_value()))]
+}
+
+// These are too large to count here, so test/kept_dice.py does that.
+test "the default limit admits the largest terms that it has to, whatever they keep" {
+  die = each(Die.numbered(101), Die.custom(List.filled_by(20, k => if k < 19 { k } else { 20 })))
+  for kept in 0..=300 {
+    pool = pool_keeping(300, die, kept)
+    expect pool.counts_fit_in(256 << 20) and pool.work_fits_in(256 << 20)
+  }
+}
