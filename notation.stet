@@ -1,4 +1,5 @@
-// Reads dice notation, such as "200d7 + 50d13 - 4d{-1,0,1} + 3".
+// Reads dice notation, such as "200d7 + 50d13dl10 - 4d{-1,0,1} + 3".
+import ./chosen { Choice }
 import ./die { Die, Sides }
 import ./pool { Pool, TooLarge }
 
@@ -9,6 +10,7 @@ pub table Expected | description: Str {
   separator        | "a comma or a closing brace"
   operator         | "+ or -"
   smaller          | "a smaller number"
+  high_or_low      | "h or l"
 }
 
 // `offset` counts bytes from the start of the text.
@@ -25,8 +27,8 @@ pub fn parse(text: Str) -> Pool fails BadNotation | TooLarge {
   var reader = Reader { bytes: text.bytes, offset: 0 }, pool = Pool()
   var sign = reader.sign() else 1
   loop {
-    (count, die) = reader.term(sign)
-    pool.add(count, die)
+    (count, die, ending) = reader.term(sign)
+    if ending is some(choice) { pool.add_chosen(count, die, choice) } else { pool.add(count, die) }
     if reader.next_offset() == text.size { return pool }
     sign = reader.sign() else fail reader.problem(:operator)
   }
@@ -34,16 +36,35 @@ pub fn parse(text: Str) -> Pool fails BadNotation | TooLarge {
 
 type Reader { bytes: [u8], offset: Size } where offset <= bytes.size
 
-fn Reader.term(edit self, sign: Int) -> (Size, Die) {
+fn Reader.term(edit self, sign: Int) -> (Size, Die, Choice?) {
   start = @next_offset()
   number = @number()
-  if not (@accept('d') or @accept('D')) {
+  if not @accept('d') {
     bonus = number else fail @problem(:term)
-    return (1, Die.custom([sign * bonus]))
+    return (1, Die.custom([sign * bonus]), none)
   }
 
   count = Size.of(number else 1) else fail BadNotation { offset: start, expected: :smaller }
-  (count, @die(sign))
+  (count, @die(sign), @choice(sign))
+}
+
+// Returns none if the term has no ending.
+fn Reader.choice(edit self, sign: Int) -> Choice? {
+  keeps = @accept('k')
+  if not keeps and not @accept('d') { return none }
+
+  says_highest = @accept('h')
+  if not says_highest and not @accept('l') { fail @problem(:high_or_low) }
+
+  // A minus sign negates the faces, which makes the highest dice the lowest.
+  is_highest = says_highest == (sign > 0)
+  amount = @number() else 1
+  match (keeps, is_highest) {
+    (true, true) => :keep_highest(amount)
+    (true, false) => :keep_lowest(amount)
+    (false, true) => :drop_highest(amount)
+    (false, false) => :drop_lowest(amount)
+  }
 }
 
 fn Reader.die(edit self, sign: Int) -> Die {
@@ -82,10 +103,10 @@ fn Reader.number(edit self) -> Int? {
   number
 }
 
-// Moves past `symbol` if it's next, and says whether it was.
+// Moves past `symbol` or its capital if that's next, and says whether it was.
 fn Reader.accept(edit self, symbol: u8) -> Bool {
   start = @next_offset()
-  if @bytes.get(start) != symbol { return false }
+  if @bytes.get(start).map(byte => byte.lower_ascii()) != symbol { return false }
   @offset = start + 1
   true
 }

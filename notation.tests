@@ -1,4 +1,5 @@
 import sim
+import ./plain { by_total, kept_counts }
 
 test "each kind of term" {
   var expected = Pool()
@@ -32,6 +33,15 @@ test "a mistake is named, with its place" {
     ("2d6×2", 3, Expected.operator),
     ("d9223372036854775808", 1, Expected.smaller),
     ("1+9223372036854775807d1", 2, Expected.smaller),
+    ("4d6kh3kl1", 6, Expected.operator),
+    ("4d6kh dl", 6, Expected.operator),
+    ("4d6kh1 2", 7, Expected.operator),
+    ("5kh1", 1, Expected.operator),
+    ("5dl1", 2, Expected.sides),
+    ("4d6k3", 4, Expected.high_or_low),
+    ("4d6 d6", 5, Expected.high_or_low),
+    ("d\{1}k", 5, Expected.high_or_low),
+    ("4d6kh9223372036854775808", 5, Expected.smaller),
   )
 
   expect parse(text) fails BadNotation(problem) and problem == BadNotation { offset, expected }
@@ -40,8 +50,26 @@ test "a mistake is named, with its place" {
 test "totals past an Int are refused" { expect parse("2d9223372036854775807") fails TooLarge.total }
 
 test "any run of symbols is either refused or counted" (length: u8) {
-  symbols = ["d", "d", "+", "-", "\{", "}", ",", " ", "0", "1", "3", "9223372036854775807"]
-  var text = sim.one_of(["", "d", "2d\{", "d3+"]) + ""
+  symbols = [
+    "d",
+    "d",
+    "+",
+    "-",
+    "\{",
+    "}",
+    ",",
+    " ",
+    "0",
+    "1",
+    "3",
+    "9223372036854775807",
+    "k",
+    "h",
+    "l",
+    "kh",
+    "dl",
+  ]
+  var text = sim.one_of(["", "d", "2d\{", "d3+", "3d3"]) + ""
   for _ in 0..length % 8 { text.add(sim.one_of(symbols)) }
 
   totals = parse(text).distribution(max_bytes: 10_000) catch _ { return }
@@ -77,4 +105,37 @@ test "any pool that's written out is read back" (terms: Terms) {
   }
 
   expect parse(text).distribution() == expected.distribution()
+}
+
+test "an ending takes capitals, spaces and any number, but no sign" {
+  (text, same) = each(
+    ("4D6 DL", "4d6dl1"),
+    ("4 d 6 K\tl 02", "4d6kl2"),
+    ("2d6kh-1", "2d6kh1 - 1"),
+    ("2d6kh+2", "2d6kh1 + 2"),
+    ("3d6kl9223372036854775807", "3d6"),
+    ("3d6dh9223372036854775807", "3d6kh0"),
+  )
+
+  expect parse(text).distribution() == parse(same).distribution()
+}
+
+type Few = Int where 0 <= it <= 4
+
+test "dice are chosen before their sum is taken away" (drawn: Faces?, count: Few, amount: Few) {
+  faces = drawn.map(listed => listed.map(face => Int(face))) else [1, 2, 3].list()
+  die = if drawn is none { "3" } else { "\{{faces.map(face => "{face}").join(",")}}" }
+  for (ending, from, to) in [
+    ("kh", count - amount, Int(count)),
+    ("kl", 0, Int(amount)),
+    ("dh", 0, count - amount),
+    ("dl", Int(amount), Int(count)),
+  ] {
+    expected = kept_counts(faces, count, place => from <= place < to)
+    added = parse("{count}d{die}{ending}{amount}").distribution()
+    expect by_total(added.lowest, added.counts) == expected
+
+    taken = parse("-{count}d{die}{ending}{amount}").distribution()
+    expect by_total(-taken.highest(), taken.counts.reversed()) == expected
+  }
 }

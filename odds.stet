@@ -34,5 +34,6 @@ pub type BadNotation = notation.BadNotation
 pub type Expected = notation.Expected
 
 // Reads a pool such as "200d7 + 50d13 - 4d{-1,0,1} + 3". Each term is a number, numbered dice, or
-// dice with custom faces. A term after a minus sign is taken from the total.
+// dice with custom faces. Dice may end with kh, kl, dh or dl and a number, to keep or drop that
+// many of the highest or lowest, as in "4d6kh3". A term after a minus sign is taken from the total.
 pub fn parse(text: Str) -> Pool fails BadNotation | TooLarge { notation.parse(text) }

@@ -44,6 +44,8 @@ test refusal {
   "9223372036854775807 + 1"  => "the pool could roll a total that doesn't fit in 64 bits"
   "72057594037927936d1 + d1" => "the pool has over 2^56 dice of one kind"
   "200d7"                    => "the pool's counts could take more than max_bytes, which is 1000"
+  "21d2dl"                   => "choosing the dice is too much work for max_bytes, which is 1000"
+  "4d6k3"                    => "expected h or l at byte 4"
 }
 
 test "with no limit given, a slip of the finger is refused" {
@@ -83,4 +85,63 @@ test "near certainties are told apart, though their floats are all 1" {
   certain = totals_of("d6").at_least(1)
   expect is_less_likely(near, nearer) and is_less_likely(nearer, certain)
   expect [near, nearer, certain].all(chance => chance.to_float() == 1.0)
+}
+
+fn summary(text: Str) -> Text {
+  totals = totals_of(text)
+  counts = totals.counts.map(count => "{count}").join(" ")
+  "{totals.lowest} to {totals.highest()}: {counts} of {totals.rolls()}"
+}
+
+test summary {
+  "4d6kh3"           => "3 to 18: 1 4 10 21 38 62 91 122 148 167 172 160 131 94 54 21 of 1296"
+  "3d\{-1,0,0,2}kl2" => "-2 to 4: 10 24 20 3 6 0 1 of 64"
+  "10 - 2d6kh1"      => "4 to 9: 11 9 7 5 3 1 of 36"
+  "3d6kh0"           => "0 to 0: 216 of 216"
+  "3d6dl4"           => "0 to 0: 216 of 216"
+}
+
+test "the best three of four, however it's described" {
+  var pool = Pool()
+  pool.add_chosen(4, Die.numbered(6), each(Choice.keep_highest(3), Choice.drop_lowest(1)))
+  expect pool.distribution() == totals_of(each("4d6kh3", "4d6dl1", "4D6 DL"))
+}
+
+test "the better and the worse of two" {
+  expect "{totals_of("2d20kh").at_least(11)}" == "300/400"
+  expect "{totals_of(each("2d20kl1", "2d20dh1")).at_least(11)}" == "100/400"
+}
+
+test "one side's best die against the other's" {
+  totals = totals_of("3d6kh1 - 2d6kh1")
+  expect "{totals.above(0)} {totals.exactly(0)}" == "3667/7776 1926/7776"
+}
+
+test "each term chooses among its own dice" {
+  (apart, together) = (totals_of("2d6kh1 + 2d6kh1").exactly(12), totals_of("4d6kh2").exactly(12))
+  expect "{apart} {together}" == "121/1296 171/1296" and is_less_likely(apart, together)
+}
+
+test "keeping every die is the plain roll" {
+  expect totals_of(each("3d6kh5", "3d6dl0")) == totals_of("3d6")
+}
+
+test "only the kept totals have to fit, in an Int and in the limit" {
+  dice = "2d\{9223372036854775806,9223372036854775807}"
+  expect "{totals_of("{dice}kh1").exactly(Int.max_value())}" == "3/4"
+  expect parse("{dice}kh2") fails TooLarge.total
+  expect parse("300d\{0,1000000}kh150").distribution() fails TooLarge.counts(268_435_456)
+}
+
+test "the designer's pool, with dice dropped" {
+  set_time_limit(120s)
+
+  totals = totals_of("200d7kh100 + 50d13dl10")
+  expect (totals.lowest, totals.highest()) == (140, 1220)
+  expect totals.rolls().limbs == Nat.from_u64(7).pow(200).mul(Nat.from_u64(13).pow(50)).limbs
+  expect totals.exactly(141).ways == Natural(250)
+
+  (chance, digits) = (totals.above(900), "{totals.above(900).ways}")
+  expect chance.to_float().to_fixed(6) == "0.523154"
+  expect digits.size == 225 and digits.ends_with("525286158795")
 }
