@@ -296,7 +296,7 @@ fn Pool.counts_fit_in(self, max_bytes: Size) -> Bool {
   natural.bytes_for(bits) <= max_bytes / (i128(@highest) - @lowest + 1)
 }
 
-// This is just enough for the default limit to admit 300d101dl1. Using it all takes 3 to 8 s.
+// This is just enough for the default limit to admit 300d101dl1. Using it all takes up to 9 s.
 const work_per_byte = 128
 
 fn Pool.work_fits_in(self, max_bytes: Size) -> Bool {
