@@ -38,23 +38,23 @@ pub fn Chosen.polynomial(self) -> Polynomial {
 // There's nothing to choose in such a term, however many dice or sides it has.
 fn Chosen.has_one_total(self) -> Bool { @kept() == 0 or @die.lowest == @die.highest }
 
-// README.md's rule for the work of choosing: the term's own counts, in bytes, for each kept die and
-// each pass.
+// README.md's rule for the work of choosing: the bytes of the term's own counts, for each kept die
+// and each pass.
 pub spec fn Chosen.most_work(self) -> Int {
   claim result >= 0
 
-  totals = @kept() * (@die.highest - @die.lowest) + 1
-  bits = @rolled * u64(@die.sides() - 1).bit_width()
-  passes = match @die.listed_faces() {
-    some(faces) => 2 + faces.size * faces.chunks_by(face => face).size / 5
-    none => 10 + @kept() / 100
-  }
+  if @totals() == 1 { 0 } else { @totals() * @bytes_per_total() * @kept() * @most_passes() }
+}
 
-  if totals == 1 {
-    0
-  } else {
-    totals * (24 + 8 * (bits + 1).ceil_div(64)) * @kept() * passes
-  }
+spec fn Chosen.totals(self) -> Int { @kept() * (@die.highest - @die.lowest) + 1 }
+
+spec fn Chosen.bytes_per_total(self) -> Int {
+  24 + 8 * (@rolled * u64(@die.sides() - 1).bit_width() + 1).ceil_div(64)
+}
+
+spec fn Chosen.most_passes(self) -> Int {
+  faces = @die.listed_faces() else return 10 + @kept() / 100
+  2 + faces.size * faces.chunks_by(face => face).size / 5
 }
 
 // Returns none if there's more than an i128 can hold.
@@ -64,13 +64,47 @@ pub fn Chosen.work(self) -> i128? {
   if @has_one_total() { return 0 }
 
   totals = @kept() * (i128(@die.highest) - @die.lowest) + 1
-  bytes = try totals.checked_mul(natural.bytes_for(@die.roll_bits(@rolled)))
-  (try bytes.checked_mul(@kept())).checked_mul(@passes())
+  per_total = natural.bytes_for(@die.roll_bits(@rolled))
+  prove totals == @totals() and totals > 1 and per_total == @bytes_per_total()
+  checked_product(totals, per_total, @kept(), @passes())
 }
 
 // Listed faces are each added in for each floor. A run's floors share their passes, but its
 // binomials grow with the number of dice kept. The constants are from timings.
 fn Chosen.passes(self) -> i128 {
+  claim result == @most_passes() and result > 0
+
   faces = @die.listed_faces() else return 10 + @kept() / 100
   2 + i128(faces.size) * faces.chunks_by(face => face).size / 5
+}
+
+fn checked_product(a: i128, b: i128, c: i128, d: i128) -> i128? {
+  require a > 0, b > 0, c > 0, d > 0
+  claim if result is some(product) { product == a * b * c * d } else { a * b * c * d >= 1 << 127 }
+
+  try a.checked_mul(b)?.checked_mul(c)?.checked_mul(d)
+}
+
+// The default limit has to admit any choice from a few hundred of such dice.
+pub spec fn is_usual(die: Die) -> Bool {
+  faces = die.listed_faces() else return die.sides() <= 101
+  faces.size <= 20 and die.highest - die.lowest <= 20
+}
+
+pub proof fn usual_work_is_small(term: Chosen) {
+  require is_usual(term.die), term.rolled <= 300
+  claim term.most_work() <= 113_000_000 * term.rolled
+
+  (totals, bytes, passes) = (term.totals(), term.bytes_per_total(), term.most_passes())
+  if term.die.listed_faces() is some(faces) {
+    prove faces.chunks_by(face => face).size <= faces.size
+    prove 0 < totals <= 6001 and 0 < bytes <= 216 and 0 < passes <= 82
+    prove totals * bytes <= 6001 * 216
+  } else {
+    prove 0 < totals <= 30_001 and 0 < bytes <= 288 and 0 < passes <= 13
+    prove totals * bytes <= 30_001 * 288
+  }
+
+  prove totals * bytes * passes <= 113_000_000
+  mul_monotonic(totals * bytes * passes, 113_000_000, term.kept())
 }

@@ -96,7 +96,14 @@ internal fn Natural.add_at(edit self, at: Size, other: Natural) {
 
   var sum = replace(edit self, Natural { limbs: [] }).limbs
   sum.grow_to(at + other.limbs.size, 0)
+  spec low = sum[..at]
+  proof long.cutting(sum, at)
+  proof long.places_multiply(at, sum.size - at)
+  prove long.value(sum) == (old self).value()
   carry = long.add(edit sum[at..], other.limbs)
+  proof long.joining(sum, low, sum[at..])
+  prove long.value(sum) + carry * long.place(sum.size)
+    == (old self).value() + long.place(at) * other.value()
   if carry > 0 { sum.push(carry) }
   self = Natural.from_limbs(sum)
 }
@@ -108,8 +115,14 @@ internal fn Natural.over(self, divisor: Size) -> Natural {
 
   var quotient = copy @limbs, remainder = i128(0)
   for i, limb in reverse @limbs {
+    invariant 0 <= remainder < divisor and quotient.size == @limbs.size
+    invariant long.value(quotient[i..]) * divisor + remainder == long.value(@limbs[i..])
+
+    spec above = quotient[i + 1..]
     wide = remainder * (1 << 64) + limb
     (quotient[i], remainder) = (u64(wide / divisor), wide % divisor)
+    proof long.joining(quotient[i..], [quotient[i]], above)
+    proof long.joining(@limbs[i..], [limb], @limbs[i + 1..])
   }
 
   if remainder != 0 { panic("the division isn't exact") }
@@ -125,14 +138,33 @@ internal fn Natural.over_ones(take self, size: Size) -> Natural {
   length = @limbs.size
   var limbs = (take self).limbs, borrow = u64(0)
   limbs.grow_by(size, 0)
+  spec number = limbs
+  prove long.value(number) == (old self).value()
   for i in 0..limbs.size {
-    wide = i128(if i < size { 0 } else { limbs[i - size] }) - limbs[i] - borrow
+    invariant borrow <= 1 and limbs.size == number.size and limbs[i..] == number[i..]
+    invariant long.value(limbs[..i]) - borrow * long.place(i)
+      == long.value(limbs[..max(i - size, 0)]) * long.place(size) - long.value(number[..i])
+
+    spec (done, owed) = (limbs[..i], borrow)
+    moved = if i < size { 0 } else { limbs[i - size] }
+    wide = i128(moved) - limbs[i] - borrow
+    prove long.value(done[..max(i + 1 - size, 0)]) * long.place(size)
+        == long.value(done[..max(i - size, 0)]) * long.place(size) + moved * long.place(i) by {
+      if i >= size { long.places_multiply(i - size, size) }
+    }
+
+    proof long.places_multiply(i, 1)
     (limbs[i], borrow) = (u64.wrap(wide), if wide < 0 { 1 } else { 0 })
+    prove limbs[..i] == done and limbs[..max(i + 1 - size, 0)] == done[..max(i + 1 - size, 0)]
+    prove long.value(limbs[..i + 1]) == long.value(done) + limbs[i] * long.place(i)
+    prove long.value(number[..i + 1]) == long.value(number[..i]) + number[i] * long.place(i)
+    prove limbs[i] - borrow * (1 << 64) == moved - number[i] - owed
   }
 
-  quotient = Natural.from_limbs(limbs)
-  if borrow > 0 or quotient.limbs.size > length { panic("the division isn't exact") }
-  quotient
+  if borrow > 0 or limbs[length..].any(limb => limb != 0) { panic("the division isn't exact") }
+  proof long.cutting(limbs, length)
+  proof long.zeros_are_nothing(limbs[length..])
+  Natural.from_limbs(limbs)
 }
 
 // Returns the limbs with zeros on top, and room for one more.

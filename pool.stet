@@ -111,6 +111,27 @@ pub fn Pool.add(edit self, count: Size, die: Die) fails TooLarge {
 // Rolls `count` dice of one kind, and adds just those that the choice keeps. So the best three of
 // four is `add_chosen(4, Die.numbered(6), :keep_highest(3))`.
 pub fn Pool.add_chosen(edit self, count: Size, die: Die, choice: Choice) fails TooLarge {
+  // It refuses just the terms whose kept dice it has no room for.
+  spec kept_dice = choice.kept_of(count)
+  spec totals_fit = Int.min_value() <= old @lowest + kept_dice * die.lowest
+    and old @highest + kept_dice * die.highest <= Int.max_value()
+  spec plain_dice = (old @dice).get(die) else 0
+  claim succeeds == (totals_fit and (kept_dice < count or plain_dice + count <= 1 << 56))
+
+  claim if fails { identical(self, old self) }
+
+  // A term that keeps all its dice is the plain term. Any other is a term of its own.
+  claim if succeeds and kept_dice == count {
+    @terms == old @terms and every kind: Die {
+      (@dice.get(kind) else 0)
+        == ((old @dice).get(kind) else 0) + if kind == die { count } else { 0 }
+    }
+  }
+
+  claim if succeeds and kept_dice < count {
+    identical(@dice, old @dice) and @terms == old @terms + [Chosen { die, rolled: count, choice }]
+  }
+
   kept = choice.kept_of(count)
   if kept == count { return @add(count, die) }
 
@@ -205,6 +226,56 @@ pub fn distribution_by_default(pool: Pool) -> Distribution fails TooLarge {
   pool.distribution()
 }
 
+// That limit admits up to 300 of the usual dice, however they're split into terms, and whatever
+// those keep or drop.
+pub proof fn usual_pools_are_admitted(pool: Pool) {
+  require every (die, _) in pool.all_dice() { chosen.is_usual(die) }
+  require pool.all_dice().sum(((_, count)) => count) <= 300
+  claim pool.most_bytes() <= 268_435_456 and pool.most_work() <= 128 * 268_435_456
+
+  (entries, terms) = (pool.dice.entry_list(), pool.terms)
+  (plain, rolled) = (entries.sum(entry => entry.value), terms.sum(term => term.rolled))
+  prove plain + rolled <= 300
+  prove every i, entry in entries {
+    pool.all_dice()[i].0 == entry.key and chosen.is_usual(entry.key)
+  }
+
+  prove every i, term in terms {
+    pool.all_dice()[entries.size + i].0 == term.die and chosen.is_usual(term.die)
+  }
+
+  prove every term in terms { term.most_work() <= 113_000_000 * term.rolled } by {
+    chosen.usual_work_is_small(term)
+  }
+
+  prove pool.most_work() <= 113_000_000 * rolled
+  prove every entry in entries {
+    entry.value * entry.key.highest - entry.value * entry.key.lowest <= 100 * entry.value
+  }
+
+  prove every term in terms {
+    term.kept() * term.die.highest - term.kept() * term.die.lowest <= 100 * term.rolled
+  }
+
+  prove entries.sum(entry => entry.value * entry.key.highest)
+      - entries.sum(entry => entry.value * entry.key.lowest)
+    <= 100 * plain
+  prove terms.sum(term => term.kept() * term.die.highest)
+      - terms.sum(term => term.kept() * term.die.lowest)
+    <= 100 * rolled
+  prove pool.highest - pool.lowest <= 30_000
+  prove every entry in entries {
+    0 <= entry.value * u64(entry.key.sides() - 1).bit_width() <= 7 * entry.value
+  }
+
+  prove every term in terms {
+    0 <= term.rolled * u64(term.die.sides() - 1).bit_width() <= 7 * term.rolled
+  }
+
+  prove entries.sum(entry => entry.value * u64(entry.key.sides() - 1).bit_width()) <= 7 * plain
+  prove terms.sum(term => term.rolled * u64(term.die.sides() - 1).bit_width()) <= 7 * rolled
+}
+
 // Adding an odd die to a square takes a pass over it for each listed face, or about two for a run
 // of faces. With more passes than this, it's quicker to count the dice in groups and multiply
 // those.
@@ -291,7 +362,16 @@ fn Pool.counts_fit_in(self, max_bytes: Size) -> Bool {
   // No count is more than the number of rolls, and that's at most 2^bits.
   var bits = i128(0)
   for die, count in @dice { bits += die.roll_bits(count) }
-  for term in @terms { bits += term.die.roll_bits(term.rolled) }
+  spec plain_bits = bits
+  prove plain_bits
+    == @dice.entry_list().sum(entry => entry.value * u64(entry.key.sides() - 1).bit_width())
+  for i, term in @terms {
+    invariant bits >= 0
+    invariant bits
+      == plain_bits + @terms[..i].sum(seen => seen.rolled * u64(seen.die.sides() - 1).bit_width())
+
+    bits += term.die.roll_bits(term.rolled)
+  }
 
   natural.bytes_for(bits) <= max_bytes / (i128(@highest) - @lowest + 1)
 }
@@ -303,7 +383,10 @@ fn Pool.work_fits_in(self, max_bytes: Size) -> Bool {
   claim result == (@most_work() <= 128 * max_bytes)
 
   var room = i128(max_bytes) * work_per_byte
-  for term in @terms {
+  for i, term in @terms {
+    invariant 0 <= room == 128 * max_bytes - @terms[..i].sum(seen => seen.most_work())
+
+    prove @most_work() >= @terms[..i + 1].sum(seen => seen.most_work())
     work = term.work() else return false
     if work > room { return false }
     room -= work
