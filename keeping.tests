@@ -1,6 +1,6 @@
 import ./plain { by_total, kept_counts }
 
-fn faces_of(die: Factor) -> List<Int> {
+fn all_faces(die: Factor) -> List<Int> {
   match die {
     :run(sides) => List.filled_by(sides, face => face)
     :listed(faces) => faces.map(face => Int(face))
@@ -9,7 +9,7 @@ fn faces_of(die: Factor) -> List<Int> {
 
 fn matches_listing(die: Factor, rolled: Size, kept: Size) -> Bool {
   by_total(0, highest_of(die, rolled, kept).coefficients)
-    == kept_counts(faces_of(die), rolled, place => place >= rolled - kept)
+    == kept_counts(all_faces(die), rolled, place => place >= rolled - kept)
 }
 
 test "a run of faces matches listing every roll" {
@@ -35,7 +35,7 @@ test "keeping every die gives the plain power, when counts take several limbs" {
     (:listed([0, 0, 1, 4, 4, 4, 5]), 50),
   )
 
-  faces = List.filled_by(die.span() + 1, k => u64(faces_of(die).count(face => face == k)))
+  faces = List.filled_by(die.span() + 1, k => u64(all_faces(die).count(face => face == k)))
   expect highest_of(die, rolled, rolled) == Polynomial.from_counts(faces).power(rolled)
 }
 

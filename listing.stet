@@ -108,6 +108,28 @@ pub proof fn totals_are_in_range(
   }
 }
 
+pub proof fn top_total_can_be_rolled(faces: [Int], roll: [Int], left: Int, kept: Places, top: Int) {
+  require left >= 0, faces.has(top), every face in roll { face == top }
+  require 0 <= kept.from <= kept.to <= roll.size + left
+
+  spec total = top * (kept.to - kept.from)
+  claim ways_to_keep(faces, roll, left, kept, total) > 0
+
+  decreases left
+
+  if left == 0 {
+    prove every face in sorted(roll) { face == top }
+    sum_bounds(sorted(roll)[kept.from..kept.to], face => face, top, top)
+  } else {
+    top_total_can_be_rolled(faces, roll + [top], left - 1, kept, top)
+    prove every face in faces {
+      ways_to_keep(faces, roll + [face], left - 1, kept, total) >= 0
+    } by {
+      ways_are_within_rolls(faces, roll + [face], left - 1, kept, total)
+    }
+  }
+}
+
 pub spec fn turned(faces: [Int], top: Int) -> [Int] { faces.map(face => top - face) }
 
 proof fn turning_reverses_a_sort(roll: [Int], top: Int) {
