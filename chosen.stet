@@ -1,6 +1,8 @@
 // A term that rolls more dice than it adds up, such as the best three of four.
 import ./die { Die }
 import ./keeping
+import ./listing { Places }
+import ./long/transform
 import ./natural { Natural }
 import ./polynomial { Polynomial }
 
@@ -23,16 +25,58 @@ pub fn Choice.kept_of(self, rolled: Size) -> Size {
 
 pub data Chosen { die: Die, rolled: Size, choice: Choice }
 
-pub fn Chosen.kept(self) -> Size { @choice.kept_of(@rolled) }
+// Where the dice that are added up stand, once the roll is sorted from lowest to highest.
+spec fn Chosen.places(self) -> Places {
+  match @choice {
+    :keep_highest(amount) => Places { from: max(@rolled - amount, 0), to: @rolled }
+    :keep_lowest(amount) => Places { from: 0, to: min(amount, @rolled) }
+    :drop_highest(amount) => Places { from: 0, to: max(@rolled - amount, 0) }
+    :drop_lowest(amount) => Places { from: min(amount, @rolled), to: @rolled }
+  }
+}
+
+// The term's polynomial at x, as it's found by listing every roll, sorting it and adding up the
+// kept dice. Totals are counted from the lowest.
+pub spec fn Chosen.at(self, x: Int) -> Int {
+  listing.ways_at(@die.offsets(), [], @rolled, @places(), @totals(), x)
+}
+
+pub fn Chosen.kept(self) -> Size {
+  claim result == @places().to - @places().from
+
+  @choice.kept_of(@rolled)
+}
 
 // The coefficient of x^k is the number of rolls whose kept dice add up to k more than their least.
 pub fn Chosen.polynomial(self) -> Polynomial {
-  if @has_one_total() { return Polynomial([@die.rolls(@rolled)]) }
+  claim if transform.multiplies_exactly() {
+    every x: Int { result.at(x) == @at(x) }
+  }
 
-  match @choice {
+  if @has_one_total() {
+    proof listing.every_roll_has_the_only_total(
+      @die.offsets(),
+      [],
+      @rolled,
+      @places(),
+      @die.highest - @die.lowest,
+    )
+    prove @totals() == 1
+    return Polynomial([@die.rolls(@rolled)])
+  }
+
+  sums = match @choice {
     :keep_highest(_) | :drop_lowest(_) => keeping.highest_of(@die.factor(), @rolled, @kept())
     :keep_lowest(_) | :drop_highest(_) => keeping.lowest_of(@die.factor(), @rolled, @kept())
   }
+
+  prove if transform.multiplies_exactly() {
+    sums.coefficients.size == @totals() and every total, count in sums.coefficients {
+      count.value() == listing.ways_to_keep(@die.offsets(), [], @rolled, @places(), total)
+    }
+  }
+
+  sums
 }
 
 // There's nothing to choose in such a term, however many dice or sides it has.

@@ -1,4 +1,5 @@
 // A die, whose faces are equally likely, and the polynomial that counts them.
+import ./listing { faces_of }
 import ./long/transform
 import ./natural { Natural }
 import ./packed { Factor }
@@ -81,6 +82,16 @@ pub spec fn Die.at(self, x: Int) -> Int {
   }
 }
 
+// Each of the die's faces, counted from its lowest.
+pub spec fn Die.offsets(self) -> [Int] {
+  claim result.size == @sides() and listing.are_up_to(result, @highest - @lowest)
+
+  match @faces {
+    :each_once => range_list(0, @highest - @lowest + 1)
+    :listed(faces) => faces.map(face => face - @lowest)
+  }
+}
+
 pub spec fn Die.has_each_once(self, from: Int, to: Int) -> Bool {
   @lowest == from
     and @highest == to
@@ -126,6 +137,7 @@ fn count_face(edit counts: [u64], face: Size) {
 internal fn Die.factor(self) -> Factor {
   require i128(@highest) - @lowest < Size.max_items()
   claim result.is_valid() and every x: Int { factor_at(result, x) == @at(x) }
+  claim faces_of(result) == @offsets() and result.span() == @highest - @lowest
 
   match @faces {
     :each_once => :run(@highest - @lowest + 1)

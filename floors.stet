@@ -1,6 +1,6 @@
 // Why raising a floor, as keeping.stet does, counts the sums of the highest dice. None of this is
 // built.
-import ./listing { Places, are_up_to, is_in_order, kept_sum, sorted, ways_to_keep }
+import ./listing { Places, are_up_to, is_in_order, kept_sum, sorted, ways_at, ways_to_keep }
 
 // The sum of the last dice, if any that's under the floor counts as the floor.
 spec fn floored_sum(dice: [Int], kept: Int, floor: Int) -> Int {
@@ -60,11 +60,6 @@ pub proof fn highest_floor_has_one_total(
       each_face,
     )
   }
-}
-
-// The first terms of the polynomial that counts the true sums, at x.
-pub spec fn ways_at(faces: [Int], roll: [Int], left: Int, kept: Places, terms: Int, x: Int) -> Int {
-  range_list(0, terms).sum(k => ways_to_keep(faces, roll, left, kept, k) * x.power(k))
 }
 
 proof fn one_roll_is_one_term(faces: [Int], roll: [Int], kept: Places, terms: Int, x: Int) {

@@ -52,6 +52,11 @@ pub spec fn ways_to_keep(faces: [Int], roll: [Int], left: Int, kept: Places, tot
   faces.sum(face => ways_to_keep(faces, roll + [face], left - 1, kept, total))
 }
 
+// The first terms of the polynomial that has those counts, at x.
+pub spec fn ways_at(faces: [Int], roll: [Int], left: Int, kept: Places, terms: Int, x: Int) -> Int {
+  range_list(0, terms).sum(k => ways_to_keep(faces, roll, left, kept, k) * x.power(k))
+}
+
 // No count is negative, or more than the number of rolls.
 pub proof fn ways_are_within_rolls(faces: [Int], roll: [Int], left: Int, kept: Places, total: Int) {
   require left >= 0
@@ -127,6 +132,32 @@ pub proof fn top_total_can_be_rolled(faces: [Int], roll: [Int], left: Int, kept:
     } by {
       ways_are_within_rolls(faces, roll + [face], left - 1, kept, total)
     }
+  }
+}
+
+pub proof fn every_roll_has_the_only_total(
+  faces: [Int],
+  roll: [Int],
+  left: Int,
+  kept: Places,
+  top: Int,
+) {
+  require left >= 0, are_up_to(faces, top), are_up_to(roll, top)
+  require 0 <= kept.from <= kept.to <= roll.size + left, top * (kept.to - kept.from) == 0
+  claim ways_to_keep(faces, roll, left, kept, 0) == faces.size.power(left)
+  decreases left
+
+  if left == 0 {
+    sum_is_in_range(roll, kept, top)
+  } else {
+    ways = faces.size.power(left - 1)
+    prove every face in faces {
+      ways_to_keep(faces, roll + [face], left - 1, kept, 0) == ways
+    } by {
+      every_roll_has_the_only_total(faces, roll + [face], left - 1, kept, top)
+    }
+
+    sum_bounds(faces, face => ways_to_keep(faces, roll + [face], left - 1, kept, 0), ways, ways)
   }
 }
 

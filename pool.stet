@@ -58,6 +58,12 @@ spec fn dice_at(dice: [(Die, Size)], x: Int) -> Int {
   dice_at(dice[..dice.size - 1], x) * die.at(x).power(count)
 }
 
+// The product of the terms' polynomials, at x.
+spec fn terms_at(terms: [Chosen], x: Int) -> Int {
+  term = terms.last() else return 1
+  terms_at(terms[..terms.size - 1], x) * term.at(x)
+}
+
 spec fn product_of_sides(dice: [(Die, Size)]) -> Int {
   (die, count) = dice.last() else return 1
   product_of_sides(dice[..dice.size - 1]) * Int(die.sides()).power(count)
@@ -191,11 +197,13 @@ pub fn Pool.distribution(self, max_bytes: Size = 256 << 20) -> Distribution fail
     Pool.groups never called and product_of never called and Pool.rolls never called
   }
 
-  // The counts are the coefficients of the product of the dice's polynomials, from the lowest
-  // total.
+  // The counts are the coefficients of the product of the plain dice's polynomials and the terms',
+  // from the lowest total.
   claim if succeeds { result.lowest == @lowest }
-  claim if succeeds and tested_parts_are_right() and @terms.is_empty() {
-    every x: Int { value_at(result.counts, x) == dice_at(@plain_dice(), x) }
+  claim if succeeds and tested_parts_are_right() {
+    every x: Int {
+      value_at(result.counts, x) == dice_at(@plain_dice(), x) * terms_at(@terms, x)
+    }
   }
 
   // No roll is lost or counted twice. This holds because it's checked on every call.
@@ -308,8 +316,10 @@ fn passes_for(die: Die) -> Size {
 }
 
 fn product_of(groups: [Group], terms: [Chosen]) -> Polynomial {
-  claim if tested_parts_are_right() and terms.is_empty() {
-    every x: Int { result.at(x) == dice_at(joined(groups), x) }
+  claim if tested_parts_are_right() {
+    every x: Int {
+      result.at(x) == dice_at(joined(groups), x) * terms_at(terms, x)
+    }
   }
 
   var parts = List<Polynomial>()
@@ -318,7 +328,15 @@ fn product_of(groups: [Group], terms: [Chosen]) -> Polynomial {
     parts.push(polynomial_of(group))
   }
 
-  for term in terms { parts.push(term.polynomial()) }
+  for i, term in terms {
+    invariant if tested_parts_are_right() {
+      every x: Int {
+        product_at(parts, x) == dice_at(joined(groups), x) * terms_at(terms[..i], x)
+      }
+    }
+
+    parts.push(term.polynomial())
+  }
 
   Polynomial.product(parts)
 }

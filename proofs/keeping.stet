@@ -48,7 +48,7 @@ proof fn digits_are_unique(
   require every count in found { count.value() < x }
 
   spec found_at = value_at(found[..min(terms, found.size)], x)
-  spec listed_at = floors.ways_at(faces, [], rolled, kept, terms, x)
+  spec listed_at = listing.ways_at(faces, [], rolled, kept, terms, x)
   claim 0 <= found_at < x.power(terms) and 0 <= listed_at < x.power(terms)
   claim if found_at == listed_at {
     every k in 0..terms { term(found, k) == ways_to_keep(faces, [], rolled, kept, k) }
