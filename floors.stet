@@ -52,13 +52,6 @@ pub proof fn highest_floor_has_one_total(
     } by {
       highest_floor_has_one_total(faces, roll + [face], left - 1, kept, top, x)
     }
-
-    sum_bounds(
-      faces,
-      face => floored_at(faces, roll + [face], left - 1, kept, top, x),
-      each_face,
-      each_face,
-    )
   }
 }
 
@@ -90,7 +83,6 @@ pub proof fn lowest_floor_changes_nothing(
 
   if left == 0 {
     floors_at_the_ends(sorted(roll), kept, top)
-    listing.sum_is_in_range(roll, places, top)
     one_roll_is_one_term(faces, roll, places, terms, x)
   } else {
     totals = range_list(0, terms)
@@ -99,18 +91,6 @@ pub proof fn lowest_floor_changes_nothing(
         == ways_at(faces, roll + [face], left - 1, places, terms, x)
     } by {
       lowest_floor_changes_nothing(faces, roll + [face], left - 1, kept, top, terms, x)
-    }
-
-    prove every k in totals {
-      ways_to_keep(faces, roll, left, places, k) * x.power(k)
-        == faces.sum(face => ways_to_keep(faces, roll + [face], left - 1, places, k) * x.power(k))
-    } by {
-      sum_scaled(
-        faces,
-        x.power(k),
-        face => ways_to_keep(faces, roll + [face], left - 1, places, k),
-        face => ways_to_keep(faces, roll + [face], left - 1, places, k) * x.power(k),
-      )
     }
 
     sum_by_rows_or_columns(
@@ -281,14 +261,6 @@ proof fn rise_in_sorted_dice(dice: [Int], kept: Int, floor: Int, next: Int) {
   if kept > 0 {
     rest = dice[..dice.size - 1]
     rise_in_sorted_dice(rest, kept - 1, floor, next)
-    if dice[dice.size - 1] <= floor {
-      prove every face in dice { face <= floor }
-      prove low_count(dice, floor) == dice.size and low_count(rest, floor) == rest.size
-      prove excess(dice, floor) == 0
-    } else {
-      prove low_count(dice, floor) == low_count(rest, floor)
-      prove excess(dice, floor) == excess(rest, floor) + dice[dice.size - 1] - floor
-    }
   }
 }
 
@@ -341,7 +313,6 @@ pub proof fn a_rise_adds(
         == if face > floor { x.power(face - floor) * high } else { low }
     } by {
       a_rise_adds(faces, roll + [face], left - 1, kept, floor, next, x)
-      prove excess(roll + [face], floor) == excess(roll, floor) + max(face - floor, 0)
       prove low_count(roll + [face], floor)
         == low_count(roll, floor) + if face > floor { 0 } else { 1 }
       power_of_sum(x, floor * kept + excess(roll, floor), max(face - floor, 0))

@@ -59,9 +59,7 @@ pub fn highest_of(die: Factor, rolled: Size, kept: Size) -> Polynomial {
     counts_the_rolls(counts, die, rolled, Places { from: rolled - kept, to: rolled })
   } by {
     faces_are_up_to_the_span(die)
-    prove rises.value() == plan.floored(faces_of(die), die.span()) - plan.floored(faces_of(die), 0)
     floors.highest_floor_has_one_total(faces_of(die), [], rolled, kept, die.span(), plan.x())
-    prove value_at(counts, plan.x()) == plan.floored(faces_of(die), 0)
     slots_are_the_counts(counts, die, rolled, kept, plan.x())
   }
 
@@ -117,9 +115,8 @@ fn Plan.add_term(self, edit sum: Natural, coefficient: Natural, exponent: Size) 
   sum.add_at(exponent * @stride, coefficient)
 }
 
-// Returns the number of rolls in which k of the dice show given faces, and the others have
-// `low_sides` faces each. `low_rolls` is for the others, and gains a die here, so k has to count
-// down.
+// Returns the number of ways to pick k of the dice, and roll the others on `low_sides` faces each.
+// `low_rolls` counts the others' rolls, and gains a die here, so k has to count down.
 fn Plan.next_ways(self, edit low_rolls: Natural, low_sides: Size, k: Size) -> Natural {
   require k < @kept
   claim if multiplies_exactly()
@@ -144,10 +141,6 @@ fn Plan.listed_rises(self, faces: [Size]) -> Natural {
 
   var sum = Natural(0)
   for i in 1..faces.size {
-    invariant if multiplies_exactly() and faces.is_sorted() {
-      sum.value() == @floored(all, faces[i - 1]) - @floored(all, faces[0])
-    }
-
     floor = faces[i - 1]
     if floor == faces[i] { continue }
 
@@ -196,11 +189,7 @@ fn Plan.times_faces(self, number: Natural, floor: Size, faces: [Size]) -> Natura
   claim result.value() == faces.sum(face => @x().power(face - floor)) * number.value()
 
   var product = Natural(0)
-  for i, face in reverse faces {
-    invariant product.value() == faces[i..].sum(seen => @x().power(seen - floor)) * number.value()
-
-    @add_term(edit product, number, face - floor)
-  }
+  for face in reverse faces { @add_term(edit product, number, face - floor) }
 
   product
 }
@@ -222,20 +211,15 @@ fn Plan.run_rises(self, sides: Size) -> Natural {
   var sum = Natural(0)
   proof run_parts_start_at_nothing(self, sides, sides - 1)
   for k in reverse 0..@kept {
-    invariant low_rolls.size == sides - 1
     invariant if multiplies_exactly() {
       are_low_rolls(low_rolls, @rolled - k) and sum.value() == @run_parts(sides, sides - 1, k)
     }
 
-    spec before = sum.value()
     quotient = sum.over_ones(@stride)
-    spec share = quotient.value()
     sum = @with_run_terms(quotient, edit low_rolls, k)
     prove if multiplies_exactly() { sum.value() == @run_parts(sides, sides - 1, k) } by {
       run_parts_step(self, sides, sides - 1, k)
-      prove @x() > 1 by { long.places_multiply(@stride - 1, 1) }
-      prove share * (@x() - 1) == before
-      cancelling(share, @run_parts(sides, sides - 1, k) - @run_terms(sides, sides - 1, k), @x() - 1)
+      prove @x() > 1
     }
   }
 

@@ -70,8 +70,6 @@ pub proof fn ways_are_within_rolls(faces: [Int], roll: [Int], left: Int, kept: P
     } by {
       ways_are_within_rolls(faces, roll + [face], left - 1, kept, total)
     }
-
-    sum_bounds(faces, face => ways_to_keep(faces, roll + [face], left - 1, kept, total), 0, most)
   }
 }
 
@@ -82,8 +80,6 @@ pub spec fn are_up_to(faces: [Int], top: Int) -> Bool {
 pub proof fn sum_is_in_range(roll: [Int], kept: Places, top: Int) {
   require are_up_to(roll, top), 0 <= kept.from <= kept.to <= roll.size
   claim 0 <= kept_sum(roll, kept) <= top * (kept.to - kept.from)
-
-  prove are_up_to(sorted(roll), top)
 
   sum_bounds(sorted(roll)[kept.from..kept.to], face => face, 0, top)
 }
@@ -123,7 +119,6 @@ pub proof fn top_total_can_be_rolled(faces: [Int], roll: [Int], left: Int, kept:
   decreases left
 
   if left == 0 {
-    prove every face in sorted(roll) { face == top }
     sum_bounds(sorted(roll)[kept.from..kept.to], face => face, top, top)
   } else {
     top_total_can_be_rolled(faces, roll + [top], left - 1, kept, top)
@@ -147,17 +142,13 @@ pub proof fn every_roll_has_the_only_total(
   claim ways_to_keep(faces, roll, left, kept, 0) == faces.size.power(left)
   decreases left
 
-  if left == 0 {
-    sum_is_in_range(roll, kept, top)
-  } else {
+  if left == 0 {} else {
     ways = faces.size.power(left - 1)
     prove every face in faces {
       ways_to_keep(faces, roll + [face], left - 1, kept, 0) == ways
     } by {
       every_roll_has_the_only_total(faces, roll + [face], left - 1, kept, top)
     }
-
-    sum_bounds(faces, face => ways_to_keep(faces, roll + [face], left - 1, kept, 0), ways, ways)
   }
 }
 
@@ -167,9 +158,6 @@ proof fn turning_reverses_a_sort(roll: [Int], top: Int) {
   claim sorted(turned(roll, top)) == turned(sorted(roll), top).reversed()
 
   (a, b) = (turned(roll, top), turned(sorted(roll), top))
-  prove is_permutation(a, b)
-  prove is_permutation(a, b.reversed())
-  prove is_in_order(b.reversed())
   permutation_sorted(sorted(a), b.reversed(), (p, q) => p < q)
 }
 
@@ -216,13 +204,5 @@ pub proof fn lowest_are_highest_when_turned(
       lowest_are_highest_when_turned(faces, roll + [face], left - 1, count, total, top)
       prove turned(roll + [face], top) == start + [top - face]
     }
-
-    permutation_sum(
-      others,
-      turned(faces, top),
-      face => ways_to_keep(others, start + [face], left - 1, high, rest),
-    )
-    prove turned(faces, top).sum(face => ways_to_keep(others, start + [face], left - 1, high, rest))
-      == faces.sum(face => ways_to_keep(others, start + [top - face], left - 1, high, rest))
   }
 }

@@ -115,7 +115,6 @@ internal fn Natural.over(self, divisor: Size) -> Natural {
 
   var quotient = copy @limbs, remainder = i128(0)
   for i, limb in reverse @limbs {
-    invariant 0 <= remainder < divisor and quotient.size == @limbs.size
     invariant long.value(quotient[i..]) * divisor + remainder == long.value(@limbs[i..])
 
     spec above = quotient[i + 1..]
@@ -141,7 +140,6 @@ internal fn Natural.over_ones(take self, size: Size) -> Natural {
   spec number = limbs
   prove long.value(number) == (old self).value()
   for i in 0..limbs.size {
-    invariant borrow <= 1 and limbs.size == number.size and limbs[i..] == number[i..]
     invariant long.value(limbs[..i]) - borrow * long.place(i)
       == long.value(limbs[..max(i - size, 0)]) * long.place(size) - long.value(number[..i])
 
@@ -155,9 +153,6 @@ internal fn Natural.over_ones(take self, size: Size) -> Natural {
 
     proof long.places_multiply(i, 1)
     (limbs[i], borrow) = (u64.wrap(wide), if wide < 0 { 1 } else { 0 })
-    prove limbs[..i] == done and limbs[..max(i + 1 - size, 0)] == done[..max(i + 1 - size, 0)]
-    prove long.value(limbs[..i + 1]) == long.value(done) + limbs[i] * long.place(i)
-    prove long.value(number[..i + 1]) == long.value(number[..i]) + number[i] * long.place(i)
     prove limbs[i] - borrow * (1 << 64) == moved - number[i] - owed
   }
 

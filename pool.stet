@@ -404,7 +404,6 @@ fn Pool.work_fits_in(self, max_bytes: Size) -> Bool {
   for i, term in @terms {
     invariant 0 <= room == 128 * max_bytes - @terms[..i].sum(seen => seen.most_work())
 
-    prove @most_work() >= @terms[..i + 1].sum(seen => seen.most_work())
     work = term.work() else return false
     if work > room { return false }
     room -= work

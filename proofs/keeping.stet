@@ -24,11 +24,6 @@ proof fn places_are_powers(stride: Int, exponent: Int) {
   }
 }
 
-proof fn cancelling(a: Int, b: Int, factor: Int) {
-  require factor > 0, a * factor == b * factor
-  claim a == b
-}
-
 proof fn faces_are_up_to_the_span(die: Factor) {
   require die.is_valid()
   claim listing.are_up_to(faces_of(die), die.span()) and faces_of(die).size == die.sides()
@@ -80,20 +75,15 @@ proof fn slots_are_the_counts(found: [Natural], die: Factor, rolled: Int, kept: 
   claim counts_the_rolls(found, die, rolled, places)
 
   (faces, terms) = (faces_of(die), max(found.size, die.span() * kept + 1))
-  faces_are_up_to_the_span(die)
   floors.lowest_floor_changes_nothing(faces, [], rolled, kept, die.span(), terms, x)
   digits_are_unique(found, faces, rolled, places, terms, x)
 
   // Neither ends with a zero, so they have the same size.
   prove faces[faces.size - 1] == die.span()
   listing.top_total_can_be_rolled(faces, [], rolled, places, die.span())
-  prove term(found, die.span() * kept) > 0
-  prove term(found, found.size - 1) == ways_to_keep(faces, [], rolled, places, found.size - 1)
   if found.size - 1 > die.span() * kept {
     listing.totals_are_in_range(faces, [], rolled, places, found.size - 1, die.span())
   }
-
-  prove every total, count in found { count.value() == term(found, total) }
 }
 
 proof fn mirroring_turns_the_faces(die: Factor, mirrored: Factor) {
@@ -121,7 +111,6 @@ proof fn reversing_counts_the_lowest(
     count.value() == ways_to_keep(faces_of(die), [], rolled, places, total)
   } by {
     listing.lowest_are_highest_when_turned(faces_of(die), [], rolled, kept, total, die.span())
-    prove count == counts[counts.size - 1 - total]
   }
 }
 
@@ -139,13 +128,9 @@ proof fn a_listed_rise_adds(plan: Plan, faces: [Size], i: Int) {
       * plan.x().power(floor * plan.kept)
 
   x = plan.x()
-  prove every face in all[..i] { face <= floor }
   prove every face in all[i..] { face >= faces[i] > floor }
-  prove all == all[..i] + all[i..]
   prove all.count(face => face <= floor) == i
   prove high_at(all[..i], floor, x) == 0
-  prove high_at(all[i..], floor, x) == faces[i..].sum(face => x.power(face - floor))
-  prove high_at(all, floor, x) == high_at(all[..i], floor, x) + high_at(all[i..], floor, x)
   prove rise_of(all, floor, faces[i], x) == plan.listed_rise(i, floor, faces[i..])
   floors.a_rise_adds(all, [], plan.rolled, plan.kept, floor, faces[i], x)
 }
@@ -207,13 +192,9 @@ proof fn run_part_step(plan: Plan, sides: Int, floor: Int, k: Int) {
   geometric_series(sides, floor, x)
   power_of_sum(x, floor * (plan.kept - k - 1), floor)
   prove plan.run_part(sides, floor, k + 1) == top * rest
-  prove x.power(floor * (plan.kept - k)) == x.power(floor * (plan.kept - k - 1)) * x.power(floor)
   prove rise.added(plan.rolled, plan.kept, k)
     == picked(plan.rolled, k, floor + 1) * (x.power(plan.kept - k) - 1)
       + rise.high * rise.added(plan.rolled, plan.kept, k + 1)
-  prove plan.run_part(sides, floor, k)
-      - picked(plan.rolled, k, floor + 1) * plan.run_term(sides, floor, k)
-    == x.power(floor) * rise.high * rest
 }
 
 proof fn run_parts_step(plan: Plan, sides: Int, end: Int, k: Int) {
@@ -283,6 +264,4 @@ proof fn a_binomial_term(
   power_of_sum(x, sides * (k - i), (floor + 1) * i)
   power_of_sum(x, sides * (k - i) + (floor + 1) * i, floor * lifted)
   power_of_sum(x, before, lifted)
-  prove lift * picked(k, i, x.power(sides)) * (-x.power(floor + 1)).power(i)
-    == picked(k, i, 1) * (x.power(plus) - x.power(minus))
 }
