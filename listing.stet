@@ -142,7 +142,7 @@ pub proof fn every_roll_has_the_only_total(
   claim ways_to_keep(faces, roll, left, kept, 0) == faces.size.power(left)
   decreases left
 
-  if left == 0 {} else {
+  if left > 0 {
     ways = faces.size.power(left - 1)
     prove every face in faces {
       ways_to_keep(faces, roll + [face], left - 1, kept, 0) == ways
