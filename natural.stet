@@ -94,6 +94,9 @@ internal fn Natural.subtract(edit self, other: Natural) {
 internal fn Natural.add_at(edit self, at: Size, other: Natural) {
   claim @value() == (old self).value() + long.place(at) * other.value()
 
+  // Otherwise the number would be padded up to `at`, only to be trimmed again.
+  if other.is_zero() { return }
+
   var sum = replace(edit self, Natural { limbs: [] }).limbs
   sum.grow_to(at + other.limbs.size, 0)
   spec low = sum[..at]

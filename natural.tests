@@ -59,6 +59,12 @@ test "a carry runs through the limbs above where a number is added" {
   expect sum.limbs == [7, 1, 0, 0, 1]
 }
 
+test "adding zero takes no room, however far up it is" {
+  var sum = Natural(7)
+  sum.add_at(1 << 50, Natural(0))
+  expect sum == Natural(7)
+}
+
 test "dividing undoes multiplying" (a: Natural, factor: Size) {
   if factor > 0 { expect a.times(Natural(u64(factor))).over(factor) == a }
 }
