@@ -98,7 +98,17 @@ spec fn Chosen.bytes_per_total(self) -> Int {
 
 spec fn Chosen.most_passes(self) -> Int {
   faces = @die.listed_faces() else return 10 + @kept() / 100
-  2 + faces.size * faces.chunks_by(face => face).size / 5
+  2 + 2 * faces_above(faces, faces.size) / 5
+}
+
+// For each different number among the first of these sorted faces, it counts the faces above it.
+spec fn faces_above(faces: [Int], end: Int) -> Int {
+  claim if 1 <= end <= faces.size { 0 <= 2 * result <= (end - 1) * (2 * faces.size - end) }
+  decreases max(end, 0)
+
+  if not (1 < end <= faces.size) { return 0 }
+  faces_above(faces, end - 1)
+    + if faces[end - 2] < faces[end - 1] { faces.size - (end - 1) } else { 0 }
 }
 
 // Returns none if there's more than an i128 can hold.
@@ -113,13 +123,20 @@ pub fn Chosen.work(self) -> i128? {
   checked_product(totals, per_total, @kept(), @passes())
 }
 
-// Listed faces are each added in for each floor. A run's floors share their passes, but its
+// Listed faces are added in for each floor below them. A run's floors share their passes, but its
 // binomials grow with the number of dice kept. The constants are from timings.
 fn Chosen.passes(self) -> i128 {
   claim result == @most_passes() and result > 0
 
   faces = @die.listed_faces() else return 10 + @kept() / 100
-  2 + i128(faces.size) * faces.chunks_by(face => face).size / 5
+  var above = i128(0)
+  for i in 1..faces.size {
+    invariant above == faces_above(faces, i)
+
+    if faces[i - 1] < faces[i] { above += faces.size - i }
+  }
+
+  2 + 2 * above / 5
 }
 
 fn checked_product(a: i128, b: i128, c: i128, d: i128) -> i128? {
@@ -141,7 +158,7 @@ pub proof fn usual_work_is_small(term: Chosen) {
 
   (totals, bytes, passes) = (term.totals(), term.bytes_per_total(), term.most_passes())
   if term.die.listed_faces() is some(faces) {
-    prove faces.chunks_by(face => face).size <= faces.size
+    prove faces_above(faces, faces.size) <= 190
     prove 0 < totals <= 6001 and 0 < bytes <= 216 and 0 < passes <= 82
     prove totals * bytes <= 6001 * 216
   } else {

@@ -241,9 +241,9 @@ test "a higher limit admits more work, and each term's work adds to the rest" {
   expect pool.distribution(max_bytes: 2099) fails :work(2099)
 }
 
-test "a custom die's work goes by its faces and its different numbers" {
-  // It has 65 totals of 40 bytes, 32 kept dice and 2 + 6 * 3 / 5 passes, which is 128 * 3250.
-  pool = pool_keeping(33, Die.custom([0, 0, 1, 2, 2, 2]), 32)
+test "a custom die's work goes by the faces above each of its numbers" {
+  // It has 65 totals of 40 bytes, 32 kept dice and 2 + 2 * (5 + 4) / 5 passes, which is 128 * 3250.
+  pool = pool_keeping(33, Die.custom([0, 0, 1, 2, 2, 2, 2]), 32)
   expect pool.distribution(max_bytes: 3250).counts.size == 65
   expect pool.distribution(max_bytes: 3249) fails :work(3249)
 }

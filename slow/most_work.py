@@ -23,6 +23,9 @@ POOLS = [
     [(300, [0] + [176] * 20, "dl", 1)],
     [(17, list(range(31)) + [16_200], "dl", 1)],
     [(2, list(range(1740)), "kh", 1)],
+    [(300, list(range(10)) + [21_366] * 1000, "kh", 1)],
+    [(300, list(range(10)) + [1277] * 200, "kh", 10)],
+    [(300, list(range(8)) + [35] * 100, "kh", 100)],
     # These have the largest counts.
     [(2, numbered(8_388_608), "kh", 1)],
     [(300, numbered(330_000), "kl", 1)],
@@ -39,6 +42,8 @@ POOLS = [
     + [(1, [0, 1, 1], "dl", 0), (101, numbered(1700), "dl", 1)],
     [(1, numbered(1800 + k), "dl", 0) for k in range(98)]
     + [(1, [0, 1, 1], "dl", 0), (41, numbered(20_600), "dl", 1)],
+    [(1, numbered(4500 + k), "dl", 0) for k in range(98)]
+    + [(1, [0, 1, 1], "dl", 0), (300, list(range(8)) + [35] * 100, "kh", 100)],
     [(301, listed(256, 2500), "dl", 0), (2, list(range(1740)), "kh", 1)],
 ]
 

@@ -10,6 +10,7 @@ import subprocess
 import sys
 import tempfile
 import time
+from bisect import bisect
 from collections import Counter
 
 from every_count import EXTRA_BYTES, POINT, PRIME, any_die, numbered, peak_of, run, span_of, term
@@ -49,8 +50,11 @@ def work_of(count, faces, ending, amount):
     kept = kept_of(count, ending, amount)
     if kept == count or span_of(faces) == 0:
         return 0
-    is_run = isinstance(faces, range)
-    passes = 10 + kept // 100 if is_run else 2 + len(faces) * len(set(faces)) // 5
+    if isinstance(faces, range):
+        passes = 10 + kept // 100
+    else:
+        in_order = sorted(faces)
+        passes = 2 + 2 * sum(len(faces) - bisect(in_order, number) for number in set(faces)) // 5
     return counts_bytes([(count, faces, ending, amount)]) * kept * passes
 
 
