@@ -32,14 +32,32 @@ demo/main.stet is a whole program that uses it:
 | `Die.numbered(7)`, `Die.from_range(0, 9)` | A die with each of those numbers once |
 | `Die.custom([-1, 0, 0, 2])` | A die with any faces, at least one. With only one, it's a fixed bonus |
 | `pool.add(count, die)` | Adds dice. It fails with `TooLarge` if a total wouldn't fit in an Int |
-| `odds.parse(text)` | A pool, from terms such as `3d6`, `d20`, `4d{-1,0,1}` and `5`, joined by `+` and `-`. It fails with `BadNotation`, which says where, or with `TooLarge` |
-| `pool.distribution()` | The `counts` of rolls for each total from `lowest` to `highest()`. Keep it to ask many questions. It fails with `TooLarge` if they could take over 256 MiB |
+| `pool.add_chosen(count, die, choice)` | Adds dice of which only some count. The choice is `:keep_highest(k)`, `:keep_lowest(k)`, `:drop_highest(k)` or `:drop_lowest(k)`. It fails as `add` does, going by the kept dice |
+| `odds.parse(text)` | A pool, from terms such as `3d6`, `d20`, `4d{-1,0,1}`, `4d6kh3` and `5`, joined by `+` and `-`. It fails with `BadNotation`, which says where, or with `TooLarge` |
+| `pool.distribution()` | The `counts` of rolls for each total from `lowest` to `highest()`. Keep it to ask many questions. It fails with `TooLarge` if they could take over 256 MiB, or if choosing its dice is too much work |
 | `above(t)`, `at_least(t)`, `exactly(t)`, `at_most(t)`, `under(t)` | A `Chance`, which is `ways` out of `rolls`, not reduced. `above` is the chance of beating t, so it leaves out a tie |
 | `chance.compare(other)` | Whether it's `:less_likely`, `:as_likely` or `:more_likely` than the other, exactly. They may come from different pools, of any size |
 | `Polynomial.from_counts([1, 2, 3])` | A polynomial, constant term first, with `times`, `squared`, `power` and `coefficients` |
 | `Natural(7)` | A long integer, with `plus`, `minus`, `times`, `power` and `limbs`. It prints in decimal |
 
 **To ask which of two chances is better, use `compare`, and not `==` or `to_float`.** `==` compares forms. A 7 on `2d6` is 6/36 and a 1 on `d6` is 1/6, so `==` says that they differ, and `compare` says `:as_likely`. Dice are compared by form too, so `Die.numbered(3)` isn't equal to `Die.custom([1, 2, 3])`. `to_float` rounds, and gives 1 both for a certainty and for a near one.
+
+## Keeping and dropping dice
+
+A term of numbered or custom dice may have one of these endings. K has no sign, and is 1 if it's left out.
+
+| Ending | What it adds up | Example | Without notation |
+|-|-|-|-|
+| `khK` | The K highest dice | `4d6kh3` | `pool.add_chosen(4, Die.numbered(6), :keep_highest(3))` |
+| `klK` | The K lowest | `2d20kl` | `:keep_lowest(1)` |
+| `dhK` | All but the K highest | `3d{-1,0,2}dh2` | `:drop_highest(2)` |
+| `dlK` | All but the K lowest | `4d6dl1` | `:drop_lowest(1)` |
+
+- Dice rank by the number that they show. Where they tie, exactly as many are kept as were asked for.
+- Keeping more dice than were rolled keeps them all, which is just the plain term. Dropping more drops them all, and the term is then worth 0.
+- Each term chooses among its own dice, so `2d6kh1 + 2d6kh1` isn't `4d6kh2`.
+- After a minus sign, the dice are chosen first, so `10 - 2d6kh1` takes away the higher die. Without notation, negate the faces and choose from the other end: `pool.add_chosen(2, Die.from_range(-6, -1), :keep_lowest(1))`.
+- Dropped dice count in the number of rolls, so `4d6kh3` is out of 1296. They don't count in the lowest and highest totals, which are all that has to fit in an Int.
 
 ## Size
 
@@ -55,11 +73,31 @@ A simple pool needs 9 times. That's one with at least 100 totals, whose kinds of
 
 With the default limit, a pool of a few hundred dice is answered or refused within seconds, however far apart its faces are. Most that fill the limit take 1 to 6 s on four cores. The slowest that a search found has about a hundred kinds of wide dice, and takes 13 s.
 
+### The work of choosing
+
+The size of the counts goes by the range of kept totals and the rolls of all the dice. If that's within the limit, a pool may still fail with `TooLarge.work`, which names the limit too, before any work is done. **It does so if its terms' work adds up to more than 128 times `max_bytes`.** So a higher limit admits more work.
+
+A term's work is **bytes × kept dice × passes**, or 0 if it keeps every die or has only one total.
+- Its bytes are the size of its own counts, as if it were the whole pool. That's its number of totals times 32 + 8 × (bits / 64), where each die that's rolled has the bits of its sides, rounded up to a power of two.
+- A numbered die, or one from `from_range`, takes 10 + kept / 100 passes.
+- A custom die takes 2 + 2 × above / 5. For `above`, count the faces that are above each different number, and add those up. So `{0,0,1,2}` has 2 + 1.
+
+Each division rounds down. For `300d101dl1`, that's 29,901 × 288 × 299 × 12, which is 90% of what the default limit allows.
+
+| Answered with the default limit | Refused as too much work |
+|-|-|
+| `300d112dl1` | `300d113dl1`, which needs a `max_bytes` of 270,356,697 |
+| `300d1001kh50` | `300d1001kh150` |
+| `300d{0,3002}dl1` | `300d{0,3003}dl1` |
+
+The default admits any pool of up to 300 dice, however it's split into terms and whatever they keep, if each die is numbered with up to 101 sides, or has up to 20 custom faces, no two more than 20 apart. The slowest of those take 4 s. Choosing is done on one core, and the most that the default allows takes up to 9 s, besides the time for the rest of the pool. It's within the same 24 times for memory, but a pool that drops dice isn't a simple one.
+
 ## How it works
 
 A die is a polynomial that counts its faces, and a pool is their product. To multiply polynomials, each is packed into a long integer with one slot for each coefficient, and the one product is sliced apart again.
 
 - **A pool** squares all its kinds of dice together, and stays packed from one square to the next (counting.stet). A die that's left over is multiplied in by shifts and sums (packed.stet). If the pool is symmetric, as numbered dice are, its square is taken modulo a number of about half the size, and the symmetry gives back the rest (squares.stet).
+- **A term that drops dice** is counted by itself, and then multiplied in (chosen.stet). Its sums come from raising a floor under the dice, one face at a time, and taking away what each rise adds (keeping.stet). That's all done in one long integer, which is sliced into counts at the end.
 - **A `Polynomial`** is packed afresh for each product (slots.stet). So are the parts of a pool that has very many kinds of dice, or of listed faces.
 - **The long arithmetic,** in long/, has 64-bit limbs. It uses schoolbook multiplication under 24 limbs, Karatsuba's under 200, and then a Fourier transform in floats, in vectors and on every core. bench/main.stet times the three. Floats don't make an answer approximate: a product is only accepted if its rounding errors, at their worst, are too small to change a digit (long/transform.stet).
 - **Decimal text** comes from a table for up to 64 limbs. A longer number is first cut at powers of ten (digits.stet), by a division that's made of products (divisor.stet).
@@ -69,6 +107,8 @@ A die is a polynomial that counts its faces, and a pool is their product. To mul
 | 200d7 + 50d13 | 0.003 s | 3 MB |
 | 301d101 | 0.04 s | 36 MB |
 | 300d101 + 300d99 + 300d97 | 0.3 s | 310 MB |
+| 200d7kh100 + 50d13dl10 | 0.01 s | 3 MB |
+| 300d101dl1 | 3 s | 30 MB |
 | 2501d101, with a raised limit | 2.2 s | 2.6 GB |
 | bench/sweep.stet, with 302 pools and 30,200 chances | 1.7 s | 110 MB |
 
@@ -85,25 +125,28 @@ All of this is about the calls that return. It isn't proved that nothing panics.
 - Each of the five chances adds up the counts of just the totals that it names, out of the sum of all the counts, and is never more than certain.
 - `compare` is exact if both chances' `rolls` have under 200 limbs, which is about 3,800 digits.
 - A numbered die has each of its numbers once, and a new pool has no dice.
-- `pool.add` adds just those dice, or fails and leaves the pool as it was. It fails just when a total wouldn't fit in an Int, or there would be over 2^56 dice of the kind. A pool's `lowest` and `highest` are the sums of its dice's.
-- `pool.distribution` fails just when its estimate of the counts' size is over the limit, which is 256 MiB unless `max_bytes` is given, and 2^48 at most. It then names that limit, and hasn't begun to count. The estimate allows each total 24 bytes, and the limbs for the number of rolls, with each die's sides rounded up to a power of two.
+- `pool.add` adds just those dice, or fails and leaves the pool as it was. It fails just when a total wouldn't fit in an Int, or there would be over 2^56 dice of the kind. A pool's `lowest` and `highest` are the sums of its kept dice's.
+- `pool.add_chosen` adds and fails just as `add` does if every die is kept. Otherwise it adds one term of its own, or fails and leaves the pool as it was, just when a kept total wouldn't fit in an Int.
+- `pool.distribution` fails just when its estimate of the counts' size is over the limit, or else its work is over 128 times that, by the rule above. The limit is 256 MiB unless `max_bytes` is given, and 2^48 at most. It then says which, names that limit, and hasn't begun to count. The estimate allows each total 24 bytes, and the limbs for the number of rolls, with each die's sides rounded up to a power of two.
+- The default limit admits every pool of up to 300 dice that's described under "The work of choosing".
 
 **Two parts are only tested,** and the other proofs suppose that they're right:
 1. The Fourier transform multiplies exactly (`multiplies_exactly`, in long/transform.stet).
 2. Squaring packed dice together gives the product of their polynomials (`counts_exactly`, in counting.stet). That takes in the folded square, the vector sums for odd dice, mirroring and repacking. Most pools are counted this way.
 
-**Proved, given the first:** a `Natural`'s products and powers are exact at every size, and so is `compare`. `pool.rolls()` is the product of the side counts. A product or a square of `Polynomial`s is their term-by-term convolution, and `power` and `product` give the true power and product.
+**Proved, given the first:** a `Natural`'s products and powers are exact at every size, and so is `compare`. `pool.rolls()` is the product of the side counts. A product or a square of `Polynomial`s is their term-by-term convolution, and `power` and `product` give the true power and product. **A term that keeps or drops dice has just the counts that listing every roll, sorting it and adding up the kept dice would give,** as listing.stet defines that. So its slots are wide enough too.
 
-**Proved, given both:** the counts from `pool.distribution()` are the coefficients of the product of its dice's polynomials, from its lowest total on, however its dice were grouped.
+**Proved, given both:** the counts from `pool.distribution()` are the coefficients of the product of its plain dice's polynomials and those of such terms, from its lowest total on, however its dice were grouped.
 
 **Checked on every call:**
 - A pool's counts add up to `pool.rolls()`. If they didn't, `distribution` would panic. It's proved that no answer gets around this check.
 - The bound on a transform's rounding errors is under a half. If it isn't, the work is done again with smaller digits. The bound itself is argued in comments, and isn't proved. Tests hold it to that argument, on both sides of its limit.
 
-**Also only tested:** notation, decimal text, floats, time, memory, and that a distribution's `highest()` is its pool's.
+**Also only tested:** notation, including its endings and what a minus sign does to them, decimal text, floats, time, memory, and that a distribution's `highest()` is its pool's.
 
-Products of polynomials are compared with term-by-term convolution, pools with adding one die at a time and with powers of polynomials, and long arithmetic with Stet's own big integers. A `tested claim` is skipped on large inputs, so those are left to scripts, most of which need Python:
+Products of polynomials are compared with term-by-term convolution, pools with adding one die at a time and with powers of polynomials, terms that drop dice with listing every roll, and long arithmetic with Stet's own big integers. A `tested claim` is skipped on large inputs, so those are left to scripts, most of which need Python:
 - test/every_count.py checks all the counts of over 500 pools, most of them drawn, by their polynomial's value modulo a prime. It also holds each pool to the memory that's given above, with limits of up to 75 MiB. slow/most_memory.py does that for the worst pools known, up to 256 MiB, and for comparing the longest chances. It needs 6 GB, so it's only run by hand.
+- test/kept_dice.py does the same for over 300 pools that keep or drop dice, by another formula than the package's. It checks the rule for work on both sides of each one's limit, and its time and memory. slow/most_work.py does that by hand for pools that use up the default limit.
 - test/growth.py holds long numbers, long notation, comparisons and products of many factors to a time limit. It also counts pools that just fit the default limit, and two that need a higher one.
 - test/large_pools.py compares pools of up to 2,000 dice with a closed formula, and holds each to a time limit.
 - slow/longest_time.py holds pools of a few hundred dice that fill the default limit to a time limit, and checks their counts and memory. It's only run by hand.

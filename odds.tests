@@ -145,3 +145,9 @@ test "the designer's pool, with dice dropped" {
   expect chance.to_float().to_fixed(6) == "0.523154"
   expect digits.size == 225 and digits.ends_with("525286158795")
 }
+
+test "the README's pools that are too much work" {
+  text = each("300d113dl1", "300d\{0,3003}dl1", "300d1001kh150")
+  expect parse(text).distribution() fails TooLarge.work(268_435_456)
+  expect parse("300d113dl1").distribution(max_bytes: 270_356_696) fails TooLarge.work(270_356_696)
+}

@@ -33,6 +33,9 @@ POOLS = [
     [(1_000_000, numbered(6), "kh", 3)],
     [(3, numbered(100_000), "kl", 2)],
     [(300, [0, 1_000_000], "kh", 1)],
+    [(300, numbered(112), "dl", 1)],  # These three are README.md's examples.
+    [(300, [0, 3002], "dl", 1)],
+    [(300, numbered(1001), "kh", 50)],
 ]
 
 
