@@ -17,6 +17,7 @@ type Load =
   | questions
   | tiny_chances
   | close_chances
+  | dropped_die
   | most_sides
   | most_dice
   | raised_limit
@@ -64,6 +65,12 @@ fn run(load: Load) -> Bool {
       second = odds.parse("20000000d\{0,0,0,0,0} + d3").distribution().above(1)
       short = odds.Distribution(0, [second.rolls.plus(Natural(1)), second.rolls.times(Natural(2))])
       first.compare(second) == :as_likely and first.compare(short.above(0)) == :more_likely
+    }
+    :dropped_die => {
+      totals = odds.parse("300d101dl1").distribution()
+      (totals.lowest, totals.highest()) == (299, 30_199)
+        and totals.exactly(300).ways == Natural(300)
+        and totals.exactly(30_199).ways == Natural(30_001)
     }
 
     // These are the largest of their kinds that the default limit admits, and two that it doesn't.
