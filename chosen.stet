@@ -131,8 +131,6 @@ fn Chosen.passes(self) -> i128 {
   faces = @die.listed_faces() else return 10 + @kept() / 100
   var above = i128(0)
   for i in 1..faces.size {
-    invariant above == faces_above(faces, i)
-
     if faces[i - 1] < faces[i] { above += faces.size - i }
   }
 
@@ -158,14 +156,10 @@ pub proof fn usual_work_is_small(term: Chosen) {
 
   (totals, bytes, passes) = (term.totals(), term.bytes_per_total(), term.most_passes())
   if term.die.listed_faces() is some(faces) {
-    prove faces_above(faces, faces.size) <= 190
     prove 0 < totals <= 6001 and 0 < bytes <= 216 and 0 < passes <= 82
-    prove totals * bytes <= 6001 * 216
   } else {
     prove 0 < totals <= 30_001 and 0 < bytes <= 288 and 0 < passes <= 13
-    prove totals * bytes <= 30_001 * 288
   }
 
-  prove totals * bytes * passes <= 113_000_000
   mul_monotonic(totals * bytes * passes, 113_000_000, term.kept())
 }

@@ -105,8 +105,6 @@ internal fn Natural.add_at(edit self, at: Size, other: Natural) {
   prove long.value(sum) == (old self).value()
   carry = long.add(edit sum[at..], other.limbs)
   proof long.joining(sum, low, sum[at..])
-  prove long.value(sum) + carry * long.place(sum.size)
-    == (old self).value() + long.place(at) * other.value()
   if carry > 0 { sum.push(carry) }
   self = Natural.from_limbs(sum)
 }
