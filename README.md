@@ -80,7 +80,7 @@ The size of the counts goes by the range of kept totals and the rolls of all the
 A term's work is **bytes × kept dice × passes**, or 0 if it keeps every die or has only one total.
 - Its bytes are the size of its own counts, as if it were the whole pool. That's its number of totals times 32 + 8 × (bits / 64), where each die that's rolled has the bits of its sides, rounded up to a power of two.
 - A numbered die, or one from `from_range`, takes 10 + kept / 100 passes.
-- A custom die takes 2 + 2 × above / 5. For `above`, count the faces that are above each different number, and add those up. So `{0,0,1,2}` has 2 + 1.
+- A custom die takes 2 + 2 × ahead / 5. For `ahead`, count the faces that would be kept before each different number, and add those up. So `{0,0,1,2}` has 2 + 1 with `kh` or `dl`, and 2 + 3 with `kl` or `dh`.
 
 Each division rounds down. For `300d101dl1`, that's 29,901 × 288 × 299 × 12, which is 90% of what the default limit allows.
 

@@ -23,6 +23,11 @@ pub fn Choice.kept_of(self, rolled: Size) -> Size {
   }
 }
 
+table Choice.keeps_highest(self) -> Bool {
+  :keep_highest(_) or :drop_lowest(_) => true
+  :keep_lowest(_) or :drop_highest(_) => false
+}
+
 pub data Chosen { die: Die, rolled: Size, choice: Choice }
 
 // Where the dice that are added up stand, once the roll is sorted from lowest to highest.
@@ -65,9 +70,10 @@ pub fn Chosen.polynomial(self) -> Polynomial {
     return Polynomial([@die.rolls(@rolled)])
   }
 
-  sums = match @choice {
-    :keep_highest(_) | :drop_lowest(_) => keeping.highest_of(@die.factor(), @rolled, @kept())
-    :keep_lowest(_) | :drop_highest(_) => keeping.lowest_of(@die.factor(), @rolled, @kept())
+  sums = if @choice.keeps_highest() {
+    keeping.highest_of(@die.factor(), @rolled, @kept())
+  } else {
+    keeping.lowest_of(@die.factor(), @rolled, @kept())
   }
 
   prove if transform.multiplies_exactly() {
@@ -98,17 +104,22 @@ spec fn Chosen.bytes_per_total(self) -> Int {
 
 spec fn Chosen.most_passes(self) -> Int {
   faces = @die.listed_faces() else return 10 + @kept() / 100
-  2 + 2 * faces_above(faces, faces.size) / 5
+  2 + 2 * faces_ahead(faces, faces.size, @choice.keeps_highest()) / 5
 }
 
-// For each different number among the first of these sorted faces, it counts the faces above it.
-spec fn faces_above(faces: [Int], end: Int) -> Int {
-  claim if 1 <= end <= faces.size { 0 <= 2 * result <= (end - 1) * (2 * faces.size - end) }
+// For each different number on a die, it counts the faces that would be kept before that number.
+// This covers the first `end` of its sorted faces.
+spec fn faces_ahead(faces: [Int], end: Int, keeps_highest: Bool) -> Int {
+  claim if 1 <= end <= faces.size {
+    0 <= 2 * result <= (end - 1) * if keeps_highest { 2 * faces.size - end } else { end }
+  }
+
   decreases max(end, 0)
 
   if not (1 < end <= faces.size) { return 0 }
-  faces_above(faces, end - 1)
-    + if faces[end - 2] < faces[end - 1] { faces.size - (end - 1) } else { 0 }
+  ahead = if keeps_highest { faces.size - (end - 1) } else { end - 1 }
+  faces_ahead(faces, end - 1, keeps_highest)
+    + if faces[end - 2] < faces[end - 1] { ahead } else { 0 }
 }
 
 // Returns none if there's more than an i128 can hold.
@@ -123,18 +134,20 @@ pub fn Chosen.work(self) -> i128? {
   checked_product(totals, per_total, @kept(), @passes())
 }
 
-// Listed faces are added in for each floor below them. A run's floors share their passes, but its
-// binomials grow with the number of dice kept. The constants are from timings.
+// Listed faces are added in for each floor that they're ahead of. A run's floors share their
+// passes, but its binomials grow with the number of dice kept. The constants are from timings.
 fn Chosen.passes(self) -> i128 {
   claim result == @most_passes() and result > 0
 
   faces = @die.listed_faces() else return 10 + @kept() / 100
-  var above = i128(0)
+  var ahead = i128(0)
   for i in 1..faces.size {
-    if faces[i - 1] < faces[i] { above += faces.size - i }
+    if faces[i - 1] < faces[i] {
+      ahead += if @choice.keeps_highest() { faces.size - i } else { i }
+    }
   }
 
-  2 + 2 * above / 5
+  2 + 2 * ahead / 5
 }
 
 fn checked_product(a: i128, b: i128, c: i128, d: i128) -> i128? {

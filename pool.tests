@@ -248,6 +248,17 @@ test "a custom die's work goes by the faces above each of its numbers" {
   expect pool.distribution(max_bytes: 3249) fails :work(3249)
 }
 
+test "when the lowest dice are kept, the work goes by the faces below" {
+  var pool = Pool()
+  pool.add_chosen(33, Die.custom([0, 0, 0, 0, 1, 2, 2]), :drop_highest(1))
+  expect pool.distribution(max_bytes: 3250).counts.size == 65
+  expect pool.distribution(max_bytes: 3249) fails :work(3249)
+
+  // This was once admitted, and took a minute.
+  pool.add_chosen(305, Die.custom(List.filled(126, 0) + [181]), :drop_highest(14))
+  expect pool.distribution() fails :work(268_435_456)
+}
+
 test "too much work is refused at no cost" {
   (pool, limit) = each<(Pool, Size)>(
     (pool_keeping(300, Die.numbered(1001), 299), 256 << 20),

@@ -26,6 +26,7 @@ POOLS = [
     [(300, list(range(10)) + [21_366] * 1000, "kh", 1)],
     [(300, list(range(10)) + [1277] * 200, "kh", 10)],
     [(300, list(range(8)) + [35] * 100, "kh", 100)],
+    [(300, [0] * 100 + list(range(28, 36)), "kl", 100)],
     # These have the largest counts.
     [(2, numbered(8_388_608), "kh", 1)],
     [(300, numbered(330_000), "kl", 1)],

@@ -56,8 +56,8 @@ def work_of(count, faces, ending, amount):
     if isinstance(faces, range):
         passes = 10 + kept // 100
     else:
-        in_order = sorted(faces)
-        passes = 2 + 2 * sum(len(faces) - bisect(in_order, number) for number in set(faces)) // 5
+        ranks = sorted(face if ending in ("kh", "dl") else -face for face in faces)
+        passes = 2 + 2 * sum(len(ranks) - bisect(ranks, rank) for rank in set(ranks)) // 5
     return counts_bytes([(count, faces, ending, amount)]) * kept * passes
 
 
