@@ -90,7 +90,7 @@ Each division rounds down. For `300d101dl1`, that's 29,901 × 288 × 299 × 12, 
 | `300d1001kh50` | `300d1001kh150` |
 | `300d{0,3002}dl1` | `300d{0,3003}dl1` |
 
-The default admits any pool of up to 300 dice, however it's split into terms and whatever they keep, if each die is numbered with up to 101 sides, or has up to 20 custom faces, no two more than 20 apart. The slowest of those take 4 s. Choosing is done on one core, and the most that the default allows takes up to 9 s, besides the time for the rest of the pool. It's within the same 24 times for memory, but a pool that drops dice isn't a simple one.
+The default admits any pool of up to 300 dice, however it's split into terms and whatever they keep, if each die is numbered with up to 101 sides, or has up to 20 custom faces, no two more than 20 apart. The slowest of those take 4 s. Choosing is done on one core, and the most that the default allows takes up to 10 s, besides the time for the rest of the pool. The slowest whole pool that a search found takes 13 s. It's within the same 24 times for memory, but a pool that drops dice isn't a simple one.
 
 ## How it works
 

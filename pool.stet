@@ -394,7 +394,7 @@ fn Pool.counts_fit_in(self, max_bytes: Size) -> Bool {
   natural.bytes_for(bits) <= max_bytes / (i128(@highest) - @lowest + 1)
 }
 
-// This is just enough for the default limit to admit 300d101dl1. Using it all takes up to 9 s.
+// This is just enough for the default limit to admit 300d101dl1. Using it all takes up to 10 s.
 const work_per_byte = 128
 
 fn Pool.work_fits_in(self, max_bytes: Size) -> Bool {
