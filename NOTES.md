@@ -1,7 +1,7 @@
 # Notes
 
 ## Open questions
-None.
+- Should a total that's in two bands count twice? The ticket asks for the chance of landing in one of the bands, but also says that their ways are added up, and none of its cases has bands that overlap. On `2d6`, adding up 2 to 8 and 6 to 12 gives 52/36, which is more than certain. So we count each total once, and answer 36/36. We do that even where the sum would be under certain: 6 to 8 and 7 to 9 give 20/36, and not 31/36. Overlapping bands aren't refused.
 
 ## Rules that must always hold
 1. No coefficient ever carries into its neighbour: every slot is wide enough for what lands in it.
@@ -16,6 +16,8 @@ None.
 10. A pool's counts are just what listing every roll, sorting each term's dice and adding up the kept ones would give, however many dice tie.
 11. Whether a pool is too much work depends only on the pool and the limit. The default limit admits, whatever is kept or dropped: one term of up to 300 numbered dice with up to 101 sides; one term of up to 300 custom dice with up to 20 faces, no two more than 20 apart; and any pool of up to 300 numbered dice with up to 20 sides.
 12. A term that keeps all its dice is answered or refused just as the plain term is.
+13. The chance of a list of bands counts just the rolls whose total is in one of them, and each of those once, so it's never more than certain. Where no two bands share a total, that's their ways added up.
+14. The order of the bands makes no difference, and a single band that asks the same thing as one of the other five questions gets the same answer.
 
 ## Other rules
 - To beat a total is to roll strictly more, so a tie doesn't beat it.
@@ -26,6 +28,7 @@ None.
 - `==` compares forms: the chance 1/2 isn't equal to 2/4, nor `Die.numbered(3)` to `Die.custom([1, 2, 3])`. Chances aren't reduced.
 - A pool with no dice has one roll, whose total is 0. Adding 0 dice changes nothing.
 - Any Int can be asked about. A total that can't be rolled has 0 ways, out of all the rolls.
+- A band includes both its ends, which may be any Ints. It holds no totals if its first is above its last. There may be any number of bands, and an empty list has 0 ways.
 - A pool holds at most 2^56 dice of one kind, and `add` fails with `TooLarge` past that. A term that drops dice may have 2^56 of its own.
 - Totals have to fit in an Int after each `add` or `add_chosen`, or each term of notation, even if later dice would bring them back.
 - A `max_bytes` over 2^48 counts as 2^48, and that's the limit that a refusal then names.
