@@ -55,6 +55,9 @@ fn compare_ways(ways: Natural, other_ways: Natural) -> Likelihood {
   if lead.is_zero() { :as_likely } else { :more_likely }
 }
 
+// The totals from `first` to `last`, both included. There are none if `first` is above `last`.
+pub data Band { first: Int, last: Int }
+
 // A running sum is kept for one count in this many.
 const spacing = 16
 
@@ -163,6 +166,25 @@ pub fn Distribution.under(self, total: Int) -> Chance {
   @chance_of(0, @totals_under(total))
 }
 
+// Returns the chance of a total that's in any of the bands, which may come in any order. A total
+// that's in several of them counts once.
+pub fn Distribution.in_bands(self, bands: [Band]) -> Chance {
+  var in_order = copy bands
+  in_order.sort_by_int(band => band.first)
+
+  // In this order, whatever a band shares with earlier ones is in counts[..counted].
+  var ways = Natural(0), counted: Size = 0
+  for band in in_order {
+    (from, to) = (max(@totals_under(band.first), counted), @totals_up_to(band.last))
+    if from < to {
+      ways.add(@ways_between(from, to))
+      counted = to
+    }
+  }
+
+  Chance { ways, rolls: @rolls() }
+}
+
 // Returns how many of the counts are for totals under this one.
 fn Distribution.totals_under(self, total: Int) -> Size {
   Int((i128(total) - @lowest).clamp(0, @counts.size))
@@ -179,13 +201,16 @@ fn Distribution.chance_of(self, from: Size, to: Size) -> Chance {
   claim @is_chance_of(result, rolled => from <= rolled - @lowest < to)
 
   proof range_sum(@counts, from, to, @counts.size)
-  ways = if to - from <= spacing {
-    sum_between(@counts, from, to)
-  } else {
-    @ways_before(to).minus(@ways_before(from)) else panic("a running sum never falls")
-  }
+  Chance { ways: @ways_between(from, to), rolls: @rolls() }
+}
 
-  Chance { ways, rolls: @rolls() }
+// Returns the sum of counts[from..to].
+fn Distribution.ways_between(self, from: Size, to: Size) -> Natural {
+  require from <= to <= @counts.size
+  claim result.value() == sum_of_first(@counts, to) - sum_of_first(@counts, from)
+
+  if to - from <= spacing { return sum_between(@counts, from, to) }
+  @ways_before(to).minus(@ways_before(from)) else panic("a running sum never falls")
 }
 
 // Returns the sum of counts[..end].

@@ -62,6 +62,62 @@ test "chances are right on each side of every running sum" {
   }
 }
 
+fn band(first: Int, last: Int) -> Band { Band { first, last } }
+
+// Every pair of these is tried, so they nest, touch, repeat, run backward and miss the range.
+test "two bands count each of their totals once" {
+  // Each total has a bit of its own, so the ways say which were counted, and how often.
+  totals = from_counts(1, [1, 2, 4, 8])
+  one = band(each(-1..=6), each(-1..=6))
+  for first in -1..=6 {
+    for last in -1..=6 {
+      var ways = 0
+      for total in 1..=4 {
+        if one.first <= total <= one.last or first <= total <= last { ways += 1 << (total - 1) }
+      }
+
+      expect "{totals.in_bands([one, band(first, last)])}" == "{ways}/15"
+    }
+  }
+}
+
+test "bands count just the rolls that are in one of them, in any order" (
+  lowest: i8,
+  first_counts: List<u8>,
+  ends: List<(i8, i8)>,
+) {
+  // The padding makes bands that are long enough to use the running sums.
+  counts = first_counts + List.filled_by(4 * spacing, k => u8(k + 1))
+  var ways = 0, rolls = 0
+  for k, count in counts {
+    rolls += count
+    if ends.any(((first, last)) => first <= k + lowest <= last) { ways += count }
+  }
+
+  (totals, bands) = (from_counts(lowest, counts), ends.map(((first, last)) => band(first, last)))
+  expect "{totals.in_bands(bands)}" == "{ways}/{rolls}"
+  expect totals.in_bands(bands.reversed()) == totals.in_bands(bands)
+  expect totals.in_bands(bands + bands) == totals.in_bands(bands)
+}
+
+test "a single band agrees with the other five questions" {
+  (least, most, size) = (Int.min_value(), Int.max_value(), 3 * spacing)
+  lowest = each(least, -5, most - size + 1)
+  totals = from_counts(lowest, List.filled_by(size, k => u8(k % 7)))
+  for total in List.filled_by(size, k => lowest + k) + [least, -6, size - 5, most] {
+    expect totals.in_bands([band(total, most)]) == totals.at_least(total)
+    expect totals.in_bands([band(total, total)]) == totals.exactly(total)
+    expect totals.in_bands([band(least, total)]) == totals.at_most(total)
+    if total < most {
+      expect totals.in_bands([band(total + 1, most)]) == totals.above(total)
+    }
+
+    if total > least {
+      expect totals.in_bands([band(least, total - 1)]) == totals.under(total)
+    }
+  }
+}
+
 test "counts that don't add up to the rolls are never returned" {
   sim.allow_panics(1)
   counts = [Natural(1), Natural(2), Natural(1)].list()

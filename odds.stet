@@ -23,6 +23,7 @@ pub type Choice = chosen.Choice
 pub type Amount = chosen.Amount
 pub type Pool = pool.Pool
 pub type Distribution = distribution.Distribution
+pub type Band = distribution.Band
 pub type Chance = distribution.Chance
 pub type Likelihood = distribution.Likelihood
 

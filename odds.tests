@@ -151,3 +151,52 @@ test "the README's pools that are too much work" {
   expect parse(text).distribution() fails TooLarge.work(268_435_456)
   expect parse("300d113dl1").distribution(max_bytes: 270_356_696) fails TooLarge.work(270_356_696)
 }
+
+fn chance_of_bands(text: Str, ends: [(Int, Int)]) -> Chance {
+  totals_of(text).in_bands(ends.map(((first, last)) => Band { first, last }))
+}
+
+fn banded(text: Str, ends: [(Int, Int)]) -> Text { "{chance_of_bands(text, ends)}" }
+
+test "one band of totals" {
+  expect banded("2d6", [(6, 8)]) == "16/36" and banded("2d6", [(7, 7)]) == "6/36"
+  expect chance_of_bands("2d6", [(7, 7)]) == totals_of("2d6").exactly(7)
+}
+
+test "two bands in either order, beside another pool's chance" {
+  chance = chance_of_bands("2d6", each([(2, 3), (11, 12)], [(11, 12), (2, 3)]))
+  expect "{chance}" == "6/36" and chance.compare(totals_of("d6").exactly(1)) == :as_likely
+}
+
+test "bands that run past the pool's range, or hold none of it" {
+  expect banded("2d6", [(-5, 4)]) == "6/36"
+  expect banded("2d6", [(Int.min_value(), Int.max_value())]) == "36/36"
+  expect banded("2d6", [each((13, 20), (9, 5), (Int.max_value(), Int.min_value()))]) == "0/36"
+  expect banded("2d6", []) == "0/36"
+}
+
+test "bands on pools with dropped dice or custom faces" {
+  expect banded("4d6kh3", [(17, 18), (3, 5), (6, 7)]) == "149/1296"
+  expect banded("2d\{0,10} - 3", [(-3, 6), (8, 16)]) == "1/4"
+}
+
+test "overlapping bands don't count a roll twice" {
+  expect banded("2d6", [(2, 8), (6, 12)]) == "36/36"
+  expect banded("2d6", [(6, 8), (7, 9)]) == "20/36"
+  expect banded("2d6", [(7, 7), (6, 8), (7, 7)]) == "16/36"
+}
+
+test "bands on the designer's pool" {
+  set_time_limit(120s)
+
+  totals = totals_of("200d7 + 50d13")
+  chance = totals.in_bands([Band { first: 1000, last: 1100 }, Band { first: 1200, last: 1300 }])
+  digits = "{chance.ways}"
+  expect chance.to_float().to_fixed(6) == "0.201293"
+  expect digits.size == 225 and digits.ends_with("547982140626")
+
+  evens = List.filled_by(901, k => Band { first: 250 + 2 * k, last: 250 + 2 * k })
+  ways = Nat { limbs: totals.in_bands(evens).ways.limbs }
+  rolls = Nat.from_u64(7).pow(200).mul(Nat.from_u64(13).pow(50))
+  expect ways.add(ways) == rolls.add(Nat.from_u64(1))
+}
