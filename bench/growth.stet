@@ -4,7 +4,7 @@
 //     growth LOAD
 //
 // With no argument, it lists the loads.
-import odds { Die, Natural, Polynomial }
+import odds { Band, Die, Natural, Polynomial }
 
 type Load =
   | arithmetic
@@ -15,6 +15,8 @@ type Load =
   | kinds
   | faces
   | questions
+  | most_bands
+  | nested_bands
   | tiny_chances
   | close_chances
   | dropped_die
@@ -53,6 +55,19 @@ fn run(load: Load) -> Bool {
       List
         .filled_by(1_000_000, k => totals.at_most(k).ways == Natural(u64(k)))
         .all(is_right => is_right)
+    }
+    :most_bands => {
+      // There's a band for each even total of the widest die, in a scrambled order.
+      evens = List.filled_by(1 << 22, k => 2 + 2 * (k * 1_000_003 % (1 << 22)))
+      bands = evens.map(total => Band { first: total, last: total })
+      "{odds.parse("d8388608").distribution().in_bands(bands)}" == "4194304/8388608"
+    }
+    :nested_bands => {
+      // Each band holds all the earlier ones, and the widest run past both ends of the range.
+      totals = odds.parse("453d1001").distribution()
+      bands =
+        List.filled_by(4_000_000, k => Band { first: 226_953 - k / 17, last: 226_953 + k / 17 })
+      totals.in_bands(bands).ways == Natural(1001).power(453)
     }
     :tiny_chances => {
       tiny = odds.parse("2000d7").distribution().exactly(2000)
