@@ -58,6 +58,10 @@ fn compare_ways(ways: Natural, other_ways: Natural) -> Likelihood {
 // The totals from `first` to `last`, both included. There are none if `first` is above `last`.
 pub data Band { first: Int, last: Int }
 
+pub spec fn is_in_a_band(bands: [Band], total: Int) -> Bool {
+  any band in bands { band.first <= total <= band.last }
+}
+
 // A running sum is kept for one count in this many.
 const spacing = 16
 
@@ -72,6 +76,8 @@ pub type Distribution {
   below: List<Natural>,
 } where below.size == counts.size.ceil_div(spacing) + 1, not below[below.size - 1].is_zero()
   claim every k in 0..@below.size { @below[k].value() == sum_of_first(@counts, k * spacing) }
+  // Every total fits in an Int, so a band can reach it.
+  claim @lowest + @counts.size - 1 <= Int.max_value()
 
 spec fn sum_of_first(counts: [Natural], size: Int) -> Int {
   range_list(0, min(size, counts.size)).sum(k => counts[k].value())
@@ -169,20 +175,53 @@ pub fn Distribution.under(self, total: Int) -> Chance {
 // Returns the chance of a total that's in any of the bands, which may come in any order. A total
 // that's in several of them counts once.
 pub fn Distribution.in_bands(self, bands: [Band]) -> Chance {
+  claim @is_chance_of(result, rolled => is_in_a_band(bands, rolled))
+
   var in_order = copy bands
   in_order.sort_by_int(band => band.first)
 
   // In this order, whatever a band shares with earlier ones is in counts[..counted].
   var ways = Natural(0), counted: Size = 0
-  for band in in_order {
+  for at, band in in_order {
+    invariant counted <= @counts.size
+    invariant ways.value() == @ways_in(in_order[..at], @counts.size)
+    invariant every k in counted..@counts.size { not is_in_a_band(in_order[..at], @lowest + k) }
+    invariant counted == 0
+      or any earlier in in_order[..at] { @lowest + counted - 1 <= earlier.last }
+
     (from, to) = (max(@totals_under(band.first), counted), @totals_up_to(band.last))
+    proof adding_a_band(self, in_order[..at], in_order[..at + 1], from, max(from, to), @counts.size)
     if from < to {
       ways.add(@ways_between(from, to))
       counted = to
     }
   }
 
+  proof range_sum(@counts, 0, @counts.size, @counts.size)
+  prove every total: Int { is_in_a_band(in_order, total) == is_in_a_band(bands, total) }
   Chance { ways, rolls: @rolls() }
+}
+
+// Neither the order of the bands nor a repeat of one makes a difference.
+pub proof fn band_order_is_ignored(totals: Distribution, a: [Band], b: [Band]) {
+  require every band in a { b.has(band) }
+  require every band in b { a.has(band) }
+  claim totals.in_bands(a).has_counts_of(totals.in_bands(b))
+}
+
+// A single band that asks the same thing as another question gets the same answer.
+pub proof fn one_band_agrees(totals: Distribution, band: Band, total: Int) {
+  spec (least, most) = (Int.min_value(), Int.max_value())
+  spec (ends, chance) = ((band.first, band.last), totals.in_bands([band]))
+  claim if ends == (total + 1, most) { chance.has_counts_of(totals.above(total)) }
+  claim if ends == (total, most) { chance.has_counts_of(totals.at_least(total)) }
+  claim if ends == (total, total) { chance.has_counts_of(totals.exactly(total)) }
+  claim if ends == (least, total) { chance.has_counts_of(totals.at_most(total)) }
+  claim if ends == (least, total - 1) { chance.has_counts_of(totals.under(total)) }
+}
+
+spec fn Chance.has_counts_of(self, other: Chance) -> Bool {
+  @ways.value() == other.ways.value() and @rolls.value() == other.rolls.value()
 }
 
 // Returns how many of the counts are for totals under this one.
@@ -232,4 +271,36 @@ proof fn range_sum(counts: [Natural], from: Int, to: Int, end: Int) {
   decreases end
 
   if end > 0 { range_sum(counts, from, to, end - 1) }
+}
+
+// The sum of those of the first `end` counts whose totals are in a band.
+spec fn Distribution.ways_in(self, bands: [Band], end: Int) -> Int {
+  range_list(0, min(end, @counts.size))
+    .sum(k => if is_in_a_band(bands, @lowest + k) { @counts[k].value() } else { 0 })
+}
+
+// If `more` holds just the totals of counts[from..to] besides those of `bands`, it adds just their
+// ways.
+proof fn adding_a_band(
+  totals: Distribution,
+  bands: [Band],
+  more: [Band],
+  from: Int,
+  to: Int,
+  end: Int,
+) {
+  require 0 <= from <= to, 0 <= end <= totals.counts.size
+  require every k in 0..end {
+    if from <= k < to {
+      is_in_a_band(more, totals.lowest + k) and not is_in_a_band(bands, totals.lowest + k)
+    } else {
+      is_in_a_band(more, totals.lowest + k) == is_in_a_band(bands, totals.lowest + k)
+    }
+  }
+
+  claim totals.ways_in(more, end) - totals.ways_in(bands, end)
+    == sum_of_first(totals.counts, min(to, end)) - sum_of_first(totals.counts, min(from, end))
+  decreases end
+
+  if end > 0 { adding_a_band(totals, bands, more, from, to, end - 1) }
 }
