@@ -28,7 +28,6 @@
 - `==` compares forms: the chance 1/2 isn't equal to 2/4, nor `Die.numbered(3)` to `Die.custom([1, 2, 3])`. Chances aren't reduced.
 - A pool with no dice has one roll, whose total is 0. Adding 0 dice changes nothing.
 - Any Int can be asked about. A total that can't be rolled has 0 ways, out of all the rolls.
-- A band includes both its ends, which may be any Ints. It holds no totals if its first is above its last. There may be any number of bands, and an empty list has 0 ways.
 - A pool holds at most 2^56 dice of one kind, and `add` fails with `TooLarge` past that. A term that drops dice may have 2^56 of its own.
 - Totals have to fit in an Int after each `add` or `add_chosen`, or each term of notation, even if later dice would bring them back.
 - A `max_bytes` over 2^48 counts as 2^48, and that's the limit that a refusal then names.

@@ -36,11 +36,33 @@ demo/main.stet is a whole program that uses it:
 | `odds.parse(text)` | A pool, from terms such as `3d6`, `d20`, `4d{-1,0,1}`, `4d6kh3` and `5`, joined by `+` and `-`. It fails with `BadNotation`, which says where, or with `TooLarge` |
 | `pool.distribution()` | The `counts` of rolls for each total from `lowest` to `highest()`. Keep it to ask many questions. It fails with `TooLarge` if they could take over 256 MiB, or if choosing its dice is too much work |
 | `above(t)`, `at_least(t)`, `exactly(t)`, `at_most(t)`, `under(t)` | A `Chance`, which is `ways` out of `rolls`, not reduced. `above` is the chance of beating t, so it leaves out a tie |
+| `in_bands(bands)` | The `Chance` of a total that's in any `Band { first, last }` of a list |
 | `chance.compare(other)` | Whether it's `:less_likely`, `:as_likely` or `:more_likely` than the other, exactly. They may come from different pools, of any size |
 | `Polynomial.from_counts([1, 2, 3])` | A polynomial, constant term first, with `times`, `squared`, `power` and `coefficients` |
 | `Natural(7)` | A long integer, with `plus`, `minus`, `times`, `power` and `limbs`. It prints in decimal |
 
 **To ask which of two chances is better, use `compare`, and not `==` or `to_float`.** `==` compares forms. A 7 on `2d6` is 6/36 and a 1 on `d6` is 1/6, so `==` says that they differ, and `compare` says `:as_likely`. Dice are compared by form too, so `Die.numbered(3)` isn't equal to `Die.custom([1, 2, 3])`. `to_float` rounds, and gives 1 both for a certainty and for a near one.
+
+## Bands of totals
+
+A result on a combat table has a band of totals, or several. `in_bands` gives the chance of landing in one of them, on any pool.
+
+```stet
+import games/odds { Band }
+
+fn main() {
+  totals = odds.parse("2d6").distribution()
+  exchange = totals.in_bands([Band { first: 6, last: 8 }])
+  no_effect = totals.in_bands([Band { first: 2, last: 3 }, Band { first: 11, last: 12 }])
+  Console.print("{exchange} {no_effect}")  // 16/36 6/36
+}
+```
+
+- A band includes both its ends. To name one total, give it as both. If `first` is above `last`, the band holds no totals.
+- Either end may be any Int. Totals that can't be rolled add nothing.
+- There may be any number of bands, in any order. An empty list has 0 ways, out of all the rolls.
+- **Where bands overlap, each total counts once.** So on `2d6`, 6 to 8 and 7 to 9 give 20/36, just as 6 to 9 does.
+- The call sorts a copy of the list, whose memory isn't part of the allowance under "Size". Four million bands take under a second.
 
 ## Keeping and dropping dice
 
@@ -122,7 +144,8 @@ All of this is about the calls that return. It isn't proved that nothing panics.
 - **So are a `Polynomial`'s.** They hold every coefficient of both factors, and of their term-by-term convolution. Packing gives the polynomial's value at 2^width, and slicing gives a number's digits in that base.
 - `plus` and `minus` are exact, and `minus` returns none just when the answer would be negative. A `Natural`'s `times` and `squared` are exact if a factor has under 200 limbs, which covers schoolbook multiplication and Karatsuba's.
 - Given a folded slot and its partner, unfolding gives the count exactly. A slot's words become a `Natural` of the same value. Fetching the right slots is only tested.
-- Each of the five chances adds up the counts of just the totals that it names, out of the sum of all the counts, and is never more than certain.
+- Each of the six chances adds up the counts of just the totals that it names, out of the sum of all the counts, and is never more than certain. For `in_bands`, those are the totals that are in at least one band, and each counts once.
+- Reordering or repeating bands doesn't change the ways or the rolls. A single band that asks the same thing as one of the other five questions has the same ways and rolls. Printing the chance, its float and the call's time are only tested.
 - `compare` is exact if both chances' `rolls` have under 200 limbs, which is about 3,800 digits.
 - A numbered die has each of its numbers once, and a new pool has no dice.
 - `pool.add` adds just those dice, or fails and leaves the pool as it was. It fails just when a total wouldn't fit in an Int, or there would be over 2^56 dice of the kind. A pool's `lowest` and `highest` are the sums of its kept dice's.
@@ -144,10 +167,10 @@ All of this is about the calls that return. It isn't proved that nothing panics.
 
 **Also only tested:** notation, including its endings and what a minus sign does to them, decimal text, floats, time, memory, and that a distribution's `highest()` is its pool's.
 
-Products of polynomials are compared with term-by-term convolution, pools with adding one die at a time and with powers of polynomials, terms that drop dice with listing every roll, and long arithmetic with Stet's own big integers. A `tested claim` is skipped on large inputs, so those are left to scripts, most of which need Python:
+Products of polynomials are compared with term-by-term convolution, pools with adding one die at a time and with powers of polynomials, terms that drop dice with listing every roll, bands with trying each total against each band, and long arithmetic with Stet's own big integers. A `tested claim` is skipped on large inputs, so those are left to scripts, most of which need Python:
 - test/every_count.py checks all the counts of over 500 pools, most of them drawn, by their polynomial's value modulo a prime. It also holds each pool to the memory that's given above, with limits of up to 75 MiB. slow/most_memory.py does that for the worst pools known, up to 256 MiB, and for comparing the longest chances. It needs 6 GB, so it's only run by hand.
 - test/kept_dice.py does the same for over 300 pools that keep or drop dice, by another formula than the package's. It checks the rule for work on both sides of each one's limit, and its time and memory. slow/most_work.py does that by hand for pools that use up the default limit.
-- test/growth.py holds long numbers, long notation, comparisons and products of many factors to a time limit. It also counts pools that just fit the default limit, and two that need a higher one.
+- test/growth.py holds long numbers, long notation, millions of bands, comparisons and products of many factors to a time limit. It also counts pools that just fit the default limit, and two that need a higher one.
 - test/large_pools.py compares pools of up to 2,000 dice with a closed formula, and holds each to a time limit.
 - slow/longest_time.py holds pools of a few hundred dice that fill the default limit to a time limit, and checks their counts and memory. It's only run by hand.
 - test/sweep.sh checks that the sweep's answers never change.

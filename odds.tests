@@ -33,6 +33,13 @@ test "the examples in the README" {
   expect "{totals.at_least(10)}" == "12/108"
 }
 
+test "the README's combat table" {
+  totals = parse("2d6").distribution()
+  exchange = totals.in_bands([Band { first: 6, last: 8 }])
+  no_effect = totals.in_bands([Band { first: 2, last: 3 }, Band { first: 11, last: 12 }])
+  expect "{exchange} {no_effect}" == "16/36 6/36"
+}
+
 fn refusal(text: Str) -> Text {
   _ = parse(text).distribution(max_bytes: 1000) catch e { return "{e}" }
   "accepted"
