@@ -138,34 +138,43 @@ Those are with AVX-512. With only AVX2, the sweep takes 3 s.
 
 ## What's proved
 
-All of this is about the calls that return. It isn't proved that nothing panics.
+**For most pools, the counts themselves are only tested.** What's proved is that their slots are wide enough, and that each chance is added up rightly from the counts. Every proof is about the calls that return: it isn't proved that nothing panics.
 
-- **A pool's slots are wide enough.** At every step, the slots that are really used hold each count of the pool so far, of its square, and of that square times each odd die in turn. They also hold one count less three times another, which is what a fold leaves, and have three bits to spare. The steps end with just the dice that they were given. This is about the true counts, as ways.stet defines them. That the packed arithmetic arrives at those counts is only tested.
-- **So are a `Polynomial`'s.** They hold every coefficient of both factors, and of their term-by-term convolution. Packing gives the polynomial's value at 2^width, and slicing gives a number's digits in that base.
-- `plus` and `minus` are exact, and `minus` returns none just when the answer would be negative. A `Natural`'s `times` and `squared` are exact if a factor has under 200 limbs, which covers schoolbook multiplication and Karatsuba's.
-- Given a folded slot and its partner, unfolding gives the count exactly. A slot's words become a `Natural` of the same value. Fetching the right slots is only tested.
-- Each of the six chances adds up the counts of just the totals that it names, out of the sum of all the counts, and is never more than certain. For `in_bands`, those are the totals that are in at least one band, and each counts once.
-- Reordering or repeating bands doesn't change the ways or the rolls. A single band that asks the same thing as one of the other five questions has the same ways and rolls. Printing the chance, its float and the call's time are only tested.
-- `compare` is exact if both chances' `rolls` have under 200 limbs, which is about 3,800 digits.
-- A numbered die has each of its numbers once, and a new pool has no dice.
-- `pool.add` adds just those dice, or fails and leaves the pool as it was. It fails just when a total wouldn't fit in an Int, or there would be over 2^56 dice of the kind. A pool's `lowest` and `highest` are the sums of its kept dice's.
-- `pool.add_chosen` adds and fails just as `add` does if every die is kept. Otherwise it adds one term of its own, or fails and leaves the pool as it was, just when a kept total wouldn't fit in an Int.
-- `pool.distribution` fails just when its estimate of the counts' size is over the limit, or else its work is over 128 times that, by the rule above. The limit is 256 MiB unless `max_bytes` is given, and 2^48 at most. It then says which, names that limit, and hasn't begun to count. The estimate allows each total 24 bytes, and the limbs for the number of rolls, with each die's sides rounded up to a power of two.
-- The default limit admits every pool of up to 300 dice that's described under "The work of choosing".
+### Proved outright
 
-**Two parts are only tested,** and the other proofs suppose that they're right:
-1. The Fourier transform multiplies exactly (`multiplies_exactly`, in long/transform.stet).
-2. Squaring packed dice together gives the product of their polynomials (`counts_exactly`, in counting.stet). That takes in the folded square, the vector sums for odd dice, mirroring and repacking. Most pools are counted this way.
+- **Chances.** Each of the six questions adds up the counts of just the totals that it names, out of the sum of all the counts. It's never more than certain.
+- **Bands.** A total that's in several bands counts once, and reordering or repeating bands changes nothing. A single band that asks the same thing as one of the other five questions gets the same answer.
+- **Comparing.** `compare` is exact if both chances' `rolls` have under 200 limbs, which is about 3,800 digits.
+- **Dice.** A numbered die has each of its numbers once, and a custom die has just the faces that it was given.
+- **Building a pool.** A new pool has no dice. `add` adds just the dice that it's given, and so does `add_chosen`, as a term of its own if it drops any. A pool's `lowest` and `highest` are the sums of its kept dice's.
+- **Refusing dice.** Those two calls fail just when a total wouldn't fit in an Int, or there would be over 2^56 plain dice of one kind. The pool is then left as it was.
+- **Refusing a pool.** `distribution` fails just when the size of its counts or its work is over the limit, as "The work of choosing" reckons them. It then says which, names the limit, and hasn't begun to count. The limit is 256 MiB unless `max_bytes` is given, and 2^48 at most.
+- **Usual pools aren't refused.** The default limit admits every pool of up to 300 dice that's described under "The work of choosing". A fixed bonus counts as one of the 300.
+- **Slots are wide enough.** At each step of squaring a pool's plain dice, a slot has room for any true count, and for what a fold leaves in it. The steps end with just the dice that they were given. A `Polynomial`'s slots have room for every coefficient of both factors and of their product, and packing and slicing them is exact.
+- **Long arithmetic.** `plus` and `minus` are exact, and `minus` returns none just when the answer would be negative. A `Natural`'s `times` and `squared` are exact if a factor has under 200 limbs.
 
-**Proved, given the first:** a `Natural`'s products and powers are exact at every size, and so is `compare`. `pool.rolls()` is the product of the side counts. A product or a square of `Polynomial`s is their term-by-term convolution, and `power` and `product` give the true power and product. **A term that keeps or drops dice has just the counts that listing every roll, sorting it and adding up the kept dice would give,** as listing.stet defines that. So its slots are wide enough too.
+### Proved if two tested parts are right
 
-**Proved, given both:** the counts from `pool.distribution()` are the coefficients of the product of its plain dice's polynomials and those of such terms, from its lowest total on, however its dice were grouped.
+These two parts are only tested:
+1. **The Fourier transform** multiplies the longest numbers exactly (`multiplies_exactly`, in long/transform.stet).
+2. **Squaring packed dice together** gives their true counts (`counts_exactly`, in counting.stet). For most pools that drop no dice, such as `200d7 + 50d13`, that's the whole of the counting. Two small steps of it are proved, once the right slots have been fetched: getting a count back from a fold, and turning a slot into a `Natural`.
 
-**Checked on every call:**
+If the first is right:
+- A `Natural`'s products and powers are exact at every size, and so is `compare`.
+- Products and powers of `Polynomial`s are just what term-by-term convolution gives.
+- `pool.rolls()` is the product of the dice's side counts.
+- A term that keeps or drops dice is counted just as if every roll were listed and sorted, and its kept dice added up.
+
+If both are right, `pool.distribution()` puts the plain dice and those terms together rightly, so each total has its true count.
+
+### Checked on every call
+
 - A pool's counts add up to `pool.rolls()`. If they didn't, `distribution` would panic. It's proved that no answer gets around this check.
-- The bound on a transform's rounding errors is under a half. If it isn't, the work is done again with smaller digits. The bound itself is argued in comments, and isn't proved. Tests hold it to that argument, on both sides of its limit.
+- A bound on the transform's rounding errors is under a half, so that they can't change a digit. If it isn't, the work is done again with smaller digits. The bound itself is argued in comments and tested, but isn't proved.
 
-**Also only tested:** notation, including its endings and what a minus sign does to them, decimal text, floats, time, memory, and that a distribution's `highest()` is its pool's.
+### Only tested
+
+Besides those two parts, these are only tested: reading notation, including its endings and what a minus sign does to them; printing; floats; the time and memory that a call really takes; and that a distribution's `highest()` is its pool's.
 
 Products of polynomials are compared with term-by-term convolution, pools with adding one die at a time and with powers of polynomials, terms that drop dice with listing every roll, bands with trying each total against each band, and long arithmetic with Stet's own big integers. A `tested claim` is skipped on large inputs, so those are left to scripts, most of which need Python:
 - test/every_count.py checks all the counts of over 500 pools, most of them drawn, by their polynomial's value modulo a prime. It also holds each pool to the memory that's given above, with limits of up to 75 MiB. slow/most_memory.py does that for the worst pools known, up to 256 MiB, and for comparing the longest chances. It needs 6 GB, so it's only run by hand.
