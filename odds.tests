@@ -61,6 +61,16 @@ test "with no limit given, a slip of the finger is refused" {
   }
 }
 
+test "with no limit given, a huge pool refuses to give its number of rolls" {
+  pool = parse(each("99999999999d6", "99999999999d6kh1", "72057594037927936d6"))
+  expect refusal_of_rolls(pool).ends_with("268435456")
+}
+
+fn refusal_of_rolls(pool: Pool) -> Text {
+  _ = pool.rolls() catch e { return "{e}" }
+  "accepted"
+}
+
 // bench/growth.stet has the pools that just fit, which are too large to count here.
 test "a pool that's just over its limit is refused" {
   expect parse(each("d8388609", "454d1001")).distribution() fails TooLarge.counts(268_435_456)
