@@ -157,6 +157,9 @@ fn Pool.range_with(self, count: Size, die: Die) -> (Int, Int) fails TooLarge {
 pub fn Pool.rolls(self) -> Natural {
   claim if transform.multiplies_exactly() { result.value() == product_of_sides(@all_dice()) }
 
+  // However many dice there are, it never gives a number that would fill the memory.
+  claim if succeeds and transform.multiplies_exactly() { 24 + 8 * result.limbs.size <= 256 << 20 }
+
   plain_dice = @dice.entry_list().map(entry => (entry.key, entry.value))
   multiply_sides(plain_dice + @terms.map(term => (term.die, term.rolled)))
 }
