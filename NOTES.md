@@ -11,13 +11,14 @@
 5. Long arithmetic is exact at every size, whichever method does it. A product in floats is only accepted if its worst-case error can't change a digit.
 6. With the default limit, a pool of a few hundred dice is answered or refused within seconds, however far apart its faces are. If it drops no dice, and each die's faces span no more than about a thousand, it's answered in seconds under any limit that admits it.
 7. Counting a pool and printing its odds take time nearly in proportion to the size of the pool and its counts, plus the work of choosing dice. `max_bytes` limits both, so it limits time too.
-8. Unless the caller raises the limit from 256 MiB, a pool is answered, or refused before any work is done. With the memory that README.md gives, it never ends the program.
+8. Unless the caller raises the limit from 256 MiB, asking a pool for its counts or its number of rolls is answered, or refused before any work is done. With the memory that README.md gives, neither ever ends the program.
 9. A comparison of two chances is exact, however close they are, and whichever pools they come from.
 10. A pool's counts are just what listing every roll, sorting each term's dice and adding up the kept ones would give, however many dice tie.
 11. Whether a pool is too much work depends only on the pool and the limit. The default limit admits, whatever is kept or dropped: one term of up to 300 numbered dice with up to 101 sides; one term of up to 300 custom dice with up to 20 faces, no two more than 20 apart; and any pool of up to 300 numbered dice with up to 20 sides.
 12. A term that keeps all its dice is answered or refused just as the plain term is.
 13. The chance of a list of bands counts just the rolls whose total is in one of them, and each of those once, so it's never more than certain. Where no two bands share a total, that's their ways added up.
 14. The order of the bands makes no difference, and a single band that asks the same thing as one of the other five questions gets the same answer.
+15. A number of rolls that's answered is the exact product of the dice's side counts. A pool that can be counted gives it, under the same limit, and counts that have been worked out always do.
 
 ## Other rules
 - To beat a total is to roll strictly more, so a tie doesn't beat it.

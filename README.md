@@ -35,6 +35,7 @@ demo/main.stet is a whole program that uses it:
 | `pool.add_chosen(count, die, choice)` | Adds dice of which only some count. The choice is `:keep_highest(k)`, `:keep_lowest(k)`, `:drop_highest(k)` or `:drop_lowest(k)`. It fails as `add` does, going by the kept dice |
 | `odds.parse(text)` | A pool, from terms such as `3d6`, `d20`, `4d{-1,0,1}`, `4d6kh3` and `5`, joined by `+` and `-`. It fails with `BadNotation`, which says where, or with `TooLarge` |
 | `pool.distribution()` | The `counts` of rolls for each total from `lowest` to `highest()`. Keep it to ask many questions. It fails with `TooLarge` if they could take over 256 MiB, or if choosing its dice is too much work |
+| `pool.rolls()` | The number of possible rolls, without counting them. It fails with `TooLarge` if that number could take over 256 MiB. A distribution's own `rolls()`, and a chance's `rolls`, never fail |
 | `above(t)`, `at_least(t)`, `exactly(t)`, `at_most(t)`, `under(t)` | A `Chance`, which is `ways` out of `rolls`, not reduced. `above` is the chance of beating t, so it leaves out a tie |
 | `in_bands(bands)` | The `Chance` of a total that's in any `Band { first, last }` of a list |
 | `chance.compare(other)` | Whether it's `:less_likely`, `:as_likely` or `:more_likely` than the other, exactly. They may come from different pools, of any size |
@@ -95,6 +96,12 @@ A simple pool needs 9 times. That's one with at least 100 totals, whose kinds of
 
 With the default limit, a pool of a few hundred dice is answered or refused within seconds, however far apart its faces are. Most that fill the limit take 1 to 6 s on four cores. The slowest that a search found has about a hundred kinds of wide dice, and takes 13 s.
 
+### The number of rolls
+
+`pool.rolls()` has the same limit: 256 MiB, unless you pass your own `max_bytes`. It fails with `TooLarge.rolls`, which names the limit, before doing any work, if the number could take more. Its size is reckoned as one count's is, at **32 + 8 × (bits / 64)** bytes, rounded down in the division. Each die that's rolled, kept or dropped, has the bits of its sides, rounded up to a power of two. So `2147483455d2` is answered, and `2147483456d2` isn't.
+
+The range of totals and the work of choosing play no part. So a pool that can be counted always gives its rolls, under the same limit, and so may one that can't, such as `300d{0,1000000}`.
+
 ### The work of choosing
 
 The size of the counts goes by the range of kept totals and the rolls of all the dice. If that's within the limit, a pool may still fail with `TooLarge.work`, which names the limit too, before any work is done. **It does so if its terms' work adds up to more than 128 times `max_bytes`.** So a higher limit admits more work.
@@ -149,6 +156,7 @@ Those are with AVX-512. With only AVX2, the sweep takes 3 s.
 - **Building a pool.** A new pool has no dice. `add` adds just the dice that it's given, and so does `add_chosen`, as a term of its own if it drops any. A pool's `lowest` and `highest` are the sums of its kept dice's.
 - **Refusing dice.** Those two calls fail just when a total wouldn't fit in an Int, or there would be over 2^56 plain dice of one kind. The pool is then left as it was.
 - **Refusing a pool.** `distribution` fails just when the size of its counts or its work is over the limit, as "The work of choosing" reckons them. It then says which, names the limit, and hasn't begun to count. The limit is 256 MiB unless `max_bytes` is given, and 2^48 at most.
+- **Refusing a number of rolls.** `pool.rolls()` fails just when that number's size is over the limit, as "The number of rolls" reckons it. It then names the limit, and hasn't begun to multiply. The limit has the same default and maximum, and never refuses a pool that it lets be counted.
 - **Usual pools aren't refused.** The default limit admits every pool of up to 300 dice that's described under "The work of choosing". A fixed bonus counts as one of the 300.
 - **Slots are wide enough.** At each step of squaring a pool's plain dice, a slot has room for any true count, and for what a fold leaves in it. The steps end with just the dice that they were given. A `Polynomial`'s slots have room for every coefficient of both factors and of their product, and packing and slicing them is exact.
 - **Long arithmetic.** `plus` and `minus` are exact, and `minus` returns none just when the answer would be negative. A `Natural`'s `times` and `squared` are exact if a factor has under 200 limbs.
@@ -162,7 +170,7 @@ These two parts are only tested:
 If the first is right:
 - A `Natural`'s products and powers are exact at every size, and so is `compare`.
 - Products and powers of `Polynomial`s are just what term-by-term convolution gives.
-- `pool.rolls()` is the product of the dice's side counts.
+- `pool.rolls()` is the product of the dice's side counts, and its limbs fit in the limit.
 - A term that keeps or drops dice is counted just as if every roll were listed and sorted, and its kept dice added up.
 
 If both are right, `pool.distribution()` puts the plain dice and those terms together rightly, so each total has its true count.

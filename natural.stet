@@ -26,6 +26,17 @@ pub fn Natural.from_limbs(take limbs: List<u64>) -> Natural {
 // pointer, a size and a capacity.
 pub fn bytes_for(bits: i128) -> i128 { 24 + 8 * (bits / 64 + 1) }
 
+// Such a number has no more limbs than that allows for.
+pub proof fn bits_bound_limbs(number: Natural, bits: Int) {
+  require bits >= 0, number.value() <= pow2(bits)
+  claim number.limbs.size <= bits / 64 + 1
+
+  if number.limbs.size > bits / 64 + 1 {
+    prove number.value() >= long.place(number.limbs.size - 1)
+    pow2_grows(bits + 1, 64 * (number.limbs.size - 1))
+  }
+}
+
 // The number itself, for use in claims.
 pub spec fn Natural.value(self) -> Int { long.value(@limbs) }
 

@@ -61,20 +61,52 @@ test "with no limit given, a slip of the finger is refused" {
   }
 }
 
-test "with no limit given, a huge pool refuses to give its number of rolls" {
-  pool = parse(each("99999999999d6", "99999999999d6kh1", "72057594037927936d6"))
-  expect refusal_of_rolls(pool).ends_with("268435456")
-}
-
-fn refusal_of_rolls(pool: Pool) -> Text {
-  _ = pool.rolls() catch e { return "{e}" }
-  "accepted"
-}
-
 // bench/growth.stet has the pools that just fit, which are too large to count here.
 test "a pool that's just over its limit is refused" {
   expect parse(each("d8388609", "454d1001")).distribution() fails TooLarge.counts(268_435_456)
   expect parse("500d1001").distribution(max_bytes: 328_000_655) fails TooLarge.counts(328_000_655)
+}
+
+test "with no limit given, a huge pool refuses to give its number of rolls" {
+  pool = parse(each("99999999999d6", "99999999999d6kh1", "72057594037927936d6"))
+  expect pool.rolls() fails TooLarge.rolls(268_435_456)
+}
+
+test "a refusal says that it's about the number of rolls" {
+  expect "{TooLarge.rolls(127)}"
+    == "the pool's number of rolls could take more than max_bytes, which is 127"
+}
+
+// bench/growth.stet has those that just fit.
+test "a number of rolls that's just over its limit is refused" {
+  pool = parse(each("2147483456d2", "2147483454d2 + d3"))
+  expect pool.rolls() fails TooLarge.rolls(268_435_456)
+}
+
+test "the designer's rolls need 128 bytes, whatever is dropped" {
+  pool = parse(each("200d7 + 50d13", "200d7kh100 + 50d13dl10"))
+  rolls = pool.rolls(max_bytes: 128)
+  expect rolls.limbs == Nat.from_u64(7).pow(200).mul(Nat.from_u64(13).pow(50)).limbs
+  expect "{rolls}".size == 225 and "{rolls}".ends_with("523379614249")
+  expect pool.rolls(max_bytes: 127) fails TooLarge.rolls(127)
+}
+
+test "a pool that's too large to count may still give its rolls" {
+  (wide, hard) = (parse("300d\{0,1000000}"), parse("300d113dl1"))
+  expect wide.distribution() fails TooLarge.counts(268_435_456)
+  expect hard.distribution() fails TooLarge.work(268_435_456)
+  expect wide.rolls().limbs == Nat.from_u64(2).pow(300).limbs
+  expect hard.rolls().limbs == Nat.from_u64(113).pow(300).limbs
+  expect "{hard.rolls()}".size == 616 and "{hard.rolls()}".ends_with("792091592001")
+}
+
+test "the least and the most that a limit on rolls can be" {
+  expect parse("72057594037927936d1").rolls() == Natural(1)
+  expect Pool().rolls(max_bytes: 32) == Natural(1)
+  expect Pool().rolls(max_bytes: 31) fails TooLarge.rolls(31)
+  expect parse("72057594037927936d6").rolls(max_bytes: 1 << 56) fails TooLarge.rolls(
+    281_474_976_710_656
+  )
 }
 
 fn totals_of(text: Str) -> Distribution { parse(text).distribution() }

@@ -8,8 +8,8 @@ import ./natural { Natural }
 import ./polynomial { Polynomial, product_at }
 import ./slots { value_at }
 
-// `counts` and `work` hold the limit in bytes that doesn't allow for them.
-pub type TooLarge = total | dice | counts(Size) | work(Size)
+// `counts`, `work` and `rolls` hold the limit in bytes that doesn't allow for them.
+pub type TooLarge = total | dice | counts(Size) | work(Size) | rolls(Size)
 
 TooLarge is Shown {
   fn text(self) -> Text {
@@ -18,6 +18,8 @@ TooLarge is Shown {
       :dice => "the pool has over 2^56 dice of one kind"
       :counts(max_bytes) => "the pool's counts could take more than max_bytes, which is {max_bytes}"
       :work(max_bytes) => "choosing the dice is too much work for max_bytes, which is {max_bytes}"
+      :rolls(max_bytes) =>
+        "the pool's number of rolls could take more than max_bytes, which is {max_bytes}"
     }
   }
 }
@@ -69,13 +71,17 @@ spec fn product_of_sides(dice: [(Die, Size)]) -> Int {
   product_of_sides(dice[..dice.size - 1]) * Int(die.sides()).power(count)
 }
 
-// Each total takes a list's 24 bytes, and enough limbs for the number of rolls that there would be
-// if each die's sides were rounded up to a power of two.
-spec fn Pool.most_bytes(self) -> Int {
-  bits = @dice.entry_list().sum(entry => entry.value * u64(entry.key.sides() - 1).bit_width())
+// There would be 2 to this power rolls, if each die's sides were rounded up to a power of two.
+spec fn Pool.most_bits(self) -> Int {
+  @dice.entry_list().sum(entry => entry.value * u64(entry.key.sides() - 1).bit_width())
     + @terms.sum(term => term.rolled * u64(term.die.sides() - 1).bit_width())
-  (@highest - @lowest + 1) * (24 + 8 * (bits + 1).ceil_div(64))
 }
+
+// That number takes a list's 24 bytes, and its limbs.
+spec fn Pool.most_roll_bytes(self) -> Int { 24 + 8 * (@most_bits() + 1).ceil_div(64) }
+
+// Each total's count may take as much.
+spec fn Pool.most_bytes(self) -> Int { (@highest - @lowest + 1) * @most_roll_bytes() }
 
 spec fn Pool.most_work(self) -> Int { @terms.sum(term => term.most_work()) }
 
@@ -153,12 +159,32 @@ fn Pool.range_with(self, count: Size, die: Die) -> (Int, Int) fails TooLarge {
   (lowest, highest)
 }
 
-// Returns the product of the dice's side counts. Dropped dice count too.
-pub fn Pool.rolls(self) -> Natural {
-  claim if transform.multiplies_exactly() { result.value() == product_of_sides(@all_dice()) }
+const default_max_bytes = 256 << 20
 
-  // However many dice there are, it never gives a number that would fill the memory.
-  claim if succeeds and transform.multiplies_exactly() { 24 + 8 * result.limbs.size <= 256 << 20 }
+// Returns the product of the dice's side counts. Dropped dice count too. It fails, before doing any
+// work, if that number could take more than `max_bytes`, which is 256 MiB unless it's given. Allow
+// as much memory as for `distribution`. Here too, a higher limit is at your own risk.
+pub fn Pool.rolls(self, max_bytes: Size = default_max_bytes) -> Natural fails TooLarge {
+  // It refuses just the pools that are over the limit, and does no work on those.
+  spec applied = min(max_bytes, 1 << 48)
+  claim if @most_roll_bytes() > applied { fails TooLarge.rolls(applied) } else { succeeds }
+  claim if fails { multiply_sides never called }
+
+  claim if succeeds and transform.multiplies_exactly() {
+    result.value() == product_of_sides(@all_dice())
+  }
+
+  // However many dice there are, it never gives a number that's larger than the caller allowed.
+  claim if succeeds and transform.multiplies_exactly() {
+    24 + 8 * result.limbs.size <= max_bytes
+  } by {
+    sides_are_within_bits(@all_dice())
+    prove bits_of(@all_dice()) == @most_bits()
+    natural.bits_bound_limbs(result, @most_bits())
+  }
+
+  limit = min(max_bytes, Size.max_items())
+  if @roll_bytes() > limit { fail :rolls(limit) }
 
   plain_dice = @dice.entry_list().map(entry => (entry.key, entry.value))
   multiply_sides(plain_dice + @terms.map(term => (term.die, term.rolled)))
@@ -184,7 +210,7 @@ fn multiply_sides(dice: [(Die, Size)]) -> Natural {
 // take more than `max_bytes`, which is 256 MiB unless it's given, or if choosing its dice is more
 // work than that limit allows. Allow 24 times the limit for working them out (see README.md). A
 // higher limit is at your own risk, since a pool that's too large for the machine ends the program.
-pub fn Pool.distribution(self, max_bytes: Size = 256 << 20) -> Distribution fails TooLarge {
+pub fn Pool.distribution(self, max_bytes: Size = default_max_bytes) -> Distribution fails TooLarge {
   // It refuses just the pools that are over the limit.
   spec applied = min(max_bytes, 1 << 48)
   claim if @most_bytes() > applied {
@@ -194,6 +220,9 @@ pub fn Pool.distribution(self, max_bytes: Size = 256 << 20) -> Distribution fail
   } else {
     succeeds
   }
+
+  // A pool that can be counted isn't refused its number of rolls, under the same limit.
+  claim if succeeds { @most_roll_bytes() <= applied }
 
   // A pool that's refused has had no work done on it.
   claim if fails {
@@ -210,7 +239,7 @@ pub fn Pool.distribution(self, max_bytes: Size = 256 << 20) -> Distribution fail
   }
 
   // No roll is lost or counted twice. This holds because it's checked on every call.
-  claim if succeeds { result.sum_of_counts() == @rolls().value() }
+  claim if succeeds { result.sum_of_counts() == @rolls(max_bytes).value() }
 
   // No real pool fails that check, so this is how a test notices if it's left out.
   tested claim if succeeds { Distribution.checked returned _ }
@@ -220,7 +249,7 @@ pub fn Pool.distribution(self, max_bytes: Size = 256 << 20) -> Distribution fail
   if not @work_fits_in(limit) { fail :work(limit) }
 
   Polynomial { coefficients } = product_of(@groups(), @terms)
-  Distribution.checked(@lowest, coefficients, @rolls())
+  Distribution.checked(@lowest, coefficients, @rolls(max_bytes))
 }
 
 // A caller who gives no limit has one of 256 MiB, and a refusal names it. A claim can't see a
@@ -237,8 +266,19 @@ pub fn distribution_by_default(pool: Pool) -> Distribution fails TooLarge {
   pool.distribution()
 }
 
-// That limit admits up to 300 of the usual dice, however they're split into terms, and whatever
-// those keep or drop.
+// The same goes for the number of rolls.
+pub fn rolls_by_default(pool: Pool) -> Natural fails TooLarge {
+  claim if pool.most_roll_bytes() > 268_435_456 {
+    fails TooLarge.rolls(268_435_456)
+  } else {
+    succeeds
+  }
+
+  pool.rolls()
+}
+
+// The default limit admits up to 300 of the usual dice, however they're split into terms, and
+// whatever those keep or drop.
 pub proof fn usual_pools_are_admitted(pool: Pool) {
   require every (die, _) in pool.all_dice() { chosen.is_usual(die) }
   require pool.all_dice().sum(((_, count)) => count) <= 300
@@ -380,7 +420,13 @@ fn kinds_of(group: Group) -> List<Kind> {
 fn Pool.counts_fit_in(self, max_bytes: Size) -> Bool {
   claim result == (@most_bytes() <= max_bytes)
 
-  // No count is more than the number of rolls, and that's at most 2^bits.
+  // No count is more than the number of rolls.
+  @roll_bytes() <= max_bytes / (i128(@highest) - @lowest + 1)
+}
+
+fn Pool.roll_bytes(self) -> i128 {
+  claim result == @most_roll_bytes() and result > 0
+
   var bits = i128(0)
   for die, count in @dice { bits += die.roll_bits(count) }
   spec plain_bits = bits
@@ -394,7 +440,7 @@ fn Pool.counts_fit_in(self, max_bytes: Size) -> Bool {
     bits += term.die.roll_bits(term.rolled)
   }
 
-  natural.bytes_for(bits) <= max_bytes / (i128(@highest) - @lowest + 1)
+  natural.bytes_for(bits)
 }
 
 // This is just enough for the default limit to admit 300d101dl1. Using it all takes up to 10 s.
@@ -427,4 +473,27 @@ proof fn sides_multiply(a: [(Die, Size)], b: [(Die, Size)]) {
   decreases b.size
 
   if b.size > 0 { sides_multiply(a, b[..b.size - 1]) }
+}
+
+spec fn bits_of(dice: [(Die, Size)]) -> Int {
+  dice.sum(((die, count)) => count * u64(die.sides() - 1).bit_width())
+}
+
+proof fn sides_are_within_bits(dice: [(Die, Size)]) {
+  claim bits_of(dice) >= 0 and 0 <= product_of_sides(dice) <= pow2(bits_of(dice))
+  decreases dice.size
+
+  if dice.last() is some((die, count)) {
+    (others, bits) = (dice[..dice.size - 1], u64(die.sides() - 1).bit_width())
+    sides_are_within_bits(others)
+    pow2_is_shift(bits)
+    shift_is_power(bits)
+    pow2_is_shift(bits * count)
+    shift_is_power(bits * count)
+    power_of_power(2, bits, count)
+    power_grows_with_base(Int(die.sides()), pow2(bits), count)
+    prove 0 <= Int(die.sides()).power(count) <= pow2(count * bits)
+    prove bits_of(dice) == bits_of(others) + count * bits
+    pow2_of_sum(bits_of(others), count * bits)
+  }
 }

@@ -286,3 +286,52 @@ test "the default limit admits the largest terms that it has to, whatever they k
     expect pool.counts_fit_in(256 << 20) and pool.work_fits_in(256 << 20)
   }
 }
+
+type SmallLimit = Int where 0 <= it <= 600
+type PlainKinds = List<(Count, Sides)> where it.size <= 3
+type Rolled = few(Count) | any_number(Size)
+type DroppedKinds = List<(Rolled, u64)> where it.size <= 3
+
+// Only dice that are all dropped can be any number, with up to 2^64 sides.
+test "any pool's rolls are exact and within the limit, or are refused at no cost" (
+  plain_kinds: PlainKinds,
+  dropped_kinds: DroppedKinds,
+  limit: SmallLimit,
+) {
+  var pool = Pool(), dice = List<(Size, Nat)>()
+  for (count, sides) in plain_kinds {
+    pool.add(count, Die.numbered(sides))
+    dice.push((count, Nat.from_u64(u64(sides))))
+  }
+
+  for (rolled, span) in dropped_kinds {
+    count: Size = match rolled {
+      :few(few) => few
+      :any_number(number) => number
+    }
+
+    die = Die.from_range(Int.min_value(), Int(i128(Int.min_value()) + span))
+    pool.add_chosen(count, die, :keep_highest(0))
+    dice.push((count, Nat.from_u64(span).add(Nat.from_u64(1))))
+  }
+
+  bits = dice.sum(((count, sides)) => i128(count) * bits_to_number(sides))
+  if 32 + 8 * (bits / 64) > limit {
+    expect pool.rolls(limit) fails :rolls(named) and named == limit
+    expect pool.distribution(limit) fails :counts(_)
+    expect sim.bytes_allocated(() => {
+      _ = pool.rolls(limit) catch _ {}
+    }) == 0
+
+    return
+  }
+
+  var product = Nat.from_u64(1)
+  for (count, sides) in dice { product = product.mul(sides.pow(count)) }
+  expect pool.rolls(limit).limbs == product.limbs and 24 + 8 * product.limbs.size <= limit
+}
+
+fn bits_to_number(sides: Nat) -> Int {
+  is_power_of_two = sides == Nat.from_u64(2).pow(sides.bit_length() - 1)
+  sides.bit_length() - if is_power_of_two { 1 } else { 0 }
+}
