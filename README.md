@@ -90,7 +90,7 @@ Time and memory grow with the range of totals times the digits in a count, since
 
 To raise or lower the limit, pass your own, as in `pool.distribution(max_bytes: 400_000_000)`, which admits `500d1001`. **A raised limit is at your own risk:** a pool that's too large for the machine then ends the program.
 
-The limit is on the counts, and working them out takes more. **Allow 24 times the limit, plus 16 MiB, which is 6,160 MiB for the default,** besides the pool itself and three working copies of it, which only matter if it has millions of listed faces or kinds of dice. The figure is for limits of up to 256 MiB, where a digit has 9 bits or more. Each digit of a product takes a 64-bit float for each factor, and up to a quarter more in padding, which makes 18 times. The rest is for the factors and the answer. Larger pools need smaller digits, so allow more for them. The same allowance covers comparing two pools' chances.
+The limit is on the counts, and working them out takes more. **Allow 24 times the limit, plus 16 MiB, which is 6,160 MiB for the default,** besides the pool itself and three working copies of it, which only matter if it has millions of listed faces or kinds of dice. The figure is for limits of up to 256 MiB, where a digit has 9 bits or more. Each digit of a product takes a 64-bit float for each factor, and up to a quarter more in padding, which makes 18 times. The rest is for the factors and the answer. Larger pools need smaller digits, so allow more for them. The same allowance covers asking a pool for its number of rolls, and comparing two pools' chances.
 
 A simple pool needs 9 times. That's one with at least 100 totals, whose kinds of dice have at most 200 listed faces between them, where a numbered kind counts as two. Neither figure is proved. The worst pools that a search found took 20.3 and 8.3 times, on four cores.
 
@@ -187,7 +187,8 @@ Besides those two parts, these are only tested: reading notation, including its 
 Products of polynomials are compared with term-by-term convolution, pools with adding one die at a time and with powers of polynomials, terms that drop dice with listing every roll, bands with trying each total against each band, and long arithmetic with Stet's own big integers. A `tested claim` is skipped on large inputs, so those are left to scripts, most of which need Python:
 - test/every_count.py checks all the counts of over 500 pools, most of them drawn, by their polynomial's value modulo a prime. It also holds each pool to the memory that's given above, with limits of up to 75 MiB. slow/most_memory.py does that for the worst pools known, up to 256 MiB, and for comparing the longest chances. It needs 6 GB, so it's only run by hand.
 - test/kept_dice.py does the same for over 300 pools that keep or drop dice, by another formula than the package's. It checks the rule for work on both sides of each one's limit, and its time and memory. slow/most_work.py does that by hand for pools that use up the default limit.
-- test/growth.py holds long numbers, long notation, millions of bands, comparisons and products of many factors to a time limit. It also counts pools that just fit the default limit, and two that need a higher one.
+- test/rolls.py checks over 60 numbers of rolls, most of them drawn, modulo a prime, and holds each to the rule for its size and to that memory. slow/most_memory.py does so for the longest.
+- test/growth.py holds long numbers, long notation, millions of bands, comparisons and products of many factors to a time limit. It also asks for counts and numbers of rolls that just fit the default limit, and for some that need a higher one.
 - test/large_pools.py compares pools of up to 2,000 dice with a closed formula, and holds each to a time limit.
 - slow/longest_time.py holds pools of a few hundred dice that fill the default limit to a time limit, and checks their counts and memory. It's only run by hand.
 - test/sweep.sh checks that the sweep's answers never change.

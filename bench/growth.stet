@@ -24,6 +24,9 @@ type Load =
   | most_dice
   | raised_limit
   | far_raised_limit
+  | most_rolls
+  | raised_rolls
+  | counted_rolls
 
 // Does the work, and says whether its answer is right.
 fn run(load: Load) -> Bool {
@@ -98,7 +101,25 @@ fn run(load: Load) -> Bool {
       odds.parse("500d1001").distribution(max_bytes: 328_000_656).exactly(501).ways == Natural(500)
     :far_raised_limit =>
       odds.parse("2501d101").distribution(max_bytes: 1 << 30).exactly(2502).ways == Natural(2501)
+
+    // So is this number of rolls, and the next two are one die too many.
+    :most_rolls => {
+      rolls = odds.parse("2147483455d2").rolls()
+      rolls.limbs.size == 33_554_429 and is_two_to_the(2_147_483_455, rolls)
+    }
+    :raised_rolls =>
+      is_two_to_the(2_147_483_456, odds.parse("2147483456d2").rolls(max_bytes: 268_435_464))
+    :counted_rolls => {
+      totals = odds.parse("2147483456d2kh0").distribution(max_bytes: 268_435_464)
+      (totals.lowest, totals.highest()) == (0, 0)
+        and is_two_to_the(2_147_483_456, totals.rolls())
+        and is_two_to_the(2_147_483_456, totals.exactly(0).rolls)
+    }
   }
+}
+
+fn is_two_to_the(exponent: Size, number: Natural) -> Bool {
+  number.limbs == List.filled(exponent / 64, u64(0)) + [u64(1) << (exponent % 64)]
 }
 
 fn main() {

@@ -3,14 +3,7 @@
 //
 //     probe POOL MAX_BYTES POINT
 import odds
-
-const prime = (1 << 61) - 1
-
-fn remainder_of(number: odds.Natural) -> i128 {
-  var remainder = i128(0)
-  for limb in reverse number.limbs { remainder = ((remainder << 64) + limb) % prime }
-  remainder
-}
+import ./probing { prime, remainder_of }
 
 fn is_admitted(pool: odds.Pool, max_bytes: Size) -> Bool {
   _ = pool.distribution(max_bytes) catch _ { return false }

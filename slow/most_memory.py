@@ -8,7 +8,8 @@ import sys
 import tempfile
 
 sys.path.insert(0, "test")
-from every_count import EXTRA_BYTES, check, listed, numbered, run, term
+import rolls
+from every_count import MOST_TIMES, check, hold_to, listed, numbered, run, term
 
 POOLS = [
     [(134_469_386, [0] * 127), (57_629_736, [1] * 127)],
@@ -16,6 +17,12 @@ POOLS = [
     [(1761, listed(512, 38)), (334, numbered(32))],
     [(86_300_000, [0] * 127), (2, [0, 0, 0, 1])],
     [(656_139, [0] * 127), (438, [0, 0, 0, 1])],
+]
+
+ROLLS = [
+    [(134_469_386, 127, ""), (57_629_736, 126, "")],
+    [(214_664_478, 127, ""), (91_999_062, 126, "kh1")],
+    [(268_435_431, 255, "")],
 ]
 
 # The default limit just admits each of these, whose chances are the longest that there are.
@@ -31,7 +38,12 @@ with tempfile.TemporaryDirectory() as folder:
     probe = f"{folder}/probe"
     subprocess.check_call(["stet", "build", "bench/probe.stet", "-o", probe])
     for pool in POOLS:
-        check(probe, pool, other_times=24)
+        check(probe, pool, other_times=MOST_TIMES)
+
+    program = f"{folder}/rolls"
+    subprocess.check_call(["stet", "build", "bench/rolls.stet", "-o", program])
+    for pool in ROLLS:
+        rolls.check(program, pool)
 
     compare = f"{folder}/compare"
     subprocess.check_call(["stet", "build", "bench/compare.stet", "-o", compare])
@@ -40,5 +52,4 @@ with tempfile.TemporaryDirectory() as folder:
         print(f"a comparison: {peak >> 20} MiB")
         if found != [expected]:
             sys.exit(f"it gave {found}, and not {expected}")
-        if peak > 24 * (256 << 20) + EXTRA_BYTES:
-            sys.exit("that's over 24 times the default limit")
+        hold_to(MOST_TIMES, 256 << 20, peak)

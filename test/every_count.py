@@ -18,7 +18,8 @@ PRIME = 2**61 - 1
 POINT = 0x123456789ABCDEF
 
 # These are from README.md.
-MAX_SIMPLE_FACES, MIN_SIMPLE_TOTALS, SIMPLE_TIMES, EXTRA_BYTES = 200, 100, 9, 16 << 20
+MAX_SIMPLE_FACES, MIN_SIMPLE_TOTALS, EXTRA_BYTES = 200, 100, 16 << 20
+SIMPLE_TIMES, MOST_TIMES = 9, 24
 
 # README.md allows any other pool 24 times. These are tighter: for one that's simple but for its
 # number of totals, and for the rest, at this script's sizes.
@@ -143,6 +144,13 @@ def peak_of(usage):
     return usage.ru_maxrss * (1 if sys.platform == "darwin" else 1024)
 
 
+def hold_to(times, limit, peak):
+    # A child's peak starts at its parent's, so up to that it says nothing of the probe.
+    own_peak = peak_of(resource.getrusage(resource.RUSAGE_SELF))
+    if peak > max(times * limit + EXTRA_BYTES, own_peak):
+        sys.exit(f"that's over {times} times the limit")
+
+
 def check(probe, pool, other_times=OTHER_TIMES):
     notation = "+".join(term(count, faces) for count, faces in pool)
     lowest = sum(count * min(faces) for count, faces in pool)
@@ -163,11 +171,7 @@ def check(probe, pool, other_times=OTHER_TIMES):
         times = other_times
     else:
         times = SIMPLE_TIMES if totals_of(pool) >= MIN_SIMPLE_TOTALS else NARROW_TIMES
-
-    # A child's peak starts at its parent's, so up to that it says nothing of the probe.
-    own_peak = peak_of(resource.getrusage(resource.RUSAGE_SELF))
-    if peak > max(times * limit + EXTRA_BYTES, own_peak):
-        sys.exit(f"that's over {times} times the limit")
+    hold_to(times, limit, peak)
 
 
 def main():

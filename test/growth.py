@@ -5,7 +5,7 @@ import sys
 import tempfile
 import time
 
-# Each takes under four seconds on four cores, which leaves room for a slow and busy machine.
+# Each takes under seven seconds on four cores, which leaves room for a slow and busy machine.
 MAX_SECONDS = 45
 
 with tempfile.TemporaryDirectory() as folder:

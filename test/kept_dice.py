@@ -5,7 +5,6 @@ ones. It holds each to README.md's rule for work, to its account of memory, and 
 A term is (count, faces, ending, K). To draw other pools, give any word as an argument.
 """
 import random
-import resource
 import subprocess
 import sys
 import tempfile
@@ -13,7 +12,7 @@ import time
 from bisect import bisect
 from collections import Counter
 
-from every_count import EXTRA_BYTES, POINT, PRIME, any_die, numbered, peak_of, run, span_of, term
+from every_count import MOST_TIMES, POINT, PRIME, any_die, hold_to, numbered, run, span_of, term
 from every_count import up_to, value_of as plain_value_of
 
 # Each takes under five seconds, which leaves room for a slow and busy machine.
@@ -124,10 +123,7 @@ def check(probe, pool, max_seconds=MAX_SECONDS):
         sys.exit(f"wrong counts for {notation}")
     if seconds > max_seconds:
         sys.exit(f"that's over {max_seconds} s")
-
-    # A child's peak starts at its parent's, so up to that it says nothing of the probe.
-    if peak > max(24 * limit + EXTRA_BYTES, peak_of(resource.getrusage(resource.RUSAGE_SELF))):
-        sys.exit("that's over 24 times the limit")
+    hold_to(MOST_TIMES, limit, peak)
 
 
 def main():
