@@ -18,7 +18,7 @@ fn main() {
   pool = odds.parse("{notation}")
   if is_admitted(pool, max_bytes - 1) { panic("a smaller limit admits the pool") }
 
-  totals = pool.distribution(max_bytes)
+  totals = probing.run(() => pool.distribution(max_bytes))
   var value = i128(0)
   for count in reverse totals.counts { value = (value * point + remainder_of(count)) % prime }
   Console.print("{totals.lowest} {totals.highest()} {value}")

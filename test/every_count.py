@@ -130,9 +130,13 @@ def value_of(faces):
     return sum(pow(POINT, face, PRIME) for face in faces)
 
 
-def run(command):
-    """Returns the numbers that it prints, and the most memory that it held."""
-    process = subprocess.Popen(command, stdout=subprocess.PIPE)
+def run(command, task_bytes=None):
+    """Returns the numbers that it prints, and the most memory that it held.
+
+    Given `task_bytes`, it works in an isolated task with that memory limit.
+    """
+    task = {"TASK_BYTES": str(task_bytes)} if task_bytes else {}
+    process = subprocess.Popen(command, stdout=subprocess.PIPE, env=os.environ | task)
     output = process.stdout.read()
     _, status, usage = os.wait4(process.pid, 0)
     if status != 0:
@@ -144,20 +148,34 @@ def peak_of(usage):
     return usage.ru_maxrss * (1 if sys.platform == "darwin" else 1024)
 
 
+def allowance(times, limit):
+    return times * limit + EXTRA_BYTES
+
+
 def hold_to(times, limit, peak):
     # A child's peak starts at its parent's, so up to that it says nothing of the probe.
     own_peak = peak_of(resource.getrusage(resource.RUSAGE_SELF))
-    if peak > max(times * limit + EXTRA_BYTES, own_peak):
+    if peak > max(allowance(times, limit), own_peak):
         sys.exit(f"that's over {times} times the limit")
 
 
-def check(probe, pool, other_times=OTHER_TIMES):
+def times_for(pool, other_times, in_task):
+    """Returns how many times its limit the pool may take."""
+    if sum(2 if isinstance(faces, range) else len(faces) for _, faces in pool) > MAX_SIMPLE_FACES:
+        return MOST_TIMES if in_task else other_times
+    if totals_of(pool) < MIN_SIMPLE_TOTALS:
+        return MOST_TIMES if in_task else NARROW_TIMES
+    return SIMPLE_TIMES
+
+
+def check(probe, pool, other_times=OTHER_TIMES, in_task=False):
     notation = "+".join(term(count, faces) for count, faces in pool)
     lowest = sum(count * min(faces) for count, faces in pool)
     highest = sum(count * max(faces) for count, faces in pool)
-    limit = limit_for(pool)
+    limit, times = limit_for(pool), times_for(pool, other_times, in_task)
 
-    found, peak = run([probe, notation, str(limit), str(POINT)])
+    task_bytes = allowance(times, limit) if in_task else None
+    found, peak = run([probe, notation, str(limit), str(POINT)], task_bytes)
     print(f"{notation[:40]}: {peak >> 20} MiB, with a limit of {limit >> 20}")
 
     value = pow(POINT, -lowest, PRIME) * prod(
@@ -165,12 +183,6 @@ def check(probe, pool, other_times=OTHER_TIMES):
     )
     if found != [lowest, highest, value % PRIME]:
         sys.exit(f"wrong counts for {notation}")
-
-    size = sum(2 if isinstance(faces, range) else len(faces) for _, faces in pool)
-    if size > MAX_SIMPLE_FACES:
-        times = other_times
-    else:
-        times = SIMPLE_TIMES if totals_of(pool) >= MIN_SIMPLE_TOTALS else NARROW_TIMES
     hold_to(times, limit, peak)
 
 
@@ -180,6 +192,8 @@ def main():
         subprocess.check_call(["stet", "build", "bench/probe.stet", "-o", probe])
         for pool in POOLS:
             check(probe, pool)
+
+        check(probe, [(22_500, [0, 1, 2, 2])], in_task=True)
 
         rng = random.Random(sys.argv[1] if len(sys.argv) > 1 else 1)
         for _ in range(500):
