@@ -3,12 +3,17 @@
 //
 //     compare POOL POOL
 import odds
+import ./probing
 
 fn main() {
   [first, second] = Env.args() else panic("usage: compare POOL POOL")
-  totals = odds.parse("{first}").distribution()
-  other_totals = odds.parse("{second}").distribution()
-  Console.print(match totals.above(0).compare(other_totals.above(0)) {
+  (pool, other_pool) = (odds.parse("{first}"), odds.parse("{second}"))
+  likelihood = probing.run(() => {
+    (totals, other_totals) = (pool.distribution(), other_pool.distribution())
+    totals.above(0).compare(other_totals.above(0))
+  })
+
+  Console.print(match likelihood {
     :less_likely => "-1"
     :as_likely => "0"
     :more_likely => "1"

@@ -17,5 +17,6 @@ fn main() {
   pool = odds.parse("{notation}")
   if is_admitted(pool, max_bytes - 1) { panic("a smaller limit admits the pool") }
 
-  Console.print("{remainder_of(pool.rolls(max_bytes))}")
+  rolls = probing.run(() => pool.rolls(max_bytes))
+  Console.print("{remainder_of(rolls)}")
 }

@@ -20,9 +20,10 @@ POINT = 0x123456789ABCDEF
 # These are from README.md.
 MAX_SIMPLE_FACES, MIN_SIMPLE_TOTALS, EXTRA_BYTES = 200, 100, 16 << 20
 SIMPLE_TIMES, MOST_TIMES = 9, 24
+TASK_SIMPLE_TIMES, TASK_MOST_TIMES = 9, 24
 
-# README.md allows any other pool 24 times. These are tighter: for one that's simple but for its
-# number of totals, and for the rest, at this script's sizes.
+# README.md allows any other pool 24 times in main. These are tighter: for one that's simple but for
+# its number of totals, and for the rest, at this script's sizes.
 NARROW_TIMES, OTHER_TIMES = 14, 20
 
 
@@ -130,42 +131,39 @@ def value_of(faces):
     return sum(pow(POINT, face, PRIME) for face in faces)
 
 
-def run(command, task_bytes=None):
-    """Returns the numbers that it prints, and the most memory that it held.
+def run(command, times, limit, in_task):
+    """Returns the numbers that it prints, and holds it to so many times the limit in memory.
 
-    Given `task_bytes`, it works in an isolated task with that memory limit.
+    If it's to work in an isolated task, that much is also the task's memory limit.
     """
-    task = {"TASK_BYTES": str(task_bytes)} if task_bytes else {}
+    allowance = times * limit + EXTRA_BYTES
+    task = {"TASK_BYTES": str(allowance)} if in_task else {}
     process = subprocess.Popen(command, stdout=subprocess.PIPE, env=os.environ | task)
     output = process.stdout.read()
     _, status, usage = os.wait4(process.pid, 0)
     if status != 0:
         sys.exit(f"the probe failed on {command[1]}")
-    return [int(word) for word in output.split()], peak_of(usage)
+
+    peak, place = peak_of(usage), "in a task" if in_task else "in main"
+    print(f"{command[1][:40]}: {peak >> 20} MiB {place}, with a limit of {limit >> 20}")
+
+    # A child's peak starts at its parent's, so up to that it says nothing of the probe.
+    if peak > max(allowance, peak_of(resource.getrusage(resource.RUSAGE_SELF))):
+        sys.exit(f"that's over {times} times the limit")
+    return [int(word) for word in output.split()]
 
 
 def peak_of(usage):
     return usage.ru_maxrss * (1 if sys.platform == "darwin" else 1024)
 
 
-def allowance(times, limit):
-    return times * limit + EXTRA_BYTES
-
-
-def hold_to(times, limit, peak):
-    # A child's peak starts at its parent's, so up to that it says nothing of the probe.
-    own_peak = peak_of(resource.getrusage(resource.RUSAGE_SELF))
-    if peak > max(allowance(times, limit), own_peak):
-        sys.exit(f"that's over {times} times the limit")
-
-
 def times_for(pool, other_times, in_task):
     """Returns how many times its limit the pool may take."""
     if sum(2 if isinstance(faces, range) else len(faces) for _, faces in pool) > MAX_SIMPLE_FACES:
-        return MOST_TIMES if in_task else other_times
+        return TASK_MOST_TIMES if in_task else other_times
     if totals_of(pool) < MIN_SIMPLE_TOTALS:
-        return MOST_TIMES if in_task else NARROW_TIMES
-    return SIMPLE_TIMES
+        return TASK_MOST_TIMES if in_task else NARROW_TIMES
+    return TASK_SIMPLE_TIMES if in_task else SIMPLE_TIMES
 
 
 def check(probe, pool, other_times=OTHER_TIMES, in_task=False):
@@ -174,16 +172,12 @@ def check(probe, pool, other_times=OTHER_TIMES, in_task=False):
     highest = sum(count * max(faces) for count, faces in pool)
     limit, times = limit_for(pool), times_for(pool, other_times, in_task)
 
-    task_bytes = allowance(times, limit) if in_task else None
-    found, peak = run([probe, notation, str(limit), str(POINT)], task_bytes)
-    print(f"{notation[:40]}: {peak >> 20} MiB, with a limit of {limit >> 20}")
-
+    found = run([probe, notation, str(limit), str(POINT)], times, limit, in_task)
     value = pow(POINT, -lowest, PRIME) * prod(
         pow(value_of(faces), count, PRIME) for count, faces in pool
     )
     if found != [lowest, highest, value % PRIME]:
         sys.exit(f"wrong counts for {notation}")
-    hold_to(times, limit, peak)
 
 
 def main():
@@ -192,8 +186,6 @@ def main():
         subprocess.check_call(["stet", "build", "bench/probe.stet", "-o", probe])
         for pool in POOLS:
             check(probe, pool)
-
-        check(probe, [(22_500, [0, 1, 2, 2])], in_task=True)
 
         rng = random.Random(sys.argv[1] if len(sys.argv) > 1 else 1)
         for _ in range(500):

@@ -12,8 +12,8 @@ import time
 from bisect import bisect
 from collections import Counter
 
-from every_count import MOST_TIMES, POINT, PRIME, any_die, hold_to, numbered, run, span_of, term
-from every_count import up_to, value_of as plain_value_of
+from every_count import MOST_TIMES, POINT, PRIME, TASK_MOST_TIMES, any_die, numbered, run, span_of
+from every_count import term, up_to, value_of as plain_value_of
 
 # Each takes under five seconds, which leaves room for a slow and busy machine.
 MAX_SECONDS = 45
@@ -103,7 +103,7 @@ def any_pool(rng, min_mib, max_mib):
             return pool
 
 
-def check(probe, pool, max_seconds=MAX_SECONDS):
+def check(probe, pool, max_seconds=MAX_SECONDS, in_task=False):
     notation = "+".join(f"{term(count, faces)}{ending}{k}" for count, faces, ending, k in pool)
     lowest = sum(kept_of(count, *choice) * min(faces) for count, faces, *choice in pool)
     highest = sum(kept_of(count, *choice) * max(faces) for count, faces, *choice in pool)
@@ -111,10 +111,10 @@ def check(probe, pool, max_seconds=MAX_SECONDS):
     if limit > DEFAULT_LIMIT:
         sys.exit(f"the default limit doesn't admit {notation}")
 
-    start = time.monotonic()
-    found, peak = run([probe, notation, str(limit), str(POINT)])
+    start, times = time.monotonic(), TASK_MOST_TIMES if in_task else MOST_TIMES
+    found = run([probe, notation, str(limit), str(POINT)], times, limit, in_task)
     seconds = time.monotonic() - start
-    print(f"{notation[:40]}: {seconds:.1f} s, {peak >> 20} MiB, with a limit of {limit >> 20}")
+    print(f"  {seconds:.1f} s")
 
     value = pow(POINT, -lowest, PRIME)
     for entry in pool:
@@ -123,7 +123,6 @@ def check(probe, pool, max_seconds=MAX_SECONDS):
         sys.exit(f"wrong counts for {notation}")
     if seconds > max_seconds:
         sys.exit(f"that's over {max_seconds} s")
-    hold_to(MOST_TIMES, limit, peak)
 
 
 def main():
@@ -131,10 +130,11 @@ def main():
         probe = f"{folder}/probe"
         subprocess.check_call(["stet", "build", "bench/probe.stet", "-o", probe])
         rng = random.Random(sys.argv[1] if len(sys.argv) > 1 else 1)
-        for _ in range(300):
-            check(probe, any_pool(rng, 0, 1))
-        for _ in range(15):
-            check(probe, any_pool(rng, 4, 32))
+        drawn = [any_pool(rng, 0, 1) for _ in range(300)]
+        drawn += [any_pool(rng, 4, 32) for _ in range(15)]
+        for pool in drawn:
+            check(probe, pool)
+            check(probe, pool, in_task=True)
         for pool in POOLS:
             check(probe, pool)
 

@@ -1,6 +1,6 @@
 #!/usr/bin/env python3
 """Checks some long numbers of rolls modulo a prime, and holds each to README.md's rule for their
-size and to its account of memory.
+size and to its account of memory, both in main and in an isolated task with a memory limit.
 
 A term is (count, sides, ending). To draw other pools, give any word as an argument.
 """
@@ -10,7 +10,7 @@ import sys
 import tempfile
 from math import prod
 
-from every_count import MOST_TIMES, PRIME, hold_to, run, up_to
+from every_count import MOST_TIMES, PRIME, TASK_MOST_TIMES, run, up_to
 
 POOLS = [
     [(300, 113, "dl1")],
@@ -38,12 +38,10 @@ def limit_for(pool):
 def check(program, pool):
     notation = "+".join(f"{count}d{sides}{ending}" for count, sides, ending in pool)
     limit = limit_for(pool)
-    found, peak = run([program, notation, str(limit)])
-    print(f"{notation[:40]}: {peak >> 20} MiB, with a limit of {limit >> 20}")
-
-    if found != [prod(pow(sides, count, PRIME) for count, sides, _ in pool) % PRIME]:
-        sys.exit(f"wrong number of rolls for {notation}")
-    hold_to(MOST_TIMES, limit, peak)
+    expected = prod(pow(sides, count, PRIME) for count, sides, _ in pool) % PRIME
+    for times, in_task in [(MOST_TIMES, False), (TASK_MOST_TIMES, True)]:
+        if run([program, notation, str(limit)], times, limit, in_task) != [expected]:
+            sys.exit(f"wrong number of rolls for {notation}")
 
 
 def main():
