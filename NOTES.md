@@ -11,7 +11,7 @@
 5. Long arithmetic is exact at every size, whichever method does it. A product in floats is only accepted if its worst-case error can't change a digit.
 6. With the default limit, a pool of a few hundred dice is answered or refused within seconds, however far apart its faces are. If it drops no dice, and each die's faces span no more than about a thousand, it's answered in seconds under any limit that admits it.
 7. Counting a pool and printing its odds take time nearly in proportion to the size of the pool and its counts, plus the work of choosing dice. `max_bytes` limits both, so it limits time too.
-8. Unless the caller raises the limit from 256 MiB, asking a pool for its counts or its number of rolls is answered, or refused before any work is done. With the memory that README.md gives, neither ever ends the program.
+8. Unless the caller raises the limit from 256 MiB, asking a pool for its counts or its number of rolls is answered, or refused before any work is done. With the memory that README.md gives, neither ever ends the program. README.md's allowances hold in an isolated task with a memory limit too, at the figures that it gives for one.
 9. A comparison of two chances is exact, however close they are, and whichever pools they come from.
 10. A pool's counts are just what listing every roll, sorting each term's dice and adding up the kept ones would give, however many dice tie.
 11. Whether a pool is too much work depends only on the pool and the limit. The default limit admits, whatever is kept or dropped: one term of up to 300 numbered dice with up to 101 sides; one term of up to 300 custom dice with up to 20 faces, no two more than 20 apart; and any pool of up to 300 numbered dice with up to 20 sides.

@@ -92,7 +92,9 @@ To raise or lower the limit, pass your own, as in `pool.distribution(max_bytes: 
 
 The limit is on the counts, and working them out takes more. **Allow 24 times the limit, plus 16 MiB, which is 6,160 MiB for the default,** besides the pool itself and three working copies of it, which only matter if it has millions of listed faces or kinds of dice. The figure is for limits of up to 256 MiB, where a digit has 9 bits or more. Each digit of a product takes a 64-bit float for each factor, and up to a quarter more in padding, which makes 18 times. The rest is for the factors and the answer. Larger pools need smaller digits, so allow more for them. The same allowance covers asking a pool for its number of rolls, and comparing two pools' chances.
 
-A simple pool needs 9 times. That's one with at least 100 totals, whose kinds of dice have at most 200 listed faces between them, where a numbered kind counts as two. Neither figure is proved. The worst pools that a search found took 20.3 and 8.3 times, on four cores.
+A simple pool needs 9 times. That's one with at least 100 totals, whose kinds of dice have at most 200 listed faces between them, where a numbered kind counts as two. Neither figure is proved. The worst pools that a search found took 20.5 and 8.3 times, on four cores.
+
+**In an isolated task with a memory limit, allow 28 times the limit, or 11 times for a simple pool, plus 16 MiB.** That's 7,184 MiB for any pool with the default. Such a task has a heap of its own, where the same work takes up to a fifth more. The figures cover both the task's memory limit and the program's peak, and include copying the answer out. The worst pools found took 23.7 and 9.4 times there. **Counting is also slower in an isolated task,** since it runs on one core, so allow four times as long. `22500d{0,1,2,2}` needs a limit of 243 MiB, and takes 1.3 s and 1,999 MiB in `main`, but 4.7 s and 2,253 MiB in such a task.
 
 With the default limit, a pool of a few hundred dice is answered or refused within seconds, however far apart its faces are. Most that fill the limit take 1 to 6 s on four cores. The slowest that a search found has about a hundred kinds of wide dice, and takes 13 s.
 
@@ -119,7 +121,7 @@ Each division rounds down. For `300d101dl1`, that's 29,901 × 288 × 299 × 12, 
 | `300d1001kh50` | `300d1001kh150` |
 | `300d{0,3002}dl1` | `300d{0,3003}dl1` |
 
-The default admits any pool of up to 300 dice, however it's split into terms and whatever they keep, if each die is numbered with up to 101 sides, or has up to 20 custom faces, no two more than 20 apart. The slowest of those take 4 s. Choosing is done on one core, and the most that the default allows takes up to 10 s, besides the time for the rest of the pool. The slowest whole pool that a search found takes 13 s. It's within the same 24 times for memory, but a pool that drops dice isn't a simple one.
+The default admits any pool of up to 300 dice, however it's split into terms and whatever they keep, if each die is numbered with up to 101 sides, or has up to 20 custom faces, no two more than 20 apart. The slowest of those take 4 s. Choosing is done on one core, and the most that the default allows takes up to 10 s, besides the time for the rest of the pool. The slowest whole pool that a search found takes 13 s. It's within the same general allowance for memory, but a pool that drops dice isn't a simple one.
 
 ## How it works
 
@@ -185,8 +187,8 @@ If both are right, `pool.distribution()` puts the plain dice and those terms tog
 Besides those two parts, these are only tested: reading notation, including its endings and what a minus sign does to them; printing; floats; the time and memory that a call really takes; and that a distribution's `highest()` is its pool's.
 
 Products of polynomials are compared with term-by-term convolution, pools with adding one die at a time and with powers of polynomials, terms that drop dice with listing every roll, bands with trying each total against each band, and long arithmetic with Stet's own big integers. A `tested claim` is skipped on large inputs, so those are left to scripts, most of which need Python:
-- test/every_count.py checks all the counts of over 500 pools, most of them drawn, by their polynomial's value modulo a prime. It also holds each pool to the memory that's given above, with limits of up to 75 MiB. slow/most_memory.py does that for the worst pools known, up to 256 MiB, and for comparing the longest chances. It needs 6 GB, so it's only run by hand.
-- test/kept_dice.py does the same for over 300 pools that keep or drop dice, by another formula than the package's. It checks the rule for work on both sides of each one's limit, and its time and memory. slow/most_work.py does that by hand for pools that use up the default limit.
+- test/every_count.py checks all the counts of over 500 pools, most of them drawn, by their polynomial's value modulo a prime. It also holds each pool to the memory that's given above, with limits of up to 75 MiB. test/in_a_task.py does the same in an isolated task with a memory limit. slow/most_memory.py does both for the worst pools known, up to 256 MiB, and for comparing the longest chances. It needs 6 GB, so it's only run by hand.
+- test/kept_dice.py checks counts and memory for over 300 pools that keep or drop dice, by another formula than the package's. It checks the rule for work on both sides of each one's limit, and its time. slow/most_work.py does that by hand for pools that use up the default limit.
 - test/rolls.py checks over 60 numbers of rolls, most of them drawn, modulo a prime, and holds each to the rule for its size and to that memory. slow/most_memory.py does so for the longest.
 - test/growth.py holds long numbers, long notation, millions of bands, comparisons and products of many factors to a time limit. It also asks for counts and numbers of rolls that just fit the default limit, and for some that need a higher one.
 - test/large_pools.py compares pools of up to 2,000 dice with a closed formula, and holds each to a time limit.

@@ -208,8 +208,9 @@ fn multiply_sides(dice: [(Die, Size)]) -> Natural {
 
 // Counts the rolls that give each total. It fails, before doing any work, if those counts could
 // take more than `max_bytes`, which is 256 MiB unless it's given, or if choosing its dice is more
-// work than that limit allows. Allow 24 times the limit for working them out (see README.md). A
-// higher limit is at your own risk, since a pool that's too large for the machine ends the program.
+// work than that limit allows. Allow 24 times the limit for working them out, or 28 in an isolated
+// task with a memory limit (see README.md). A higher limit is at your own risk, since a pool that's
+// too large for the machine ends the program.
 pub fn Pool.distribution(self, max_bytes: Size = default_max_bytes) -> Distribution fails TooLarge {
   // It refuses just the pools that are over the limit.
   spec applied = min(max_bytes, 1 << 48)

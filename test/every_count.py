@@ -20,7 +20,7 @@ POINT = 0x123456789ABCDEF
 # These are from README.md.
 MAX_SIMPLE_FACES, MIN_SIMPLE_TOTALS, EXTRA_BYTES = 200, 100, 16 << 20
 SIMPLE_TIMES, MOST_TIMES = 9, 24
-TASK_SIMPLE_TIMES, TASK_MOST_TIMES = 9, 24
+TASK_SIMPLE_TIMES, TASK_MOST_TIMES = 11, 28
 
 # README.md allows any other pool 24 times in main. These are tighter: for one that's simple but for
 # its number of totals, and for the rest, at this script's sizes.
