@@ -9,8 +9,8 @@
 3. A pool's counts add up to the product of its dice's side counts, so no roll is lost or counted twice. Dropped dice count too.
 4. The chance of beating a total counts just the rolls that beat it. It's never rounded, and never negative or more than certain.
 5. Long arithmetic is exact at every size, whichever method does it. A product in floats is only accepted if its worst-case error can't change a digit.
-6. With the default limit, a pool of a few hundred dice is answered or refused within seconds, however far apart its faces are. If it drops no dice, and each die's faces span no more than about a thousand, it's answered in seconds under any limit that admits it.
-7. Counting a pool and printing its odds take time nearly in proportion to the size of the pool and its counts, plus the work of choosing dice. `max_bytes` limits both, so it limits time too.
+6. In a native build, with the default limit, a pool of a few hundred dice is answered or refused within seconds, however far apart its faces are. If it drops no dice, and each die's faces span no more than about a thousand, it's answered in seconds under any limit that admits it.
+7. In a native build, counting a pool and printing its odds take time nearly in proportion to the size of the pool and its counts, plus the work of choosing dice. `max_bytes` limits both, so it limits time too.
 8. Unless the caller raises the limit from 256 MiB, asking a pool for its counts or its number of rolls is answered, or refused before any work is done. With the memory that README.md gives, neither ever ends the program. README.md's allowances hold in an isolated task with a memory limit too, at the figures that it gives for one.
 9. A comparison of two chances is exact, however close they are, and whichever pools they come from.
 10. A pool's counts are just what listing every roll, sorting each term's dice and adding up the kept ones would give, however many dice tie.
@@ -21,6 +21,7 @@
 15. A number of rolls that's answered is the exact product of the dice's side counts. A pool that can be counted gives it, under the same limit, and counts that have been worked out always do.
 
 ## Other rules
+- Every promise and figure on time is for a native build. Wasm and JavaScript builds have none.
 - To beat a total is to roll strictly more, so a tie doesn't beat it.
 - A die may have any number of sides, from one up.
 - Squaring all kinds of dice together and folding a symmetric square are within SPEC.md's method. A folded slot holds one count less three times another, and is wide enough for that.

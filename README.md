@@ -96,7 +96,18 @@ A simple pool needs 9 times. That's one with at least 100 totals, whose kinds of
 
 **In an isolated task with a memory limit, allow 28 times the limit, or 11 times for a simple pool, plus 16 MiB.** That's 7,184 MiB for any pool with the default. Such a task has a heap of its own, where the same work takes up to a fifth more. The figures cover both the task's memory limit and the program's peak, and include copying the answer out. The worst pools found took 23.7 and 9.4 times there. **Counting is also slower in an isolated task,** since it runs on one core, so allow four times as long. `22500d{0,1,2,2}` needs a limit of 243 MiB, and takes 1.3 s and 1,999 MiB in `main`, but 4.7 s and 2,253 MiB in such a task.
 
-With the default limit, a pool of a few hundred dice is answered or refused within seconds, however far apart its faces are. Most that fill the limit take 1 to 6 s on four cores. The slowest that a search found has about a hundred kinds of wide dice, and takes 13 s.
+### Time
+
+**Every promise and figure on time in this file is for a native build.** In one, with the default limit, a pool of a few hundred dice is answered or refused within seconds, however far apart its faces are. Most that fill the limit take 1 to 6 s on four cores. The slowest that a search found has about a hundred kinds of wide dice, and takes 13 s.
+
+Other builds give the same answers and refusals, but **can take minutes on a pool that the default limit admits.** These were measured with demo/main.stet, and the last two columns under Node 22:
+
+| Pool | Native | Wasm | A script for Node |
+|-|-:|-:|-:|
+| `200d7 + 50d13` | 0.003 s | 0.4 s | 1.3 s |
+| `301d101` | 0.04 s | 1.5 s | 13 s |
+| `300d101dl1` | 3 s | 6 s | 150 s |
+| `453d1001` | 1.3 s | 57 s | Not measured |
 
 ### The number of rolls
 
@@ -133,7 +144,7 @@ A die is a polynomial that counts its faces, and a pool is their product. To mul
 - **The long arithmetic,** in long/, has 64-bit limbs. It uses schoolbook multiplication under 24 limbs, Karatsuba's under 200, and then a Fourier transform in floats, in vectors and on every core. bench/main.stet times the three. Floats don't make an answer approximate: a product is only accepted if its rounding errors, at their worst, are too small to change a digit (long/transform.stet).
 - **Decimal text** comes from a table for up to 64 limbs. A longer number is first cut at powers of ten (digits.stet), by a division that's made of products (divisor.stet).
 
-| Load | Time on four cores | Memory |
+| Load | Native time on four cores | Memory |
 |-|-:|-:|
 | 200d7 + 50d13 | 0.003 s | 3 MB |
 | 301d101 | 0.04 s | 36 MB |
