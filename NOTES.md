@@ -9,7 +9,7 @@
 3. A pool's counts add up to the product of its dice's side counts, so no roll is lost or counted twice. Dropped dice count too.
 4. The chance of beating a total counts just the rolls that beat it. It's never rounded, and never negative or more than certain.
 5. Long arithmetic is exact at every size, whichever method does it. A product in floats is only accepted if its worst-case error can't change a digit.
-6. In a native build, with the default limit, a pool of a few hundred dice is answered or refused within seconds, however far apart its faces are. If it drops no dice, and each die's faces span no more than about a thousand, it's answered in seconds under any limit that admits it.
+6. In a native build, with the default limit, a pool of a few hundred dice is answered or refused within seconds, however far apart its faces are. That leaves out printing, which is never refused. If it drops no dice, and each die's faces span no more than about a thousand, it's answered in seconds under any limit that admits it.
 7. In a native build, counting a pool and printing its odds take time nearly in proportion to the size of the pool and its counts, plus the work of choosing dice. `max_bytes` limits both, so it limits time too.
 8. Unless the caller raises the limit from 256 MiB, asking a pool for its counts or its number of rolls is answered, or refused before any work is done. With the memory that README.md gives, neither ever ends the program. README.md's allowances hold in an isolated task with a memory limit too, at the figures that it gives for one.
 9. A comparison of two chances is exact, however close they are, and whichever pools they come from.

@@ -90,17 +90,23 @@ Time and memory grow with the range of totals times the digits in a count, since
 
 To raise or lower the limit, pass your own, as in `pool.distribution(max_bytes: 400_000_000)`, which admits `500d1001`. **A raised limit is at your own risk:** a pool that's too large for the machine then ends the program.
 
-The limit is on the counts, and working them out takes more. **Allow 24 times the limit, plus 16 MiB, which is 6,160 MiB for the default,** besides the pool itself and three working copies of it, which only matter if it has millions of listed faces or kinds of dice. The figure is for limits of up to 256 MiB, where a digit has 9 bits or more. Each digit of a product takes a 64-bit float for each factor, and up to a quarter more in padding, which makes 18 times. The rest is for the factors and the answer. Larger pools need smaller digits, so allow more for them. The same allowance covers asking a pool for its number of rolls, and comparing two pools' chances.
+The limit is on the counts, and working them out takes more. **Allow 24 times the limit, plus 16 MiB, which is 6,160 MiB for the default,** besides the pool itself and three working copies of it, which only matter if it has millions of listed faces or kinds of dice. The figure is for limits of up to 256 MiB, where a digit has 9 bits or more. A Wasm build can't have over 4 GiB, so give it a lower limit. Each digit of a product takes a 64-bit float for each factor, and up to a quarter more in padding, which makes 18 times. The rest is for the factors and the answer. Larger pools need smaller digits, so allow more for them. The same allowance covers asking a pool for its number of rolls, and comparing two pools' chances.
 
 A simple pool needs 9 times. That's one with at least 100 totals, whose kinds of dice have at most 200 listed faces between them, where a numbered kind counts as two. Neither figure is proved. The worst pools that a search found took 20.5 and 8.3 times, on four cores.
 
 **In an isolated task with a memory limit, allow 28 times the limit, or 11 times for a simple pool, plus 16 MiB.** That's 7,184 MiB for any pool with the default. Such a task has a heap of its own, where the same work takes up to a fifth more. The figures cover both the task's memory limit and the program's peak, and include copying the answer out. The worst pools found took 23.7 and 9.4 times there. **Counting is also slower in an isolated task,** since it runs on one core, so allow four times as long. `22500d{0,1,2,2}` needs a limit of 243 MiB, and takes 1.3 s and 1,999 MiB in `main`, but 4.7 s and 2,253 MiB in such a task.
 
+### The number of rolls
+
+`pool.rolls()` has the same limit: 256 MiB, unless you pass your own `max_bytes`. It fails with `TooLarge.rolls`, which names the limit, before doing any work, if the number could take more. Its size is reckoned as one count's is, at **32 + 8 × (bits / 64)** bytes, rounded down in the division. Each die that's rolled, kept or dropped, has the bits of its sides, rounded up to a power of two. So `2147483455d2` is answered, and `2147483456d2` isn't.
+
+The range of totals and the work of choosing play no part. So a pool that can be counted always gives its rolls, under the same limit, and so may one that can't, such as `300d{0,1000000}`.
+
 ### Time
 
 **Every promise and figure on time in this file is for a native build.** In one, with the default limit, a pool of a few hundred dice is answered or refused within seconds, however far apart its faces are. Most that fill the limit take 1 to 6 s on four cores. The slowest that a search found has about a hundred kinds of wide dice, and takes 13 s.
 
-Other builds give the same answers and refusals, but **can take minutes on a pool that the default limit admits.** These were measured with demo/main.stet, and the last two columns under Node 22:
+Other builds **can take minutes on a pool that the default limit admits.** These were measured with demo/main.stet, and the last two columns under Node 22, where it gave the same answers:
 
 | Pool | Native | Wasm | A script for Node |
 |-|-:|-:|-:|
@@ -109,11 +115,20 @@ Other builds give the same answers and refusals, but **can take minutes on a poo
 | `300d101dl1` | 3 s | 6 s | 150 s |
 | `453d1001` | 1.3 s | 57 s | Not measured |
 
-### The number of rolls
+### Printing
 
-`pool.rolls()` has the same limit: 256 MiB, unless you pass your own `max_bytes`. It fails with `TooLarge.rolls`, which names the limit, before doing any work, if the number could take more. Its size is reckoned as one count's is, at **32 + 8 × (bits / 64)** bytes, rounded down in the division. Each die that's rolled, kept or dropped, has the bits of its sides, rounded up to a power of two. So `2147483455d2` is answered, and `2147483456d2` isn't.
+**The times and allowances for counting leave out printing, which can take far longer.** That's any decimal text of a count, a number of rolls or a chance. Nothing refuses it, but `to_float` is quick at any size.
 
-The range of totals and the work of choosing play no part. So a pool that can be counted always gives its rolls, under the same limit, and so may one that can't, such as `300d{0,1000000}`.
+| To print | Allow | Measured on four cores, besides the counting |
+|-|-|-|
+| One chance of a few hundred dice | A second | Under 0.1 s |
+| All the counts of a few hundred dice | A minute | 0.05 s for `301d101`, and 4 s for `453d1001`. The slowest found has 900 dice with 2^63 - 1 sides, and takes 35 s |
+| One chance, at the default limit | 5 minutes | 175 s for `700000000d6kh0`, and up to 240 s for `268435431d255kh0`, the slowest found |
+| All the counts, at the default limit | 5 minutes | 21 s for `46000d2`, and 75 s for `21000000d2kh0 + d100` |
+
+In an isolated task, allow twice as long. The slowest took 490 s there.
+
+For a few hundred dice, the memory that's allowed for counting covers printing too, if each text is dropped once it's written. **At the default limit, allow 1 GiB more than for counting any pool, which makes 7,184 MiB,** or 8,208 MiB in an isolated task with a memory limit. The worst found took 6,291 and 6,838 MiB. Any text that you keep is extra, at 2.4 bytes for each byte of the numbers. That's up to 650 MB for all of a pool's counts, even with a few hundred dice, and 1.3 GB for the longest chance.
 
 ### The work of choosing
 
@@ -152,7 +167,7 @@ A die is a polynomial that counts its faces, and a pool is their product. To mul
 | 200d7kh100 + 50d13dl10 | 0.01 s | 3 MB |
 | 300d101dl1 | 3 s | 30 MB |
 | 2501d101, with a raised limit | 2.2 s | 2.6 GB |
-| bench/sweep.stet, with 302 pools and 30,200 chances | 1.7 s | 110 MB |
+| bench/sweep.stet, with 302 pools and 30,200 printed chances | 1.7 s | 110 MB |
 
 Those are with AVX-512. With only AVX2, the sweep takes 3 s.
 
@@ -204,4 +219,5 @@ Products of polynomials are compared with term-by-term convolution, pools with a
 - test/growth.py holds long numbers, long notation, millions of bands, comparisons and products of many factors to a time limit. It also asks for counts and numbers of rolls that just fit the default limit, and for some that need a higher one.
 - test/large_pools.py compares pools of up to 2,000 dice with a closed formula, and holds each to a time limit.
 - slow/longest_time.py holds pools of a few hundred dice that fill the default limit to a time limit, and checks their counts and memory. It's only run by hand.
+- slow/printing.py holds the slowest printing that's known to the time and memory that are given above. It's only run by hand.
 - test/sweep.sh checks that the sweep's answers never change.
