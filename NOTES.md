@@ -1,9 +1,11 @@
 # Notes
 
 ## Open questions
-- Should a total that's in two bands count twice? The ticket asks for the chance of landing in one of the bands, but also says that their ways are added up, and none of its cases has bands that overlap. On `2d6`, adding up 2 to 8 and 6 to 12 gives 52/36, which is more than certain. So we count each total once, and answer 36/36. We do that even where the sum would be under certain: 6 to 8 and 7 to 9 give 20/36, and not 31/36. Overlapping bands aren't refused.
+None.
 
 ## Rules that must always hold
+Every promise and figure on time is for a native build.
+
 1. No coefficient ever carries into its neighbour: every slot is wide enough for what lands in it.
 2. A product of polynomials is exactly what term-by-term convolution gives.
 3. A pool's counts add up to the product of its dice's side counts, so no roll is lost or counted twice. Dropped dice count too.
@@ -21,7 +23,6 @@
 15. A number of rolls that's answered is the exact product of the dice's side counts. A pool that can be counted gives it, under the same limit, and counts that have been worked out always do.
 
 ## Other rules
-- Every promise and figure on time is for a native build. Wasm and JavaScript builds have none.
 - To beat a total is to roll strictly more, so a tie doesn't beat it.
 - A die may have any number of sides, from one up.
 - Squaring all kinds of dice together and folding a symmetric square are within SPEC.md's method. A folded slot holds one count less three times another, and is wide enough for that.
@@ -32,10 +33,10 @@
 - Any Int can be asked about. A total that can't be rolled has 0 ways, out of all the rolls.
 - A pool holds at most 2^56 dice of one kind, and `add` fails with `TooLarge` past that. A term that drops dice may have 2^56 of its own.
 - Totals have to fit in an Int after each `add` or `add_chosen`, or each term of notation, even if later dice would bring them back.
-- A `max_bytes` over 2^48 counts as 2^48, and that's the limit that a refusal then names.
+- A `max_bytes` over 2^48 counts as 2^48, and that's the limit that a refusal then names. That goes for a number of rolls too.
 - A die with no faces is the caller's mistake, and panics. In notation, it's a `BadNotation`.
 - Notation takes `D` for `d`, a sign before the first term, and spaces anywhere but inside a number. Empty text is refused, and so is a number over 2^63 - 1, even after a minus sign.
-- K may be any number up to 2^63 - 1. It takes no sign, so `2d6kh-1` is `2d6kh1 - 1`.
+- K may be any number up to 2^63 - 1.
 - A pool whose counts are too large is refused for that, even if it's also too much work.
 - A polynomial drops zero coefficients at its top, and anything to the power 0 is 1, even zero.
 - `to_float` is the only answer that's rounded. It can give 0 or 1 for what isn't quite impossible or certain.

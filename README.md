@@ -62,7 +62,7 @@ fn main() {
 - A band includes both its ends. To name one total, give it as both. If `first` is above `last`, the band holds no totals.
 - Either end may be any Int. Totals that can't be rolled add nothing.
 - There may be any number of bands, in any order. An empty list has 0 ways, out of all the rolls.
-- **Where bands overlap, each total counts once.** So on `2d6`, 6 to 8 and 7 to 9 give 20/36, just as 6 to 9 does.
+- **Where bands overlap, each total counts once.** So on `2d6`, 6 to 8 and 7 to 9 give 20/36, just as 6 to 9 does. Overlapping bands aren't refused.
 - The call sorts a copy of the list, whose memory isn't part of the allowance under "Size". Four million bands take under a second.
 
 ## Keeping and dropping dice
@@ -76,6 +76,7 @@ A term of numbered or custom dice may have one of these endings. K has no sign, 
 | `dhK` | All but the K highest | `3d{-1,0,2}dh2` | `:drop_highest(2)` |
 | `dlK` | All but the K lowest | `4d6dl1` | `:drop_lowest(1)` |
 
+- **`2d20kh-1` is the higher die, less one,** just as `2d20kh1 - 1` is. To keep all but one, write `dl1`.
 - Dice rank by the number that they show. Where they tie, exactly as many are kept as were asked for.
 - Keeping more dice than were rolled keeps them all, which is just the plain term. Dropping more drops them all, and the term is then worth 0.
 - Each term chooses among its own dice, so `2d6kh1 + 2d6kh1` isn't `4d6kh2`.

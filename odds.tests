@@ -161,6 +161,11 @@ test "the better and the worse of two" {
   expect "{totals_of(each("2d20kl1", "2d20dh1")).at_least(11)}" == "100/400"
 }
 
+test "a minus sign after an ending starts another term" {
+  totals = totals_of("2d20kh-1")
+  expect (totals.lowest, totals.highest()) == (0, 19) and "{totals.exactly(19)}" == "39/400"
+}
+
 test "one side's best die against the other's" {
   totals = totals_of("3d6kh1 - 2d6kh1")
   expect "{totals.above(0)} {totals.exactly(0)}" == "3667/7776 1926/7776"
