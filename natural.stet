@@ -31,10 +31,7 @@ pub proof fn bits_bound_limbs(number: Natural, bits: Int) {
   require bits >= 0, number.value() <= pow2(bits)
   claim number.limbs.size <= bits / 64 + 1
 
-  if number.limbs.size > bits / 64 + 1 {
-    prove number.value() >= long.place(number.limbs.size - 1)
-    pow2_grows(bits + 1, 64 * (number.limbs.size - 1))
-  }
+  if number.limbs.size > bits / 64 + 1 { pow2_grows(bits + 1, 64 * (number.limbs.size - 1)) }
 }
 
 // The number itself, for use in claims.

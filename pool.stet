@@ -434,7 +434,6 @@ fn Pool.roll_bytes(self) -> i128 {
   prove plain_bits
     == @dice.entry_list().sum(entry => entry.value * u64(entry.key.sides() - 1).bit_width())
   for i, term in @terms {
-    invariant bits >= 0
     invariant bits
       == plain_bits + @terms[..i].sum(seen => seen.rolled * u64(seen.die.sides() - 1).bit_width())
 
