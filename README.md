@@ -91,17 +91,17 @@ Time and memory grow with the range of totals times the digits in a count, since
 
 To raise or lower the limit, pass your own, as in `pool.distribution(max_bytes: 400_000_000)`, which admits `500d1001`. **A raised limit is at your own risk:** a pool that's too large for the machine then ends the program.
 
-The limit is on the counts, and working them out takes more. **Allow 24 times the limit, plus 16 MiB, which is 6,160 MiB for the default,** besides the pool itself and three working copies of it, which only matter if it has millions of listed faces or kinds of dice. The figure is for limits of up to 256 MiB, where a digit has 9 bits or more. A Wasm build can't have over 4 GiB, so give it a lower limit. Each digit of a product takes a 64-bit float for each factor, and up to a quarter more in padding, which makes 18 times. The rest is for the factors and the answer. Larger pools need smaller digits, so allow more for them. The same allowance covers asking a pool for its number of rolls, and comparing two pools' chances.
+The limit is on the counts, and working them out takes more. **Allow 24 times the limit, plus 16 MiB, which is 6,160 MiB for the default,** besides the pool itself and three working copies of it, which only matter if it has millions of listed faces or kinds of dice. The figure is for limits of up to 256 MiB, where a digit has 9 bits or more. Each digit of a product takes a 64-bit float for each factor, and up to a quarter more in padding, which makes 18 times. The rest is for the factors and the answer. Larger pools need smaller digits, so allow more for them. The same allowance covers asking a pool for its number of rolls, and comparing two pools' chances. A Wasm build can't have over 4 GiB, so give it a lower limit.
 
 A simple pool needs 9 times. That's one with at least 100 totals, whose kinds of dice have at most 200 listed faces between them, where a numbered kind counts as two. Neither figure is proved. The worst pools that a search found took 20.5 and 8.3 times, on four cores.
 
-**In an isolated task with a memory limit, allow 28 times the limit, or 11 times for a simple pool, plus 16 MiB.** That's 7,184 MiB for any pool with the default. Such a task has a heap of its own, where the same work takes up to a fifth more. The figures cover both the task's memory limit and the program's peak, and include copying the answer out. The worst pools found took 23.7 and 9.4 times there. **Counting is also slower in an isolated task,** since it runs on one core, so allow four times as long. `22500d{0,1,2,2}` needs a limit of 243 MiB, and takes 1.3 s and 1,999 MiB in `main`, but 4.7 s and 2,253 MiB in such a task.
+**In an isolated task with a memory limit, allow 28 times the limit, or 11 times for a simple pool, plus 16 MiB.** That's 7,184 MiB for any pool with the default. Such a task has a heap of its own, where the same work takes up to a fifth more. The figures cover both the task's memory limit and the program's peak, and include copying the answer out. The worst pools found took 23.7 and 9.4 times there. **Counting is also slower in an isolated task,** since it runs on one core, so allow four times as long as "Time" gives. `22500d{0,1,2,2}` needs a limit of 243 MiB, and takes 1.3 s and 1,999 MiB in `main`, but 4.7 s and 2,253 MiB in such a task.
 
 ### The number of rolls
 
 `pool.rolls()` has the same limit: 256 MiB, unless you pass your own `max_bytes`. It fails with `TooLarge.rolls`, which names the limit, before doing any work, if the number could take more. Its size is reckoned as one count's is, at **32 + 8 × (bits / 64)** bytes, rounded down in the division. Each die that's rolled, kept or dropped, has the bits of its sides, rounded up to a power of two. So `2147483455d2` is answered, and `2147483456d2` isn't.
 
-The range of totals and the work of choosing play no part. So a pool that can be counted always gives its rolls, under the same limit, and so may one that can't, such as `300d{0,1000000}`.
+The range of totals and the work of choosing play no part. So a pool that can be counted always gives its rolls, under the same limit, and so may one that can't, such as `300d{0,1000000}`. The longest numbers that the default admits take 2 to 6 s.
 
 ### Time
 
