@@ -148,6 +148,7 @@ test summary {
   "10 - 2d6kh1"      => "4 to 9: 11 9 7 5 3 1 of 36"
   "3d6kh0"           => "0 to 0: 216 of 216"
   "3d6dl4"           => "0 to 0: 216 of 216"
+  "0d6kh1"           => "0 to 0: 1 of 1"
 }
 
 test "the best three of four, however it's described" {
@@ -253,4 +254,56 @@ test "bands on the designer's pool" {
   ways = Nat { limbs: totals.in_bands(evens).ways.limbs }
   rolls = Nat.from_u64(7).pow(200).mul(Nat.from_u64(13).pow(50))
   expect ways.add(ways) == rolls.add(Nat.from_u64(1))
+}
+
+test "a pool with every kind of term" {
+  text = "3d\{-1,0,2}dh1 - 2d4kl1 + d3 - 2"
+  expect summary(text) == "-7 to 4: 7 37 103 205 270 256 184 113 66 36 12 7 of 1296"
+  expect banded(text, [(-9, -5), (-6, -4), (3, 9)]) == "371/1296"
+}
+
+test "dice with very many listed faces, beside a term that drops a die" {
+  faces = List.filled_by(201, face => "{face}").join(",")
+  totals = totals_of("2d\{{faces}} + 4d6kh3")
+  expect (totals.lowest, totals.highest()) == (3, 418)
+  expect "{totals.exactly(4)} {totals.above(212)}" == "6/52359696 26114505/52359696"
+}
+
+test "adding to a pool doesn't change the counts that it gave before" {
+  var pool = parse("2d6")
+  before = pool.distribution()
+  pool.add_chosen(2, Die.numbered(6), :keep_highest(1))
+  after = pool.distribution()
+  expect "{before.above(9)} {after.above(9)}" == "6/36 975/1296"
+}
+
+test "totals have to fit after each term, even if a later one brings them back" {
+  expect parse("9223372036854775807 + 1 - 1") fails TooLarge.total
+  expect summary("9223372036854775807 - 1 + 1")
+    == "9223372036854775807 to 9223372036854775807: 1 of 1"
+}
+
+test "the least Int can be rolled, but can't be written as one number" {
+  expect refusal("-9223372036854775808") == "expected a smaller number at byte 1"
+  expect summary("-9223372036854775807 - 1")
+    == "-9223372036854775808 to -9223372036854775808: 1 of 1"
+}
+
+test "a term's dice count toward the 2^56 of their kind only if it keeps them all" {
+  expect parse("72057594037927936d1 + 3d1kh3") fails TooLarge.dice
+  expect summary("72057594037927936d1 + 3d1kh2") == "72057594037927938 to 72057594037927938: 1 of 1"
+}
+
+test "a limit of 0 refuses even the smallest die" {
+  expect parse("d1").distribution(max_bytes: 0) fails TooLarge.counts(0)
+  expect parse("d1").rolls(max_bytes: 0) fails TooLarge.rolls(0)
+}
+
+test "a chance whose float is 0 is still more likely than an impossible one" {
+  set_time_limit(120s)
+
+  totals = totals_of("400d7")
+  (tiny, impossible) = (totals.exactly(400), totals.above(2800))
+  expect tiny.ways == Natural(1) and tiny.to_float() == 0.0
+  expect impossible.ways.is_zero() and is_less_likely(impossible, tiny)
 }
