@@ -1,11 +1,11 @@
 // A pool of dice that are rolled together and added up.
 import ./chosen { Choice, Chosen }
-import ./counting { Kind, kinds_at }
 import ./die { Die }
 import ./distribution { Distribution }
 import ./long/transform
 import ./natural { Natural }
-import ./polynomial { Polynomial, product_at }
+import ./polynomial { Polynomial }
+import ./pool/product { dice_at, multiply_dice, multiply_sides, product_of_sides, terms_at }
 import ./slots { value_at }
 
 // `counts`, `work` and `rolls` hold the limit in bytes that doesn't allow for them.
@@ -42,9 +42,6 @@ pub type Pool {
     == @dice.entry_list().sum(entry => entry.value * entry.key.highest)
       + @terms.sum(term => term.kept() * term.die.highest)
 
-// Some kinds of dice, and how many there are of each.
-type Group = List<(Die, Size)>
-
 spec fn Pool.plain_dice(self) -> [(Die, Size)] {
   @dice.entry_list().map(entry => (entry.key, entry.value))
 }
@@ -52,23 +49,6 @@ spec fn Pool.plain_dice(self) -> [(Die, Size)] {
 // These are all the dice that are rolled, whether they're kept or dropped.
 spec fn Pool.all_dice(self) -> [(Die, Size)] {
   @plain_dice() + @terms.map(term => (term.die, term.rolled))
-}
-
-// The product of the dice's polynomials, at x.
-spec fn dice_at(dice: [(Die, Size)], x: Int) -> Int {
-  (die, count) = dice.last() else return 1
-  dice_at(dice[..dice.size - 1], x) * die.at(x).power(count)
-}
-
-// The product of the terms' polynomials, at x.
-spec fn terms_at(terms: [Chosen], x: Int) -> Int {
-  term = terms.last() else return 1
-  terms_at(terms[..terms.size - 1], x) * term.at(x)
-}
-
-spec fn product_of_sides(dice: [(Die, Size)]) -> Int {
-  (die, count) = dice.last() else return 1
-  product_of_sides(dice[..dice.size - 1]) * Int(die.sides()).power(count)
 }
 
 // There would be 2 to this power rolls, if each die's sides were rounded up to a power of two.
@@ -84,11 +64,6 @@ spec fn Pool.most_roll_bytes(self) -> Int { 24 + 8 * (@most_bits() + 1).ceil_div
 spec fn Pool.most_bytes(self) -> Int { (@highest - @lowest + 1) * @most_roll_bytes() }
 
 spec fn Pool.most_work(self) -> Int { @terms.sum(term => term.most_work()) }
-
-// These two parts are only tested.
-spec fn tested_parts_are_right() -> Bool {
-  transform.multiplies_exactly() and counting.counts_exactly()
-}
 
 // An empty pool has one roll, whose total is 0.
 pub fn Pool.new() -> Pool {
@@ -190,22 +165,6 @@ pub fn Pool.rolls(self, max_bytes: Size = default_max_bytes) -> Natural fails To
   multiply_sides(plain_dice + @terms.map(term => (term.die, term.rolled)))
 }
 
-// Working by halves keeps a long product from being passed over once for each kind of die.
-// allow(deep-input): each level has half the kinds.
-fn multiply_sides(dice: [(Die, Size)]) -> Natural {
-  claim if transform.multiplies_exactly() { result.value() == product_of_sides(dice) }
-  decreases dice.size
-
-  if dice.size > 1 {
-    (first, rest) = (dice[..dice.size / 2], dice[dice.size / 2..])
-    proof sides_multiply(first, rest)
-    return multiply_sides(first).times(multiply_sides(rest))
-  }
-
-  (die, count) = dice.first() else return Natural(1)
-  die.rolls(count)
-}
-
 // Counts the rolls that give each total. It fails, before doing any work, if those counts could
 // take more than `max_bytes`, which is 256 MiB unless it's given, or if choosing its dice is more
 // work than that limit allows. Allow 24 times the limit for working them out, or 28 in an isolated
@@ -226,14 +185,12 @@ pub fn Pool.distribution(self, max_bytes: Size = default_max_bytes) -> Distribut
   claim if succeeds { @most_roll_bytes() <= applied }
 
   // A pool that's refused has had no work done on it.
-  claim if fails {
-    Pool.groups never called and product_of never called and Pool.rolls never called
-  }
+  claim if fails { multiply_dice never called and Pool.rolls never called }
 
   // The counts are the coefficients of the product of the plain dice's polynomials and the terms',
   // from the lowest total.
   claim if succeeds { result.lowest == @lowest }
-  claim if succeeds and tested_parts_are_right() {
+  claim if succeeds and product.tested_parts_are_right() {
     every x: Int {
       value_at(result.counts, x) == dice_at(@plain_dice(), x) * terms_at(@terms, x)
     }
@@ -249,7 +206,7 @@ pub fn Pool.distribution(self, max_bytes: Size = default_max_bytes) -> Distribut
   if not @counts_fit_in(limit) { fail :counts(limit) }
   if not @work_fits_in(limit) { fail :work(limit) }
 
-  Polynomial { coefficients } = product_of(@groups(), @terms)
+  Polynomial { coefficients } = multiply_dice(@dice, @terms)
   Distribution.checked(@lowest, coefficients, @rolls(max_bytes))
 }
 
@@ -328,95 +285,6 @@ pub proof fn usual_pools_are_admitted(pool: Pool) {
   prove terms.sum(term => term.rolled * u64(term.die.sides() - 1).bit_width()) <= 7 * rolled
 }
 
-// Adding an odd die to a square takes a pass over it for each listed face, or about two for a run
-// of faces. With more passes than this, it's quicker to count the dice in groups and multiply
-// those.
-const max_passes = 200
-
-fn Pool.groups(self) -> List<Group> {
-  claim joined(result) == @plain_dice()
-
-  var groups = List<Group>(), room = 0
-  for MapEntry { key: die, value: count } in @dice.entry_list() {
-    if passes_for(die) > room {
-      groups.push([])
-      room = max_passes
-    }
-
-    groups[groups.size - 1].push((die, count))
-    room -= passes_for(die)
-  }
-
-  groups
-}
-
-spec fn joined(groups: [Group]) -> [(Die, Size)] {
-  group = groups.last() else return []
-  joined(groups[..groups.size - 1]) + group
-}
-
-fn passes_for(die: Die) -> Size {
-  if die.factor() is :listed(faces) { faces.size } else { 2 }
-}
-
-fn product_of(groups: [Group], terms: [Chosen]) -> Polynomial {
-  claim if tested_parts_are_right() {
-    every x: Int {
-      result.at(x) == dice_at(joined(groups), x) * terms_at(terms, x)
-    }
-  }
-
-  var parts = List<Polynomial>()
-  for i, group in groups {
-    proof joining_multiplies(joined(groups[..i]), group)
-    parts.push(polynomial_of(group))
-  }
-
-  for i, term in terms {
-    invariant if tested_parts_are_right() {
-      every x: Int {
-        product_at(parts, x) == dice_at(joined(groups), x) * terms_at(terms[..i], x)
-      }
-    }
-
-    parts.push(term.polynomial())
-  }
-
-  Polynomial.product(parts)
-}
-
-fn polynomial_of(group: Group) -> Polynomial {
-  claim if tested_parts_are_right() {
-    every x: Int { result.at(x) == dice_at(group, x) }
-  }
-
-  if group.all(((die, _)) => passes_for(die) <= max_passes) {
-    if counting.counts_of(kinds_of(group)) is some(counts) { return Polynomial(counts) }
-  }
-
-  // This is slower for most pools, but it suits any die, and any size.
-  var powers = List<Polynomial>()
-  for i, (die, count) in group {
-    invariant if transform.multiplies_exactly() {
-      every x: Int { product_at(powers, x) == dice_at(group[..i], x) }
-    }
-
-    powers.push(die.polynomial().power(count))
-  }
-
-  Polynomial.product(powers)
-}
-
-fn kinds_of(group: Group) -> List<Kind> {
-  claim result.all(kind => kind.die.is_valid())
-  claim every x: Int { kinds_at(result, x) == dice_at(group, x) }
-
-  var kinds = List<Kind>()
-  for (die, count) in group { kinds.push(Kind { die: die.factor(), count }) }
-
-  kinds
-}
-
 // Every total from the lowest to the highest has a count, even one that can't be rolled.
 fn Pool.counts_fit_in(self, max_bytes: Size) -> Bool {
   claim result == (@most_bytes() <= max_bytes)
@@ -459,20 +327,6 @@ fn Pool.work_fits_in(self, max_bytes: Size) -> Bool {
   }
 
   true
-}
-
-proof fn joining_multiplies(a: [(Die, Size)], b: [(Die, Size)]) {
-  claim every x: Int { dice_at(a + b, x) == dice_at(a, x) * dice_at(b, x) }
-  decreases b.size
-
-  if b.size > 0 { joining_multiplies(a, b[..b.size - 1]) }
-}
-
-proof fn sides_multiply(a: [(Die, Size)], b: [(Die, Size)]) {
-  claim product_of_sides(a + b) == product_of_sides(a) * product_of_sides(b)
-  decreases b.size
-
-  if b.size > 0 { sides_multiply(a, b[..b.size - 1]) }
 }
 
 spec fn bits_of(dice: [(Die, Size)]) -> Int {
