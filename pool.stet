@@ -1,4 +1,6 @@
 // A pool of dice that are rolled together and added up.
+part pool/limits, proofs/pool/limits
+
 import ./chosen { Choice, Chosen }
 import ./die { Die }
 import ./distribution { Distribution }
@@ -50,20 +52,6 @@ spec fn Pool.plain_dice(self) -> [(Die, Size)] {
 spec fn Pool.all_dice(self) -> [(Die, Size)] {
   @plain_dice() + @terms.map(term => (term.die, term.rolled))
 }
-
-// There would be 2 to this power rolls, if each die's sides were rounded up to a power of two.
-spec fn Pool.most_bits(self) -> Int {
-  @dice.entry_list().sum(entry => entry.value * u64(entry.key.sides() - 1).bit_width())
-    + @terms.sum(term => term.rolled * u64(term.die.sides() - 1).bit_width())
-}
-
-// That number takes a list's 24 bytes, and its limbs.
-spec fn Pool.most_roll_bytes(self) -> Int { 24 + 8 * (@most_bits() + 1).ceil_div(64) }
-
-// Each total's count may take as much.
-spec fn Pool.most_bytes(self) -> Int { (@highest - @lowest + 1) * @most_roll_bytes() }
-
-spec fn Pool.most_work(self) -> Int { @terms.sum(term => term.most_work()) }
 
 // An empty pool has one roll, whose total is 0.
 pub fn Pool.new() -> Pool {
@@ -133,8 +121,6 @@ fn Pool.range_with(self, count: Size, die: Die) -> (Int, Int) fails TooLarge {
   highest = Int.of(i128(count) * die.highest + @highest) else fail :total
   (lowest, highest)
 }
-
-const default_max_bytes = 256 << 20
 
 // Returns the product of the dice's side counts. Dropped dice count too. It fails, before doing any
 // work, if that number could take more than `max_bytes`, which is 256 MiB unless it's given. Allow
@@ -208,146 +194,4 @@ pub fn Pool.distribution(self, max_bytes: Size = default_max_bytes) -> Distribut
 
   Polynomial { coefficients } = multiply_dice(@dice, @terms)
   Distribution.checked(@lowest, coefficients, @rolls(max_bytes))
-}
-
-// A caller who gives no limit has one of 256 MiB, and a refusal names it. A claim can't see a
-// parameter's default, so this makes the call.
-pub fn distribution_by_default(pool: Pool) -> Distribution fails TooLarge {
-  claim if pool.most_bytes() > 268_435_456 {
-    fails TooLarge.counts(268_435_456)
-  } else if pool.most_work() > 128 * 268_435_456 {
-    fails TooLarge.work(268_435_456)
-  } else {
-    succeeds
-  }
-
-  pool.distribution()
-}
-
-// The same goes for the number of rolls.
-pub fn rolls_by_default(pool: Pool) -> Natural fails TooLarge {
-  claim if pool.most_roll_bytes() > 268_435_456 {
-    fails TooLarge.rolls(268_435_456)
-  } else {
-    succeeds
-  }
-
-  pool.rolls()
-}
-
-// The default limit admits up to 300 of the usual dice, however they're split into terms, and
-// whatever those keep or drop.
-pub proof fn usual_pools_are_admitted(pool: Pool) {
-  require every (die, _) in pool.all_dice() { chosen.is_usual(die) }
-  require pool.all_dice().sum(((_, count)) => count) <= 300
-  claim pool.most_bytes() <= 268_435_456 and pool.most_work() <= 128 * 268_435_456
-
-  (entries, terms) = (pool.dice.entry_list(), pool.terms)
-  (plain, rolled) = (entries.sum(entry => entry.value), terms.sum(term => term.rolled))
-  prove plain + rolled <= 300
-  prove every i, entry in entries {
-    pool.all_dice()[i].0 == entry.key and chosen.is_usual(entry.key)
-  }
-
-  prove every i, term in terms {
-    pool.all_dice()[entries.size + i].0 == term.die and chosen.is_usual(term.die)
-  }
-
-  prove every term in terms { term.most_work() <= 113_000_000 * term.rolled } by {
-    chosen.usual_work_is_small(term)
-  }
-
-  prove pool.most_work() <= 113_000_000 * rolled
-  prove every entry in entries {
-    entry.value * entry.key.highest - entry.value * entry.key.lowest <= 100 * entry.value
-  }
-
-  prove every term in terms {
-    term.kept() * term.die.highest - term.kept() * term.die.lowest <= 100 * term.rolled
-  }
-
-  prove entries.sum(entry => entry.value * entry.key.highest)
-      - entries.sum(entry => entry.value * entry.key.lowest)
-    <= 100 * plain
-  prove terms.sum(term => term.kept() * term.die.highest)
-      - terms.sum(term => term.kept() * term.die.lowest)
-    <= 100 * rolled
-  prove pool.highest - pool.lowest <= 30_000
-  prove every entry in entries {
-    0 <= entry.value * u64(entry.key.sides() - 1).bit_width() <= 7 * entry.value
-  }
-
-  prove every term in terms {
-    0 <= term.rolled * u64(term.die.sides() - 1).bit_width() <= 7 * term.rolled
-  }
-
-  prove entries.sum(entry => entry.value * u64(entry.key.sides() - 1).bit_width()) <= 7 * plain
-  prove terms.sum(term => term.rolled * u64(term.die.sides() - 1).bit_width()) <= 7 * rolled
-}
-
-// Every total from the lowest to the highest has a count, even one that can't be rolled.
-fn Pool.counts_fit_in(self, max_bytes: Size) -> Bool {
-  claim result == (@most_bytes() <= max_bytes)
-
-  // No count is more than the number of rolls.
-  @roll_bytes() <= max_bytes / (i128(@highest) - @lowest + 1)
-}
-
-fn Pool.roll_bytes(self) -> i128 {
-  claim result == @most_roll_bytes() and result > 0
-
-  var bits = i128(0)
-  for die, count in @dice { bits += die.roll_bits(count) }
-  spec plain_bits = bits
-  prove plain_bits
-    == @dice.entry_list().sum(entry => entry.value * u64(entry.key.sides() - 1).bit_width())
-  for i, term in @terms {
-    invariant bits
-      == plain_bits + @terms[..i].sum(seen => seen.rolled * u64(seen.die.sides() - 1).bit_width())
-
-    bits += term.die.roll_bits(term.rolled)
-  }
-
-  natural.bytes_for(bits)
-}
-
-// This is just enough for the default limit to admit 300d101dl1. Using it all takes up to 10 s.
-const work_per_byte = 128
-
-fn Pool.work_fits_in(self, max_bytes: Size) -> Bool {
-  claim result == (@most_work() <= 128 * max_bytes)
-
-  var room = i128(max_bytes) * work_per_byte
-  for i, term in @terms {
-    invariant 0 <= room == 128 * max_bytes - @terms[..i].sum(seen => seen.most_work())
-
-    work = term.work() else return false
-    if work > room { return false }
-    room -= work
-  }
-
-  true
-}
-
-spec fn bits_of(dice: [(Die, Size)]) -> Int {
-  dice.sum(((die, count)) => count * u64(die.sides() - 1).bit_width())
-}
-
-proof fn sides_are_within_bits(dice: [(Die, Size)]) {
-  claim bits_of(dice) >= 0 and 0 <= product_of_sides(dice) <= pow2(bits_of(dice))
-  decreases dice.size
-
-  if dice.last() is some((die, count)) {
-    (others, bits) = (dice[..dice.size - 1], u64(die.sides() - 1).bit_width())
-    sides_are_within_bits(others)
-    pow2_is_shift(bits)
-    shift_is_power(bits)
-    pow2_is_shift(bits * count)
-    shift_is_power(bits * count)
-    power_of_power(2, bits, count)
-    power_grows_with_base(Int(die.sides()), pow2(bits), count)
-    prove 0 <= Int(die.sides()).power(count) <= pow2(count * bits)
-    prove bits_of(dice) == bits_of(others) + count * bits
-    pow2_of_sum(bits_of(others), count * bits)
-  }
 }

@@ -1,0 +1,100 @@
+// What the default limit refuses and admits, and why a number of rolls fits its reckoned size.
+part of pool
+
+// A caller who gives no limit has one of 256 MiB, and a refusal names it. A function's claims can't
+// see its parameter's default, so this makes the call only to carry the claim. Nothing calls it.
+pub fn claim_default_limit_on_counts(pool: Pool) fails TooLarge {
+  claim if pool.most_bytes() > 268_435_456 {
+    fails TooLarge.counts(268_435_456)
+  } else if pool.most_work() > 128 * 268_435_456 {
+    fails TooLarge.work(268_435_456)
+  } else {
+    succeeds
+  }
+
+  _ = pool.distribution()
+}
+
+// The same goes for the number of rolls.
+pub fn claim_default_limit_on_rolls(pool: Pool) fails TooLarge {
+  claim if pool.most_roll_bytes() > 268_435_456 {
+    fails TooLarge.rolls(268_435_456)
+  } else {
+    succeeds
+  }
+
+  _ = pool.rolls()
+}
+
+// The default limit admits up to 300 of the usual dice, however they're split into terms, and
+// whatever those keep or drop.
+pub proof fn usual_pools_are_admitted(pool: Pool) {
+  require every (die, _) in pool.all_dice() { chosen.is_usual(die) }
+  require pool.all_dice().sum(((_, count)) => count) <= 300
+  claim pool.most_bytes() <= 268_435_456 and pool.most_work() <= 128 * 268_435_456
+
+  (entries, terms) = (pool.dice.entry_list(), pool.terms)
+  (plain, rolled) = (entries.sum(entry => entry.value), terms.sum(term => term.rolled))
+  prove plain + rolled <= 300
+  prove every i, entry in entries {
+    pool.all_dice()[i].0 == entry.key and chosen.is_usual(entry.key)
+  }
+
+  prove every i, term in terms {
+    pool.all_dice()[entries.size + i].0 == term.die and chosen.is_usual(term.die)
+  }
+
+  prove every term in terms { term.most_work() <= 113_000_000 * term.rolled } by {
+    chosen.usual_work_is_small(term)
+  }
+
+  prove pool.most_work() <= 113_000_000 * rolled
+  prove every entry in entries {
+    entry.value * entry.key.highest - entry.value * entry.key.lowest <= 100 * entry.value
+  }
+
+  prove every term in terms {
+    term.kept() * term.die.highest - term.kept() * term.die.lowest <= 100 * term.rolled
+  }
+
+  prove entries.sum(entry => entry.value * entry.key.highest)
+      - entries.sum(entry => entry.value * entry.key.lowest)
+    <= 100 * plain
+  prove terms.sum(term => term.kept() * term.die.highest)
+      - terms.sum(term => term.kept() * term.die.lowest)
+    <= 100 * rolled
+  prove pool.highest - pool.lowest <= 30_000
+  prove every entry in entries {
+    0 <= entry.value * u64(entry.key.sides() - 1).bit_width() <= 7 * entry.value
+  }
+
+  prove every term in terms {
+    0 <= term.rolled * u64(term.die.sides() - 1).bit_width() <= 7 * term.rolled
+  }
+
+  prove entries.sum(entry => entry.value * u64(entry.key.sides() - 1).bit_width()) <= 7 * plain
+  prove terms.sum(term => term.rolled * u64(term.die.sides() - 1).bit_width()) <= 7 * rolled
+}
+
+spec fn bits_of(dice: [(Die, Size)]) -> Int {
+  dice.sum(((die, count)) => count * u64(die.sides() - 1).bit_width())
+}
+
+proof fn sides_are_within_bits(dice: [(Die, Size)]) {
+  claim bits_of(dice) >= 0 and 0 <= product_of_sides(dice) <= pow2(bits_of(dice))
+  decreases dice.size
+
+  if dice.last() is some((die, count)) {
+    (others, bits) = (dice[..dice.size - 1], u64(die.sides() - 1).bit_width())
+    sides_are_within_bits(others)
+    pow2_is_shift(bits)
+    shift_is_power(bits)
+    pow2_is_shift(bits * count)
+    shift_is_power(bits * count)
+    power_of_power(2, bits, count)
+    power_grows_with_base(Int(die.sides()), pow2(bits), count)
+    prove 0 <= Int(die.sides()).power(count) <= pow2(count * bits)
+    prove bits_of(dice) == bits_of(others) + count * bits
+    pow2_of_sum(bits_of(others), count * bits)
+  }
+}
