@@ -5,6 +5,7 @@ import ./listing { Places }
 import ./long/transform
 import ./natural { Natural }
 import ./polynomial { Polynomial }
+import ./proofs/sizes
 
 // It may be more than the number of dice that were rolled.
 pub type Amount = Int where it >= 0
@@ -98,9 +99,7 @@ pub spec fn Chosen.most_work(self) -> Int {
 
 spec fn Chosen.totals(self) -> Int { @kept() * (@die.highest - @die.lowest) + 1 }
 
-spec fn Chosen.bytes_per_total(self) -> Int {
-  24 + 8 * (@rolled * u64(@die.sides() - 1).bit_width() + 1).ceil_div(64)
-}
+spec fn Chosen.bytes_per_total(self) -> Int { sizes.bytes_per_count([(@die, @rolled)]) }
 
 spec fn Chosen.most_passes(self) -> Int {
   faces = @die.listed_faces() else return 10 + @kept() / 100

@@ -8,6 +8,7 @@ import ./long/transform
 import ./natural { Natural }
 import ./polynomial { Polynomial }
 import ./pool/product { dice_at, multiply_dice, multiply_sides, product_of_sides, terms_at }
+import ./proofs/sizes
 import ./slots { value_at }
 
 // `counts`, `work` and `rolls` hold the limit in bytes that doesn't allow for them.
@@ -139,9 +140,8 @@ pub fn Pool.rolls(self, max_bytes: Size = default_max_bytes) -> Natural fails To
   claim if succeeds and transform.multiplies_exactly() {
     24 + 8 * result.limbs.size <= max_bytes
   } by {
-    sides_are_within_bits(@all_dice())
-    prove bits_of(@all_dice()) == @most_bits()
-    natural.bits_bound_limbs(result, @most_bits())
+    sizes.sides_are_within_bits(@all_dice())
+    natural.bits_bound_limbs(result, sizes.bits_of(@all_dice()))
   }
 
   limit = min(max_bytes, Size.max_items())

@@ -4,16 +4,9 @@ part of pool
 
 const default_max_bytes = 256 << 20
 
-// There would be 2 to this power rolls, if each die's sides were rounded up to a power of two.
-spec fn Pool.most_bits(self) -> Int {
-  @dice.entry_list().sum(entry => entry.value * u64(entry.key.sides() - 1).bit_width())
-    + @terms.sum(term => term.rolled * u64(term.die.sides() - 1).bit_width())
-}
+// These three are README.md's rules, for use in claims.
+spec fn Pool.most_roll_bytes(self) -> Int { sizes.bytes_per_count(@all_dice()) }
 
-// That number takes a list's 24 bytes, and its limbs.
-spec fn Pool.most_roll_bytes(self) -> Int { 24 + 8 * (@most_bits() + 1).ceil_div(64) }
-
-// Each total's count may take as much.
 spec fn Pool.most_bytes(self) -> Int { (@highest - @lowest + 1) * @most_roll_bytes() }
 
 spec fn Pool.most_work(self) -> Int { @terms.sum(term => term.most_work()) }
@@ -32,11 +25,9 @@ fn Pool.roll_bytes(self) -> i128 {
   var bits = i128(0)
   for die, count in @dice { bits += die.roll_bits(count) }
   spec plain_bits = bits
-  prove plain_bits
-    == @dice.entry_list().sum(entry => entry.value * u64(entry.key.sides() - 1).bit_width())
+  prove plain_bits == sizes.bits_of(@plain_dice())
   for i, term in @terms {
-    invariant bits
-      == plain_bits + @terms[..i].sum(seen => seen.rolled * u64(seen.die.sides() - 1).bit_width())
+    invariant bits == plain_bits + sizes.bits_of(@terms[..i].map(seen => (seen.die, seen.rolled)))
 
     bits += term.die.roll_bits(term.rolled)
   }

@@ -1,4 +1,4 @@
-// What the default limit refuses and admits, and why a number of rolls fits its reckoned size.
+// What the default limit refuses and admits.
 part of pool
 
 // A caller who gives no limit has one of 256 MiB, and a refusal names it. A function's claims can't
@@ -64,37 +64,12 @@ pub proof fn usual_pools_are_admitted(pool: Pool) {
       - terms.sum(term => term.kept() * term.die.lowest)
     <= 100 * rolled
   prove pool.highest - pool.lowest <= 30_000
-  prove every entry in entries {
-    0 <= entry.value * u64(entry.key.sides() - 1).bit_width() <= 7 * entry.value
-  }
-
-  prove every term in terms {
-    0 <= term.rolled * u64(term.die.sides() - 1).bit_width() <= 7 * term.rolled
-  }
-
-  prove entries.sum(entry => entry.value * u64(entry.key.sides() - 1).bit_width()) <= 7 * plain
-  prove terms.sum(term => term.rolled * u64(term.die.sides() - 1).bit_width()) <= 7 * rolled
+  usual_bits_are_few(pool.all_dice())
 }
 
-spec fn bits_of(dice: [(Die, Size)]) -> Int {
-  dice.sum(((die, count)) => count * u64(die.sides() - 1).bit_width())
-}
+proof fn usual_bits_are_few(dice: [(Die, Size)]) {
+  require every (die, _) in dice { chosen.is_usual(die) }
+  claim 0 <= sizes.bits_of(dice) <= 7 * dice.sum(((_, count)) => count)
 
-proof fn sides_are_within_bits(dice: [(Die, Size)]) {
-  claim bits_of(dice) >= 0 and 0 <= product_of_sides(dice) <= pow2(bits_of(dice))
-  decreases dice.size
-
-  if dice.last() is some((die, count)) {
-    (others, bits) = (dice[..dice.size - 1], u64(die.sides() - 1).bit_width())
-    sides_are_within_bits(others)
-    pow2_is_shift(bits)
-    shift_is_power(bits)
-    pow2_is_shift(bits * count)
-    shift_is_power(bits * count)
-    power_of_power(2, bits, count)
-    power_grows_with_base(Int(die.sides()), pow2(bits), count)
-    prove 0 <= Int(die.sides()).power(count) <= pow2(count * bits)
-    prove bits_of(dice) == bits_of(others) + count * bits
-    pow2_of_sum(bits_of(others), count * bits)
-  }
+  prove every (die, count) in dice { 0 <= count * u64(die.sides() - 1).bit_width() <= 7 * count }
 }
