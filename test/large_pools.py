@@ -1,12 +1,11 @@
 #!/usr/bin/env python3
 """Runs large pools through the built demo, and compares its odds with a closed formula."""
-import subprocess
 import sys
-import tempfile
-import time
 from collections import Counter
 from decimal import Context
 from math import comb, prod
+
+from harness.programs import run
 
 # Each takes under two seconds on four cores, which leaves room for a slow and busy machine.
 MAX_SECONDS = 30
@@ -61,33 +60,26 @@ def ways_at_most(groups, total):
     )
 
 
-def check(demo, groups):
+def check(groups):
     notation = " + ".join(f"{count}d{die}" for count, die in groups)
     notation = notation.replace("(", "{").replace(")", "}")
     rolls = prod(len(faces_of(die)) ** count for count, die in groups)
     total = sum(count * sum(faces_of(die)) // len(faces_of(die)) for count, die in groups) + 50
 
-    start = time.monotonic()
-    output = subprocess.check_output([demo, notation, str(total)], text=True, timeout=MAX_SECONDS)
-    print(f"{notation[:40]}: {time.monotonic() - start:.2f} s")
-
+    output = run("demo/main.stet", [notation, total], MAX_SECONDS)
     expected = [str(rolls - ways_at_most(groups, total)), "out of", str(rolls)]
     if output.splitlines()[2:] != expected:
         sys.exit(f"wrong odds of beating {total} with {notation}:\n{output}")
 
 
-def check_long_odds(demo, count):
+def check_long_odds(count):
     """Python's ints are slow to print at this size, and its decimals aren't."""
     rolls = str(Context(prec=count, Emax=count).power(3, count))
-    command = [demo, f"{count}d{{1,1,1}}", "0"]
-    output = subprocess.check_output(command, text=True, timeout=MAX_SECONDS)
+    output = run("demo/main.stet", [f"{count}d{{1,1,1}}", 0], MAX_SECONDS)
     if output.splitlines()[2:] != [rolls, "out of", rolls]:
         sys.exit(f"wrong digits for 3^{count}")
 
 
-with tempfile.TemporaryDirectory() as folder:
-    demo = f"{folder}/demo"
-    subprocess.check_call(["stet", "build", "demo/main.stet", "-o", demo])
-    for groups in POOLS:
-        check(demo, groups)
-    check_long_odds(demo, 8_000_000)
+for groups in POOLS:
+    check(groups)
+check_long_odds(8_000_000)
