@@ -217,7 +217,7 @@ Products of polynomials are compared with term-by-term convolution, pools with a
 - test/every_count.py checks all the counts of over 500 pools, most of them drawn, by their polynomial's value modulo a prime. It also holds each pool to the memory that's given above, with limits of up to 75 MiB. test/in_a_task.py does the same in an isolated task with a memory limit. slow/most_memory.py does both for the worst pools known, up to 256 MiB, and for comparing the longest chances. It needs 6 GB, so it's only run by hand.
 - test/kept_dice.py checks counts and memory for over 300 pools that keep or drop dice, by another formula than the package's. It checks the rule for work on both sides of each one's limit, and its time. slow/most_work.py does that by hand for pools that use up the default limit.
 - test/rolls.py checks over 60 numbers of rolls, most of them drawn, modulo a prime, and holds each to the rule for its size and to that memory. slow/most_memory.py does so for the longest.
-- test/growth.py holds long numbers, long notation, millions of bands, comparisons and products of many factors to a time limit. It also asks for counts and numbers of rolls that just fit the default limit, and for some that need a higher one.
+- test/loads.py holds long numbers, long notation, millions of bands, comparisons and products of many factors to a time limit. It also asks for counts and numbers of rolls that just fit the default limit, and for some that need a higher one.
 - test/large_pools.py compares pools of up to 2,000 dice with a closed formula, and holds each to a time limit.
 - slow/longest_time.py holds pools of a few hundred dice that fill the default limit to a time limit, and checks their counts and memory. It's only run by hand.
 - slow/printing.py holds the slowest printing that's known to the time and memory that are given above. It's only run by hand.

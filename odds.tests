@@ -61,7 +61,7 @@ test "with no limit given, a slip of the finger is refused" {
   }
 }
 
-// bench/growth.stet has the pools that just fit, which are too large to count here.
+// probes/loads.stet has the pools that just fit, which are too large to count here.
 test "a pool that's just over its limit is refused" {
   expect parse(each("d8388609", "454d1001")).distribution() fails TooLarge.counts(268_435_456)
   expect parse("500d1001").distribution(max_bytes: 328_000_655) fails TooLarge.counts(328_000_655)
@@ -77,7 +77,7 @@ test "a refusal says that it's about the number of rolls" {
     == "the pool's number of rolls could take more than max_bytes, which is 127"
 }
 
-// bench/growth.stet has those that just fit.
+// probes/loads.stet has those that just fit.
 test "a number of rolls that's just over its limit is refused" {
   pool = parse(each("2147483456d2", "2147483454d2 + d3"))
   expect pool.rolls() fails TooLarge.rolls(268_435_456)

@@ -10,7 +10,7 @@ sys.path.insert(0, "test")
 from harness.checks import check_counts, check_rolls
 from harness.memory import ANY_POOL, DEFAULT_LIMIT, SIMPLE_POOL, allowance_for_counting
 from harness.pools import Term, listed, numbered
-from harness.programs import run
+from harness.programs import ASK, run
 from harness.samples import drawn_within, seeded, up_to
 
 POOLS = [
@@ -63,6 +63,6 @@ for pool in ROLLS:
 for first, second, expected in COMPARISONS:
     for in_task in [False, True]:
         memory = ANY_POOL.bytes_for(DEFAULT_LIMIT, in_task)
-        found = int(run("bench/compare.stet", [first, second], memory=memory, in_task=in_task))
+        found = int(run(ASK, ["compare", first, second], memory=memory, in_task=in_task))
         if found != expected:
             sys.exit(f"it gave {found}, and not {expected}")

@@ -6,7 +6,7 @@ import sys
 
 sys.path.insert(0, "test")
 from harness.memory import DEFAULT_LIMIT, PRINTING
-from harness.programs import run
+from harness.programs import ASK, run
 
 # Each has the pool, what's printed, whether that's in a task, its bytes, and the seconds allowed.
 LOADS = [
@@ -20,6 +20,6 @@ LOADS = [
 
 for pool, what, in_task, expected, max_seconds in LOADS:
     memory = PRINTING.bytes_for(DEFAULT_LIMIT, in_task)
-    found = int(run("bench/printing.stet", [pool, what], max_seconds, memory, in_task))
+    found = int(run(ASK, [f"print-{what}", pool], max_seconds, memory, in_task))
     if found != expected:
         sys.exit(f"it made {found} bytes, and not {expected}")

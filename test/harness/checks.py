@@ -8,7 +8,7 @@ from math import prod
 
 from .memory import ANY_POOL, DEFAULT_LIMIT, allowance_for_counting
 from .pools import counts_limit, lowest_of, notation_of, rolls_limit, totals_of
-from .programs import run
+from .programs import ASK, run
 
 PRIME = 2**61 - 1
 POINT = 0x123456789ABCDEF
@@ -17,7 +17,7 @@ POINT = 0x123456789ABCDEF
 def check_rolls(pool, in_task=False):
     notation, limit = notation_of(pool), rolls_limit(pool)
     memory = ANY_POOL.bytes_for(limit, in_task)
-    output = run("bench/rolls.stet", [notation, limit], memory=memory, in_task=in_task)
+    output = run(ASK, ["rolls", notation, limit], memory=memory, in_task=in_task)
     if int(output) != prod(pow(len(term.faces), term.count, PRIME) for term in pool) % PRIME:
         sys.exit(f"wrong number of rolls for {notation}")
 
@@ -31,7 +31,7 @@ def check_counts(pool, in_task=False, max_seconds=None):
         sys.exit(f"the default limit doesn't admit {notation}")
 
     memory = allowance_for_counting(pool).bytes_for(limit, in_task)
-    output = run("bench/probe.stet", [notation, limit, POINT], max_seconds, memory, in_task)
+    output = run(ASK, ["counts", notation, limit, POINT], max_seconds, memory, in_task)
 
     lowest = lowest_of(pool)
     value = pow(POINT, -lowest, PRIME) * prod(map(term_value, pool)) % PRIME

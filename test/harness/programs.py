@@ -9,6 +9,8 @@ import threading
 import time
 from functools import cache
 
+ASK = "probes/ask.stet"
+
 # This is removed when the script ends.
 BUILDS = tempfile.TemporaryDirectory()
 

@@ -1,12 +1,12 @@
-// Makes the public calls on large inputs, for test/growth.py. Each load takes a few seconds at
-// most, and would take minutes if its time grew with the square of its size.
+// Makes the public calls on large inputs, for test/loads.py. Each load takes a few seconds at most.
 //
-//     growth LOAD
+//     loads LOAD
 //
 // With no argument, it lists the loads.
 import odds { Band, Die, Natural, Polynomial }
 
-type Load =
+// Each of these would take minutes if its time grew with the square of its size.
+type GrowthLoad =
   | arithmetic
   | text
   | zeros
@@ -20,17 +20,10 @@ type Load =
   | tiny_chances
   | close_chances
   | dropped_die
-  | most_sides
-  | most_dice
-  | raised_limit
-  | far_raised_limit
-  | most_rolls
-  | raised_rolls
-  | counted_rolls
 
 // Does the work, and says whether its answer is right.
-fn run(load: Load) -> Bool {
-  match load {
+fn GrowthLoad.run(self) -> Bool {
+  match self {
     :arithmetic => {
       number = Natural(3).power(40_000_000)
       next = number.plus(Natural(1))
@@ -90,8 +83,21 @@ fn run(load: Load) -> Bool {
         and totals.exactly(300).ways == Natural(300)
         and totals.exactly(30_199).ways == Natural(30_001)
     }
+  }
+}
 
-    // These are the largest of their kinds that the default limit admits, and two that it doesn't.
+// Each of these tries a limit. It's either the most that the default admits, or needs a higher one.
+type LimitLoad =
+  | most_sides
+  | most_dice
+  | raised_limit
+  | far_raised_limit
+  | most_rolls
+  | raised_rolls
+  | counted_rolls
+
+fn LimitLoad.run(self) -> Bool {
+  match self {
     :most_sides => "{odds.parse("d8388608").distribution().above(8_388_607)}" == "1/8388608"
     :most_dice => {
       totals = odds.parse("453d1001").distribution()
@@ -102,7 +108,7 @@ fn run(load: Load) -> Bool {
     :far_raised_limit =>
       odds.parse("2501d101").distribution(max_bytes: 1 << 30).exactly(2502).ways == Natural(2501)
 
-    // So is this number of rolls, and the next two are one die too many.
+    // The two after this have one die too many for the default.
     :most_rolls => {
       rolls = odds.parse("2147483455d2").rolls()
       rolls.limbs.size == 33_554_429 and is_two_to_the(2_147_483_455, rolls)
@@ -122,12 +128,17 @@ fn is_two_to_the(exponent: Size, number: Natural) -> Bool {
   number.limbs == List.filled(exponent / 64, u64(0)) + [u64(1) << (exponent % 64)]
 }
 
+fn run(name: Str) -> Bool {
+  if GrowthLoad.from_name(name) is some(load) { return load.run() }
+  (LimitLoad.from_name(name) else panic("there's no such load")).run()
+}
+
 fn main() {
   [name] = Env.args() else {
-    for load in Load.all { Console.print(load.name) }
+    for load in GrowthLoad.all { Console.print(load.name) }
+    for load in LimitLoad.all { Console.print(load.name) }
     return
   }
 
-  load = Load.from_name("{name}") else panic("there's no such load")
-  if not run(load) { panic("the answer is wrong") }
+  if not run("{name}") { panic("the answer is wrong") }
 }
