@@ -154,9 +154,9 @@ The default admits any pool of up to 300 dice, however it's split into terms and
 
 A die is a polynomial that counts its faces, and a pool is their product. To multiply polynomials, each is packed into a long integer with one slot for each coefficient, and the one product is sliced apart again.
 
-- **A pool** squares all its kinds of dice together, and stays packed from one square to the next (counting.stet). A die that's left over is multiplied in by shifts and sums (packed.stet). If the pool is symmetric, as numbered dice are, its square is taken modulo a number of about half the size, and the symmetry gives back the rest (squares.stet).
-- **A term that drops dice** is counted by itself, and then multiplied in (chosen.stet). Its sums come from raising a floor under the dice, one face at a time, and taking away what each rise adds (keeping.stet). That's all done in one long integer, which is sliced into counts at the end.
-- **A `Polynomial`** is packed afresh for each product (slots.stet). So are the parts of a pool that has very many kinds of dice, or of listed faces.
+- **A pool** squares all its kinds of dice together, and stays packed from one square to the next (counting.stet). A die that's left over is multiplied in by shifts and sums (counting/packed.stet). If the pool is symmetric, as numbered dice are, its square is taken modulo a number of about half the size, and the symmetry gives back the rest (counting/squares.stet).
+- **A term that drops dice** is counted by itself, and then multiplied in (chosen.stet). Its sums come from raising a floor under the dice, one face at a time, and taking away what each rise adds (chosen_sums.stet). That's all done in one long integer, which is sliced into counts at the end.
+- **A `Polynomial`** is packed afresh for each product (kronecker.stet). So are the parts of a pool that has very many kinds of dice, or of listed faces.
 - **The long arithmetic,** in long/, has 64-bit limbs. It uses schoolbook multiplication under 24 limbs, Karatsuba's under 200, and then a Fourier transform in floats, in vectors and on every core. bench/main.stet times the three. Floats don't make an answer approximate: a product is only accepted if its rounding errors, at their worst, are too small to change a digit (long/transform.stet).
 - **Decimal text** comes from a table for up to 64 limbs. A longer number is first cut at powers of ten (digits.stet), by a division that's made of products (divisor.stet).
 

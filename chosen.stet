@@ -1,10 +1,11 @@
-// A term that rolls more dice than it adds up, such as the best three of four.
+// A term that rolls more dice than it adds up, such as the best three of four. It's counted by
+// chosen_sums.stet, and proofs/chosen/listing.stet says what its counts have to be.
+import ./chosen_sums
 import ./die { Die }
-import ./keeping
-import ./listing { Places }
 import ./long/transform
 import ./natural { Natural }
 import ./polynomial { Polynomial }
+import ./proofs/chosen/listing { Places }
 import ./proofs/sizes
 
 // It may be more than the number of dice that were rolled.
@@ -71,19 +72,19 @@ pub fn Chosen.polynomial(self) -> Polynomial {
     return Polynomial([@die.rolls(@rolled)])
   }
 
-  sums = if @choice.keeps_highest() {
-    keeping.highest_of(@die.factor(), @rolled, @kept())
+  counts = if @choice.keeps_highest() {
+    chosen_sums.highest_of(@die.factor(), @rolled, @kept())
   } else {
-    keeping.lowest_of(@die.factor(), @rolled, @kept())
+    chosen_sums.lowest_of(@die.factor(), @rolled, @kept())
   }
 
   prove if transform.multiplies_exactly() {
-    sums.coefficients.size == @totals() and every total, count in sums.coefficients {
+    counts.coefficients.size == @totals() and every total, count in counts.coefficients {
       count.value() == listing.ways_to_keep(@die.offsets(), [], @rolled, @places(), total)
     }
   }
 
-  sums
+  counts
 }
 
 // There's nothing to choose in such a term, however many dice or sides it has.

@@ -3,16 +3,16 @@
 // Halving the number of each kind gives a pool whose square is the whole, apart from one die of
 // each kind whose number was odd. So the only long products are squares, and each is a quarter of
 // the size of the next. Between them, the counts stay packed.
-part proofs/counting
+part proofs/counting/steps
 
-import ./ceiling { Ceiling }
+import ./counting/ceiling { Ceiling }
+import ./counting/packed { Factor, Slots, slot_holds, stride_for }
+import ./counting/squares { Layout, Square }
+import ./kronecker { value_at }
 import ./long/transform
 import ./long/words { DigitBits, width_of }
 import ./natural { Natural }
-import ./packed { Factor, Slots, slot_holds, stride_for }
-import ./slots as kronecker { value_at }
-import ./squares { Layout, Square }
-import ./ways { factor_at, rolls_of, span_of, square_at, ways_to_roll }
+import ./proofs/counting/ways { factor_at, rolls_of, span_of, square_at, ways_to_roll }
 
 pub data Kind { die: Factor, count: Size }
 

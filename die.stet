@@ -1,10 +1,10 @@
 // A die, whose faces are equally likely, and the polynomial that counts them.
-import ./listing { faces_of }
+import ./counting/packed { Factor }
 import ./long/transform
 import ./natural { Natural }
-import ./packed { Factor }
 import ./polynomial { Point, Polynomial }
-import ./ways { factor_at }
+import ./proofs/chosen/listing { faces_of }
+import ./proofs/counting/ways { factor_at }
 
 pub type Sides = Int where it >= 1
 

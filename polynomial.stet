@@ -1,9 +1,9 @@
 // Polynomials whose coefficients are never negative, multiplied as long integers.
 part proofs/polynomial
 
+import ./kronecker { convolution_at, term, value_at }
 import ./long/transform
 import ./natural { Natural }
-import ./slots { convolution_at, term, value_at }
 
 // coefficients[k] belongs to x^k. The last is never 0, so the zero polynomial has none, and `==`
 // compares values.
@@ -42,7 +42,7 @@ pub fn Polynomial.is_zero(self) -> Bool { @coefficients.is_empty() }
 pub spec fn Polynomial.is_convolution(self, a: Polynomial, b: Polynomial) -> Bool {
   size = if a.is_zero() or b.is_zero() { 0 } else { a.coefficients.size + b.coefficients.size - 1 }
   @coefficients.size == size and every k, coefficient in @coefficients {
-    coefficient.value() == slots.convolution_at(a.coefficients, b.coefficients, k)
+    coefficient.value() == kronecker.convolution_at(a.coefficients, b.coefficients, k)
   }
 }
 
@@ -59,9 +59,9 @@ pub fn Polynomial.times(self, other: Polynomial) -> Polynomial {
 
   if @is_zero() or other.is_zero() { return Polynomial([]) }
 
-  width = slots.width_for(@coefficients, other.coefficients)
-  product =
-    sliced(slots.pack(@coefficients, width).times(slots.pack(other.coefficients, width)), width)
+  width = kronecker.width_for(@coefficients, other.coefficients)
+  packed = kronecker.pack(@coefficients, width).times(kronecker.pack(other.coefficients, width))
+  product = sliced(packed, width)
   proof slots_are_the_convolution(product, self, other, pow2(width))
   product
 }
@@ -78,8 +78,8 @@ pub fn Polynomial.squared(self) -> Polynomial {
 
   if @is_zero() { return self }
 
-  width = slots.width_for(@coefficients, @coefficients)
-  square = sliced(slots.pack(@coefficients, width).squared(), width)
+  width = kronecker.width_for(@coefficients, @coefficients)
+  square = sliced(kronecker.pack(@coefficients, width).squared(), width)
   proof slots_are_the_convolution(square, self, self, pow2(width))
   square
 }
@@ -89,7 +89,7 @@ fn sliced(packed: Natural, width: Size) -> Polynomial {
 
   claim every coefficient in result.coefficients { coefficient.value() < pow2(width) }
 
-  Polynomial(slots.unpack(packed, width))
+  Polynomial(kronecker.unpack(packed, width))
 }
 
 // Works by repeated squaring. Each step packs afresh, so the early ones have narrow slots. Anything

@@ -4,12 +4,12 @@ part pool/limits, proofs/pool/limits
 import ./chosen { Choice, Chosen }
 import ./die { Die }
 import ./distribution { Distribution }
+import ./kronecker { value_at }
 import ./long/transform
 import ./natural { Natural }
 import ./polynomial { Polynomial }
 import ./pool/product { dice_at, multiply_dice, multiply_sides, product_of_sides, terms_at }
 import ./proofs/sizes
-import ./slots { value_at }
 
 // `counts`, `work` and `rolls` hold the limit in bytes that doesn't allow for them.
 pub type TooLarge = total | dice | counts(Size) | work(Size) | rolls(Size)

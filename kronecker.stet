@@ -1,7 +1,7 @@
 // Kronecker substitution. Putting each coefficient of a polynomial in its own slot of `width` bits
 // gives the polynomial's value at 2^width. The product of two such numbers is the value there of
 // the polynomials' product, so its slots are that product's coefficients, if each of them fits.
-part proofs/slots
+part proofs/kronecker
 
 import ./long/limbs as long
 import ./natural { Natural }

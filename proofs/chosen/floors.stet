@@ -1,5 +1,5 @@
-// Why raising a floor, as keeping.stet does, counts the sums of the highest dice. None of this is
-// built.
+// Why raising a floor, as chosen_sums.stet does, gives the counts that listing.stet describes. None
+// of this is built.
 import ./listing { Places, are_up_to, is_in_order, kept_sum, sorted, ways_at, ways_to_keep }
 
 // The sum of the last dice, if any that's under the floor counts as the floor.

@@ -1,5 +1,5 @@
-// Why keeping.stet's sums are the rises of floors.stet, and the answer's slots are the counts.
-part of keeping
+// Why chosen_sums.stet adds up the rises of floors.stet, and its answer's slots are the counts.
+part of chosen_sums
 
 spec fn are_binomials(row: [Natural], count: Int) -> Bool {
   every k, binomial in row { binomial.value() == picked(count, k, 1) }

@@ -3,8 +3,8 @@
 // A die packed in the same way is nearly all zeros, so multiplying by one takes only shifts and
 // sums. Nothing here carries from one slot into the next, as long as each count fits in its slot.
 import cpu/simd512
-import ./long/complex { Lanes, lane_count, lanes }
-import ./long/words { Width, carry_of, rest_of }
+import ../long/complex { Lanes, lane_count, lanes }
+import ../long/words { Width, carry_of, rest_of }
 
 // A die's faces, counted from its lowest: 0 to sides - 1, or a sorted list.
 pub type Factor = run(Size) | listed(List<Size>)

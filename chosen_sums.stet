@@ -7,16 +7,17 @@
 //
 // So the polynomial that counts the sums is the one at the highest floor, less what each rise adds.
 // That's worked out as a long integer, at an x so large that the answer's digits are the counts.
-part proofs/keeping
+// proofs/chosen/floors.stet says why that works.
+part proofs/chosen/sums
 
-import ./floors { Rise, expansion, floored_at, high_at, picked, rise_of }
-import ./listing { Places, faces_of, ways_to_keep }
+import ./counting/packed { Factor }
+import ./kronecker { term, value_at }
 import ./long/limbs as long
 import ./long/transform { multiplies_exactly }
 import ./natural { Natural }
-import ./packed { Factor }
 import ./polynomial { Polynomial }
-import ./slots { term, value_at }
+import ./proofs/chosen/floors { Rise, expansion, floored_at, high_at, picked, rise_of }
+import ./proofs/chosen/listing { Places, faces_of, ways_to_keep }
 
 // picks[k] is the number of ways to pick k of the rolled dice, and a slot has `stride` limbs.
 type Plan { rolled: Size, kept: Size, stride: Size, picks: List<Natural> }
@@ -52,7 +53,7 @@ pub fn highest_of(die: Factor, rolled: Size, kept: Size) -> Polynomial {
   plan.add_term(edit packed, rolls, die.span() * kept)
   packed.subtract(rises)
 
-  sums = Polynomial(slots.unpack(packed, 64 * plan.stride))
+  sums = Polynomial(kronecker.unpack(packed, 64 * plan.stride))
   spec counts = sums.coefficients
   proof long.under_next_place(rolls.limbs)
   prove if multiplies_exactly() and die.is_valid() {

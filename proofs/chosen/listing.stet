@@ -1,6 +1,6 @@
 // What it means to list every roll, sort it and add up some of its dice. This is for use in claims,
 // and none of it is built.
-import ./packed { Factor }
+import ../../counting/packed { Factor }
 
 pub spec fn faces_of(die: Factor) -> [Int] {
   match die {

@@ -1,7 +1,7 @@
 import big { Nat }
-import ./long/samples { Pattern, sample }
-import ./long/words as long
-import ./plain { convolution }
+import ../long/samples { Pattern, sample }
+import ../long/words as long
+import ../plain { convolution }
 
 test "a fold fills its transform, has room for every slot, and saves work" (
   slots: u16,

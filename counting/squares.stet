@@ -5,8 +5,8 @@
 // c[k + m] - 3 c[k], and the two together give c[k]. Slots have room for those differences, so
 // there's still no carry from one to the next.
 import cpu/simd512
-import ./long/transform { Product, room_for }
-import ./long/words { DigitBits, Width, value, width_of }
+import ../long/transform { Product, room_for }
+import ../long/words { DigitBits, Width, value, width_of }
 
 // `fold` is m, if the square is folded.
 pub data Layout { slots: Size, stride: Size, fold: Size? = none }

@@ -1,5 +1,5 @@
 // Why the slots of a product are its coefficients.
-part of slots
+part of kronecker
 
 proof fn convolution_fits(
   a: [Natural],

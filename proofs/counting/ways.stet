@@ -1,5 +1,5 @@
 // What a pool's counts mean, for use in claims. None of this is built.
-import ./packed { Factor }
+import ../../counting/packed { Factor }
 
 spec fn face_count(die: Factor) -> Int {
   match die {

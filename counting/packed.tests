@@ -1,8 +1,8 @@
 import big { Nat }
-import ./long/samples { Pattern, sample }
-import ./long/words as long
-import ./natural { Natural }
-import ./plain { convolution }
+import ../long/samples { Pattern, sample }
+import ../long/words as long
+import ../natural { Natural }
+import ../plain { convolution }
 
 type Small = Int where 0 <= it <= 14
 type Faces = List<Small> where it.size <= 14
