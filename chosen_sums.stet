@@ -10,14 +10,14 @@
 // proofs/chosen/floors.stet says why that works.
 part proofs/chosen/sums
 
-import ./counting/packed { Factor }
+import ./factor { Factor }
 import ./kronecker { term, value_at }
 import ./long/limbs as long
 import ./long/transform { multiplies_exactly }
 import ./natural { Natural }
 import ./polynomial { Polynomial }
 import ./proofs/chosen/floors { Rise, expansion, floored_at, high_at, picked, rise_of }
-import ./proofs/chosen/listing { Places, faces_of, ways_to_keep }
+import ./proofs/chosen/listing { Places, ways_to_keep }
 
 // picks[k] is the number of ways to pick k of the rolled dice, and a slot has `stride` limbs.
 type Plan { rolled: Size, kept: Size, stride: Size, picks: List<Natural> }
@@ -30,7 +30,7 @@ spec fn Plan.x(self) -> Int { long.place(@stride) }
 // dice have that total.
 pub spec fn counts_the_rolls(counts: [Natural], die: Factor, rolled: Int, kept: Places) -> Bool {
   counts.size == die.span() * (kept.to - kept.from) + 1 and every total, count in counts {
-    count.value() == ways_to_keep(faces_of(die), [], rolled, kept, total)
+    count.value() == ways_to_keep(die.faces(), [], rolled, kept, total)
   }
 }
 
@@ -60,7 +60,7 @@ pub fn highest_of(die: Factor, rolled: Size, kept: Size) -> Polynomial {
     counts_the_rolls(counts, die, rolled, Places { from: rolled - kept, to: rolled })
   } by {
     faces_are_up_to_the_span(die)
-    floors.highest_floor_has_one_total(faces_of(die), [], rolled, kept, die.span(), plan.x())
+    floors.highest_floor_has_one_total(die.faces(), [], rolled, kept, die.span(), plan.x())
     slots_are_the_counts(counts, die, rolled, kept, plan.x())
   }
 

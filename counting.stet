@@ -6,20 +6,21 @@
 part proofs/counting/steps
 
 import ./counting/ceiling { Ceiling }
-import ./counting/packed { Factor, Slots, slot_holds, stride_for }
+import ./counting/packed { Slots, has_room_for, slot_holds, stride_for }
 import ./counting/squares { Layout, Square }
+import ./factor { Factor }
 import ./kronecker { value_at }
 import ./long/transform
 import ./long/words { DigitBits, width_of }
 import ./natural { Natural }
-import ./proofs/counting/ways { factor_at, rolls_of, span_of, square_at, ways_to_roll }
+import ./proofs/counting/ways { rolls_of, span_of, square_at, ways_to_roll }
 
 pub data Kind { die: Factor, count: Size }
 
 // The product of the dice's polynomials, at x.
 pub spec fn kinds_at(kinds: [Kind], x: Int) -> Int {
   kind = kinds.last() else return 1
-  kinds_at(kinds[..kinds.size - 1], x) * factor_at(kind.die, x).power(kind.count)
+  kinds_at(kinds[..kinds.size - 1], x) * kind.die.at(x).power(kind.count)
 }
 
 // Whether `counts_of` always gives that product. Its slots are proved wide enough, but the whole is
@@ -45,7 +46,7 @@ pub fn counts_of(kinds: [Kind]) -> List<Natural>? {
   steps = steps_for(kinds)
   last = steps[steps.size - 1]
   for bits in reverse min_digit_bits..=last.best_digit_bits() {
-    if not kinds.all(kind => kind.die.allows(width_of(bits))) { continue }
+    if not kinds.all(kind => has_room_for(kind.die, width_of(bits))) { continue }
     square = last_square(steps, bits) else continue
     return last.unpack(square)
   }

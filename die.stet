@@ -1,10 +1,9 @@
 // A die, whose faces are equally likely, and the polynomial that counts them.
-import ./counting/packed { Factor }
+import ./factor { Factor }
 import ./long/transform
 import ./natural { Natural }
 import ./polynomial { Point, Polynomial }
-import ./proofs/chosen/listing { faces_of }
-import ./proofs/counting/ways { factor_at }
+import ./proofs/chosen/listing
 
 pub type Sides = Int where it >= 1
 
@@ -136,8 +135,8 @@ fn count_face(edit counts: [u64], face: Size) {
 
 internal fn Die.factor(self) -> Factor {
   require i128(@highest) - @lowest < Size.max_items()
-  claim result.is_valid() and every x: Int { factor_at(result, x) == @at(x) }
-  claim faces_of(result) == @offsets() and result.span() == @highest - @lowest
+  claim result.is_valid() and every x: Int { result.at(x) == @at(x) }
+  claim result.faces() == @offsets() and result.span() == @highest - @lowest
 
   match @faces {
     :each_once => :run(@highest - @lowest + 1)

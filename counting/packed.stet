@@ -3,46 +3,14 @@
 // A die packed in the same way is nearly all zeros, so multiplying by one takes only shifts and
 // sums. Nothing here carries from one slot into the next, as long as each count fits in its slot.
 import cpu/simd512
+import ../factor { Factor }
 import ../long/complex { Lanes, lane_count, lanes }
 import ../long/words { Width, carry_of, rest_of }
 
-// A die's faces, counted from its lowest: 0 to sides - 1, or a sorted list.
-pub type Factor = run(Size) | listed(List<Size>)
-
-pub spec fn Factor.is_valid(self) -> Bool {
-  match self {
-    :run(sides) => sides > 0
-    :listed(faces) => faces.has(0) and faces.is_sorted()
-  }
-}
-
-// How far the highest face is from the lowest.
-pub fn Factor.span(self) -> Size {
-  match self {
-    :run(sides) => sides - 1
-    :listed(faces) => faces[faces.size - 1]
-  }
-}
-
-pub fn Factor.sides(self) -> Size {
-  match self {
-    :run(sides) => sides
-    :listed(faces) => faces.size
-  }
-}
-
-// Returns the die whose polynomial is this one's, read backward.
-pub fn Factor.mirrored(self) -> Factor {
-  :listed(faces) = self else return self
-  :listed(faces.reversed().map(face => Size(@span() - face)))
-}
-
-pub fn Factor.is_symmetric(self) -> Bool { @mirrored() == self }
-
 // Whether a word has room for the sum of one for each listed face, if they're up to half as large
 // again as balanced words.
-pub fn Factor.allows(self, width: Width) -> Bool {
-  self is not :listed(faces) or 3 * faces.size < 1 << (65 - width)
+pub fn has_room_for(die: Factor, width: Width) -> Bool {
+  die is not :listed(faces) or 3 * faces.size < 1 << (65 - width)
 }
 
 // A slot's top word has to stay well under half the base, or balancing it would carry. That takes 3
@@ -94,7 +62,7 @@ pub fn Slots.mirror(edit self, middle: Int, end: Size) {
 // Multiplies by a die. The result leaves out the first `span` slots, since they also depend on
 // those that come before these.
 pub fn Slots.multiply(edit self, die: Factor) {
-  require die.span() <= @count, die.allows(@width), @start >= lane_count
+  require die.span() <= @count, has_room_for(die, @width), @start >= lane_count
 
   // A fixed bonus changes no count.
   if die.sides() == 1 { return }

@@ -23,7 +23,7 @@ test "multiplying by a die matches convolution, and leaves the words balanced" (
     }
   }
 
-  if not die.allows(width) { return }
+  if not has_room_for(die, width) { return }
 
   counts = List.filled_by(20, slot => Nat.from_limbs(sample(limbs, pattern, slot)))
   most = Natural.from_limbs(List.filled(limbs, u64.max_value())).times(Natural(u64(faces.size)))
@@ -44,15 +44,7 @@ test "multiplying by a die matches convolution, and leaves the words balanced" (
   expect slots.range(0, slots.count).all(word => word.abs() <= (1 << (width - 1)) + 8)
 }
 
-test Factor.is_symmetric {
-  Factor.run(4)               => true
-  Factor.listed([0])          => true
-  Factor.listed([0, 2, 2, 4]) => true
-  Factor.listed([0, 0, 2, 4]) => false
-  Factor.listed([0, 1, 4])    => false
-}
-
 test "the widest words have room for ten faces" {
-  expect Factor.listed(List.filled(10, 0)).allows(60) and Factor.run(1 << 40).allows(60)
-  expect not Factor.listed(List.filled(11, 0)).allows(60)
+  expect has_room_for(:listed(List.filled(10, 0)), 60) and has_room_for(:run(1 << 40), 60)
+  expect not has_room_for(:listed(List.filled(11, 0)), 60)
 }

@@ -1,13 +1,5 @@
 // What it means to list every roll, sort it and add up some of its dice. This is for use in claims,
 // and none of it is built.
-import ../../counting/packed { Factor }
-
-pub spec fn faces_of(die: Factor) -> [Int] {
-  match die {
-    :run(sides) => range_list(0, sides)
-    :listed(faces) => faces.map(face => Int(face))
-  }
-}
 
 pub spec fn is_in_order(dice: [Int]) -> Bool {
   every i in 0..dice.size {

@@ -26,7 +26,7 @@ proof fn places_are_powers(stride: Int, exponent: Int) {
 
 proof fn faces_are_up_to_the_span(die: Factor) {
   require die.is_valid()
-  claim listing.are_up_to(faces_of(die), die.span()) and faces_of(die).size == die.sides()
+  claim listing.are_up_to(die.faces(), die.span()) and die.faces().size == die.sides()
   claim if die is :listed(faces) { faces[0] == 0 }
 }
 
@@ -69,12 +69,12 @@ proof fn slots_are_the_counts(found: [Natural], die: Factor, rolled: Int, kept: 
   require 0 <= kept <= rolled, die.is_valid(), Int(die.sides()).power(rolled) < x, x > 0
   require every count in found { count.value() < x }
   require found.is_empty() or found[found.size - 1].value() > 0
-  require value_at(found, x) == floored_at(faces_of(die), [], rolled, kept, 0, x)
+  require value_at(found, x) == floored_at(die.faces(), [], rolled, kept, 0, x)
 
   spec places = Places { from: rolled - kept, to: rolled }
   claim counts_the_rolls(found, die, rolled, places)
 
-  (faces, terms) = (faces_of(die), max(found.size, die.span() * kept + 1))
+  (faces, terms) = (die.faces(), max(found.size, die.span() * kept + 1))
   floors.lowest_floor_changes_nothing(faces, [], rolled, kept, die.span(), terms, x)
   digits_are_unique(found, faces, rolled, places, terms, x)
 
@@ -90,7 +90,7 @@ proof fn mirroring_turns_the_faces(die: Factor, mirrored: Factor) {
   require die.is_valid(), mirrored == die.mirrored()
   claim mirrored.span() == die.span()
   claim mirrored.is_valid()
-    and faces_of(mirrored) == listing.turned(faces_of(die), die.span()).reversed()
+    and mirrored.faces() == listing.turned(die.faces(), die.span()).reversed()
 }
 
 proof fn reversing_counts_the_lowest(
@@ -101,16 +101,16 @@ proof fn reversing_counts_the_lowest(
   kept: Int,
 ) {
   require 0 <= kept <= rolled, die.is_valid(), mirrored.span() == die.span()
-  require faces_of(mirrored) == listing.turned(faces_of(die), die.span()).reversed()
+  require mirrored.faces() == listing.turned(die.faces(), die.span()).reversed()
   require counts_the_rolls(counts, mirrored, rolled, Places { from: rolled - kept, to: rolled })
 
   spec places = Places { from: 0, to: kept }
   claim counts_the_rolls(counts.reversed(), die, rolled, places)
 
   prove every total, count in counts.reversed() {
-    count.value() == ways_to_keep(faces_of(die), [], rolled, places, total)
+    count.value() == ways_to_keep(die.faces(), [], rolled, places, total)
   } by {
-    listing.lowest_are_highest_when_turned(faces_of(die), [], rolled, kept, total, die.span())
+    listing.lowest_are_highest_when_turned(die.faces(), [], rolled, kept, total, die.span())
   }
 }
 

@@ -1,46 +1,23 @@
 // What a pool's counts mean, for use in claims. None of this is built.
-import ../../counting/packed { Factor }
-
-spec fn face_count(die: Factor) -> Int {
-  match die {
-    :run(sides) => sides
-    :listed(faces) => faces.size
-  }
-}
-
-spec fn face_at(die: Factor, index: Int) -> Int {
-  match die {
-    :run(_) => index
-    :listed(faces) => faces.get(index) else 0
-  }
-}
-
-// The die's polynomial at x, which has a term for each face.
-pub spec fn factor_at(die: Factor, x: Int) -> Int {
-  match die {
-    :run(sides) => range_list(0, sides).sum(face => x.power(face))
-    :listed(faces) => faces.sum(face => x.power(face))
-  }
-}
+import ../../factor { Factor }
 
 // The product of the dice's side counts.
 pub spec fn rolls_of(dice: [Factor]) -> Int {
   claim result >= 0
 
   die = dice.last() else return 1
-  rolls_of(dice[..dice.size - 1]) * face_count(die)
+  rolls_of(dice[..dice.size - 1]) * die.faces().size
 }
 
 // The dice's highest total, if their faces are sorted.
-pub spec fn span_of(dice: [Factor]) -> Int { dice.sum(die => face_at(die, face_count(die) - 1)) }
+pub spec fn span_of(dice: [Factor]) -> Int { dice.sum(die => die.faces().last() else 0) }
 
 // How many rolls give this total. Whichever face the last die shows, the others make up the rest.
 pub spec fn ways_to_roll(dice: [Factor], total: Int) -> Int {
   decreases dice.size
 
   die = dice.last() else return if total == 0 { 1 } else { 0 }
-  range_list(0, face_count(die))
-    .sum(i => ways_to_roll(dice[..dice.size - 1], total - face_at(die, i)))
+  die.faces().sum(face => ways_to_roll(dice[..dice.size - 1], total - face))
 }
 
 // The coefficient of x^k in the square of the dice's polynomial, term by term.
@@ -58,10 +35,10 @@ pub proof fn ways_are_within_rolls(dice: [Factor], total: Int) {
 
   if dice.last() is some(die) {
     others = dice[..dice.size - 1]
-    faces = range_list(0, face_count(die))
+    faces = die.faces()
     most = if total < 0 { 0 } else { rolls_of(others) }
-    prove every i in faces { 0 <= ways_to_roll(others, total - face_at(die, i)) <= most } by {
-      ways_are_within_rolls(others, total - face_at(die, i))
+    prove every face in faces { 0 <= ways_to_roll(others, total - face) <= most } by {
+      ways_are_within_rolls(others, total - face)
     }
   }
 }
@@ -93,20 +70,19 @@ proof fn product_joins_the_dice(a: [Factor], b: [Factor], k: Int, terms: Int) {
 
   if b.last() is some(die) {
     others = b[..b.size - 1]
-    faces = range_list(0, face_count(die))
-    prove every f in faces {
-      ways_to_roll(a + others, k - face_at(die, f))
-        == product_at(a, others, k - face_at(die, f), terms)
+    faces = die.faces()
+    prove every face in faces {
+      ways_to_roll(a + others, k - face) == product_at(a, others, k - face, terms)
     } by {
-      product_joins_the_dice(a, others, k - face_at(die, f), terms)
+      product_joins_the_dice(a, others, k - face, terms)
     }
 
     sum_by_rows_or_columns(
       range_list(0, terms),
       faces,
-      (i, f) => ways_to_roll(a, i) * ways_to_roll(others, k - face_at(die, f) - i),
+      (i, face) => ways_to_roll(a, i) * ways_to_roll(others, k - face - i),
       i => ways_to_roll(a, i) * ways_to_roll(b, k - i),
-      f => ways_to_roll(a + others, k - face_at(die, f)),
+      face => ways_to_roll(a + others, k - face),
     )
   } else {
     ways_are_within_rolls(a, k)
