@@ -122,3 +122,28 @@ proof fn slots_make_up(number: Int, width: Int, found: [Natural]) {
     place_of_slot(found.size - 1, width)
   }
 }
+
+// Two sets of digits in base x that make the same number are the same digits.
+pub proof fn digits_are_unique(found: [Natural], expected: fn(Int) -> Int, terms: Int, x: Int) {
+  require terms >= 0, x > 0
+  require every k in 0..terms { term(found, k) < x and 0 <= expected(k) < x }
+
+  spec found_at = value_at(found[..min(terms, found.size)], x)
+  spec expected_at = range_list(0, terms).sum(k => expected(k) * x.power(k))
+  claim 0 <= found_at < x.power(terms) and 0 <= expected_at < x.power(terms)
+  claim if found_at == expected_at {
+    every k in 0..terms { term(found, k) == expected(k) }
+  }
+
+  decreases terms
+
+  if terms > 0 {
+    digits_are_unique(found, expected, terms - 1, x)
+    (digit, other, place) = (term(found, terms - 1), expected(terms - 1), x.power(terms - 1))
+    prove found_at == value_at(found[..min(terms - 1, found.size)], x) + digit * place
+    mul_monotonic(digit + 1, x, place)
+    mul_monotonic(other + 1, x, place)
+    if digit < other { mul_monotonic(digit + 1, other, place) }
+    if other < digit { mul_monotonic(other + 1, digit, place) }
+  }
+}

@@ -82,29 +82,6 @@ proof fn convolution_multiplies(a: [Natural], b: [Natural], x: Int, terms: Int) 
   )
 }
 
-// Two sets of digits in base x that make the same number are the same digits.
-proof fn digits_are_unique(found: [Natural], a: [Natural], b: [Natural], x: Int, terms: Int) {
-  require terms >= 0, x > 0
-  require every k in 0..terms { term(found, k) < x and 0 <= convolution_at(a, b, k) < x }
-  claim 0 <= shifted_value(found, 0, x, terms) < x.power(terms)
-  claim 0 <= convolution_value(a, b, x, terms) < x.power(terms)
-  claim if shifted_value(found, 0, x, terms) == convolution_value(a, b, x, terms) {
-    every k in 0..terms { term(found, k) == convolution_at(a, b, k) }
-  }
-
-  decreases terms
-
-  if terms > 0 {
-    digits_are_unique(found, a, b, x, terms - 1)
-    (digit, expected, place) =
-      (term(found, terms - 1), convolution_at(a, b, terms - 1), x.power(terms - 1))
-    mul_monotonic(digit + 1, x, place)
-    mul_monotonic(expected + 1, x, place)
-    if digit < expected { mul_monotonic(digit + 1, expected, place) }
-    if expected < digit { mul_monotonic(expected + 1, digit, place) }
-  }
-}
-
 // If the slots have the product's value and nothing has carried, they're the convolution.
 proof fn slots_are_the_convolution(found: Polynomial, a: Polynomial, b: Polynomial, x: Int) {
   require not a.is_zero(), not b.is_zero(), x > 0
@@ -116,8 +93,7 @@ proof fn slots_are_the_convolution(found: Polynomial, a: Polynomial, b: Polynomi
   terms = max(p.size + q.size - 1, r.size)
   prove every k in 0..terms { convolution_at(p, q, k) >= 0 }
   convolution_multiplies(p, q, x, terms)
-  shifting_multiplies(r, 0, x, terms)
-  digits_are_unique(r, p, q, x, terms)
+  kronecker.digits_are_unique(r, k => convolution_at(p, q, k), terms, x)
 
   // Neither ends with a zero, so they have the same size.
   top = p.size + q.size - 2

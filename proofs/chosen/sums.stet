@@ -30,40 +30,6 @@ proof fn faces_are_up_to_the_span(die: Factor) {
   claim if die is :listed(faces) { faces[0] == 0 }
 }
 
-// Two sets of digits in base x that make the same number are the same digits.
-proof fn digits_are_unique(
-  found: [Natural],
-  faces: [Int],
-  rolled: Int,
-  kept: Places,
-  terms: Int,
-  x: Int,
-) {
-  require terms >= 0, rolled >= 0, faces.size.power(rolled) < x, x > 0
-  require every count in found { count.value() < x }
-
-  spec found_at = value_at(found[..min(terms, found.size)], x)
-  spec listed_at = listing.ways_at(faces, [], rolled, kept, terms, x)
-  claim 0 <= found_at < x.power(terms) and 0 <= listed_at < x.power(terms)
-  claim if found_at == listed_at {
-    every k in 0..terms { term(found, k) == ways_to_keep(faces, [], rolled, kept, k) }
-  }
-
-  decreases terms
-
-  if terms > 0 {
-    digits_are_unique(found, faces, rolled, kept, terms - 1, x)
-    listing.ways_are_within_rolls(faces, [], rolled, kept, terms - 1)
-    (digit, expected, place) =
-      (term(found, terms - 1), ways_to_keep(faces, [], rolled, kept, terms - 1), x.power(terms - 1))
-    prove found_at == value_at(found[..min(terms - 1, found.size)], x) + digit * place
-    mul_monotonic(digit + 1, x, place)
-    mul_monotonic(expected + 1, x, place)
-    if digit < expected { mul_monotonic(digit + 1, expected, place) }
-    if expected < digit { mul_monotonic(expected + 1, digit, place) }
-  }
-}
-
 // A slot holds the number of rolls, so no count carries into the next.
 proof fn slots_are_the_counts(found: [Natural], die: Factor, rolled: Int, kept: Int, x: Int) {
   require 0 <= kept <= rolled, die.is_valid(), Int(die.sides()).power(rolled) < x, x > 0
@@ -76,7 +42,11 @@ proof fn slots_are_the_counts(found: [Natural], die: Factor, rolled: Int, kept: 
 
   (faces, terms) = (die.faces(), max(found.size, die.span() * kept + 1))
   floors.lowest_floor_changes_nothing(faces, [], rolled, kept, die.span(), terms, x)
-  digits_are_unique(found, faces, rolled, places, terms, x)
+  prove every k in 0..terms { 0 <= ways_to_keep(faces, [], rolled, places, k) < x } by {
+    listing.ways_are_within_rolls(faces, [], rolled, places, k)
+  }
+
+  kronecker.digits_are_unique(found, k => ways_to_keep(faces, [], rolled, places, k), terms, x)
 
   // Neither ends with a zero, so they have the same size.
   prove faces[faces.size - 1] == die.span()
