@@ -1,27 +1,33 @@
 import big { Nat }
 import ./plain { as_reference, convolution }
 
-test "the designer's pool matches convolution, and adds up to 7^200 * 13^50" {
-  set_time_limit(120s)
+// The number of rolls of 200d7 + 50d13, which is the designer's pool in SPEC.md.
+fn designers_rolls() -> Nat { Nat.from_u64(7).pow(200).mul(Nat.from_u64(13).pow(50)) }
 
-  var expected: List<Nat> = [Nat.from_u64(1)]
-  for _ in 0..200 {
-    expected = convolution(expected, List.filled(7, Nat.from_u64(1)))
-  }
+fn totals_of(text: Str) -> Distribution { parse(text).distribution() }
 
-  for _ in 0..50 {
-    expected = convolution(expected, List.filled(13, Nat.from_u64(1)))
-  }
-
-  totals = parse("200d7 + 50d13").distribution()
-  expect (totals.lowest, totals.highest()) == (250, 2050)
-  expect as_reference(totals.counts) == expected
-  expect totals.rolls().limbs == Nat.from_u64(7).pow(200).mul(Nat.from_u64(13).pow(50)).limbs
-
-  // The pool is symmetric about 1150, and only one roll makes the highest total.
-  expect totals.above(1150) == totals.under(1150)
-  expect totals.above(2049).ways == Natural(1) and totals.above(2050).ways.is_zero()
+fn summary(text: Str) -> Text {
+  totals = totals_of(text)
+  counts = totals.counts.map(count => "{count}").join(" ")
+  "{totals.lowest} to {totals.highest()}: {counts} of {totals.rolls()}"
 }
+
+fn chance_of_bands(text: Str, ends: [(Int, Int)]) -> Chance {
+  totals_of(text).in_bands(ends.map(((first, last)) => Band { first, last }))
+}
+
+fn banded(text: Str, ends: [(Int, Int)]) -> Text { "{chance_of_bands(text, ends)}" }
+
+fn is_less_likely(worse: Chance, better: Chance) -> Bool {
+  worse.compare(better) == :less_likely and better.compare(worse) == :more_likely
+}
+
+fn refusal(text: Str) -> Text {
+  _ = parse(text).distribution(max_bytes: 1000) catch e { return "{e}" }
+  "accepted"
+}
+
+// README.md's examples
 
 test "the examples in the README" {
   var designers_pool = Pool()
@@ -40,107 +46,52 @@ test "the README's combat table" {
   expect "{exchange} {no_effect}" == "16/36 6/36"
 }
 
-fn refusal(text: Str) -> Text {
-  _ = parse(text).distribution(max_bytes: 1000) catch e { return "{e}" }
-  "accepted"
-}
+// Counting a pool
 
-test refusal {
-  "2d6"                      => "accepted"
-  "2d6 + 3d"                 => "expected one or more sides, or faces in braces at byte 8"
-  "9223372036854775807 + 1"  => "the pool could roll a total that doesn't fit in 64 bits"
-  "72057594037927936d1 + d1" => "the pool has over 2^56 dice of one kind"
-  "200d7"                    => "the pool's counts could take more than max_bytes, which is 1000"
-  "21d2dl"                   => "choosing the dice is too much work for max_bytes, which is 1000"
-  "4d6k3"                    => "expected h or l at byte 4"
-}
-
-test "with no limit given, a slip of the finger is refused" {
-  for text in ["d8000000000000", "200d70000 + 50d13", "300d\{0,1000000}"] {
-    expect parse(text).distribution() fails TooLarge.counts(268_435_456)
-  }
-}
-
-// probes/loads.stet has the pools that just fit, which are too large to count here.
-test "a pool that's just over its limit is refused" {
-  expect parse(each("d8388609", "454d1001")).distribution() fails TooLarge.counts(268_435_456)
-  expect parse("500d1001").distribution(max_bytes: 328_000_655) fails TooLarge.counts(328_000_655)
-}
-
-test "with no limit given, a huge pool refuses to give its number of rolls" {
-  pool = parse(each("99999999999d6", "99999999999d6kh1", "72057594037927936d6"))
-  expect pool.rolls() fails TooLarge.rolls(268_435_456)
-}
-
-test "a refusal says that it's about the number of rolls" {
-  expect "{TooLarge.rolls(127)}"
-    == "the pool's number of rolls could take more than max_bytes, which is 127"
-}
-
-// probes/loads.stet has those that just fit.
-test "a number of rolls that's just over its limit is refused" {
-  pool = parse(each("2147483456d2", "2147483454d2 + d3"))
-  expect pool.rolls() fails TooLarge.rolls(268_435_456)
-}
-
-test "the designer's rolls need 128 bytes, whatever is dropped" {
-  pool = parse(each("200d7 + 50d13", "200d7kh100 + 50d13dl10"))
-  rolls = pool.rolls(max_bytes: 128)
-  expect rolls.limbs == Nat.from_u64(7).pow(200).mul(Nat.from_u64(13).pow(50)).limbs
-  expect "{rolls}".size == 225 and "{rolls}".ends_with("523379614249")
-  expect pool.rolls(max_bytes: 127) fails TooLarge.rolls(127)
-}
-
-test "a pool that's too large to count may still give its rolls" {
-  (wide, hard) = (parse("300d\{0,1000000}"), parse("300d113dl1"))
-  expect wide.distribution() fails TooLarge.counts(268_435_456)
-  expect hard.distribution() fails TooLarge.work(268_435_456)
-  expect wide.rolls().limbs == Nat.from_u64(2).pow(300).limbs
-  expect hard.rolls().limbs == Nat.from_u64(113).pow(300).limbs
-  expect "{hard.rolls()}".size == 616 and "{hard.rolls()}".ends_with("792091592001")
-}
-
-test "the least and the most that a limit on rolls can be" {
-  expect parse("72057594037927936d1").rolls() == Natural(1)
-  expect Pool().rolls(max_bytes: 32) == Natural(1)
-  expect Pool().rolls(max_bytes: 31) fails TooLarge.rolls(31)
-  expect parse("72057594037927936d6").rolls(max_bytes: 1 << 56) fails TooLarge.rolls(
-    281_474_976_710_656
-  )
-}
-
-fn totals_of(text: Str) -> Distribution { parse(text).distribution() }
-
-test "chances with different forms can be as likely" {
-  (seven, one) = (totals_of("2d6").exactly(7), totals_of("d6").exactly(1))
-  expect seven.compare(one) == :as_likely
-  expect "{seven} {one}" == "6/36 1/6" and seven != one
-  expect totals_of("2d6").above(12).compare(totals_of("d6").above(6)) == :as_likely
-  expect Die.numbered(3) != Die.custom([1, 2, 3])
-}
-
-fn is_less_likely(worse: Chance, better: Chance) -> Bool {
-  worse.compare(better) == :less_likely and better.compare(worse) == :more_likely
-}
-
-test "the worse of two chances is less likely, and the better is more" {
-  expect is_less_likely(totals_of("2d6").above(7), totals_of("d6").above(3))
-}
-
-test "near certainties are told apart, though their floats are all 1" {
+test "the designer's pool matches convolution, and adds up to 7^200 * 13^50" {
   set_time_limit(120s)
 
-  (near, nearer) = (totals_of("200d7").above(200), totals_of("201d7").above(201))
-  certain = totals_of("d6").at_least(1)
-  expect is_less_likely(near, nearer) and is_less_likely(nearer, certain)
-  expect [near, nearer, certain].all(chance => chance.to_float() == 1.0)
+  var expected: List<Nat> = [Nat.from_u64(1)]
+  for _ in 0..200 {
+    expected = convolution(expected, List.filled(7, Nat.from_u64(1)))
+  }
+
+  for _ in 0..50 {
+    expected = convolution(expected, List.filled(13, Nat.from_u64(1)))
+  }
+
+  totals = totals_of("200d7 + 50d13")
+  expect (totals.lowest, totals.highest()) == (250, 2050)
+  expect as_reference(totals.counts) == expected
+  expect totals.rolls().limbs == designers_rolls().limbs
+
+  // The pool is symmetric about 1150, and only one roll makes the highest total.
+  expect totals.above(1150) == totals.under(1150)
+  expect totals.above(2049).ways == Natural(1) and totals.above(2050).ways.is_zero()
 }
 
-fn summary(text: Str) -> Text {
-  totals = totals_of(text)
-  counts = totals.counts.map(count => "{count}").join(" ")
-  "{totals.lowest} to {totals.highest()}: {counts} of {totals.rolls()}"
+test "a pool with every kind of term" {
+  text = "3d\{-1,0,2}dh1 - 2d4kl1 + d3 - 2"
+  expect summary(text) == "-7 to 4: 7 37 103 205 270 256 184 113 66 36 12 7 of 1296"
+  expect banded(text, [(-9, -5), (-6, -4), (3, 9)]) == "371/1296"
 }
+
+test "dice with very many listed faces, beside a term that drops a die" {
+  faces = List.filled_by(201, face => "{face}").join(",")
+  totals = totals_of("2d\{{faces}} + 4d6kh3")
+  expect (totals.lowest, totals.highest()) == (3, 418)
+  expect "{totals.exactly(4)} {totals.above(212)}" == "6/52359696 26114505/52359696"
+}
+
+test "adding to a pool doesn't change the counts that it gave before" {
+  var pool = parse("2d6")
+  before = pool.distribution()
+  pool.add_chosen(2, Die.numbered(6), :keep_highest(1))
+  after = pool.distribution()
+  expect "{before.above(9)} {after.above(9)}" == "6/36 975/1296"
+}
+
+// Keeping and dropping dice
 
 test summary {
   "4d6kh3"           => "3 to 18: 1 4 10 21 38 62 91 122 148 167 172 160 131 94 54 21 of 1296"
@@ -181,19 +132,12 @@ test "keeping every die is the plain roll" {
   expect totals_of(each("3d6kh5", "3d6dl0")) == totals_of("3d6")
 }
 
-test "only the kept totals have to fit, in an Int and in the limit" {
-  dice = "2d\{9223372036854775806,9223372036854775807}"
-  expect "{totals_of("{dice}kh1").exactly(Int.max_value())}" == "3/4"
-  expect parse("{dice}kh2") fails TooLarge.total
-  expect parse("300d\{0,1000000}kh150").distribution() fails TooLarge.counts(268_435_456)
-}
-
 test "the designer's pool, with dice dropped" {
   set_time_limit(120s)
 
   totals = totals_of("200d7kh100 + 50d13dl10")
   expect (totals.lowest, totals.highest()) == (140, 1220)
-  expect totals.rolls().limbs == Nat.from_u64(7).pow(200).mul(Nat.from_u64(13).pow(50)).limbs
+  expect totals.rolls().limbs == designers_rolls().limbs
   expect totals.exactly(141).ways == Natural(250)
 
   (chance, digits) = (totals.above(900), "{totals.above(900).ways}")
@@ -201,17 +145,39 @@ test "the designer's pool, with dice dropped" {
   expect digits.size == 225 and digits.ends_with("525286158795")
 }
 
-test "the README's pools that are too much work" {
-  text = each("300d113dl1", "300d\{0,3003}dl1", "300d1001kh150")
-  expect parse(text).distribution() fails TooLarge.work(268_435_456)
-  expect parse("300d113dl1").distribution(max_bytes: 270_356_696) fails TooLarge.work(270_356_696)
+// Comparing chances
+
+test "chances with different forms can be as likely" {
+  (seven, one) = (totals_of("2d6").exactly(7), totals_of("d6").exactly(1))
+  expect seven.compare(one) == :as_likely
+  expect "{seven} {one}" == "6/36 1/6" and seven != one
+  expect totals_of("2d6").above(12).compare(totals_of("d6").above(6)) == :as_likely
+  expect Die.numbered(3) != Die.custom([1, 2, 3])
 }
 
-fn chance_of_bands(text: Str, ends: [(Int, Int)]) -> Chance {
-  totals_of(text).in_bands(ends.map(((first, last)) => Band { first, last }))
+test "the worse of two chances is less likely, and the better is more" {
+  expect is_less_likely(totals_of("2d6").above(7), totals_of("d6").above(3))
 }
 
-fn banded(text: Str, ends: [(Int, Int)]) -> Text { "{chance_of_bands(text, ends)}" }
+test "near certainties are told apart, though their floats are all 1" {
+  set_time_limit(120s)
+
+  (near, nearer) = (totals_of("200d7").above(200), totals_of("201d7").above(201))
+  certain = totals_of("d6").at_least(1)
+  expect is_less_likely(near, nearer) and is_less_likely(nearer, certain)
+  expect [near, nearer, certain].all(chance => chance.to_float() == 1.0)
+}
+
+test "a chance whose float is 0 is still more likely than an impossible one" {
+  set_time_limit(120s)
+
+  totals = totals_of("400d7")
+  (tiny, impossible) = (totals.exactly(400), totals.above(2800))
+  expect tiny.ways == Natural(1) and tiny.to_float() == 0.0
+  expect impossible.ways.is_zero() and is_less_likely(impossible, tiny)
+}
+
+// Bands of totals
 
 test "one band of totals" {
   expect banded("2d6", [(6, 8)]) == "16/36" and banded("2d6", [(7, 7)]) == "6/36"
@@ -252,30 +218,27 @@ test "bands on the designer's pool" {
 
   evens = List.filled_by(901, k => Band { first: 250 + 2 * k, last: 250 + 2 * k })
   ways = Nat { limbs: totals.in_bands(evens).ways.limbs }
-  rolls = Nat.from_u64(7).pow(200).mul(Nat.from_u64(13).pow(50))
-  expect ways.add(ways) == rolls.add(Nat.from_u64(1))
+  expect ways.add(ways) == designers_rolls().add(Nat.from_u64(1))
 }
 
-test "a pool with every kind of term" {
-  text = "3d\{-1,0,2}dh1 - 2d4kl1 + d3 - 2"
-  expect summary(text) == "-7 to 4: 7 37 103 205 270 256 184 113 66 36 12 7 of 1296"
-  expect banded(text, [(-9, -5), (-6, -4), (3, 9)]) == "371/1296"
+// What a refusal says
+
+test refusal {
+  "2d6"                      => "accepted"
+  "2d6 + 3d"                 => "expected one or more sides, or faces in braces at byte 8"
+  "9223372036854775807 + 1"  => "the pool could roll a total that doesn't fit in 64 bits"
+  "72057594037927936d1 + d1" => "the pool has over 2^56 dice of one kind"
+  "200d7"                    => "the pool's counts could take more than max_bytes, which is 1000"
+  "21d2dl"                   => "choosing the dice is too much work for max_bytes, which is 1000"
+  "4d6k3"                    => "expected h or l at byte 4"
 }
 
-test "dice with very many listed faces, beside a term that drops a die" {
-  faces = List.filled_by(201, face => "{face}").join(",")
-  totals = totals_of("2d\{{faces}} + 4d6kh3")
-  expect (totals.lowest, totals.highest()) == (3, 418)
-  expect "{totals.exactly(4)} {totals.above(212)}" == "6/52359696 26114505/52359696"
+test "a refusal says that it's about the number of rolls" {
+  expect "{TooLarge.rolls(127)}"
+    == "the pool's number of rolls could take more than max_bytes, which is 127"
 }
 
-test "adding to a pool doesn't change the counts that it gave before" {
-  var pool = parse("2d6")
-  before = pool.distribution()
-  pool.add_chosen(2, Die.numbered(6), :keep_highest(1))
-  after = pool.distribution()
-  expect "{before.above(9)} {after.above(9)}" == "6/36 975/1296"
-}
+// The limits on totals and on dice
 
 test "totals have to fit after each term, even if a later one brings them back" {
   expect parse("9223372036854775807 + 1 - 1") fails TooLarge.total
@@ -289,9 +252,36 @@ test "the least Int can be rolled, but can't be written as one number" {
     == "-9223372036854775808 to -9223372036854775808: 1 of 1"
 }
 
+test "only the kept totals have to fit, in an Int and in the limit" {
+  dice = "2d\{9223372036854775806,9223372036854775807}"
+  expect "{totals_of("{dice}kh1").exactly(Int.max_value())}" == "3/4"
+  expect parse("{dice}kh2") fails TooLarge.total
+  expect parse("300d\{0,1000000}kh150").distribution() fails TooLarge.counts(268_435_456)
+}
+
 test "a term's dice count toward the 2^56 of their kind only if it keeps them all" {
   expect parse("72057594037927936d1 + 3d1kh3") fails TooLarge.dice
   expect summary("72057594037927936d1 + 3d1kh2") == "72057594037927938 to 72057594037927938: 1 of 1"
+}
+
+// The limits on counts and on work
+
+test "with no limit given, a slip of the finger is refused" {
+  for text in ["d8000000000000", "200d70000 + 50d13", "300d\{0,1000000}"] {
+    expect parse(text).distribution() fails TooLarge.counts(268_435_456)
+  }
+}
+
+// probes/loads.stet has the pools that just fit, which are too large to count here.
+test "a pool that's just over its limit is refused" {
+  expect parse(each("d8388609", "454d1001")).distribution() fails TooLarge.counts(268_435_456)
+  expect parse("500d1001").distribution(max_bytes: 328_000_655) fails TooLarge.counts(328_000_655)
+}
+
+test "the README's pools that are too much work" {
+  text = each("300d113dl1", "300d\{0,3003}dl1", "300d1001kh150")
+  expect parse(text).distribution() fails TooLarge.work(268_435_456)
+  expect parse("300d113dl1").distribution(max_bytes: 270_356_696) fails TooLarge.work(270_356_696)
 }
 
 test "a limit of 0 refuses even the smallest die" {
@@ -299,11 +289,41 @@ test "a limit of 0 refuses even the smallest die" {
   expect parse("d1").rolls(max_bytes: 0) fails TooLarge.rolls(0)
 }
 
-test "a chance whose float is 0 is still more likely than an impossible one" {
-  set_time_limit(120s)
+// The limit on a number of rolls
 
-  totals = totals_of("400d7")
-  (tiny, impossible) = (totals.exactly(400), totals.above(2800))
-  expect tiny.ways == Natural(1) and tiny.to_float() == 0.0
-  expect impossible.ways.is_zero() and is_less_likely(impossible, tiny)
+test "with no limit given, a huge pool refuses to give its number of rolls" {
+  pool = parse(each("99999999999d6", "99999999999d6kh1", "72057594037927936d6"))
+  expect pool.rolls() fails TooLarge.rolls(268_435_456)
+}
+
+// probes/loads.stet has the numbers of rolls that just fit.
+test "a number of rolls that's just over its limit is refused" {
+  pool = parse(each("2147483456d2", "2147483454d2 + d3"))
+  expect pool.rolls() fails TooLarge.rolls(268_435_456)
+}
+
+test "the designer's rolls need 128 bytes, whatever is dropped" {
+  pool = parse(each("200d7 + 50d13", "200d7kh100 + 50d13dl10"))
+  rolls = pool.rolls(max_bytes: 128)
+  expect rolls.limbs == designers_rolls().limbs
+  expect "{rolls}".size == 225 and "{rolls}".ends_with("523379614249")
+  expect pool.rolls(max_bytes: 127) fails TooLarge.rolls(127)
+}
+
+test "a pool that's too large to count may still give its rolls" {
+  (wide, hard) = (parse("300d\{0,1000000}"), parse("300d113dl1"))
+  expect wide.distribution() fails TooLarge.counts(268_435_456)
+  expect hard.distribution() fails TooLarge.work(268_435_456)
+  expect wide.rolls().limbs == Nat.from_u64(2).pow(300).limbs
+  expect hard.rolls().limbs == Nat.from_u64(113).pow(300).limbs
+  expect "{hard.rolls()}".size == 616 and "{hard.rolls()}".ends_with("792091592001")
+}
+
+test "the least and the most that a limit on rolls can be" {
+  expect parse("72057594037927936d1").rolls() == Natural(1)
+  expect Pool().rolls(max_bytes: 32) == Natural(1)
+  expect Pool().rolls(max_bytes: 31) fails TooLarge.rolls(31)
+  expect parse("72057594037927936d6").rolls(max_bytes: 1 << 56) fails TooLarge.rolls(
+    281_474_976_710_656
+  )
 }

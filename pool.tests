@@ -8,12 +8,13 @@ fn pool_of(groups: [(Size, Die)]) -> Pool {
   pool
 }
 
-test "two six-sided dice" {
-  totals = pool_of([(2, Die.numbered(6))]).distribution()
-  expect (totals.lowest, totals.highest()) == (2, 12)
-  expect totals.counts.map(count => "{count}").join(" ") == "1 2 3 4 5 6 5 4 3 2 1"
-  expect "{totals.above(7)}" == "15/36"
+fn pool_keeping(count: Size, die: Die, kept: Size) -> Pool {
+  var pool = Pool()
+  pool.add_chosen(count, die, :keep_highest(kept))
+  pool
 }
+
+// Building a pool
 
 test "an empty pool rolls 0, and adding no dice leaves it empty" {
   totals = pool_of([(0, Die.from_range(Int.min_value(), Int.max_value()))]).distribution()
@@ -23,6 +24,55 @@ test "an empty pool rolls 0, and adding no dice leaves it empty" {
 test "identical dice are counted together, however they were added" {
   pool = pool_of([(2, Die.custom([0, 1])), (1, Die.numbered(7)), (3, Die.custom([1, 0]))])
   expect pool.dice.values() == [5, 1]
+}
+
+test "a term that keeps all its dice is the plain term" {
+  choice = each<Choice>(
+    :keep_highest(300),
+    :keep_lowest(Int.max_value()),
+    :drop_highest(0),
+    :drop_lowest(0),
+  )
+
+  var pool = pool_of([(2, Die.numbered(1001))])
+  pool.add_chosen(300, Die.numbered(1001), choice)
+  expect pool == pool_of([(302, Die.numbered(1001))])
+}
+
+test "a die that would take the pool past an Int is refused, and changes nothing" {
+  var pool = pool_of([(1, Die.custom([Int.max_value() - 1, Int.max_value()]))])
+  expect pool.add(1, Die.custom([0, 1])) fails :total
+  expect pool.add(3, Die.custom([Int.min_value()])) fails :total
+  expect "{pool.distribution().exactly(Int.max_value())}" == "1/2"
+}
+
+test "only the kept dice have to fit in an Int, and a refusal changes nothing" {
+  (die, extreme, choice) = each<(Die, Int, Choice)>(
+    (Die.from_range(Int.max_value() - 1, Int.max_value()), Int.max_value(), :keep_highest(1)),
+    (Die.from_range(Int.min_value(), Int.min_value() + 1), Int.min_value(), :keep_lowest(1)),
+  )
+
+  var pool = Pool()
+  expect pool.add_chosen(3, die, :drop_lowest(1)) fails :total
+  expect pool == Pool()
+
+  pool.add_chosen(3, die, choice)
+  expect "{pool.distribution().exactly(extreme)}" == "7/8"
+}
+
+test "any number of one-sided dice, up to what can be counted" {
+  var pool = pool_of([(1 << 56, Die.numbered(1))])
+  expect pool.add(1, Die.numbered(1)) fails :dice
+  expect "{pool.distribution().exactly(1 << 56)}" == "1/1"
+}
+
+// Its counts
+
+test "two six-sided dice" {
+  totals = pool_of([(2, Die.numbered(6))]).distribution()
+  expect (totals.lowest, totals.highest()) == (2, 12)
+  expect totals.counts.map(count => "{count}").join(" ") == "1 2 3 4 5 6 5 4 3 2 1"
+  expect "{totals.above(7)}" == "15/36"
 }
 
 type Face = Int where -6 <= it <= 6
@@ -59,81 +109,6 @@ test "counts match adding one die at a time, and add up to the product of the si
   expect totals.highest() == pool.highest
 }
 
-test "a die that would take the pool past an Int is refused, and changes nothing" {
-  var pool = pool_of([(1, Die.custom([Int.max_value() - 1, Int.max_value()]))])
-  expect pool.add(1, Die.custom([0, 1])) fails :total
-  expect pool.add(3, Die.custom([Int.min_value()])) fails :total
-  expect "{pool.distribution().exactly(Int.max_value())}" == "1/2"
-}
-
-test "any number of one-sided dice, up to what can be counted" {
-  var pool = pool_of([(1 << 56, Die.numbered(1))])
-  expect pool.add(1, Die.numbered(1)) fails :dice
-  expect "{pool.distribution().exactly(1 << 56)}" == "1/1"
-}
-
-test "a pool that no machine could hold is refused, whatever the limit" {
-  (count, die) = each(
-    (1, Die.from_range(Int.min_value(), Int.max_value())),
-    (1, Die.custom([0, 1 << 60])),
-    (1 << 40, Die.numbered(2)),
-    (1 << 56, Die.custom([0, 0])),
-  )
-
-  pool = pool_of([(count, die)])
-  expect pool.distribution() fails :counts(268_435_456)
-  expect pool.distribution(max_bytes: 1 << 56) fails :counts(281_474_976_710_656)  // That's 2^48.
-}
-
-type FewHundred = Int where 100 <= it <= 900
-type FarApart = Int where 100_000 <= it <= 1 << 50
-
-// Each has over ten million totals, so its counts would take over 256 MiB even if they were short.
-test "a few hundred dice with far-apart faces are refused at no cost" (
-  count: FewHundred,
-  span: FarApart,
-) {
-  pool = pool_of([(count, each(Die.from_range(0, span), Die.custom([0, span])))])
-  expect pool.distribution() fails :counts(268_435_456)
-  expect sim.bytes_allocated(() => {
-    _ = pool.distribution() catch _ {}
-  }) == 0
-}
-
-test "the caller can set a lower limit" {
-  pool = pool_of([(2, Die.numbered(6))])
-  expect pool.distribution(max_bytes: 11 * 32).counts.size == 11
-  expect pool.distribution(max_bytes: 11 * 32 - 1) fails :counts(351)
-}
-
-// Each product allocates its answer, so bytes are a measure of work that's the same on every run.
-test "fixed bonuses don't each take a pass over a long number of rolls" {
-  long = [(Size(100_000), Die.custom([0, 0]))].list()
-  (alone, with_bonuses) =
-    (pool_of(long), pool_of(long + List.filled_by(1000, k => (Size(1), Die.custom([k])))))
-  expect with_bonuses.rolls() == alone.rolls()
-  expect sim.bytes_allocated(() => { _ = with_bonuses.rolls() }) < 100 * (100_000 / 8)
-}
-
-type Sides = Int where 1 <= it <= 9
-type Place = Int where 0 <= it < 1000
-
-// A balanced product of 1,000 factors has ten levels, and each is about the size of the answer.
-test "the work for many kinds of dice follows the size of the answer" (
-  sides: Sides,
-  count: u8,
-  long_one: Place?,
-) {
-  pool = pool_of(List.filled_by(1000, k => {
-    if k == long_one { return (Size(100_000), Die.custom([k, k, k])) }
-    (Size(Int(count) + 1), Die.custom(List.filled(sides, k)))
-  }))
-
-  var rolls = Natural(0)
-  bytes = sim.bytes_allocated(() => { rolls = pool.rolls() })
-  expect bytes < 150 * 8 * (1000 + rolls.limbs.size)
-}
-
 type Few = Int where 0 <= it <= 4
 type FewFaces = List<Face> where 1 <= it.size <= 3
 type Ending = plain | kh | kl | dh | dl
@@ -168,31 +143,12 @@ test "a mix of terms matches listing each one's rolls" (terms: Terms) {
   expect totals.highest() == pool.highest
 }
 
-test "a term that keeps all its dice is the plain term" {
-  choice = each<Choice>(
-    :keep_highest(300),
-    :keep_lowest(Int.max_value()),
-    :drop_highest(0),
-    :drop_lowest(0),
-  )
+// The limit on its counts
 
-  var pool = pool_of([(2, Die.numbered(1001))])
-  pool.add_chosen(300, Die.numbered(1001), choice)
-  expect pool == pool_of([(302, Die.numbered(1001))])
-}
-
-test "only the kept dice have to fit in an Int, and a refusal changes nothing" {
-  (die, extreme, choice) = each<(Die, Int, Choice)>(
-    (Die.from_range(Int.max_value() - 1, Int.max_value()), Int.max_value(), :keep_highest(1)),
-    (Die.from_range(Int.min_value(), Int.min_value() + 1), Int.min_value(), :keep_lowest(1)),
-  )
-
-  var pool = Pool()
-  expect pool.add_chosen(3, die, :drop_lowest(1)) fails :total
-  expect pool == Pool()
-
-  pool.add_chosen(3, die, choice)
-  expect "{pool.distribution().exactly(extreme)}" == "7/8"
+test "the caller can set a lower limit" {
+  pool = pool_of([(2, Die.numbered(6))])
+  expect pool.distribution(max_bytes: 11 * 32).counts.size == 11
+  expect pool.distribution(max_bytes: 11 * 32 - 1) fails :counts(351)
 }
 
 test "the size of the counts goes by the kept totals, and the rolls of all the dice" {
@@ -205,11 +161,35 @@ test "the size of the counts goes by the kept totals, and the rolls of all the d
   expect pool.distribution() fails :counts(268_435_456)
 }
 
-fn pool_keeping(count: Size, die: Die, kept: Size) -> Pool {
-  var pool = Pool()
-  pool.add_chosen(count, die, :keep_highest(kept))
-  pool
+test "a pool that no machine could hold is refused, whatever the limit" {
+  (count, die) = each(
+    (1, Die.from_range(Int.min_value(), Int.max_value())),
+    (1, Die.custom([0, 1 << 60])),
+    (1 << 40, Die.numbered(2)),
+    (1 << 56, Die.custom([0, 0])),
+  )
+
+  pool = pool_of([(count, die)])
+  expect pool.distribution() fails :counts(268_435_456)
+  expect pool.distribution(max_bytes: 1 << 56) fails :counts(281_474_976_710_656)  // That's 2^48.
 }
+
+type FewHundred = Int where 100 <= it <= 900
+type FarApart = Int where 100_000 <= it <= 1 << 50
+
+// Each has over ten million totals, so its counts would take over 256 MiB even if they were short.
+test "a few hundred dice with far-apart faces are refused at no cost" (
+  count: FewHundred,
+  span: FarApart,
+) {
+  pool = pool_of([(count, each(Die.from_range(0, span), Die.custom([0, span])))])
+  expect pool.distribution() fails :counts(268_435_456)
+  expect sim.bytes_allocated(() => {
+    _ = pool.distribution() catch _ {}
+  }) == 0
+}
+
+// The limit on the work of choosing
 
 test "a higher limit admits more work, and each term's work adds to the rest" {
   // It has 21 totals of 32 bytes, 20 kept dice and 10 passes, which is 128 * 1050.
@@ -269,6 +249,9 @@ test "the default limit admits the largest terms that it has to, whatever they k
   }
 }
 
+// Its number of rolls
+
+type Sides = Int where 1 <= it <= 9
 type SmallLimit = Int where 0 <= it <= 600
 type PlainKinds = List<(Count, Sides)> where it.size <= 3
 type Rolled = few(Count) | any_number(Size)
@@ -316,4 +299,31 @@ test "any pool's rolls are exact and within the limit, or are refused at no cost
 fn bits_to_number(sides: Nat) -> Int {
   is_power_of_two = sides == Nat.from_u64(2).pow(sides.bit_length() - 1)
   sides.bit_length() - if is_power_of_two { 1 } else { 0 }
+}
+
+// Each product allocates its answer, so bytes are a measure of work that's the same on every run.
+test "fixed bonuses don't each take a pass over a long number of rolls" {
+  long = [(Size(100_000), Die.custom([0, 0]))].list()
+  (alone, with_bonuses) =
+    (pool_of(long), pool_of(long + List.filled_by(1000, k => (Size(1), Die.custom([k])))))
+  expect with_bonuses.rolls() == alone.rolls()
+  expect sim.bytes_allocated(() => { _ = with_bonuses.rolls() }) < 100 * (100_000 / 8)
+}
+
+type Place = Int where 0 <= it < 1000
+
+// A balanced product of 1,000 factors has ten levels, and each is about the size of the answer.
+test "the work for many kinds of dice follows the size of the answer" (
+  sides: Sides,
+  count: u8,
+  long_one: Place?,
+) {
+  pool = pool_of(List.filled_by(1000, k => {
+    if k == long_one { return (Size(100_000), Die.custom([k, k, k])) }
+    (Size(Int(count) + 1), Die.custom(List.filled(sides, k)))
+  }))
+
+  var rolls = Natural(0)
+  bytes = sim.bytes_allocated(() => { rolls = pool.rolls() })
+  expect bytes < 150 * 8 * (1000 + rolls.limbs.size)
 }
