@@ -1,11 +1,4 @@
-import ./plain { by_total, kept_counts }
-
-fn all_faces(die: Factor) -> List<Int> {
-  match die {
-    :run(sides) => List.filled_by(sides, face => face)
-    :listed(faces) => faces.map(face => Int(face))
-  }
-}
+import ./plain { all_faces, by_total, face_counts, kept_counts }
 
 fn matches_listing(die: Factor, rolled: Size, kept: Size) -> Bool {
   by_total(0, highest_of(die, rolled, kept).coefficients)
@@ -35,8 +28,7 @@ test "keeping every die gives the plain power, when counts take several limbs" {
     (:listed([0, 0, 1, 4, 4, 4, 5]), 50),
   )
 
-  faces = List.filled_by(die.span() + 1, k => u64(all_faces(die).count(face => face == k)))
-  expect highest_of(die, rolled, rolled) == Polynomial.from_counts(faces).power(rolled)
+  expect highest_of(die, rolled, rolled) == Polynomial.from_counts(face_counts(die)).power(rolled)
 }
 
 type Sides = Int where 1 <= it <= 9

@@ -1,15 +1,10 @@
+import ./plain { face_counts }
 import ./polynomial { Polynomial }
 
-// Raises each kind's polynomial to its power, and multiplies those, as pools once did.
+// Raises each kind's polynomial to its power, and multiplies those.
 fn plain_counts(kinds: [Kind]) -> List<Natural> {
-  Polynomial.product(kinds.map(kind => {
-    faces = List.filled_by(kind.die.span() + 1, k => match kind.die {
-      :run(_) => u64(1)
-      :listed(listed) => u64(listed.count(face => face == k))
-    })
-
-    Polynomial.from_counts(faces).power(kind.count)
-  })).coefficients
+  powers = kinds.map(kind => Polynomial.from_counts(face_counts(kind.die)).power(kind.count))
+  Polynomial.product(powers).coefficients
 }
 
 fn numbered(count: Size, sides: Size) -> Kind { Kind { die: :run(sides), count } }

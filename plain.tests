@@ -1,10 +1,25 @@
 // Slow and obvious versions to compare with. They use Stet's own big integers, and none of the
 // package's arithmetic.
 import big { Nat }
+import ./factor { Factor }
 import ./natural { Natural }
 
 pub fn as_reference(numbers: [Natural]) -> List<Nat> {
   numbers.map(number => Nat { limbs: number.limbs })
+}
+
+pub fn all_faces(die: Factor) -> List<Int> {
+  match die {
+    :run(sides) => List.filled_by(sides, face => face)
+    :listed(faces) => faces.map(face => Int(face))
+  }
+}
+
+// Returns how many of the die's faces show each number, from 0 to its highest.
+pub fn face_counts(die: Factor) -> List<u64> {
+  var counts = List.filled(die.span() + 1, u64(0))
+  for face in all_faces(die) { counts[face] += 1 }
+  counts
 }
 
 // Multiplies two polynomials term by term.

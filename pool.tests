@@ -97,11 +97,9 @@ test "counts match adding one die at a time, and add up to the product of the si
   }
 
   totals = pool.distribution()
-  var found = Map<Int, Nat>(), sum = Nat.zero()
-  for k, count in totals.counts {
-    if not count.is_zero() { found[totals.lowest + k] = Nat { limbs: count.limbs } }
-    sum = sum.add(Nat { limbs: count.limbs })
-  }
+  found = by_total(totals.lowest, totals.counts)
+  var sum = Nat.zero()
+  for _, count in found { sum = sum.add(count) }
 
   expect found == roll_counts(dice)
   expect sum == rolls and totals.rolls().limbs == rolls.limbs
@@ -216,7 +214,7 @@ test "when the lowest dice are kept, the work goes by the faces below" {
   expect pool.distribution(max_bytes: 3250).counts.size == 65
   expect pool.distribution(max_bytes: 3249) fails :work(3249)
 
-  // This was once admitted, and took a minute.
+  // Its one high face has 126 below it. Counted from the other end, it would seem little work.
   pool.add_chosen(305, Die.custom(List.filled(126, 0) + [181]), :drop_highest(14))
   expect pool.distribution() fails :work(268_435_456)
 }

@@ -2,7 +2,7 @@ import big { Nat }
 import ../long/samples { Pattern, sample }
 import ../long/words as long
 import ../natural { Natural }
-import ../plain { convolution }
+import ../plain { all_faces, convolution, face_counts }
 
 type Small = Int where 0 <= it <= 14
 type Faces = List<Small> where it.size <= 14
@@ -15,18 +15,16 @@ test "multiplying by a die matches convolution, and leaves the words balanced" (
   pattern: Pattern,
   width: WideEnough,
 ) {
-  (die, faces) = match kind {
-    :run(span) => (Factor.run(span + 1), List.filled_by(span + 1, face => Size(face)))
-    :listed(others) => {
-      all = (others.map(face => Size(face)) + [0]).sorted()
-      (Factor.listed(all), all)
-    }
+  die = match kind {
+    :run(span) => Factor.run(span + 1)
+    :listed(others) => Factor.listed((others.map(face => Size(face)) + [0]).sorted())
   }
 
   if not has_room_for(die, width) { return }
 
   counts = List.filled_by(20, slot => Nat.from_limbs(sample(limbs, pattern, slot)))
-  most = Natural.from_limbs(List.filled(limbs, u64.max_value())).times(Natural(u64(faces.size)))
+  sides = Natural(u64(all_faces(die).size))
+  most = Natural.from_limbs(List.filled(limbs, u64.max_value())).times(sides)
   var slots = Slots.zeros(counts.size, stride_for(most.bit_width(), width), width, 1)
   for slot, count in counts {
     for i, word in long.from_limbs(count.limbs, width) {
@@ -35,8 +33,7 @@ test "multiplying by a die matches convolution, and leaves the words balanced" (
   }
 
   slots.multiply(die)
-  polynomial =
-    List.filled_by(die.span() + 1, k => Nat.from_u64(u64(faces.count(face => face == k))))
+  polynomial = face_counts(die).map(count => Nat.from_u64(count))
   expect List.filled_by(
     slots.count,
     slot => Nat.from_limbs(long.to_limbs(slots.range(slot, slot + 1), width)),

@@ -1,5 +1,4 @@
-import big { Nat }
-import ../plain { roll_counts }
+import ../plain { by_total, roll_counts }
 import ../pool { Pool }
 
 fn matches_one_at_a_time(kinds: [(Size, List<Int>)]) -> Bool {
@@ -7,9 +6,8 @@ fn matches_one_at_a_time(kinds: [(Size, List<Int>)]) -> Bool {
   for (count, faces) in kinds { pool.add(count, Die.custom(faces)) }
 
   totals = pool.distribution()
-  expected = roll_counts(kinds.flat_map(((count, faces)) => List.filled(count, faces)))
-  totals.counts.map(count => Nat { limbs: count.limbs })
-    == List.filled_by(totals.counts.size, k => expected.get(totals.lowest + k) else Nat.zero())
+  by_total(totals.lowest, totals.counts)
+    == roll_counts(kinds.flat_map(((count, faces)) => List.filled(count, faces)))
 }
 
 test "a pool with many kinds of dice is counted in groups" {
