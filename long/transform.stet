@@ -63,13 +63,17 @@ fn Shape.is_exact(self, a_energy: F64, b_energy: F64, wraps: Bool) -> Bool {
   (F64(units) * (a_energy * b_energy).sqrt()).ldexp(-53) < 0.49
 }
 
+// On average, a random digit's square is a twelfth of the base's. Dividing by 11.5 and not 12
+// allows for factors with 4% more energy than that, whose product would otherwise be done twice.
+// It's only a guess at where to start, and no answer depends on it.
+const energy_divisor = 11.5
+
 // Returns the largest digits that are likely to give an exact product, if it has `product_bits`,
 // and its factors each have about `busy_bits` that aren't in runs of zeros.
 pub fn likely_digit_bits(product_bits: Size, busy_bits: Size, wraps: Bool = false) -> DigitBits {
   var bits: DigitBits = 15
   loop {
-    // The square of a random digit is a twelfth of the base's on average.
-    energy = F64(busy_bits / bits) * F64(1 << (2 * bits)) / 11.5
+    energy = F64(busy_bits / bits) * F64(1 << (2 * bits)) / energy_divisor
       * if wraps { mean_square } else { 1.0 }
     if Shape(product_bits / width_of(bits)).is_exact(energy, energy, wraps) { return bits }
     bits = smaller(bits)
