@@ -38,8 +38,8 @@ pub inline fn block_powers(root: Root, factors: Powers) -> Powers {
   [powers[0].times(factors[0]), powers[1].times(factors[1]), powers[2].times(factors[2])]
 }
 
-// Multiplies a by b, or by itself if b is empty, and leaves scraps in b. `roots` is the table for
-// r = 1. With three levels there are two tiles, and each level more has four times as many.
+// Multiplies a by b, and leaves scraps in b. `roots` is the table for r = 1. With three levels
+// there are two tiles, and each level more has four times as many.
 // allow(deep-input): each level has a quarter of the terms.
 pub simd fn multiply(
   edit a: [Tile],
@@ -54,10 +54,7 @@ pub simd fn multiply(
   simd512.enable()
   w = block_powers(roots[block], factors[0])
   across_quarters(edit a, (p, q, r, s) => split_terms(p, q, r, s, w))
-  if not b.is_empty() {
-    across_quarters(edit b, (p, q, r, s) => split_terms(p, q, r, s, w))
-  }
-
+  across_quarters(edit b, (p, q, r, s) => split_terms(p, q, r, s, w))
   for j in 0..4 {
     (below, child) = (factors[1..], 4 * block + 1 + j)
     if below.size >= 3 {
@@ -65,11 +62,29 @@ pub simd fn multiply(
     } else {
       size = a[0].size / 2
       edit terms = a[j / 2].chunk(j % 2, size)
-      if b.is_empty() {
-        square_block(edit terms, roots, below, child)
-      } else {
-        multiply_block(edit terms, edit b[j / 2].chunk(j % 2, size), roots, below, child)
-      }
+      multiply_block(edit terms, edit b[j / 2].chunk(j % 2, size), roots, below, child)
+    }
+  }
+
+  across_quarters(edit a, (p, q, r, s) => join_terms(p, q, r, s, w))
+}
+
+// The same as multiplying by a copy.
+// allow(deep-input): each level has a quarter of the terms.
+pub simd fn square(edit a: [Tile], roots: [Root], factors: [Powers], block: Size = 0) {
+  require factors.size >= 3
+  decreases factors.size
+
+  simd512.enable()
+  w = block_powers(roots[block], factors[0])
+  across_quarters(edit a, (p, q, r, s) => split_terms(p, q, r, s, w))
+  for j in 0..4 {
+    (below, child) = (factors[1..], 4 * block + 1 + j)
+    if below.size >= 3 {
+      square(edit a.chunk(j, a.size / 4), roots, below, child)
+    } else {
+      size = a[0].size / 2
+      square_block(edit a[j / 2].chunk(j % 2, size), roots, below, child)
     }
   }
 

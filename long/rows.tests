@@ -21,10 +21,13 @@ test "products and squares match term-by-term ones, for every size of leaf" {
   turns = lanes(k => F64(9 * k) / 64.0)
   (roots, factors) = (fourier.root_table(0.0, levels), level_factors(turns, levels))
 
-  for other in [b, []] {
-    var product = tiles_of(a, leaf_size), scraps = tiles_of(other, leaf_size)
-    multiply(edit product, edit scraps, roots, factors)
-    expected = plain_product(a, if other.is_empty() { a } else { b }, roots_of_unity(turns))
-    expect are_near(product.flatten().map(term => term.scaled(2.0 / F64(leaves))), expected)
+  var product = tiles_of(a, leaf_size), scraps = tiles_of(b, leaf_size)
+  multiply(edit product, edit scraps, roots, factors)
+  var squared = tiles_of(a, leaf_size)
+  square(edit squared, roots, factors)
+
+  for (found, other) in [(product, b), (squared, a)] {
+    expected = plain_product(a, other, roots_of_unity(turns))
+    expect are_near(found.flatten().map(term => term.scaled(2.0 / F64(leaves))), expected)
   }
 }

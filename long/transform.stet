@@ -7,7 +7,7 @@
 import parallel
 import ./columns { Piece, Table }
 import ./complex { lane_count, lanes }
-import ./fourier { Root }
+import ./fourier { Powers, Root }
 import ./limbs { value }
 import ./rows { Tile, leaves_per_tile, max_leaf_size }
 import ./weights { Weights, error_units, mean_square, unweighted }
@@ -103,7 +103,7 @@ pub fn multiply(a: [u64], b: [u64]?) -> List<u64> {
   loop {
     width = width_of(bits)
     a_words = words.from_limbs(a, width)
-    b_words = if b is some(limbs) { words.from_limbs(limbs, width) } else { List<Int>() }
+    b_words = b.map(limbs => words.from_limbs(limbs, width))
     if multiply_words(a_words, b_words, bits) is some(product) {
       var limbs = words.to_limbs(product.words(), width)
       limbs.truncate(a.size + b_size)
@@ -122,7 +122,7 @@ const max_schoolbook_words = 128
 
 // Returns none if the digits are too large to be sure of the answer.
 pub fn square_words(take number: List<Int>, bits: DigitBits) -> Product? {
-  if number.size > max_schoolbook_words { return multiply_words(number, [], bits) }
+  if number.size > max_schoolbook_words { return multiply_words(number, none, bits) }
   square = words.schoolbook_square(number, width_of(bits))
   Product { size: square.size, pieces: [Piece { words: square, carries: [0] }] }
 }
@@ -131,19 +131,19 @@ pub fn square_words(take number: List<Int>, bits: DigitBits) -> Product? {
 pub fn wrapped_square(take number: List<Int>, size: Size, bits: DigitBits) -> Product? {
   require number.size <= size, size == room_for(size)
 
-  convolve(number, [], size, true, bits)
+  convolve(number, none, size, true, bits)
 }
 
-// Returns a * b, or a * a if b is empty.
-fn multiply_words(take a: List<Int>, take b: List<Int>, bits: DigitBits) -> Product? {
-  size = a.size + if b.is_empty() { a.size } else { b.size }
+// Returns a * b, or a * a if b is none.
+fn multiply_words(take a: List<Int>, take b: List<Int>?, bits: DigitBits) -> Product? {
+  size = a.size + (b?.size else a.size)
   convolve(a, b, size, false, bits)
 }
 
-// Returns none if the digits are too large to be sure of the answer.
+// If b is none, it squares a. Returns none if the digits are too large to be sure of the answer.
 fn convolve(
   take a: List<Int>,
-  take b: List<Int>,
+  take b: List<Int>?,
   size: Size,
   wraps: Bool,
   bits: DigitBits,
@@ -153,22 +153,14 @@ fn convolve(
   weights = if wraps { Weights(2 * table.height, 2 * size / table.height) } else { unweighted }
 
   var (bands, a_energy) = transform_columns(a, table, roots, weights, bits)
-  var (others, b_energy) = if b.is_empty() {
-    (List.filled(bands.size, List<Tile>()), a_energy)
-  } else {
-    transform_columns(b, table, roots, weights, bits)
+  var others: List<List<Tile>>? = none, b_energy = a_energy
+  if take b is some(number) {
+    (others, b_energy) = transform_columns(number, table, roots, weights, bits)
   }
 
   if not shape.is_exact(a_energy, b_energy, wraps) { return none }
 
-  row_roots = fourier.root_table(0.0, shape.row_levels)
-  all_turns = fourier.block_turns(0.25, fourier.blocks_in(shape.column_levels + 1))
-  turns = all_turns.last_items(table.height)
-  parallel.each_index(bands.size, band => {
-    factors = rows.level_factors(lanes(k => turns[band * lane_count + k]), shape.row_levels)
-    var scraps = others[band].take()
-    rows.multiply(edit bands[band], edit scraps, row_roots, factors)
-  })
+  multiply_rows(edit bands, others, shape)
 
   inverse = weights.inverse()
   scale = F64(2).ldexp(-2 * (shape.column_levels + shape.row_levels))
@@ -196,6 +188,27 @@ fn transform_columns(
   var tiles = List<List<Tile>>()
   for edit strip in strips { tiles.push(strip.tiles.take()) }
   (regrouped(tiles), energy)
+}
+
+// Multiplies each band by the other factor's, or by itself if that's none.
+fn multiply_rows(edit bands: [List<Tile>], take others: List<List<Tile>>?, shape: Shape) {
+  roots = fourier.root_table(0.0, shape.row_levels)
+  all_turns = fourier.block_turns(0.25, fourier.blocks_in(shape.column_levels + 1))
+  turns = all_turns.last_items(shape.table().height)
+  if edit others is some(other_bands) {
+    parallel.each_index(bands.size, band => {
+      var scraps = other_bands[band].take()
+      rows.multiply(edit bands[band], edit scraps, roots, band_factors(turns, band, shape))
+    })
+  } else {
+    parallel.each_index(bands.size, band => {
+      rows.square(edit bands[band], roots, band_factors(turns, band, shape))
+    })
+  }
+}
+
+fn band_factors(turns: [F64], band: Size, shape: Shape) -> List<Powers> {
+  rows.level_factors(lanes(k => turns[band * lane_count + k]), shape.row_levels)
 }
 
 // Turns strips into bands, or bands into strips. The tiles are moved and not copied, so that each

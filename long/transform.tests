@@ -34,10 +34,9 @@ test "every size of leaf and of digit, filled to its last word" {
   (bits, size) = (DigitBits(max(leaf_size, 4)), (leaf_size << (2 * levels)) / 4)
   a = words.from_limbs(sample(size, :noise, levels), width_of(bits))[..size - 2].list() + [1, 1]
   b = a[..size - 1].reversed() + [-1]
-  for other in [b, []] {
+  for other in [some(b), none] {
     product = multiply_words(a, other, bits) else panic("these digits are small enough")
-    (x, y) =
-      (value_of_words(a, 4 * bits), value_of_words(if other.is_empty() { a } else { b }, 4 * bits))
+    (x, y) = (value_of_words(a, 4 * bits), value_of_words(other else a, 4 * bits))
     expect value_of_words(product.words(), 4 * bits) == x.mul(y)
 
     var some_words = [0; 86]
@@ -52,7 +51,7 @@ test "a product that can't be vouched for is done again with smaller digits" {
 
   digit = (1 << 14) - 1
   number = List.filled(26_000, digit | digit << 15 | digit << 30 | digit << 45)
-  expect multiply_words(number, [], 15) is none
+  expect multiply_words(number, none, 15) is none
 
   limbs = words.to_limbs(number, 60)
   expect likely_digit_bits(128 * limbs.size, 64 * limbs.size) == 15
