@@ -1,4 +1,6 @@
-// A pool of dice that are rolled together and added up.
+// A pool of dice that are rolled together and added up. This file builds one, and has the two calls
+// that answer for it. pool/limits.stet says when they refuse, and pool/product.stet does their
+// work.
 part pool/limits, proofs/pool/limits
 
 import ./chosen { Choice, Chosen }

@@ -36,6 +36,8 @@ pub proof fn usual_pools_are_admitted(pool: Pool) {
   (entries, terms) = (pool.dice.entry_list(), pool.terms)
   (plain, rolled) = (entries.sum(entry => entry.value), terms.sum(term => term.rolled))
   prove plain + rolled <= 300
+
+  // The plain dice are usual, and so are the terms'.
   prove every i, entry in entries {
     pool.all_dice()[i].0 == entry.key and chosen.is_usual(entry.key)
   }
@@ -44,11 +46,14 @@ pub proof fn usual_pools_are_admitted(pool: Pool) {
     pool.all_dice()[entries.size + i].0 == term.die and chosen.is_usual(term.die)
   }
 
+  // Each die that's rolled adds only so much work.
   prove every term in terms { term.most_work() <= 113_000_000 * term.rolled } by {
     chosen.usual_work_is_small(term)
   }
 
   prove pool.most_work() <= 113_000_000 * rolled
+
+  // Each adds at most 100 totals.
   prove every entry in entries {
     entry.value * entry.key.highest - entry.value * entry.key.lowest <= 100 * entry.value
   }
@@ -63,6 +68,8 @@ pub proof fn usual_pools_are_admitted(pool: Pool) {
   prove terms.sum(term => term.kept() * term.die.highest)
       - terms.sum(term => term.kept() * term.die.lowest)
     <= 100 * rolled
+
+  // That's at most 30,001 counts, of 7 bits for each die.
   prove pool.highest - pool.lowest <= 30_000
   usual_bits_are_few(pool.all_dice())
 }
