@@ -27,19 +27,24 @@ fn refusal(text: Str) -> Text {
   "accepted"
 }
 
-// README.md's examples
+// Examples
 
-test "the examples in the README" {
+test "the example in the README" {
+  totals = parse("2d6").distribution()
+  expect "{totals.above(7)} {totals.in_bands([Band { first: 6, last: 8 }])}" == "15/36 16/36"
+
   var designers_pool = Pool()
   designers_pool.add(200, Die.numbered(7))
   designers_pool.add(50, Die.numbered(13))
   expect designers_pool.distribution().above(1200).to_float().to_fixed(4) == "0.0962"
+}
 
+test "a pool with a custom die and a penalty" {
   totals = parse("2d6 + d\{0,0,1} - 1").distribution()
   expect "{totals.at_least(10)}" == "12/108"
 }
 
-test "the README's combat table" {
+test "a combat table" {
   totals = parse("2d6").distribution()
   exchange = totals.in_bands([Band { first: 6, last: 8 }])
   no_effect = totals.in_bands([Band { first: 2, last: 3 }, Band { first: 11, last: 12 }])

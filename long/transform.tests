@@ -127,7 +127,9 @@ test "the loudest balanced numbers that are accepted are squared exactly" {
   expect value_of_words(square.words(), 60) == value_of_words(number, 60).pow(2)
 }
 
-// README.md's account of memory rests on this.
+// README.md's allowance of 24 times the limit rests on this. Each digit takes a 64-bit float for
+// each factor, and up to a quarter more in padding, which makes 18 times. The rest is for the
+// factors and the answer.
 test "a product of 256 MiB never needs digits under 9 bits" {
   product_bits = 8 * (256 << 20)
   loudest = F64(product_bits / 2 / 9) * F64(1 << 16)
